@@ -1,0 +1,69 @@
+// A napkin that has been folded several times, which is given by its creases in the order made.
+import ./crease { Crease }
+import ./grid { Cell }
+
+// The spot where a cell of the cloth ends up.
+pub fn landing(creases: [Crease], cell: Cell) -> Cell {
+  last = creases.last() else return cell
+  last.carry(landing(creases[..creases.size - 1], cell))
+}
+
+pub spec fn is_under(creases: [Crease], spot: Cell, cell: Cell) -> Bool {
+  cell.is_cloth() and landing(creases, cell) == spot
+}
+
+// The cells that are stacked on a spot. It finds them as a person would, by undoing the folds.
+pub fn layers(creases: [Crease], spot: Cell) -> List<Cell> {
+  // Each cell of the cloth that lands there is listed exactly once, and nothing else is listed.
+  claim every cell: Cell { result.has(cell) == is_under(creases, spot, cell) }
+  claim every cell: Cell {
+    result.count(layer => layer == cell) == if is_under(creases, spot, cell) { 1 } else { 0 }
+  }
+
+  last = creases.last() else return if spot.is_cloth() { [spot] } else { [] }
+  earlier = creases[..creases.size - 1]
+  if last.depth(spot) > 0 { return [] }
+  if last.depth(spot) == 0 { return layers(earlier, spot) }
+  layers(earlier, spot) + layers(earlier, last.mirror(spot))
+}
+
+// Whether a diagonal crease has doubled this cell over into a triangle.
+pub fn is_halved(creases: [Crease], cell: Cell) -> Bool {
+  claim result == any i in 0..creases.size { creases[i].depth(landing(creases[..i], cell)) == 0 }
+
+  for i, crease in creases {
+    if crease.depth(landing(creases[..i], cell)) == 0 { return true }
+  }
+
+  false
+}
+
+// The punch needs whole cells under it. On a diagonal crease, two layers would each get half of a
+// hole.
+pub fn can_punch(creases: [Crease], spot: Cell) -> Bool {
+  cells = layers(creases, spot)
+  not cells.is_empty() and not cells.any(cell => is_halved(creases, cell))
+}
+
+// The spots that have cloth on them.
+pub fn footprint(creases: [Crease]) -> List<Cell> {
+  claim every cell: Cell {
+    if cell.is_cloth() { result.has(landing(creases, cell)) }
+  }
+
+  var spots = List<Cell>()
+  for spot in grid.cloth().map(cell => landing(creases, cell)) {
+    if not spots.has(spot) { spots.push(spot) }
+  }
+
+  spots
+}
+
+// Past this, the napkin is too thick to fold again.
+pub const max_folds = 7
+
+// A fold needs cloth on both sides of its crease.
+pub fn can_fold(creases: [Crease], next: Crease) -> Bool {
+  depths = grid.cloth().map(cell => next.depth(landing(creases, cell)))
+  creases.size < max_folds and depths.any(depth => depth > 0) and depths.any(depth => depth < 0)
+}
