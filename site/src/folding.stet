@@ -1,5 +1,5 @@
 // A napkin that has been folded several times, which is given by its creases in the order made.
-import ./crease { Crease }
+import ./crease { Crease, Heading }
 import ./grid { Cell }
 
 // The spot where a cell of the cloth ends up.
@@ -66,4 +66,14 @@ pub const max_folds = 7
 pub fn can_fold(creases: [Crease], next: Crease) -> Bool {
   depths = grid.cloth().map(cell => next.depth(landing(creases, cell)))
   creases.size < max_folds and depths.any(depth => depth > 0) and depths.any(depth => depth < 0)
+}
+
+// The crease that comes nearest to folding the napkin in half that way, if it can be made.
+pub fn halving(creases: [Crease], heading: Heading) -> Crease? {
+  depths = footprint(creases).map(spot => Crease(heading, 0).depth(spot))
+  ends = (try depths.min()) + (try depths.max())
+
+  // The middle is half of `ends`, and depths count half cells.
+  next = Crease(heading, (-ends).floor_div(4))
+  if can_fold(creases, next) { next } else { none }
 }

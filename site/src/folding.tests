@@ -35,3 +35,10 @@ test "seven folds are the most" {
   expect can_fold(hems[..6], Crease(:north, 8))
   expect not can_fold(hems, Crease(:north, 8))
 }
+
+test "folding in half finds the middle of what's left" {
+  expect halving([], :south_east) == Crease(:south_east, 0)
+  expect halving(quarters, :east) == Crease(:east, 12)
+  expect halving(quarters, :south_west) == Crease(:south_west, -16)
+  expect halving([8, 12, 14, 15].map(offset => Crease(:east, offset)), :east) is none
+}

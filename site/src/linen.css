@@ -1,0 +1,11 @@
+.patterns { position: absolute; width: 0; height: 0 }
+.check { fill: #4f7fb8; opacity: 0.085 }
+
+.piece { fill: none; fill-rule: evenodd; stroke-linejoin: round }
+.cloth { fill: var(--linen) }
+.wrong-side .cloth { fill: #e9f0f7 }
+.threads { stroke: var(--indigo); stroke-opacity: 0.14; stroke-width: 0.025 }
+.hem { stroke: var(--indigo); stroke-width: 0.12 }
+.stitches { stroke-width: 0.34; stroke-dasharray: 0.05 0.2; stroke-dashoffset: 0.025 }
+.shade { stroke: #3d4248; stroke-opacity: 0.14; stroke-width: 0.24 }
+.edge { stroke: #7d8590; stroke-width: 0.03 }

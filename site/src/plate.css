@@ -1,0 +1,22 @@
+.plate { position: relative; aspect-ratio: 1 }
+
+/* The plate itself: dark stoneware, with a gilt rim. */
+.plate::before {
+  content: "";
+  position: absolute;
+  inset: 0;
+  border-radius: 50%;
+  background:
+    linear-gradient(150deg, #ffffff1c, transparent 45%, #00000030),
+    radial-gradient(closest-side, #101f2b 73%, #0a151e 77%, #223a4d 78.5%, #182c3c 95%,
+      var(--gold) 95.3% 95.8%, #182c3c 96.1% 98.4%, var(--gold) 98.8%);
+  box-shadow: 0 14px 34px #0008;
+}
+
+svg {
+  position: relative;
+  display: block;
+  width: 100%;
+  border-radius: 12px;
+  filter: drop-shadow(0 5px 7px #0008);
+}
