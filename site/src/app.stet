@@ -1,4 +1,5 @@
 import widgets/tooltips
+import ./score { Score }
 import ./fold_bar { FoldBar }
 import ./linen
 import ./plate { Plate }
@@ -13,8 +14,13 @@ view Page() {
     </header>
     <div class="setting">
       <section aria-label="On your plate">
+        <h2>"On your plate"</h2>
         <Plate/>
         <FoldBar/>
+      </section>
+      <section aria-label="Opened out">
+        <h2>"Opened out"</h2>
+        <Score/>
       </section>
     </div>
     <linen.Patterns/>

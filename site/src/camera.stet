@@ -20,6 +20,11 @@ pub fn Camera.framing(pile: [Facet]) -> Camera {
   Camera { center: (low + high) / 2.0, width: max(extent + 2.0 * margin, narrowest + extent / 2.0) }
 }
 
+// The point of the table that's at these shares of the view, from its top left corner.
+pub fn Camera.point_at(self, across: F64, down: F64) -> Point {
+  @center + Point(across - 0.5, 0.5 - down) * @width
+}
+
 // SVG's y points down, so drawings are flipped and the box is given in negated y.
 pub fn Camera.view_box(self) -> Text {
   "{@center.x - @width / 2.0} {-@center.y - @width / 2.0} {@width} {@width}"

@@ -1,9 +1,20 @@
 // What the guest has made, and the ways to change it.
 import ./crease { Crease }
+import ./grid { Cell }
 import ./napkin { Napkin }
+import ./tuning { Tuning }
 
 pub var current = Napkin()
+pub var tuning = Tuning.major
+
+pub live holes = @current.holes()
 
 pub fn fold(next: Crease) { _ = @current.fold(next) }
 pub fn unfold() { @current.unfold() }
 pub fn open() { @current.open() }
+
+// Returns false if the spot can't be punched.
+pub fn punch(spot: Cell) -> Bool {
+  @current.punch(spot, @current.next_dye()) catch _ { return false }
+  true
+}

@@ -9,3 +9,4 @@
 .stitches { stroke-width: 0.34; stroke-dasharray: 0.05 0.2; stroke-dashoffset: 0.025 }
 .shade { stroke: #3d4248; stroke-opacity: 0.14; stroke-width: 0.24 }
 .edge { stroke: #7d8590; stroke-width: 0.03 }
+.eyelet { fill: none; stroke-width: 0.2 }

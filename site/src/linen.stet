@@ -2,6 +2,7 @@
 import ./facets { Facet }
 import ./geometry
 import ./grid { Cell }
+import ./napkin { Dye }
 import ./svg
 
 pub const hole_radius = 0.3
@@ -45,4 +46,18 @@ pub view Piece(number: Int, facet: Facet, holes: [Cell], children: view()) {
     </g>
     <path class="edge" d={@edge}/>
   </g>
+}
+
+// The stitching around a hole. Families that share the hole each get an arc of it.
+pub view Eyelet(dyes: [Dye]) {
+  for i, dye in dyes key i {
+    <circle
+      class="eyelet"
+      r={hole_radius}
+      stroke={dye.color}
+      pathLength={dyes.size}
+      stroke-dasharray="1 {dyes.size - 1}"
+      stroke-dashoffset={i}
+    />
+  }
 }

@@ -41,6 +41,11 @@ pub fn Napkin.holes(self) -> List<Cell> {
   grid.cloth().filter(cell => @has_hole(cell))
 }
 
+// The colors of the families that a hole belongs to.
+pub fn Napkin.dyes_at(self, cell: Cell) -> List<Dye> {
+  @families.filter(family => family.holes.has(cell)).map(family => family.dye)
+}
+
 // Returns false if the fold can't be made.
 pub fn Napkin.fold(edit self, next: Crease) -> Bool {
   claim @families == old @families

@@ -1,0 +1,31 @@
+// Steps and questions that the page's tests share. Cells are counted from 0, as in the code.
+import test_tabs { BrowserTab, css, wait }
+
+pub const folded = "The folded napkin"
+
+// Presses a button, and waits for the cloth to stop moving.
+pub fn press(tab: BrowserTab, button: Str) {
+  tab.click(button)
+  wait(2s)
+}
+
+pub fn aim(tab: BrowserTab, x: Int, y: Int) {
+  tab.point_at(css("#folded"), F64(x) + 0.5, -F64(y) - 0.5)
+}
+
+pub fn punch(tab: BrowserTab, x: Int, y: Int) {
+  aim(tab, x, y)
+  tab.pointer_down()
+  tab.pointer_up()
+}
+
+// The cells, such as "3 12", of the marks that match. They have to be all the children of one
+// group.
+pub fn cells(tab: BrowserTab, selector: Str) -> List<Text> {
+  List.filled_by(tab.count(css(selector)), i => {
+    place = tab.attribute(css("{selector}:nth-child({i + 1})"), "transform") else "nowhere"
+    place.replace("translate(", "").replace(")", "").replace(".5", "")
+  })
+}
+
+pub fn notes(tab: BrowserTab) -> List<Text> { cells(tab, "#score .note") }

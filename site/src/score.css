@@ -1,0 +1,12 @@
+svg { display: block; width: 100%; overflow: visible; user-select: none }
+
+text { fill: var(--muted-foreground); font-size: 0.42px; text-anchor: middle; dominant-baseline: central }
+text.strong { fill: var(--gold); font-weight: 700 }
+
+.crease { stroke: var(--indigo); stroke-width: 0.06; opacity: 0.65 }
+.crease.faint { stroke-width: 0.04; opacity: 0.28 }
+.hole { fill: #132a2a }
+
+@media (width < 34rem) {
+  text { font-size: 0.58px }
+}

@@ -1,0 +1,63 @@
+// The napkin as it would be if it were opened: a score, with time across and pitch upward.
+import ./crease { Crease }
+import ./facets
+import ./grid { Cell }
+import ./guest
+import ./linen
+import ./svg
+
+// The drawing's size in cells. It has room on the left for the harp.
+const left = -7.0
+const top = 17.0
+const width = 23.4
+const height = 18.0
+
+const beats_in_a_bar = 4
+
+pub view Score() {
+  <svg
+    id="score"
+    viewBox="{left} {-top} {width} {height}"
+    role="img"
+    aria-label="The opened napkin, with {guest.holes.size.with_noun("hole", "holes")}"
+  >
+    <Axes/>
+    <g class="opened" transform="scale(1 -1)">
+      <linen.Piece number={0} facet={facets.whole_cloth()} holes={guest.holes}>
+        <Creases/>
+      </linen.Piece>
+      <g>
+        for hole in guest.holes key (hole.x, hole.y) { <Note cell={hole}/> }
+      </g>
+    </g>
+  </svg>
+}
+
+view Axes() {
+  for i in 0..grid.side {
+    middle = F64(i) + 0.5
+    <text class="pitch" class.strong={guest.tuning.is_keynote(i)} x="-0.75" y={-middle}>
+      {guest.tuning.note_name(i)}
+    </text>
+    <text class.strong={i % beats_in_a_bar == 0} x={middle} y="0.6">{i + 1}</text>
+  }
+}
+
+fn crease_lines(creases: [Crease]) -> Text {
+  facets.stack(creases).map(facet => svg.outline(facet.outline)).join(" ")
+}
+
+// Cloth remembers: the creases that earlier punches were made through still show faintly.
+view Creases() {
+  live earlier = Set.of(guest.current.families.map(family => family.creases)).keys()
+
+  <path class="crease faint" d={@earlier.map(creases => crease_lines(creases)).join(" ")}/>
+  <path class="crease" d={crease_lines(guest.current.creases)}/>
+}
+
+view Note(cell: Cell) {
+  <g class="note" transform={svg.on_cell(cell)}>
+    <circle class="hole" r={linen.hole_radius}/>
+    <linen.Eyelet dyes={guest.current.dyes_at(cell)}/>
+  </g>
+}

@@ -1,0 +1,42 @@
+import test_tabs { BrowserTab, css, open_tab }
+import ./dining { notes, press, punch }
+import ./napkin { Dye }
+
+with test_tabs
+
+fn count_dyed(tab: BrowserTab, dye: Dye) -> Int {
+  tab.count(css("#score .eyelet[stroke='{dye.color}']"))
+}
+
+test "a punch through a napkin in quarters is mirrored in time and pitch" {
+  tab = open_tab("/")
+  expect notes(tab).is_empty()
+  press(tab, "Fold left over right")
+  press(tab, "Fold top over bottom")
+  punch(tab, 9, 2)
+  expect notes(tab) == ["6 2", "6 13", "9 2", "9 13"]
+  press(tab, "Open it")
+  expect tab.count(css("#folded .eyelet")) == 4
+}
+
+test "each punch has its own color, and a shared hole has both" {
+  tab = open_tab("/")
+  press(tab, "Fold left over right")
+  punch(tab, 12, 5)
+  press(tab, "Open it")
+  press(tab, "Fold the top left corner down")
+  punch(tab, 12, 5)
+  expect notes(tab) == ["3 5", "5 12", "12 5"]
+  expect count_dyed(tab, :cherry) == 2 and count_dyed(tab, :blueberry) == 2
+}
+
+test "nothing comes of punching the plate, a diagonal crease, or the same spot twice" {
+  tab = open_tab("/")
+  press(tab, "Fold the top left corner down")
+  punch(tab, 3, 10)
+  punch(tab, 6, 6)
+  expect notes(tab).is_empty()
+  punch(tab, 7, 6)
+  punch(tab, 7, 6)
+  expect notes(tab) == ["6 7", "7 6"] and count_dyed(tab, :blueberry) == 0
+}
