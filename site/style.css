@@ -41,6 +41,7 @@ main {
   max-width: clamp(64rem, 160dvh, 96rem);
   margin-inline: auto;
   padding: 1rem clamp(0.75rem, 3vw, 2.5rem) 3rem;
+  overflow-x: clip;
   background: none;
 }
 

@@ -20,6 +20,13 @@ pub fn Camera.framing(pile: [Facet]) -> Camera {
   Camera { center: (low + high) / 2.0, width: max(extent + 2.0 * margin, narrowest + extent / 2.0) }
 }
 
+// Goes a share of the way to the goal, or all of it once the rest would be too small to see.
+pub fn Camera.toward(self, goal: Camera, share: F64) -> Camera {
+  (pan, zoom) = (goal.center - @center, goal.width - @width)
+  if pan.length() + zoom.abs() < 0.02 { return goal }
+  Camera { center: @center + pan * share, width: @width + zoom * share }
+}
+
 // The point of the table that's at these shares of the view, from its top left corner.
 pub fn Camera.point_at(self, across: F64, down: F64) -> Point {
   @center + Point(across - 0.5, 0.5 - down) * @width

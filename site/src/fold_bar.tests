@@ -23,3 +23,13 @@ test "a strip one cell wide can't be halved again" {
   for _ in 0..4 { tab.click("Fold left over right") }
   expect tab.is_disabled("Fold left over right") and tab.is_enabled("Fold top over bottom")
 }
+
+test "with reduced motion, the napkin opens at once" {
+  tab = open_tab("/")
+  is_reduced = each(true, false)
+  tab.set_reduced_motion(is_reduced)
+  tab.click("Fold left over right")
+  wait(2s)
+  tab.click("Open it")
+  expect tab.count(css("#folded .piece")) == if is_reduced { 1 } else { 2 }
+}

@@ -17,6 +17,7 @@ svg {
   position: relative;
   display: block;
   width: 100%;
+  overflow: visible;
   border-radius: 12px;
   filter: drop-shadow(0 5px 7px #0008);
 }

@@ -1,14 +1,14 @@
 // The folded napkin, lying on the guest's plate.
-import ./camera { Camera }
 import ./facets { Facet }
 import ./geometry
 import ./guest
 import ./linen
+import ./motion
 import ./svg
 
 pub view Plate() {
-  live pile = facets.stack(guest.current.creases)
-  live camera = Camera.framing(@pile)
+  live pile = motion.shown.pile()
+  live camera = motion.lens
 
   <div class="plate">
     <svg
