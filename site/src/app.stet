@@ -1,11 +1,12 @@
 import widgets/tooltips
 import ./score { Score }
 import ./fold_bar { FoldBar }
+import ./hand
 import ./linen
 import ./plate { Plate }
 
 view Page() {
-  <main class="dark">
+  <main class="dark" on.keydown.escape={hand.let_go()}>
     <header>
       <hgroup>
         <h1>"Fold " <em>"&"</em> " Punch Napkins"</h1>

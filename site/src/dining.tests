@@ -1,8 +1,6 @@
 // Steps and questions that the page's tests share. Cells are counted from 0, as in the code.
 import test_tabs { BrowserTab, css, wait }
 
-pub const folded = "The folded napkin"
-
 // Presses a button, and waits for the cloth to stop moving.
 pub fn press(tab: BrowserTab, button: Str) {
   tab.click(button)

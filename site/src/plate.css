@@ -19,5 +19,10 @@ svg {
   width: 100%;
   overflow: visible;
   border-radius: 12px;
+  cursor: crosshair;
+  touch-action: none;
+  user-select: none;
   filter: drop-shadow(0 5px 7px #0008);
 }
+
+svg.held { z-index: 1; cursor: grabbing }

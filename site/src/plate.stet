@@ -2,25 +2,31 @@
 import ./facets { Facet }
 import ./geometry
 import ./guest
+import ./hand
 import ./linen
 import ./motion
 import ./svg
 
 pub view Plate() {
-  live pile = motion.shown.pile()
-  live camera = motion.lens
+  live pile = match hand.planned {
+    some(next) => facets.stack(guest.current.creases + [next])
+    none => motion.shown.pile()
+  }
 
   <div class="plate">
     <svg
       id="folded"
-      viewBox={@camera.view_box()}
+      class.held={hand.pull is not none}
+      viewBox={motion.lens.view_box()}
       role="img"
       aria-label="The folded napkin"
-      on.click={
-        _ = guest.punch(@camera.point_at(event.x / event.width, event.y / event.height).cell())
-      }
+      on.pointerdown={hand.touch(event)}
+      on.pointermove={hand.move(event)}
+      on.pointerup={hand.lift(event)}
+      on.pointercancel={hand.let_go()}
+      on.pointerleave={hand.leave()}
     >
-      <g transform="scale(1 -1)">
+      <g transform="scale(1 -1)" pointer-events="none">
         for i, facet in @pile key i { <Layer number={i + 1} facet={facet}/> }
       </g>
     </svg>

@@ -1,0 +1,97 @@
+// What the guest's hand is doing. A press that stays put is a punch, and one that moves is a fold.
+import ./geometry { Point }
+import ./grid { Cell }
+import ./guest
+import ./motion
+import ./pulling
+
+// A press may wander this many cells, and still punch.
+const slack = 0.6
+
+// `start` is in pixels, since the camera may still be moving.
+data Press { pointer: Int, start: Point }
+
+var press: Press? = none
+
+// The spot that the punch is over.
+pub var aim: Cell? = none
+
+// How far the cloth has been dragged, while it's held.
+pub var pull: Point? = none
+
+// The fold that letting go would make.
+pub live planned = if @pull is some(drag) {
+  pulling.crease_for(guest.current.creases, drag)
+} else {
+  none
+}
+
+fn spot_under(event: PointerEvent) -> Cell {
+  motion.lens.point_at(event.x / event.width, event.y / event.height).cell()
+}
+
+fn is_other_finger(event: PointerEvent) -> Bool {
+  @press is some(held) and held.pointer != event.id
+}
+
+pub fn touch(event: PointerEvent) {
+  if event.button != 0 or is_other_finger(event) { return }
+  @press = Press { pointer: event.id, start: Point(event.x, -event.y) }
+  @pull = none
+
+  // Cloth that's still in the air isn't where it seems to be, so this press only flattens it.
+  @aim = if motion.is_settled { spot_under(event) } else { none }
+  motion.settle()
+}
+
+pub fn move(event: PointerEvent) {
+  if is_other_finger(event) { return }
+  held = @press else {
+    @aim = spot_under(event)
+    return
+  }
+
+  drag = (Point(event.x, -event.y) - held.start) * (motion.lens.width / event.width)
+  if @pull is not none or drag.length() > slack {
+    @pull = drag
+    @aim = none
+  }
+}
+
+pub fn lift(event: PointerEvent) {
+  if @press is none or is_other_finger(event) { return }
+  finish()
+  if event.touch { @aim = none }
+}
+
+// Makes the fold that's being held, or else punches.
+fn finish() {
+  if @planned is some(next) {
+    guest.fold(next)
+    motion.settle()
+  } else if @pull is none and @aim is some(spot) {
+    _ = guest.punch(spot)
+  }
+
+  @press = none
+  @pull = none
+}
+
+// Drops the cloth and the punch, and changes nothing.
+pub fn let_go() {
+  @press = none
+  @pull = none
+  @aim = none
+}
+
+pub fn leave() {
+  if @press is none { @aim = none }
+}
+
+// A button that's released in another window is never reported.
+task let_go_on_blur {
+  loop {
+    await Window.wait_for(["blur"])
+    let_go()
+  }
+}

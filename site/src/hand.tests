@@ -1,0 +1,67 @@
+import test_tabs { BrowserTab, css, open_tab, wait }
+import ./dining { aim, notes, press, punch }
+
+with test_tabs
+
+fn pieces(tab: BrowserTab) -> Int { tab.count(css("#folded .piece")) }
+
+// Holds the left edge six cells to the right, which creases the napkin after its third beat.
+fn hold_a_fold(tab: BrowserTab) {
+  aim(tab, 0, 8)
+  tab.pointer_down()
+  aim(tab, 6, 8)
+  expect pieces(tab) == 2
+}
+
+test "dragging an edge folds the napkin, and doesn't punch it" {
+  tab = open_tab("/")
+  hold_a_fold(tab)
+  tab.pointer_up()
+  wait(2s)
+  punch(tab, 4, 1)
+  expect notes(tab) == ["1 1", "4 1"]
+}
+
+test "a fold is abandoned by Escape, or by dragging it back" {
+  tab = open_tab("/")
+  hold_a_fold(tab)
+  if each(true, false) { tab.press("escape") } else { aim(tab, 0, 8) }
+  tab.pointer_up()
+  expect pieces(tab) == 1 and notes(tab).is_empty() and tab.is_disabled("Open it")
+}
+
+test "a finger folds a corner, whatever a second finger does meanwhile" {
+  tab = open_tab("/")
+  tab.finger_down(css("#folded"), 0.5, -0.5)
+  tab.finger_down(css("#folded"), 12.5, -12.5, finger: 2)
+  tab.finger_move(css("#folded"), 6.5, -6.5)
+  tab.finger_up(finger: 2)
+  expect tab.is_disabled("Open it")
+  tab.finger_up()
+  wait(2s)
+  tab.finger_down(css("#folded"), 5.5, -4.5)
+  tab.finger_up()
+  expect notes(tab) == ["1 0", "5 4"]
+}
+
+test "a touch that's interrupted changes nothing" {
+  tab = open_tab("/")
+  tab.finger_down(css("#folded"), 0.5, -0.5)
+  if each(true, false) { tab.finger_move(css("#folded"), 6.5, -6.5) }
+  tab.cancel_touch()
+  expect pieces(tab) == 1 and notes(tab).is_empty()
+}
+
+test "a click on cloth that's still opening flattens it, and doesn't punch" {
+  tab = open_tab("/")
+  press(tab, "Fold left over right")
+  tab.click("Open it")
+  punch(tab, 10, 8)
+  expect pieces(tab) == 1 and notes(tab).is_empty()
+}
+
+test "a right click doesn't punch" {
+  tab = open_tab("/")
+  tab.right_click(css("#folded"))
+  expect notes(tab).is_empty()
+}
