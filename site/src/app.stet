@@ -1,9 +1,10 @@
 import widgets/tooltips
+import ./shading { Legend }
 import ./score { Score }
 import ./fold_bar { FoldBar }
 import ./hand
 import ./linen
-import ./plate { Plate }
+import ./plate { Advice, Plate }
 
 view Page() {
   <main class="dark" on.keydown.escape={hand.let_go()}>
@@ -15,12 +16,15 @@ view Page() {
     </header>
     <div class="setting">
       <section aria-label="On your plate">
-        <h2>"On your plate"</h2>
+        <header><h2>"On your plate"</h2><Legend/></header>
         <Plate/>
-        <FoldBar/>
+        <div class="stack"><Advice/><FoldBar/></div>
       </section>
       <section aria-label="Opened out">
-        <h2>"Opened out"</h2>
+        <header>
+          <h2>"Opened out"</h2>
+          <small class="muted">"Time runs across, and pitch runs upward"</small>
+        </header>
         <Score/>
       </section>
     </div>

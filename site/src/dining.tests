@@ -3,6 +3,7 @@ import test_tabs { BrowserTab, css, wait }
 
 // Presses a button, and waits for the cloth to stop moving.
 pub fn press(tab: BrowserTab, button: Str) {
+  tab.set_frame_rate(10)
   tab.click(button)
   wait(2s)
 }

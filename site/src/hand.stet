@@ -1,4 +1,5 @@
 // What the guest's hand is doing. A press that stays put is a punch, and one that moves is a fold.
+import ./folding
 import ./geometry { Point }
 import ./grid { Cell }
 import ./guest
@@ -24,6 +25,13 @@ pub live planned = if @pull is some(drag) {
   pulling.crease_for(guest.current.creases, drag)
 } else {
   none
+}
+
+// The napkin's creases, including the one that's being held.
+pub live creases = if @planned is some(next) {
+  guest.current.creases + [next]
+} else {
+  guest.current.creases
 }
 
 fn spot_under(event: PointerEvent) -> Cell {
@@ -60,8 +68,11 @@ pub fn move(event: PointerEvent) {
 
 pub fn lift(event: PointerEvent) {
   if @press is none or is_other_finger(event) { return }
+  is_refused = @aim is some(spot) and guest.current.refusal(spot) is not none
   finish()
-  if event.touch { @aim = none }
+
+  // After a refusal the aim stays, so that the page can say what was wrong with it.
+  if event.touch and not is_refused { @aim = none }
 }
 
 // Makes the fold that's being held, or else punches.
@@ -84,8 +95,21 @@ pub fn let_go() {
   @aim = none
 }
 
-pub fn leave() {
-  if @press is none { @aim = none }
+// Pointing at a cell of the opened napkin aims at the spot where that lies on the folded one.
+pub fn aim_at_cell(cell: Cell) {
+  if @pull is not none { return }
+  @aim = if cell.is_cloth() { folding.landing(guest.current.creases, cell) } else { none }
+}
+
+// A finger can't hover, so its first tap on the opened napkin only aims.
+pub fn click_cell(cell: Cell) {
+  aimed = @aim
+  aim_at_cell(cell)
+  if @aim is some(spot) and aimed == spot { _ = guest.punch(spot) }
+}
+
+pub fn leave(event: PointerEvent) {
+  if @press is none and not event.touch { @aim = none }
 }
 
 // A button that's released in another window is never reported.

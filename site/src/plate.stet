@@ -1,17 +1,16 @@
 // The folded napkin, lying on the guest's plate.
+import ./advice
 import ./facets { Facet }
 import ./geometry
 import ./guest
 import ./hand
 import ./linen
 import ./motion
+import ./shading
 import ./svg
 
 pub view Plate() {
-  live pile = match hand.planned {
-    some(next) => facets.stack(guest.current.creases + [next])
-    none => motion.shown.pile()
-  }
+  live pile = if hand.planned is none { motion.shown.pile() } else { facets.stack(hand.creases) }
 
   <div class="plate">
     <svg
@@ -24,13 +23,29 @@ pub view Plate() {
       on.pointermove={hand.move(event)}
       on.pointerup={hand.lift(event)}
       on.pointercancel={hand.let_go()}
-      on.pointerleave={hand.leave()}
+      on.pointerleave={hand.leave(event)}
     >
       <g transform="scale(1 -1)" pointer-events="none">
         for i, facet in @pile key i { <Layer number={i + 1} facet={facet}/> }
+        if motion.is_settled and hand.planned is none {
+          <shading.Shades/>
+          if hand.aim is some(spot) { <shading.Sight spot={spot}/> }
+        }
       </g>
     </svg>
   </div>
+}
+
+pub view Advice() {
+  <p id="advice" role="status">
+    if hand.pull is not none {
+      {advice.on_folding(guest.current, hand.planned)}
+    } else if hand.aim is some(spot) {
+      {advice.on_punching(guest.current, guest.tuning, spot)}
+    } else {
+      {advice.next_step(guest.current)}
+    }
+  </p>
 }
 
 view Layer(number: Int, facet: Facet) {

@@ -1,9 +1,12 @@
 // The napkin as it would be if it were opened: a score, with time across and pitch upward.
 import ./crease { Crease }
 import ./facets
+import ./geometry { Point }
 import ./grid { Cell }
 import ./guest
+import ./hand
 import ./linen
+import ./shading
 import ./svg
 
 // The drawing's size in cells. It has room on the left for the harp.
@@ -14,18 +17,27 @@ const height = 18.0
 
 const beats_in_a_bar = 4
 
+fn cell_under(event: PointerEvent) -> Cell {
+  scale = width / event.width
+  Point(left + event.x * scale, top - event.y * scale).cell()
+}
+
 pub view Score() {
   <svg
     id="score"
     viewBox="{left} {-top} {width} {height}"
     role="img"
     aria-label="The opened napkin, with {guest.holes.size.with_noun("hole", "holes")}"
+    on.pointermove={if not event.touch { hand.aim_at_cell(cell_under(event)) }}
+    on.pointerleave={hand.leave(event)}
+    on.click={hand.click_cell(cell_under(event))}
   >
     <Axes/>
     <g class="opened" transform="scale(1 -1)">
       <linen.Piece number={0} facet={facets.whole_cloth()} holes={guest.holes}>
         <Creases/>
       </linen.Piece>
+      if hand.aim is some(spot) { <shading.Copies spot={spot}/> }
       <g>
         for hole in guest.holes key (hole.x, hole.y) { <Note cell={hole}/> }
       </g>
@@ -52,7 +64,7 @@ view Creases() {
   live earlier = Set.of(guest.current.families.map(family => family.creases)).keys()
 
   <path class="crease faint" d={@earlier.map(creases => crease_lines(creases)).join(" ")}/>
-  <path class="crease" d={crease_lines(guest.current.creases)}/>
+  <path class="crease" d={crease_lines(hand.creases)}/>
 }
 
 view Note(cell: Cell) {

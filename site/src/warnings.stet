@@ -42,8 +42,20 @@ pub fn self_clashing_spots(napkin: Napkin, tuning: Tuning) -> List<Cell> {
   })
 }
 
-pub fn clashes(tuning: Tuning, notes: [Cell], others: [Cell]) -> List<Clash> {
+fn clashes(tuning: Tuning, notes: [Cell], others: [Cell]) -> List<Clash> {
   notes.flat_map(note => {
     others.filter(other => tuning.clashes(note, other)).map(other => Clash { note, other })
   })
+}
+
+// The notes that a punch would make, and their clashes with old notes and with one another.
+pub data Forecast { copies: List<Cell>, with_old: List<Clash>, with_own: List<Clash> }
+
+pub fn forecast(napkin: Napkin, tuning: Tuning, spot: Cell) -> Forecast {
+  copies = folding.layers(napkin.creases, spot).sorted_by(cell => (cell.x, cell.y))
+  Forecast {
+    copies,
+    with_old: clashes(tuning, copies, napkin.holes()),
+    with_own: clashes(tuning, copies, copies).filter(clash => clash.note.y < clash.other.y),
+  }
 }

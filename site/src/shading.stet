@@ -1,0 +1,87 @@
+// The marks that show what a punch would do, before it's made.
+import ./geometry
+import ./grid { Cell }
+import ./guest
+import ./linen
+import ./svg
+import ./warnings { Clash }
+
+// A warning would mean nothing on a spot that can't be punched.
+live sour_spots = warnings.clashing_spots(guest.current, guest.tuning).filter(is_punchable)
+
+live tart_spots = warnings.self_clashing_spots(guest.current, guest.tuning)
+  .filter(spot => is_punchable(spot) and not @sour_spots.has(spot))
+
+fn is_punchable(spot: Cell) -> Bool { guest.current.refusal(spot) is none }
+
+pub view Shades() {
+  <g>
+    for spot in @sour_spots key (spot.x, spot.y) { <Sour transform={svg.on_cell(spot)}/> }
+  </g>
+  <g>
+    for spot in @tart_spots key (spot.x, spot.y) { <Tart transform={svg.on_cell(spot)}/> }
+  </g>
+}
+
+// The two shades have different textures, so they can be told apart without their colors.
+view Sour(...g) {
+  <g class="sour" ...>
+    <rect x="-0.47" y="-0.47" width="0.94" height="0.94" rx="0.08"/>
+    <path d="M -0.42 -0.42 L 0.42 0.42 M -0.42 0.02 L -0.02 0.42 M 0.02 -0.42 L 0.42 -0.02"/>
+  </g>
+}
+
+view Tart(...g) {
+  <g class="tart" ...>
+    <rect x="-0.47" y="-0.47" width="0.94" height="0.94" rx="0.08"/>
+    <path d="M -0.25 -0.25 h 0 M 0.25 -0.25 h 0 M -0.25 0.25 h 0 M 0.25 0.25 h 0"/>
+  </g>
+}
+
+pub view Legend() {
+  <p class="legend muted">
+    "Clashes with"
+    <span>
+      <svg viewBox="-0.5 -0.5 1 1" aria-hidden="true"><Sour transform="scale(1 -1)"/></svg>"a note"
+    </span>
+    <span><svg viewBox="-0.5 -0.5 1 1" aria-hidden="true"><Tart/></svg>"its own copy"</span>
+  </p>
+}
+
+// The punch, hovering over the folded napkin.
+pub view Sight(spot: Cell) {
+  <g class="sight" transform={svg.on_cell(spot)}>
+    match guest.current.refusal(spot) {
+      none => {
+        <circle r={linen.hole_radius} fill={guest.current.next_dye().color}/>
+        <path d="M 0.3 0 H 0.6 M -0.3 0 H -0.6 M 0 0.3 V 0.6 M 0 -0.3 V -0.6"/>
+      }
+      some(:no_cloth) => <circle r="0.12" fill="#b1c3b9"/>
+      else => {
+        <circle r="0.22" fill="#e6e6e6"/>
+        <path d="M -0.15 -0.15 L 0.15 0.15"/>
+      }
+    }
+  </g>
+}
+
+// Where the punch's copies would be on the opened napkin, with a line for each clash.
+pub view Copies(spot: Cell) {
+  live forecast = warnings.forecast(guest.current, guest.tuning, spot)
+  live color = guest.current.next_dye().color
+
+  if not is_punchable(spot) { return }
+  for i, clash in @forecast.with_old key i { <path class="link old" d={link(clash)}/> }
+  for i, clash in @forecast.with_own key i { <path class="link own" d={link(clash)}/> }
+  <g fill={@color} stroke={@color}>
+    for cell in @forecast.copies key (cell.x, cell.y) {
+      <circle class="copy" transform={svg.on_cell(cell)} r={linen.hole_radius}/>
+    }
+  </g>
+}
+
+// It bows to the side, so that it doesn't run through the notes in between.
+fn link(clash: Clash) -> Text {
+  (from, to) = (geometry.middle(clash.note), geometry.middle(clash.other))
+  "M {from.x} {from.y} C {from.x + 1.0} {from.y} {to.x + 1.0} {to.y} {to.x} {to.y}"
+}

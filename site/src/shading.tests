@@ -1,0 +1,72 @@
+import test_tabs { BrowserTab, css, open_tab }
+import ./dining { aim, cells, notes, press, punch }
+
+with test_tabs
+
+fn advice(tab: BrowserTab) -> Text { tab.texts(css("#advice")).join("") }
+
+// It has a G3 on the first beat, and is folded in quarters.
+fn buried_note() -> BrowserTab {
+  tab = open_tab("/")
+  punch(tab, 0, 0)
+  press(tab, "Fold left over right")
+  press(tab, "Fold top over bottom")
+  tab
+}
+
+test "spots are shaded for clashes in any layer" {
+  tab = buried_note()
+  expect cells(tab, "#folded .sour") == ["15 0", "15 1", "15 2", "15 6", "15 7"]
+
+  // Rows 0, 1 and 7 clash with their own mirror images, in each of the other 7 columns.
+  expect tab.count(css("#folded .tart")) == 21
+}
+
+test "aiming shows every copy, and names the one that clashes" {
+  tab = buried_note()
+  aim(tab, 15, 2)
+  expect cells(tab, "#score .copy") == ["0 2", "0 13", "15 2", "15 13"]
+  expect advice(tab) == "4 layers here. F♯5 would clash with G3 on beat 1."
+  expect tab.attribute(css("#score .link"), "d") == "M 0.5 13.5 C 1.5 13.5 1.5 0.5 0.5 0.5"
+  aim(tab, 12, 7)
+  expect advice(tab) == "4 layers here. G4 would clash with A4 on beat 4, and so would 1 more pair."
+  aim(tab, 15, 4)
+  expect advice(tab) == "4 layers here, and nothing clashes."
+  expect tab.count(css("#score .link")) == 0
+}
+
+test "the page says why a spot can't be punched" {
+  tab = open_tab("/")
+  press(tab, "Fold the top left corner down")
+  punch(tab, 9, 2)
+  expect advice(tab) == "Every layer here has a hole already."
+  aim(tab, 6, 6)
+  expect advice(tab).starts_with("A diagonal crease") and cells(tab, "#score .copy").is_empty()
+}
+
+test "a click on the opened napkin punches through the folded one" {
+  tab = open_tab("/")
+  press(tab, "Fold left over right")
+  tab.point_at(css("#score"), 2.5, -11.5)
+  expect tab.attribute(css("#folded .sight"), "transform") == "translate(13.5 11.5)"
+  tab.pointer_down()
+  tab.pointer_up()
+  expect notes(tab) == ["2 11", "13 11"]
+}
+
+test "a finger's first tap on the opened napkin aims, and its second punches" {
+  tab = open_tab("/")
+  for holes in [0, 1] {
+    tab.finger_down(css("#score"), 2.5, -11.5)
+    tab.finger_up()
+    expect notes(tab).size == holes
+  }
+}
+
+test "a finger is told why its punch was refused" {
+  tab = open_tab("/")
+  press(tab, "Fold the top left corner down")
+  tab.finger_down(css("#folded"), 6.7, -6.3)
+  tab.finger_up()
+  expect advice(tab).starts_with("A diagonal crease")
+}
