@@ -1,10 +1,14 @@
 import widgets/tooltips
-import ./shading { Legend }
-import ./score { Score }
 import ./fold_bar { FoldBar }
 import ./hand
 import ./linen
 import ./plate { Advice, Plate }
+import ./play_bar { PlayBar }
+import ./score { Score }
+import ./shading { Legend }
+import ./speaker { Speaker, WebAudio }
+
+with Speaker = WebAudio {}
 
 view Page() {
   <main class="dark" on.keydown.escape={hand.let_go()}>
@@ -26,6 +30,7 @@ view Page() {
           <small class="muted">"Time runs across, and pitch runs upward"</small>
         </header>
         <Score/>
+        <div class="stack"><PlayBar/></div>
       </section>
     </div>
     <linen.Patterns/>

@@ -4,6 +4,7 @@ import ./geometry { Point }
 import ./grid { Cell }
 import ./guest
 import ./motion
+import ./player
 import ./pulling
 
 // A press may wander this many cells, and still punch.
@@ -81,11 +82,15 @@ fn finish() {
     guest.fold(next)
     motion.settle()
   } else if @pull is none and @aim is some(spot) {
-    _ = guest.punch(spot)
+    strike(spot)
   }
 
   @press = none
   @pull = none
+}
+
+fn strike(spot: Cell) {
+  if guest.punch(spot) { player.hear_punch() }
 }
 
 // Drops the cloth and the punch, and changes nothing.
@@ -105,7 +110,7 @@ pub fn aim_at_cell(cell: Cell) {
 pub fn click_cell(cell: Cell) {
   aimed = @aim
   aim_at_cell(cell)
-  if @aim is some(spot) and aimed == spot { _ = guest.punch(spot) }
+  if @aim is some(spot) and aimed == spot { strike(spot) }
 }
 
 pub fn leave(event: PointerEvent) {

@@ -6,6 +6,7 @@ import ./grid { Cell }
 import ./guest
 import ./hand
 import ./linen
+import ./player
 import ./shading
 import ./svg
 
@@ -22,19 +23,31 @@ fn cell_under(event: PointerEvent) -> Cell {
   Point(left + event.x * scale, top - event.y * scale).cell()
 }
 
+// Pointing here is only a shortcut, since everything can also be done on the plate.
 pub view Score() {
+  <div
+    role="presentation"
+    on.pointermove={if not event.touch { hand.aim_at_cell(cell_under(event)) }}
+    on.pointerleave={hand.leave(event)}
+    on.click={hand.click_cell(cell_under(event))}
+  >
+    <Drawing/>
+  </div>
+}
+
+view Drawing() {
   <svg
     id="score"
     viewBox="{left} {-top} {width} {height}"
     role="img"
     aria-label="The opened napkin, with {guest.holes.size.with_noun("hole", "holes")}"
-    on.pointermove={if not event.touch { hand.aim_at_cell(cell_under(event)) }}
-    on.pointerleave={hand.leave(event)}
-    on.click={hand.click_cell(cell_under(event))}
   >
     <Axes/>
     <g class="opened" transform="scale(1 -1)">
       <linen.Piece number={0} facet={facets.whole_cloth()} holes={guest.holes}>
+        if player.beat is some(beat) {
+          <rect class="playhead" x={beat} width="1" height={grid.side}/>
+        }
         <Creases/>
       </linen.Piece>
       if hand.aim is some(spot) { <shading.Copies spot={spot}/> }

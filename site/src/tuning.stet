@@ -3,6 +3,11 @@ import ./grid { Cell }
 
 const note_names = ["C", "C♯", "D", "E♭", "E", "F", "F♯", "G", "A♭", "A", "B♭", "B"]
 
+// A tempo counts beats a minute, and each column of the napkin is a beat.
+pub const slowest = 100
+pub const fastest = 420
+pub type Tempo = Int where slowest <= it <= fastest
+
 // `lowest` is the bottom string's pitch. Pitches count semitones as MIDI does, so middle C is 60.
 pub table Tuning | label: Str            | lowest: Int {
   major          | "Sweet (major)"       | 55

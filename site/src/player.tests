@@ -1,0 +1,53 @@
+import test_tabs { BrowserTab, css, open_tab, wait }
+import ./dining { press, punch }
+
+type SilentSpeaker {}
+
+SilentSpeaker is Speaker {
+  fn wake(self) {}
+  fn strum(self, _pitches: List<Int>, _delay: Duration) {}
+  fn knock(self) {}
+}
+
+// It has B3 and F♯5 on beats 3 and 14. At the first tempo a beat is 250 ms, and a loop 4 seconds.
+fn two_chords() -> BrowserTab {
+  tab = open_tab("/")
+  press(tab, "Fold left over right")
+  press(tab, "Fold top over bottom")
+  punch(tab, 13, 2)
+  tab
+}
+
+test "the first punch starts a loop that plays every copy on its beat"
+    with test_tabs, Speaker = SilentSpeaker {} {
+  tab = two_chords()
+  expect Speaker.knock.calls.size == 1 and Speaker.wake.calls.size == 1
+
+  // These waits end in the middle of beats 2, 3, 13 and 14, and then of 2 and 3 again.
+  for (time, chords) in [(620ms, 0), (250ms, 1), (2500ms, 1), (250ms, 2), (1s, 2), (250ms, 3)] {
+    wait(time)
+    expect Speaker.strum.calls.size == chords
+  }
+
+  expect Speaker.strum.calls.all(call => call.args.pitches == [59, 78])
+  expect tab.attribute(css(".playhead"), "x") == "2"
+}
+
+test "a pause lasts through later punches, until Play" with test_tabs, Speaker = SilentSpeaker {} {
+  tab = two_chords()
+  tab.click("Pause")
+  punch(tab, 15, 4)
+  wait(5s)
+  expect Speaker.strum.calls.is_empty() and tab.count(css(".playhead")) == 0
+  tab.click("Play")
+  wait(4100ms)
+  expect Speaker.strum.calls.size == 4
+}
+
+test "the tuning and the tempo change what's played" with test_tabs, Speaker = SilentSpeaker {} {
+  tab = two_chords()
+  tab.type("Tuning", "Bitter (minor)")
+  tab.type("Tempo", "120")
+  wait(6s)
+  expect Speaker.strum.calls.size == 1 and Speaker.strum.calls[0].args.pitches == [60, 79]
+}
