@@ -1,6 +1,7 @@
 // Plays the opened napkin from left to right, over and over.
 import ./grid
 import ./guest
+import ./napkin { Dye }
 import ./speaker { Speaker }
 
 // Each beat is sent to the speaker this early, so that a busy page doesn't make it late.
@@ -17,6 +18,11 @@ var wish = Wish.undecided
 // The column that's sounding.
 pub var beat: Int? = none
 
+// The latest pluck of each row's string. One that's made by hand has no dye.
+pub data Pluck { number: Int, dye: Dye? }
+
+pub var plucks = Map<Int, Pluck>()
+
 pub live is_playing = @wish == :music and not guest.holes.is_empty()
 
 pub fn play() {
@@ -32,7 +38,37 @@ pub fn hear_punch() {
   Speaker.knock()
 }
 
+pub fn pluck_by_hand(row: Int) {
+  Speaker.wake()
+  show_pluck(row, none)
+  sound_soon(guest.tuning.pitch(row))
+}
+
+// The speaker may need a moment to wake.
+action sound_soon(pitch: Int) {
+  overlap if running
+
+  await sleep(40ms)
+  Speaker.strum([pitch], 0s)
+}
+
+fn show_pluck(row: Int, dye: Dye?) {
+  @plucks[row] = Pluck { number: (@plucks.get(row)?.number else 0) + 1, dye }
+}
+
 fn time_until(due: MonotonicTime) -> Duration { max(due - Clock.monotonic(), 0s) }
+
+fn play_beat(column: Int, due: MonotonicTime) {
+  await sleep(time_until(due - lead))
+  notes = guest.holes.filter(hole => hole.x == column)
+  if not notes.is_empty() {
+    Speaker.strum(notes.map(note => guest.tuning.pitch(note.y)), time_until(due))
+  }
+
+  await sleep(time_until(due))
+  @beat = column
+  for note in notes { show_pluck(note.y, guest.current.dyes_at(note).last()) }
+}
 
 task perform {
   restart on @is_playing
@@ -42,11 +78,7 @@ task perform {
   var due = Clock.monotonic() + breath
   loop {
     for column in 0..grid.side {
-      await sleep(time_until(due - lead))
-      pitches = guest.holes.filter(hole => hole.x == column).map(hole => guest.tuning.pitch(hole.y))
-      if not pitches.is_empty() { Speaker.strum(pitches, time_until(due)) }
-      await sleep(time_until(due))
-      @beat = column
+      await play_beat(column, due)
 
       // After a stall it carries on from now, and doesn't rush to catch up.
       due = max(due + guest.beat_length, Clock.monotonic() + lead)

@@ -51,3 +51,21 @@ test "the tuning and the tempo change what's played" with test_tabs, Speaker = S
   wait(6s)
   expect Speaker.strum.calls.size == 1 and Speaker.strum.calls[0].args.pitches == [60, 79]
 }
+
+test "the strings that are played quiver in their family's color"
+    with test_tabs, Speaker = SilentSpeaker {} {
+  tab = two_chords()
+  wait(900ms)
+  expect tab.count(css(".blur")) == 2 and tab.count(css("#score .ripple")) == 2
+  expect tab.attribute(css("#blur-2"), "fill") == Dye.cherry.color
+  expect tab.attribute(css("#blur-13"), "fill") == Dye.cherry.color
+}
+
+test "a string can be plucked by hand" with test_tabs, Speaker = SilentSpeaker {} {
+  tab = open_tab("/")
+  tab.point_at(css("#score"), -3.0, -7.5)
+  tab.pointer_down()
+  tab.pointer_up()
+  wait(100ms)
+  expect Speaker.strum.calls[0].args.pitches == [67] and tab.is_disabled("Play")
+}

@@ -5,6 +5,7 @@ import ./geometry { Point }
 import ./grid { Cell }
 import ./guest
 import ./hand
+import ./harp { Harp }
 import ./linen
 import ./player
 import ./shading
@@ -23,13 +24,18 @@ fn cell_under(event: PointerEvent) -> Cell {
   Point(left + event.x * scale, top - event.y * scale).cell()
 }
 
-// Pointing here is only a shortcut, since everything can also be done on the plate.
+fn click(cell: Cell) {
+  is_on_harp = cell.x < -1 and 0 <= cell.y < grid.side
+  if is_on_harp { player.pluck_by_hand(cell.y) } else { hand.click_cell(cell) }
+}
+
+// Pointing here is only a shortcut, since every punch can also be made on the plate.
 pub view Score() {
   <div
     role="presentation"
     on.pointermove={if not event.touch { hand.aim_at_cell(cell_under(event)) }}
     on.pointerleave={hand.leave(event)}
-    on.click={hand.click_cell(cell_under(event))}
+    on.click={click(cell_under(event))}
   >
     <Drawing/>
   </div>
@@ -43,7 +49,8 @@ view Drawing() {
     aria-label="The opened napkin, with {guest.holes.size.with_noun("hole", "holes")}"
   >
     <Axes/>
-    <g class="opened" transform="scale(1 -1)">
+    <g transform="scale(1 -1)">
+      <Harp/>
       <linen.Piece number={0} facet={facets.whole_cloth()} holes={guest.holes}>
         if player.beat is some(beat) {
           <rect class="playhead" x={beat} width="1" height={grid.side}/>
@@ -83,6 +90,6 @@ view Creases() {
 view Note(cell: Cell) {
   <g class="note" transform={svg.on_cell(cell)}>
     <circle class="hole" r={linen.hole_radius}/>
-    <linen.Eyelet dyes={guest.current.dyes_at(cell)}/>
+    <linen.Eyelet dyes={guest.current.dyes_at(cell)} is_sounding={player.beat == cell.x}/>
   </g>
 }
