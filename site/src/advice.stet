@@ -31,7 +31,10 @@ pub fn on_punching(napkin: Napkin, tuning: Tuning, spot: Cell) -> Text {
   match napkin.refusal(spot) {
     some(:no_cloth) => next_step(napkin)
     some(:on_crease) => "A diagonal crease cuts through this spot. The punch needs whole cells."
-    some(:already_punched) => "Every layer here has a hole already."
+    some(:already_punched) => {
+      holes = folding.layers(napkin.creases, spot).size.with_noun("hole", "holes")
+      "Punched right through. This spot opens into {holes}."
+    }
     none => describe(warnings.forecast(napkin, tuning, spot), tuning)
   }
 }

@@ -28,4 +28,4 @@ svg {
 svg.held { z-index: 1; cursor: grabbing }
 
 /* It always has room for two lines, so the buttons under it don't jump. */
-#advice { display: grid; place-items: center; min-height: 2lh; font: 1.1rem / 1.2 var(--font-heading); text-align: center }
+#advice { display: grid; place-items: center; min-height: 2lh; font: 1.1rem / 1.2 var(--font-heading); text-align: center; text-wrap: balance }

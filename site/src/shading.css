@@ -1,8 +1,8 @@
 path { stroke-linecap: round }
 
-.sour rect { fill: #c2302c; opacity: 0.2 }
+.sour rect { fill: #ff8f80; opacity: 0.36 }
 .sour path { stroke: #a82622; stroke-width: 0.045; opacity: 0.6 }
-.tart rect { fill: #e5a50a; opacity: 0.2 }
+.tart rect { fill: #ffdf7e; opacity: 0.42 }
 .tart path { stroke: #a36f00; stroke-width: 0.08; opacity: 0.7 }
 
 .legend, .legend span { display: flex; align-items: center; gap: 0.3rem; font-size: 0.8rem }

@@ -57,7 +57,8 @@ pub view Sight(spot: Cell) {
         <path d="M 0.3 0 H 0.6 M -0.3 0 H -0.6 M 0 0.3 V 0.6 M 0 -0.3 V -0.6"/>
       }
       some(:no_cloth) => <circle r="0.12" fill="#b1c3b9"/>
-      else => {
+      some(:already_punched) => <circle r="0.48" fill="none"/>
+      some(:on_crease) => {
         <circle r="0.22" fill="#e6e6e6"/>
         <path d="M -0.15 -0.15 L 0.15 0.15"/>
       }

@@ -39,7 +39,7 @@ test "the page says why a spot can't be punched" {
   tab = open_tab("/")
   press(tab, "Fold the top left corner down")
   punch(tab, 9, 2)
-  expect advice(tab) == "Every layer here has a hole already."
+  expect advice(tab) == "Punched right through. This spot opens into 2 holes."
   aim(tab, 6, 6)
   expect advice(tab).starts_with("A diagonal crease") and cells(tab, "#score .copy").is_empty()
 }
