@@ -16,7 +16,9 @@
   --muted: #1d3b3a;
   --accent: #284a48;
   --border: #3a5a56;
-  --input: #6b8983;
+  --input: #7d9a94;
+  --sidebar: #183332;
+  --primary-text: #e6c47e;
   --primary: var(--gold);
   --primary-foreground: #221804;
   --font-heading: "Iowan Old Style", "Palatino Linotype", Palatino, Georgia, "Liberation Serif", serif;

@@ -1,4 +1,5 @@
 import widgets/tooltips
+import ./families { Families }
 import ./fold_bar { FoldBar }
 import ./hand
 import ./linen
@@ -7,6 +8,7 @@ import ./play_bar { PlayBar }
 import ./score { Score }
 import ./shading { Legend }
 import ./speaker { Speaker, WebAudio }
+import ./top_bar { TopBar }
 
 with Speaker = WebAudio {}
 
@@ -17,6 +19,7 @@ view Page() {
         <h1>"Fold " <em>"&"</em> " Punch Napkins"</h1>
         <p>"Every crease is a mirror, and every hole is a note."</p>
       </hgroup>
+      <TopBar/>
     </header>
     <div class="setting">
       <section aria-label="On your plate">
@@ -30,7 +33,7 @@ view Page() {
           <small class="muted">"Time runs across, and pitch runs upward"</small>
         </header>
         <Score/>
-        <div class="stack"><PlayBar/></div>
+        <div class="stack"><PlayBar/><Families/></div>
       </section>
     </div>
     <linen.Patterns/>

@@ -1,10 +1,10 @@
 // A small harp, laid on its side so that each string is level with its row of the napkin.
+import math { tau }
 import ./geometry { Point }
 import ./grid
 import ./guest
 import ./player
 import ./svg
-import math { tau }
 
 const soundboard_x = -1.75
 
@@ -33,10 +33,16 @@ pub view Harp() {
   <path class="inlay" d="M -6.3 -0.35 Q -4 -0.85 -1.9 -0.35"/>
   <path class="wood" d={@frame}/>
   <path class="grain" d={@frame}/>
-  <path fill="url(#wood)" d="M -1.95 16.5 Q -1.65 16.9 -1.35 16.5 L -1.3 -0.3 Q -1.95 -1.2 -2.65 -0.3 Z"/>
+  <path
+    fill="url(#wood)"
+    d="M -1.95 16.5 Q -1.65 16.9 -1.35 16.5 L -1.3 -0.3 Q -1.95 -1.2 -2.65 -0.3 Z"
+  />
   <g transform="translate(-6.35 -0.35)">
     <circle r="0.6" fill="#a9672e"/>
-    <path class="inlay" d="M 0 0 a 0.1 0.1 0 0 1 0.2 0 a 0.24 0.24 0 0 1 -0.48 0 a 0.36 0.36 0 0 1 0.72 0"/>
+    <path
+      class="inlay"
+      d="M 0 0 a 0.1 0.1 0 0 1 0.2 0 a 0.24 0.24 0 0 1 -0.48 0 a 0.36 0.36 0 0 1 0.72 0"
+    />
   </g>
   for row in 0..grid.side { <HarpString row={row}/> }
 }
@@ -45,7 +51,11 @@ view HarpString(row: Int) {
   live y = F64(row) + 0.5
   live length = soundboard_x - neck_x(@y)
 
-  <g class="string" class.keynote={guest.tuning.is_keynote(row)} transform="translate({neck_x(@y)} {@y})">
+  <g
+    class="string"
+    class.keynote={guest.tuning.is_keynote(row)}
+    transform="translate({neck_x(@y)} {@y})"
+  >
     <line x2={@length}/>
     // Each pluck has a new key, which starts its animation again.
     if player.plucks.get(row) is some(pluck) {

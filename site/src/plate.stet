@@ -54,7 +54,9 @@ view Layer(number: Int, facet: Facet) {
 
   <linen.Piece number={number} facet={facet} holes={@holes}>
     for hole in @holes key (hole.x, hole.y) {
-      <g transform={svg.on_cell(hole)}><linen.Eyelet dyes={guest.current.dyes_at(hole)} is_sounding={player.beat == hole.x}/></g>
+      <g transform={svg.on_cell(hole)}>
+        <linen.Eyelet dyes={guest.current.dyes_at(hole)} is_sounding={player.beat == hole.x}/>
+      </g>
     }
   </linen.Piece>
 }

@@ -6,6 +6,8 @@ text.strong { fill: var(--gold); font-weight: 700 }
 .crease { stroke: var(--indigo); stroke-width: 0.06; opacity: 0.65 }
 .crease.faint { stroke-width: 0.04; opacity: 0.28 }
 .playhead { fill: #f5bd3d; opacity: 0.35 }
+.note { transition: filter 150ms }
+.note.faded { filter: contrast(0.15) brightness(1.65) }
 .hole { fill: #132a2a }
 
 @media (width < 34rem) {

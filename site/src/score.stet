@@ -1,6 +1,7 @@
 // The napkin as it would be if it were opened: a score, with time across and pitch upward.
 import ./crease { Crease }
 import ./facets
+import ./families
 import ./geometry { Point }
 import ./grid { Cell }
 import ./guest
@@ -88,7 +89,7 @@ view Creases() {
 }
 
 view Note(cell: Cell) {
-  <g class="note" transform={svg.on_cell(cell)}>
+  <g class="note" class.faded={families.is_faded(cell)} transform={svg.on_cell(cell)}>
     <circle class="hole" r={linen.hole_radius}/>
     <linen.Eyelet dyes={guest.current.dyes_at(cell)} is_sounding={player.beat == cell.x}/>
   </g>

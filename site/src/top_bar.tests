@@ -1,0 +1,51 @@
+import test_tabs { BrowserTab, css, open_tab }
+import ./dining { notes, press, punch }
+
+with test_tabs
+
+// The second punch goes through the first one's hole, and through one more layer.
+fn overlapping_punches() -> BrowserTab {
+  tab = open_tab("/")
+  punch(tab, 5, 4)
+  press(tab, "Fold left over right")
+  punch(tab, 10, 4)
+  expect tab.texts(css(".family")) == ["Cherry ×1", "Blueberry ×2"]
+  tab
+}
+
+test "undoing a punch keeps the earlier hole that it went through" {
+  tab = overlapping_punches()
+  tab.click("Undo punch")
+  expect notes(tab) == ["5 4"]
+  tab.click("Undo fold")
+  tab.click("Undo punch")
+  expect notes(tab).is_empty() and tab.is_disabled("Undo") and tab.is_disabled("Play")
+  for _ in 0..3 { tab.click("Redo") }
+  expect notes(tab) == ["5 4", "10 4"] and tab.is_disabled("Redo")
+}
+
+test "mending the earlier punch leaves all of the later one, even on a double click" {
+  tab = overlapping_punches()
+  tab.hover("Mend punch 1, Cherry")
+  expect tab.attribute(css(".note.faded"), "transform") == "translate(10.5 4.5)"
+  tab.double_click("Mend punch 1, Cherry")
+  expect notes(tab) == ["5 4", "10 4"] and tab.texts(css(".family")) == ["Blueberry ×2"]
+  tab.click("Undo mend")
+  expect tab.count(css(".family")) == 2 and tab.count(css(".note.faded")) == 0
+}
+
+test "a fresh napkin can be undone" {
+  tab = overlapping_punches()
+  tab.click("Fresh napkin")
+  expect notes(tab).is_empty() and tab.is_disabled("Open it")
+  tab.click("Undo napkin")
+  expect notes(tab) == ["5 4", "10 4"] and tab.is_enabled("Open it")
+}
+
+test "sliding the tempo is one step" {
+  tab = open_tab("/")
+  tab.type("Tempo", "250")
+  tab.type("Tempo", "300")
+  tab.click("Undo tempo")
+  expect tab.value("Tempo") == "240" and tab.is_disabled("Undo")
+}
