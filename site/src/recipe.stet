@@ -1,0 +1,109 @@
+// A tune as a short text, for links and for saving. It lists the moves that make the napkin, and
+// they're made again when it's read, so no text can give a napkin that breaks the rules.
+//
+// In "major_240_e8_p9.2.0_u", the tuning and the tempo come first. Then there's a fold with its
+// heading and offset, a punch with its spot and dye, and an unfold.
+import ./crease { Crease, Heading }
+import ./folding
+import ./grid { Cell }
+import ./journal { Tune }
+import ./napkin { Dye, Napkin }
+import ./tuning { Tempo, Tuning }
+
+// Each punch makes at least one new hole, and needs at most one complete refolding.
+const max_moves = (grid.side * grid.side + 1) * (2 * folding.max_folds + 1)
+
+// No series of folds takes the cloth anywhere near this far, and it keeps sums from overflowing.
+const farthest = 10_000
+
+pub type Move = fold(Crease) | unfold | punch(spot: Cell, dye: Dye)
+
+table abbreviation(heading: Heading) -> Str {
+  :east       => "e"
+  :north_east => "ne"
+  :north      => "n"
+  :north_west => "nw"
+  :west       => "w"
+  :south_west => "sw"
+  :south      => "s"
+  :south_east => "se"
+}
+
+// The moves that make this napkin from a fresh one.
+pub fn moves(goal: Napkin) -> List<Move> {
+  var steps = List<Move>(), creases = List<Crease>()
+  for family in goal.families {
+    steps += refolding(creases, family.creases)
+    steps.push(:punch(family.spot, family.dye))
+    creases = family.creases
+  }
+
+  steps + refolding(creases, goal.creases)
+}
+
+fn refolding(from: [Crease], to: [Crease]) -> List<Move> {
+  var shared = from.size
+  while not to.starts_with(from[..shared]) { shared -= 1 }
+  List.filled(from.size - shared, Move.unfold) + to[shared..].map(next => Move.fold(next))
+}
+
+// Returns false if the napkin refuses the move.
+pub fn Move.make(self, edit cloth: Napkin) -> Bool {
+  match self {
+    :fold(next) => return cloth.fold(next)
+    :unfold => cloth.unfold()
+    :punch(spot, dye) => cloth.punch(spot, dye) catch _ { return false }
+  }
+
+  true
+}
+
+pub fn write(tune: Tune) -> Text {
+  words = moves(tune.napkin).map(move => "_{write_move(move)}")
+  "{tune.tuning.name}_{tune.tempo}{words.join("")}"
+}
+
+fn write_move(move: Move) -> Text {
+  match move {
+    :fold(next) => "{abbreviation(next.heading)}{next.offset}"
+    :unfold => "u"
+    :punch(spot, dye) => "p{spot.x}.{spot.y}.{Int(dye)}"
+  }
+}
+
+pub fn parse(text: Str) -> Tune? {
+  words = text.split('_').list()
+  if not (2 <= words.size <= max_moves + 2) { return none }
+  var tune = Tune {
+    tuning: try Tuning.from_name(words[0]),
+    tempo: try Tempo.of(try words[1].to_int()),
+  }
+
+  for word in words[2..] {
+    move = try parse_move(word)
+    if not move.make(edit tune.napkin) { return none }
+  }
+
+  tune
+}
+
+fn parse_move(word: Str) -> Move? {
+  if word == "u" { return :unfold }
+  if word.strip_prefix("p") is some(numbers) {
+    [x, y, dye] = numbers.split('.').list() else return none
+    spot = Cell(try parse_number(x), try parse_number(y))
+    return :punch(spot, try Dye.all.get(try parse_number(dye)))
+  }
+
+  for heading in Heading.all {
+    digits = word.strip_prefix(abbreviation(heading)) else continue
+    if parse_number(digits) is some(offset) { return :fold(Crease(heading, offset)) }
+  }
+
+  none
+}
+
+fn parse_number(text: Str) -> Int? {
+  number = try text.to_int()
+  if -farthest <= number <= farthest { number } else { none }
+}
