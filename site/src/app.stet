@@ -1,4 +1,3 @@
-import widgets/tooltips
 import ./families { Families }
 import ./fold_bar { FoldBar }
 import ./hand
@@ -9,6 +8,8 @@ import ./score { Score }
 import ./shading { Legend }
 import ./speaker { Speaker, WebAudio }
 import ./top_bar { TopBar }
+import widgets/toasts
+import widgets/tooltips
 
 with Speaker = WebAudio {}
 
@@ -38,5 +39,6 @@ view Page() {
     </div>
     <linen.Patterns/>
     <tooltips.Tooltips/>
+    <toasts.ToastList/>
   </main>
 }

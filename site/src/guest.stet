@@ -1,11 +1,18 @@
 // What the guest has made, and the ways to change it.
+import router
+import storage
+import widgets/toasts
 import ./crease { Crease }
 import ./grid { Cell }
 import ./journal { Deed, Journal, Tune }
 import ./napkin { Napkin }
+import ./recipe
 import ./tuning { Tempo, Tuning }
 
-var steps = Journal(Tune {})
+// Another tab's change starts the journal again, or else Undo here would erase it.
+live saved = storage.slot("napkin", "", on.outside_change: @steps = Journal(saved_tune()))
+
+var steps = Journal(saved_tune())
 
 pub live tune = @steps.tune()
 pub live current = @tune.napkin
@@ -16,7 +23,31 @@ pub live beat_length = 1m / @tempo
 pub live undoable = @steps.undoable()
 pub live can_redo = @steps.can_redo()
 
-fn record(deed: Deed, next: Tune) { @steps.record(deed, next) }
+fn saved_tune() -> Tune { recipe.parse(@saved.value) else Tune {} }
+
+// A napkin from a link doesn't replace the saved one until the guest changes it.
+task open_link {
+  restart on router.fragment()
+
+  if router.fragment().is_empty() { return }
+  if recipe.parse(router.fragment()) is some(gift) {
+    if gift == @tune { return }
+    @steps.record(:napkin, gift)
+    toasts.show("Someone has passed you a napkin. Press Play to hear it.")
+  } else {
+    toasts.show("That link is torn, so its napkin can't be opened.", kind: :warning)
+  }
+}
+
+fn save() {
+  @saved.set(recipe.write(@tune))
+  if not router.fragment().is_empty() { router.replace("/") }
+}
+
+fn record(deed: Deed, next: Tune) {
+  @steps.record(deed, next)
+  save()
+}
 
 fn change_napkin<E>(deed: Deed, change: fn(edit Napkin) fails E) fails E {
   var next = copy @tune
@@ -39,5 +70,12 @@ pub fn start_afresh() { record(:napkin, Tune { ..@tune, napkin: Napkin() }) }
 pub fn set_tuning(choice: Tuning) { record(:tuning, Tune { ..@tune, tuning: choice }) }
 pub fn set_tempo(choice: Tempo) { record(:tempo, Tune { ..@tune, tempo: choice }) }
 
-pub fn undo() { @steps.undo() }
-pub fn redo() { @steps.redo() }
+pub fn undo() {
+  @steps.undo()
+  save()
+}
+
+pub fn redo() {
+  @steps.redo()
+  save()
+}

@@ -1,7 +1,23 @@
 // The buttons that act on the whole napkin.
-import icons { Icon }
 import ./guest
 import ./napkin { Napkin }
+import ./recipe
+import browser
+import icons { Icon }
+import router
+import widgets/toasts
+
+action share() {
+  skip if running
+
+  text = recipe.write(guest.tune)
+  if await Clipboard.write("{window.location.origin}{window.location.pathname}#{text}") {
+    toasts.show("A link to this napkin is on your clipboard.", kind: :success)
+  } else {
+    router.replace("/#{text}")
+    toasts.show("The link couldn't be copied, but it's now in the address bar.", kind: :warning)
+  }
+}
 
 pub view TopBar() {
   <div class="bar">
@@ -21,5 +37,6 @@ pub view TopBar() {
     <button class="ghost" disabled={guest.current == Napkin()} on.click={guest.start_afresh()}>
       "Fresh napkin"
     </button>
+    <button disabled={guest.holes.is_empty()} on.click={share()}><Icon name={icons.link}/>"Copy link"</button>
   </div>
 }

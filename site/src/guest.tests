@@ -1,0 +1,58 @@
+import test_tabs { css, open_blank_tab, open_tab, wait }
+import ./dining { notes, press }
+
+with test_tabs
+
+const gift_link = "/#minor_180_e8_p9.2.0_u"
+
+test "a reload keeps the holes, the folds and the tuning" {
+  tab = open_tab("/")
+  press(tab, "Fold left over right")
+  dining.punch(tab, 9, 2)
+  tab.type("Tuning", "Bitter (minor)")
+  tab.reload()
+  expect notes(tab) == ["6 2", "9 2"] and tab.count(css("#folded .piece")) == 2
+  expect tab.value("Tuning") == "minor" and tab.is_enabled("Play")
+}
+
+test "a copied link has the napkin as it is now" {
+  tab = open_tab(gift_link)
+  expect notes(tab) == ["6 2", "9 2"]
+  tab.click("Fold top over bottom")
+  expect tab.address() == "/"
+  tab.click("Copy link")
+  expect (tab.copied() else "").ends_with("{gift_link}_s-8")
+}
+
+test "opening a link doesn't lose the guest's own napkin" {
+  tab = open_tab("/")
+  dining.punch(tab, 1, 1)
+  tab.visit(gift_link)
+  expect notes(tab) == ["6 2", "9 2"]
+  expect notes(open_tab("/")) == ["1 1"]
+  tab.click("Undo napkin")
+  expect notes(tab) == ["1 1"]
+}
+
+test "a torn link or a damaged save gives a fresh napkin" {
+  tab = open_blank_tab()
+  tab.store(:local, "napkin", each("\"major_240_e99\"", "]["))
+  tab.visit("/#major_240_e8_p9.")
+  expect tab.is_visible("That link is torn, so its napkin can't be opened.")
+  expect tab.is_disabled("Fresh napkin")
+}
+
+test "two tabs share one napkin, and neither can undo the other's work" {
+  (first, second) = (open_tab("/"), open_tab("/"))
+  first.click("Fold left over right")
+  second.click("Fold top over bottom")
+  wait(2s)
+  expect first.count(css("#folded .piece")) == 4 and first.is_disabled("Undo")
+}
+
+test "the page still works when nothing can be saved" {
+  tab = open_tab("/")
+  tab.set_storage_full(true)
+  press(tab, "Fold left over right")
+  expect tab.count(css("#folded .piece")) == 2
+}
