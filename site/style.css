@@ -56,6 +56,7 @@ h2 { font-size: 1.3rem; font-weight: 400; font-style: italic; letter-spacing: 0 
 .setting > section { display: grid; grid-row: span 3; grid-template: subgrid / minmax(0, 1fr); gap: 0.75rem; align-items: start }
 .setting header { display: flex; flex-wrap: wrap; align-items: baseline; justify-content: space-between; gap: 0 1rem }
 .setting .stack { --gap: 0.6rem }
+.music-stand { position: relative; container-type: inline-size }
 .bar { display: flex; flex-wrap: wrap; align-items: center; gap: 0.4rem }
 .bar > .end { margin-inline-start: auto }
 

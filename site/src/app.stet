@@ -1,3 +1,5 @@
+import widgets/toasts
+import widgets/tooltips
 import ./families { Families }
 import ./fold_bar { FoldBar }
 import ./hand
@@ -7,9 +9,8 @@ import ./play_bar { PlayBar }
 import ./score { Score }
 import ./shading { Legend }
 import ./speaker { Speaker, WebAudio }
+import ./specials { SpecialsCard }
 import ./top_bar { TopBar }
-import widgets/toasts
-import widgets/tooltips
 
 with Speaker = WebAudio {}
 
@@ -33,7 +34,7 @@ view Page() {
           <h2>"Opened out"</h2>
           <small class="muted">"Time runs across, and pitch runs upward"</small>
         </header>
-        <Score/>
+        <div class="music-stand"><Score/><SpecialsCard/></div>
         <div class="stack"><PlayBar/><Families/></div>
       </section>
     </div>

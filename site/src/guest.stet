@@ -66,6 +66,7 @@ pub fn punch(spot: Cell) -> Bool {
   true
 }
 
+pub fn be_served(dish: Tune) { record(:special, dish) }
 pub fn start_afresh() { record(:napkin, Tune { ..@tune, napkin: Napkin() }) }
 pub fn set_tuning(choice: Tuning) { record(:tuning, Tune { ..@tune, tuning: choice }) }
 pub fn set_tempo(choice: Tempo) { record(:tempo, Tune { ..@tune, tempo: choice }) }

@@ -6,7 +6,7 @@ import ./tuning { Tempo, Tuning }
 pub data Tune { napkin: Napkin = Napkin(), tuning: Tuning = :major, tempo: Tempo = 240 }
 
 // What a step did. Its name finishes the label of the Undo button.
-pub type Deed = fold | unfold | punch | mend | tuning | tempo | napkin
+pub type Deed = fold | unfold | punch | mend | tuning | tempo | napkin | special
 
 data Step { tune: Tune, deed: Deed }
 
@@ -27,9 +27,9 @@ pub fn Journal.undoable(self) -> Deed? {
 pub fn Journal.record(edit self, deed: Deed, take tune: Tune) {
   if tune == @now.tune { return }
 
-  // Sliding the tempo is one step, however many values it passes.
-  is_sliding = deed == :tempo and @now.deed == :tempo and not @history.can_redo()
-  if not is_sliding { @history.record(@now) }
+  // Sliding the tempo is one step, however many values it passes, and so is being served a special.
+  is_same_step = deed is :tempo | :special and deed == @now.deed and not @history.can_redo()
+  if not is_same_step { @history.record(@now) }
   @now = Step { tune, deed }
 }
 

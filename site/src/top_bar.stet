@@ -1,11 +1,12 @@
 // The buttons that act on the whole napkin.
-import ./guest
-import ./napkin { Napkin }
-import ./recipe
 import browser
 import icons { Icon }
 import router
 import widgets/toasts
+import ./guest
+import ./napkin { Napkin }
+import ./recipe
+import ./specials { SpecialsMenu }
 
 action share() {
   skip if running
@@ -37,6 +38,9 @@ pub view TopBar() {
     <button class="ghost" disabled={guest.current == Napkin()} on.click={guest.start_afresh()}>
       "Fresh napkin"
     </button>
-    <button disabled={guest.holes.is_empty()} on.click={share()}><Icon name={icons.link}/>"Copy link"</button>
+    <SpecialsMenu/>
+    <button disabled={guest.holes.is_empty()} on.click={share()}>
+      <Icon name={icons.link}/>"Copy link"
+    </button>
   </div>
 }

@@ -1,0 +1,46 @@
+import test_tabs { css, open_tab, wait }
+import ./dining { notes, punch }
+
+test "each special ends open, with no clashes" {
+  tune = each(Special.snowflake, :concertina, :staircase, :parcel).tune()
+  holes = tune.napkin.holes()
+  expect tune.napkin.creases.is_empty() and holes.size >= 16
+  expect not holes.any(a => holes.any(b => tune.tuning.clashes(a, b)))
+}
+
+test "a special is made a move at a time, and one Undo takes it away" with test_tabs {
+  tab = open_tab("/")
+  tab.set_frame_rate(4)
+  punch(tab, 1, 1)
+  tab.click("Specials")
+  tab.click("Serve the Staircase")
+  wait(2200ms)
+  expect notes(tab) == ["0 2", "2 0", "5 7", "7 5", "8 10", "10 8", "13 15", "15 13"]
+  wait(5s)
+  expect notes(tab).size == 18 and tab.value("Tuning") == "pentatonic"
+  tab.click("Undo special")
+  expect notes(tab) == ["1 1"] and tab.value("Tuning") == "major"
+}
+
+test "a special stops when the guest steps in" with test_tabs {
+  tab = open_tab("/")
+  tab.set_frame_rate(4)
+  tab.click("Snowflake")
+  wait(1s)
+  tab.click(each("Open it", "Undo special", "Fresh napkin", "Fold left over right"))
+
+  // The first punch would have come a second from now.
+  wait(3s)
+  expect notes(tab).is_empty()
+}
+
+test "ordering a second special replaces the first" with test_tabs {
+  tab = open_tab("/")
+  tab.set_frame_rate(4)
+  tab.click("Snowflake")
+  wait(3s)
+  tab.click("Specials")
+  tab.click("Serve the Parcel")
+  wait(10s)
+  expect notes(tab).size == 20 and tab.count(css(".family")) == 4
+}
