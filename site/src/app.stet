@@ -2,7 +2,7 @@ import widgets/toasts
 import widgets/tooltips
 import ./families { Families }
 import ./fold_bar { FoldBar }
-import ./hand
+import ./help
 import ./linen
 import ./plate { Advice, Plate }
 import ./play_bar { PlayBar }
@@ -15,7 +15,7 @@ import ./top_bar { TopBar }
 with Speaker = WebAudio {}
 
 view Page() {
-  <main class="dark" on.keydown.escape={hand.let_go()}>
+  <main class="dark" on.keydown={help.hear_key(event)}>
     <header>
       <hgroup>
         <h1>"Fold " <em>"&"</em> " Punch Napkins"</h1>

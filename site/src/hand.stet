@@ -1,4 +1,6 @@
 // What the guest's hand is doing. A press that stays put is a punch, and one that moves is a fold.
+import ./crease { Heading }
+import ./facets
 import ./folding
 import ./geometry { Point }
 import ./grid { Cell }
@@ -123,4 +125,52 @@ task let_go_on_blur {
     await Window.wait_for(["blur"])
     let_go()
   }
+}
+
+// The arrow keys move the punch, or with Shift they pull the cloth. Enter punches or folds.
+pub fn press_key(event: KeyEvent) {
+  if event.ctrl or event.alt or event.meta { return }
+  if arrow(event.key) is some(heading) {
+    event.prevent_default()
+    motion.settle()
+    if event.shift or @pull is not none { tug(heading) } else { nudge(heading) }
+  } else if event.key is "Enter" | " " {
+    event.prevent_default()
+    finish()
+  } else if event.key == "Tab" {
+    let_go()
+  }
+}
+
+table arrow(key: Str) -> Heading? {
+  "ArrowRight" => :east
+  "ArrowUp"    => :north
+  "ArrowLeft"  => :west
+  "ArrowDown"  => :south
+  else         => none
+}
+
+// Pulling an edge two cells moves its crease by one.
+fn tug(heading: Heading) {
+  @pull = (@pull else Point {}) + facets.direction(heading) * 2.0
+  @aim = none
+}
+
+// The punch starts near the middle of the cloth, and doesn't leave it.
+fn nudge(heading: Heading) {
+  spots = folding.footprint(guest.current.creases)
+  if @aim is some(spot) and spots.has(spot) {
+    next = Cell(spot.x + heading.dx, spot.y + heading.dy)
+    if spots.has(next) { @aim = next }
+  } else {
+    @aim = spots.min_by(spot => (geometry.middle(spot) - motion.lens.center).length())
+  }
+}
+
+// A hold on the cloth means nothing once a button or a shortcut has refolded it.
+task drop_stale_hold {
+  restart on guest.current.creases
+
+  @press = none
+  @pull = none
 }

@@ -18,8 +18,10 @@ pub view Plate() {
       id="folded"
       class.held={hand.pull is not none}
       viewBox={motion.lens.view_box()}
-      role="img"
-      aria-label="The folded napkin"
+      role="application"
+      tabindex="0"
+      aria-label="The folded napkin. Arrows aim, Shift and arrows fold, and Enter confirms."
+      on.keydown={hand.press_key(event)}
       on.pointerdown={hand.touch(event)}
       on.pointermove={hand.move(event)}
       on.pointerup={hand.lift(event)}

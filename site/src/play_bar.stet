@@ -9,7 +9,7 @@ pub view PlayBar() {
     <button
       class="primary"
       disabled={guest.holes.is_empty()}
-      on.click={if player.is_playing { player.pause() } else { player.play() }}
+      on.click={player.toggle()}
     >
       if player.is_playing {
         <Icon name={icons.pause}/>"Pause"

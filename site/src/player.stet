@@ -30,7 +30,9 @@ pub fn play() {
   Speaker.wake()
 }
 
-pub fn pause() { @wish = :quiet }
+pub fn toggle() {
+  if @is_playing { @wish = :quiet } else { play() }
+}
 
 pub fn hear_punch() {
   if @wish == :quiet { return }

@@ -42,7 +42,7 @@ action serve(special: Special) {
     // As soon as the guest takes hold of the napkin, it's theirs.
     if guest.current != cloth or hand.pull is not none { return }
     _ = move.make(edit cloth)
-    guest.be_served(Tune { ..guest.tune, napkin: cloth })
+    guest.be_served(Tune { ..guest.tune, napkin: copy cloth })
     if move is :punch(_, _) { player.hear_punch() }
     await sleep(if move is :unfold { 500ms } else { 650ms })
   }

@@ -1,12 +1,13 @@
 // The buttons that act on the whole napkin.
+import ./guest
+import ./help { Help }
+import ./napkin { Napkin }
+import ./recipe
+import ./specials { SpecialsMenu }
 import browser
 import icons { Icon }
 import router
 import widgets/toasts
-import ./guest
-import ./napkin { Napkin }
-import ./recipe
-import ./specials { SpecialsMenu }
 
 action share() {
   skip if running
@@ -42,5 +43,6 @@ pub view TopBar() {
     <button disabled={guest.holes.is_empty()} on.click={share()}>
       <Icon name={icons.link}/>"Copy link"
     </button>
+    <Help/>
   </div>
 }

@@ -1,0 +1,42 @@
+import test_tabs { BrowserTab, css, open_tab, role, wait }
+import ./dining { notes }
+
+with test_tabs
+
+fn type_keys(tab: BrowserTab, keys: Str) {
+  for key in keys.words() { tab.press_in(css("#folded"), key) }
+}
+
+test "a napkin can be folded, punched, paused, opened and undone by keyboard" {
+  tab = open_tab("/")
+  type_keys(tab, "shift+right ".repeat(7))
+  expect tab.is_visible("This crease mirrors time, so notes come back in reverse.")
+  type_keys(tab, "enter")
+  wait(2s)
+
+  // The cloth now covers columns 7 to 15, so the punch starts at (11, 7).
+  type_keys(tab, "up up left enter")
+  expect notes(tab) == ["3 8", "10 8"] and tab.is_visible("Pause")
+  type_keys(tab, "p {each("o", "u")}")
+  expect tab.is_enabled("Play") and tab.is_disabled("Open it")
+  type_keys(tab, "ctrl+z ctrl+z")
+  expect notes(tab).is_empty()
+  type_keys(tab, "ctrl+shift+z")
+  expect notes(tab).size == 2
+}
+
+test "two arrows make a diagonal pull, which is dropped if the guest does something else" {
+  tab = open_tab("/")
+  type_keys(tab, "shift+right shift+up")
+  expect tab.has_text(css("#advice"), "trades time for pitch")
+  if each(true, false) { tab.press("tab") } else { tab.click("Fold top over bottom") }
+  expect not tab.has_text(css("#advice"), "trades time for pitch")
+}
+
+test "the help opens and closes" {
+  tab = open_tab("/")
+  tab.press("?")
+  expect tab.is_visible(role(:dialog))
+  tab.click("Back to the table")
+  expect not tab.is_visible(role(:dialog))
+}
