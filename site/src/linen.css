@@ -10,9 +10,9 @@
 .shade { stroke: #3d4248; stroke-opacity: 0.14; stroke-width: 0.24 }
 .edge { stroke: #7d8590; stroke-width: 0.03 }
 .eyelet { fill: none; stroke-width: 0.2 }
-.ripple { opacity: 0; animation: ripple 300ms ease-out }
+.ripple { fill: none; stroke-opacity: 0; animation: ripple 300ms ease-out }
 
-@keyframes ripple { from { opacity: 0.9; scale: 1.4 } to { scale: 3 } }
+@keyframes ripple { from { stroke-opacity: 0.9; stroke-width: 0.3 } to { stroke-width: 1.3 } }
 
 @media (prefers-reduced-motion: reduce) {
   .ripple { animation: none }

@@ -51,7 +51,7 @@ pub view Piece(number: Int, facet: Facet, holes: [Cell], children: view()) {
 // The stitching around a hole. Families that share the hole each get an arc of it.
 pub view Eyelet(dyes: [Dye], is_sounding: Bool) {
   if is_sounding and dyes.last() is some(latest) {
-    <circle class="ripple" r={hole_radius} fill={latest.color}/>
+    <circle class="ripple" r={hole_radius} stroke={latest.color}/>
     <circle r={hole_radius} fill="#fff6d6"/>
   }
   for i, dye in dyes key i {

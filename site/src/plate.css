@@ -22,9 +22,10 @@ svg {
   cursor: crosshair;
   touch-action: none;
   user-select: none;
-  filter: drop-shadow(0 5px 7px #0008);
+  will-change: transform;
 }
 
+.shadow { fill: #000; stroke: #000; stroke-width: 0.3; stroke-linejoin: round; opacity: 0.22 }
 svg.held { z-index: 1; cursor: grabbing }
 
 /* It always has room for two lines, so the buttons under it don't jump. */

@@ -29,6 +29,9 @@ pub view Plate() {
       on.pointerleave={hand.leave(event)}
     >
       <g transform="scale(1 -1)" pointer-events="none">
+        <g class="shadow" transform="translate(0.05 -0.2)">
+          for i, facet in @pile key i { <path d={svg.outline(facet.corners())}/> }
+        </g>
         for i, facet in @pile key i { <Layer number={i + 1} facet={facet}/> }
         if motion.is_settled and hand.planned is none {
           <shading.Shades/>

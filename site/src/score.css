@@ -1,4 +1,4 @@
-svg { display: block; width: 100%; overflow: visible; user-select: none }
+svg { display: block; width: 100%; overflow: visible; user-select: none; will-change: transform }
 
 text { fill: var(--muted-foreground); font-size: 0.42px; text-anchor: middle; dominant-baseline: central }
 text.strong { fill: var(--gold); font-weight: 700 }
@@ -6,8 +6,8 @@ text.strong { fill: var(--gold); font-weight: 700 }
 .crease { stroke: var(--indigo); stroke-width: 0.06; opacity: 0.65 }
 .crease.faint { stroke-width: 0.04; opacity: 0.28 }
 .playhead { fill: #f5bd3d; opacity: 0.35 }
-.note { transition: filter 150ms }
-.note.faded { filter: contrast(0.15) brightness(1.65) }
+.note { transition: opacity 150ms }
+.note.faded { opacity: 0.15 }
 .hole { fill: #132a2a }
 
 @media (width < 34rem) {

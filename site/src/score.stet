@@ -51,8 +51,7 @@ view Drawing() {
   >
     <Axes/>
     <g transform="scale(1 -1)">
-      <Harp/>
-      <linen.Piece number={0} facet={facets.whole_cloth()} holes={guest.holes}>
+      <linen.Piece number={0} facet={facets.whole_cloth()} holes={[]}>
         if player.beat is some(beat) {
           <rect class="playhead" x={beat} width="1" height={grid.side}/>
         }
@@ -62,6 +61,7 @@ view Drawing() {
       <g>
         for hole in guest.holes key (hole.x, hole.y) { <Note cell={hole}/> }
       </g>
+      <Harp/>
     </g>
   </svg>
 }

@@ -1,13 +1,13 @@
 // The buttons that act on the whole napkin.
+import browser
+import icons { Icon }
+import router
+import widgets/toasts
 import ./guest
 import ./help { Help }
 import ./napkin { Napkin }
 import ./recipe
 import ./specials { SpecialsMenu }
-import browser
-import icons { Icon }
-import router
-import widgets/toasts
 
 action share() {
   skip if running
