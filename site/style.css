@@ -12,11 +12,18 @@
   --muted-foreground: #b1c3b9;
   --card: #183332;
   --popover: #183332;
-  --secondary: #1d3b3a;
+  --secondary: #2c504c;
   --muted: #1d3b3a;
   --accent: #284a48;
   --border: #3a5a56;
-  --input: #7d9a94;
+  --input: #87a39d;
+  --selected: #284a48;
+  --destructive: #ffb8ae;
+  --destructive-soft: #43211f;
+  --success: #9fe0ae;
+  --success-soft: #17391f;
+  --warning: #f3cf7a;
+  --warning-soft: #3b2f12;
   --sidebar: #183332;
   --primary-text: #e6c47e;
   --primary: var(--gold);
@@ -40,9 +47,9 @@ main {
   gap: 1rem;
 
   /* A short window narrows the page, so that both napkins and their buttons stay in view. */
-  max-width: clamp(64rem, 160dvh, 96rem);
+  max-width: clamp(64rem, 160dvh, 120rem);
   margin-inline: auto;
-  padding: 1rem clamp(0.75rem, 3vw, 2.5rem) 3rem;
+  padding: 1rem clamp(0.75rem, 3vw, 2.5rem) 1.5rem;
   overflow-x: clip;
   background: none;
 }
@@ -50,7 +57,7 @@ main {
 main > header { display: flex; flex-wrap: wrap; align-items: center; justify-content: space-between; gap: 0.5rem 1rem }
 h1 { font-size: clamp(1.6rem, 4vw, 2rem); font-weight: 400; letter-spacing: 0 }
 h1 em { color: var(--gold) }
-h2 { font-size: 1.3rem; font-weight: 400; font-style: italic; letter-spacing: 0 }
+h2 { font: italic 1.4rem / 1.3 var(--font-heading); letter-spacing: 0 }
 
 .setting { display: grid; grid-template-columns: minmax(0, 10fr) minmax(0, 13fr); gap: 1.5rem 2.5rem }
 .setting > section { display: grid; grid-row: span 3; grid-template: subgrid / minmax(0, 1fr); gap: 0.75rem; align-items: start }
@@ -62,4 +69,10 @@ h2 { font-size: 1.3rem; font-weight: 400; font-style: italic; letter-spacing: 0 
 
 @media (width < 52rem) {
   .setting { grid-template-columns: minmax(0, 34rem); justify-content: center }
+}
+
+@media (width < 34rem) {
+  main > header > .bar { flex: 1; justify-content: space-between; gap: 0 }
+  .bar > button:not(.icon) { padding-inline: 0.5rem }
+  .bar > select { flex: 1 1 100% }
 }

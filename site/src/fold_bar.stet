@@ -15,7 +15,7 @@ pub view FoldBar() {
   live is_open = guest.current.creases.is_empty()
 
   <div class="bar">
-    <span class="muted">"Fold in half"</span>
+    <span class="muted wide-only">"Fold in half"</span>
     for half in Half.all { <HalfButton half={half}/> }
     <button class="end" disabled={@is_open} on.click={guest.unfold()}>"Unfold once"</button>
     <button disabled={@is_open} on.click={guest.open()}>"Open it"</button>

@@ -33,7 +33,7 @@ task open_link {
   if recipe.parse(router.fragment()) is some(gift) {
     if gift == @tune { return }
     @steps.record(:napkin, gift)
-    toasts.show("Someone has passed you a napkin. Press Play to hear it.")
+    toasts.show("Someone has passed you a napkin.")
   } else {
     toasts.show("That link is torn, so its napkin can't be opened.", kind: :warning)
   }

@@ -1,5 +1,5 @@
 .patterns { position: absolute; width: 0; height: 0 }
-.check { fill: #4f7fb8; opacity: 0.085 }
+.check { fill: #2f86e8; opacity: 0.08 }
 
 .piece { fill: none; fill-rule: evenodd; stroke-linejoin: round }
 .cloth { fill: var(--linen) }

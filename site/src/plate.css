@@ -29,4 +29,7 @@ svg {
 svg.held { z-index: 1; cursor: grabbing }
 
 /* It always has room for two lines, so the buttons under it don't jump. */
-#advice { display: grid; place-items: center; min-height: 2lh; font: 1.1rem / 1.2 var(--font-heading); text-align: center; text-wrap: balance }
+#advice { position: relative; display: grid; place-items: center; min-height: 2lh; font: 1.1rem / 1.2 var(--font-heading); text-align: center; text-wrap: balance }
+
+.hint { fill: var(--indigo); font: italic 0.95px var(--font-heading) }
+.hint path { fill: none; stroke: var(--indigo); stroke-width: 0.08; stroke-linecap: round; stroke-linejoin: round }

@@ -6,6 +6,7 @@ import ./guest
 import ./hand
 import ./linen
 import ./motion
+import ./napkin { Napkin }
 import ./player
 import ./shading
 import ./svg
@@ -33,6 +34,7 @@ pub view Plate() {
           for i, facet in @pile key i { <path d={svg.outline(facet.corners())}/> }
         </g>
         for i, facet in @pile key i { <Layer number={i + 1} facet={facet}/> }
+        if guest.current == Napkin() and motion.is_settled and hand.pull is none { <DragHint/> }
         if motion.is_settled and hand.planned is none {
           <shading.Shades/>
           if hand.aim is some(spot) { <shading.Sight spot={spot}/> }
@@ -40,6 +42,16 @@ pub view Plate() {
       </g>
     </svg>
   </div>
+}
+
+// A fold line and an arrow, as in a book of origami.
+view DragHint() {
+  <g class="hint">
+    <path d="M 8 0 V 16" stroke-dasharray="0.35 0.3"/>
+    <path d="M 0.2 8 Q 8 13.5 15.7 8 m -0.95 0.1 l 0.95 -0.1 l -0.35 0.9"/>
+    <circle cx="0.2" cy="8" r="0.36"/>
+    <text transform="translate(0.9 6.8) scale(1 -1)">"Drag to fold"</text>
+  </g>
 }
 
 pub view Advice() {

@@ -11,7 +11,7 @@
   display: grid;
   grid-template-columns: 1fr 1fr;
   gap: 1cqw 3cqw;
-  width: max(41cqw, 11.5rem);
+  width: max(41cqw, 10.5rem);
   padding: 3cqw 4cqw;
   outline: 1px solid var(--gold);
   outline-offset: -1.1cqw;
@@ -24,7 +24,7 @@
 }
 
 .menu-card :is(h3, p) { grid-column: 1 / -1 }
-.menu-card h3 { color: var(--gold); font-size: 1.5em; font-style: italic; font-weight: 400 }
-.menu-card p { margin-bottom: 1cqw; font-size: 0.9em }
+.menu-card h3 { margin: 0; color: var(--gold); font-size: 1.5em; font-style: italic; font-weight: 400 }
+.menu-card p { margin: 0 0 1.5cqw; font-size: 0.9em }
 .menu-card button { display: grid; gap: 0.6cqw; grid-template-columns: 100%; font: inherit; text-align: center; transition: scale 120ms }
 .menu-card button:hover { color: var(--gold); scale: 1.05 }

@@ -67,7 +67,7 @@ pub view SpecialsCard() {
   if guest.current != Napkin() or hand.pull is not none { return }
   <div class="menu-card">
     <h3>"House specials"</h3>
-    <p>"Fold your own, or watch one of ours."</p>
+    <p class="wide-only">"Fold your own, or watch one of ours."</p>
     for special in Special.all {
       <button class="plain" on.click={serve(special)}>
         <Miniature special={special}/>{special.label}

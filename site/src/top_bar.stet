@@ -22,27 +22,30 @@ action share() {
 }
 
 pub view TopBar() {
+  live undo_label = if guest.undoable is some(deed) { "Undo {deed.name}" } else { "Undo" }
+
   <div class="bar">
-    <button class="ghost" disabled={guest.undoable is none} on.click={guest.undo()}>
+    <Tool label={@undo_label} disabled={guest.undoable is none} on.click={guest.undo()}>
       <Icon name={icons.undo_2}/>
-      if guest.undoable is some(deed) { "Undo {deed.name}" } else { "Undo" }
-    </button>
-    <button
-      class="ghost icon"
-      aria-label="Redo"
-      data-tip="Redo"
-      disabled={not guest.can_redo}
-      on.click={guest.redo()}
-    >
+    </Tool>
+    <Tool label="Redo" disabled={not guest.can_redo} on.click={guest.redo()}>
       <Icon name={icons.redo_2}/>
-    </button>
+    </Tool>
     <button class="ghost" disabled={guest.current == Napkin()} on.click={guest.start_afresh()}>
       "Fresh napkin"
     </button>
     <SpecialsMenu/>
-    <button disabled={guest.holes.is_empty()} on.click={share()}>
-      <Icon name={icons.link}/>"Copy link"
-    </button>
+    <Tool label="Copy link" disabled={guest.holes.is_empty()} on.click={share()}>
+      <Icon name={icons.link}/>
+    </Tool>
     <Help/>
   </div>
+}
+
+// On a phone there's only room for its icon.
+view Tool(label: Str, children: view(), ...button) {
+  <button class="ghost" aria-label={label} ...>
+    children()
+    <span class="wide-only">{label}</span>
+  </button>
 }
