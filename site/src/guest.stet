@@ -45,6 +45,7 @@ fn save() {
 }
 
 fn record(deed: Deed, next: Tune) {
+  if next == @tune { return }
   @steps.record(deed, next)
   save()
 }
@@ -72,11 +73,13 @@ pub fn set_tuning(choice: Tuning) { record(:tuning, Tune { ..@tune, tuning: choi
 pub fn set_tempo(choice: Tempo) { record(:tempo, Tune { ..@tune, tempo: choice }) }
 
 pub fn undo() {
+  if @undoable is none { return }
   @steps.undo()
   save()
 }
 
 pub fn redo() {
+  if not @can_redo { return }
   @steps.redo()
   save()
 }

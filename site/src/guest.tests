@@ -56,3 +56,11 @@ test "the page still works when nothing can be saved" {
   press(tab, "Fold left over right")
   expect tab.count(css("#folded .piece")) == 2
 }
+
+test "a key that changes nothing doesn't save a link's napkin over the guest's" {
+  tab = open_tab(gift_link)
+  tab.press(each("u", "ctrl+shift+z"))
+  expect tab.stored(:local, "napkin") is none
+  tab.click("Fold left over right")
+  expect tab.stored(:local, "napkin") is not none
+}

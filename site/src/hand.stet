@@ -167,10 +167,9 @@ fn nudge(heading: Heading) {
   }
 }
 
-// A hold on the cloth means nothing once a button or a shortcut has refolded it.
+// An aim or a hold means nothing once the cloth under it has been refolded.
 task drop_stale_hold {
   restart on guest.current.creases
 
-  @press = none
-  @pull = none
+  let_go()
 }

@@ -40,3 +40,19 @@ test "the help opens and closes" {
   tab.click("Back to the table")
   expect not tab.is_visible(role(:dialog))
 }
+
+test "a keyboard pull is dropped when the napkin loses the focus" {
+  tab = open_tab("/")
+  type_keys(tab, "shift+right")
+  expect tab.count(css("#folded .piece")) == 2
+  tab.focus("Tempo")
+  expect tab.count(css("#folded .piece")) == 1
+}
+
+test "refolding takes the punch away from where it was aimed" {
+  tab = open_tab("/#major_240_e8")
+  type_keys(tab, "up")
+  expect tab.count(css(".copy")) == 2
+  type_keys(tab, "o")
+  expect tab.count(css(".copy")) == 0
+}

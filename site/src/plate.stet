@@ -23,6 +23,7 @@ pub view Plate() {
       tabindex="0"
       aria-label="The folded napkin. Arrows aim, Shift and arrows fold, and Enter confirms."
       on.keydown={hand.press_key(event)}
+      on.blur={if hand.pull is not none { hand.let_go() }}
       on.pointerdown={hand.touch(event)}
       on.pointermove={hand.move(event)}
       on.pointerup={hand.lift(event)}
