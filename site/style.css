@@ -3,11 +3,12 @@
 @palette { color: #dcb567 }
 
 /* It's always evening at this table, so the page has no light theme. */
-:root, .dark {
+:root { color-scheme: dark }
+
+main.dark {
   --linen: #fdf8ec;
   --indigo: #33568c;
   --gold: #dcb567;
-  --background: #102625;
   --foreground: #f6eedb;
   --muted-foreground: #b1c3b9;
   --card: #183332;
@@ -18,14 +19,6 @@
   --border: #3a5a56;
   --input: #87a39d;
   --selected: #284a48;
-  --destructive: #ffb8ae;
-  --destructive-soft: #43211f;
-  --success: #9fe0ae;
-  --success-soft: #17391f;
-  --warning: #f3cf7a;
-  --warning-soft: #3b2f12;
-  --sidebar: #183332;
-  --primary-text: #e6c47e;
   --primary: var(--gold);
   --primary-foreground: #221804;
   --font-heading: "Iowan Old Style", "Palatino Linotype", Palatino, Georgia, "Liberation Serif", serif;
@@ -38,7 +31,7 @@ body {
     repeating-linear-gradient(0deg, #ffffff05 0 1px, transparent 1px 4px),
     repeating-linear-gradient(90deg, #00000010 0 1px, transparent 1px 4px),
     radial-gradient(70rem 44rem at 55% 12rem, #27504a, transparent) no-repeat,
-    var(--background);
+    #102625;
 }
 
 main {
