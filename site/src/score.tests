@@ -40,3 +40,15 @@ test "nothing comes of punching the plate, a diagonal crease, or the same spot t
   punch(tab, 7, 6)
   expect notes(tab) == ["6 7", "7 6"] and count_dyed(tab, :blueberry) == 0
 }
+
+test "the score names each string in the chosen tuning, from the bottom up" {
+  tab = open_tab("/#pentatonic_240")
+  expect tab.texts(css("#score .pitch.strong")) == ["C3", "C4", "C5", "C6"]
+  expect tab.attribute(css("#score .pitch", text: "E3"), "y") == "-2.5"
+}
+
+test "the score shows the present crease, and faintly the one that was punched through" {
+  tab = open_tab("/#major_240_e3_p4.0.0_u_n5")
+  expect (tab.attribute(css(".crease.faint"), "d") else "").contains("3,0 3,16")
+  expect (tab.attribute(css(".crease:not(.faint)"), "d") else "").contains("16,5 0,5")
+}
