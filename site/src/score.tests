@@ -52,3 +52,10 @@ test "the score shows the present crease, and faintly the one that was punched t
   expect (tab.attribute(css(".crease.faint"), "d") else "").contains("3,0 3,16")
   expect (tab.attribute(css(".crease:not(.faint)"), "d") else "").contains("16,5 0,5")
 }
+
+test "on the plate, a hole is drawn in its own layer, and is turned over with it" {
+  tab = open_tab("/#major_240_p2.5.0")
+  press(tab, "Fold left over right")
+  expect tab.count(css("#folded .eyelet")) == 1 and tab.count(css(".wrong-side .eyelet")) == 1
+  expect tab.attribute(css(".wrong-side"), "transform") == "matrix(-1,0 0,1 16,0)"
+}

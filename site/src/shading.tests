@@ -70,3 +70,11 @@ test "a finger is told why its punch was refused" {
   tab.finger_up()
   expect advice(tab).starts_with("A diagonal crease")
 }
+
+test "shading follows the tuning, and leaves out spots that can't be punched" {
+  tab = open_tab("/#major_240_p1.0.0")
+  tab.type("Tuning", "Mellow (pentatonic)")
+  expect cells(tab, "#folded .sour") == ["1 1", "1 6", "1 11"]
+  press(tab, "Fold the top left corner down")
+  expect cells(tab, "#folded .sour") == ["6 1", "11 1"]
+}

@@ -49,3 +49,9 @@ test "sliding the tempo is one step" {
   tab.click("Undo tempo")
   expect tab.value("Tempo") == "240" and tab.is_disabled("Undo")
 }
+
+test "each chip mends its own family" {
+  tab = open_tab("/#major_240_p0.0.0_p1.1.1_p2.2.2")
+  tab.click("Mend punch 2, Blueberry")
+  expect notes(tab) == ["0 0", "2 2"]
+}
