@@ -26,6 +26,7 @@ svg {
 }
 
 .shadow { fill: #000; stroke: #000; stroke-width: 0.3; stroke-linejoin: round; opacity: 0.22 }
+svg:focus:not(:focus-visible) { outline: none }
 svg.held { z-index: 1; cursor: grabbing }
 
 /* It always has room for two lines, so the buttons under it don't jump. */
