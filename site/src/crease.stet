@@ -48,7 +48,9 @@ pub fn Crease.mirror(self, spot: Cell) -> Cell {
 
 // Where this fold takes the cloth that lies on a spot.
 pub fn Crease.carry(self, spot: Cell) -> Cell {
-  claim @depth(result) <= 0
+  // It goes straight across, to the still side, and ends as far from the crease as it began.
+  claim @depth(result) == -@depth(spot).abs()
+  claim (result.x - spot.x) * @heading.dy == (result.y - spot.y) * @heading.dx
 
   if @depth(spot) > 0 { @mirror(spot) } else { spot }
 }

@@ -64,6 +64,11 @@ pub const max_folds = 7
 
 // A fold needs cloth on both sides of its crease.
 pub fn can_fold(creases: [Crease], next: Crease) -> Bool {
+  claim result
+    == (creases.size < 7
+      and (any cell: Cell { cell.is_cloth() and next.depth(landing(creases, cell)) > 0 })
+      and (any cell: Cell { cell.is_cloth() and next.depth(landing(creases, cell)) < 0 }))
+
   depths = grid.cloth().map(cell => next.depth(landing(creases, cell)))
   creases.size < max_folds and depths.any(depth => depth > 0) and depths.any(depth => depth < 0)
 }

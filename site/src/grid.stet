@@ -13,9 +13,17 @@ pub fn Cell.new(x: Int, y: Int) -> Cell { Cell { x, y } }
 
 pub fn Cell.is_cloth(self) -> Bool { 0 <= @x < side and 0 <= @y < side }
 
-// Every cell of the napkin, beat by beat, from the lowest string up.
+// Beat by beat, and from the lowest string up. No cell comes twice.
+pub spec fn is_in_playing_order(cells: [Cell]) -> Bool {
+  every j, later in cells {
+    every earlier in cells[..j] { (earlier.x, earlier.y) < (later.x, later.y) }
+  }
+}
+
+// Every cell of the napkin.
 pub fn cloth() -> List<Cell> {
   claim every cell: Cell { result.has(cell) == cell.is_cloth() }
+  claim is_in_playing_order(result)
 
   cells = List.filled_by(side * side, i => Cell(i / side, i % side))
   prove every cell: Cell {

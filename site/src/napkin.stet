@@ -38,16 +38,23 @@ pub fn Napkin.holes(self) -> List<Cell> {
     result.has(cell) == any family in @families { family.holes.has(cell) }
   }
 
+  claim grid.is_in_playing_order(result)
+
   grid.cloth().filter(cell => @has_hole(cell))
 }
 
 // The colors of the families that a hole belongs to.
 pub fn Napkin.dyes_at(self, cell: Cell) -> List<Dye> {
+  claim every dye: Dye {
+    result.has(dye) == any family in @families { family.dye == dye and family.holes.has(cell) }
+  }
+
   @families.filter(family => family.holes.has(cell)).map(family => family.dye)
 }
 
 // Returns false if the fold can't be made.
 pub fn Napkin.fold(edit self, next: Crease) -> Bool {
+  claim result == folding.can_fold(old @creases, next)
   claim @families == old @families
   claim @creases == if result { old @creases + [next] } else { old @creases }
 
@@ -59,6 +66,7 @@ pub fn Napkin.fold(edit self, next: Crease) -> Bool {
 // Opens the latest fold, if there is one.
 pub fn Napkin.unfold(edit self) {
   claim @families == old @families
+  claim @creases == old @creases[..max(@creases.size - 1, 0)]
 
   _ = @creases.pop()
 }
@@ -75,6 +83,10 @@ pub fn Napkin.refusal(self, spot: Cell) -> Refusal? {
   claim (result is none)
     == ((every cell in layers { not folding.is_halved(@creases, cell) })
       and (any cell in layers { not @has_hole(cell) }))
+
+  // The reason that it gives is true.
+  claim (result == :no_cloth) == layers.is_empty()
+  claim (result == :on_crease) == any cell in layers { folding.is_halved(@creases, cell) }
 
   cells = folding.layers(@creases, spot)
   if cells.is_empty() { return :no_cloth }
@@ -99,6 +111,12 @@ pub fn Napkin.punch(edit self, spot: Cell, dye: Dye) {
     @families[earlier.size].holes == folding.layers(@creases, spot)
   }
 
+  // It keeps what a link or a save needs to make the same punch again.
+  claim if succeeds {
+    family = @families[earlier.size]
+    family.dye == dye and family.creases == @creases and family.spot == spot
+  }
+
   if @refusal(spot) is some(reason) { fail reason }
   @families.push(Family { dye, creases: @creases, spot, holes: folding.layers(@creases, spot) })
 }
@@ -119,5 +137,10 @@ pub fn Napkin.mend(edit self, index: Int) {
 
 // The dye that's been used least, so that no two families match until all ten are taken.
 pub fn Napkin.next_dye(self) -> Dye {
+  claim every other: Dye {
+    @families.count(family => family.dye == result)
+      <= @families.count(family => family.dye == other)
+  }
+
   Dye.all.min_by(dye => @families.count(family => family.dye == dye)) else panic("there are dyes")
 }
