@@ -15,6 +15,10 @@ pub spec fn is_under(creases: [Crease], spot: Cell, cell: Cell) -> Bool {
 // The cells that are stacked on a spot. It finds them as a person would, by undoing the folds.
 pub fn layers(creases: [Crease], spot: Cell) -> List<Cell> {
   // Each cell of the cloth that lands there is listed exactly once, and nothing else is listed.
+  claim every cell in result {
+    cell.is_cloth() and if landing(creases, cell) returns landed { landed == spot }
+  }
+
   claim every cell: Cell { result.has(cell) == is_under(creases, spot, cell) }
   claim every cell: Cell {
     result.count(layer => layer == cell) == if is_under(creases, spot, cell) { 1 } else { 0 }
@@ -51,9 +55,32 @@ pub fn footprint(creases: [Crease]) -> List<Cell> {
     if cell.is_cloth() { result.has(landing(creases, cell)) }
   }
 
+  claim every spot: Cell {
+    if not layers(creases, spot).is_empty() { result.has(spot) }
+  }
+
+  claim result.all_distinct(spot => spot)
+
   var spots = List<Cell>()
   for spot in grid.cloth().map(cell => landing(creases, cell)) {
     if not spots.has(spot) { spots.push(spot) }
+  }
+
+  prove every cell in grid.cloth() { landing(creases, cell) returns _ }
+  prove every cell: Cell {
+    if cell.is_cloth() { grid.cloth().has(cell) and landing(creases, cell) returns _ }
+  }
+
+  prove every cell: Cell {
+    if cell.is_cloth() { spots.has(landing(creases, cell)) }
+  }
+
+  prove every spot: Cell {
+    if layers(creases, spot) returns cells {
+      if cells.size > 0 {
+        cells.has(cells[0]) and is_under(creases, spot, cells[0]) and spots.has(spot)
+      }
+    }
   }
 
   spots

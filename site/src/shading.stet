@@ -6,20 +6,14 @@ import ./linen
 import ./svg
 import ./warnings { Clash }
 
-// A warning would mean nothing on a spot that can't be punched.
-live sour_spots = warnings.clashing_spots(guest.current, guest.tuning).filter(is_punchable)
-
-live tart_spots = warnings.self_clashing_spots(guest.current, guest.tuning)
-  .filter(spot => is_punchable(spot) and not @sour_spots.has(spot))
-
-fn is_punchable(spot: Cell) -> Bool { guest.current.refusal(spot) is none }
+live shaded = warnings.shaded_spots(guest.current, guest.tuning)
 
 pub view Shades() {
   <g>
-    for spot in @sour_spots key (spot.x, spot.y) { <Sour transform={svg.on_cell(spot)}/> }
+    for spot in @shaded.sour key (spot.x, spot.y) { <Sour transform={svg.on_cell(spot)}/> }
   </g>
   <g>
-    for spot in @tart_spots key (spot.x, spot.y) { <Tart transform={svg.on_cell(spot)}/> }
+    for spot in @shaded.tart key (spot.x, spot.y) { <Tart transform={svg.on_cell(spot)}/> }
   </g>
 }
 
@@ -71,7 +65,7 @@ pub view Copies(spot: Cell) {
   live forecast = warnings.forecast(guest.current, guest.tuning, spot)
   live color = guest.current.next_dye().color
 
-  if not is_punchable(spot) { return }
+  if guest.current.refusal(spot) is not none { return }
   for i, clash in @forecast.with_old key i { <path class="link old" d={link(clash)}/> }
   for i, clash in @forecast.with_own key i { <path class="link own" d={link(clash)}/> }
   <g fill={@color} stroke={@color}>

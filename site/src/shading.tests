@@ -1,4 +1,4 @@
-import test_tabs { BrowserTab, css, open_tab }
+import test_tabs { BrowserTab, css, open_tab, wait }
 import ./dining { aim, cells, notes, press, punch }
 
 with test_tabs
@@ -77,4 +77,34 @@ test "shading follows the tuning, and leaves out spots that can't be punched" {
   expect cells(tab, "#folded .sour") == ["1 1", "1 6", "1 11"]
   press(tab, "Fold the top left corner down")
   expect cells(tab, "#folded .sour") == ["6 1", "11 1"]
+}
+
+test "a flap that hangs past the open napkin's edge is shaded too" {
+  // C4 on the second beat comes down on column 22, and E5 on the third on column 21.
+  tab = open_tab("/#major_240_p1.3.0_p2.12.1_e12_ne20")
+  wait(2s)
+  expect cells(tab, "#folded .sour")
+    == [2, 4, 6, 9, 11, 13].map(y => "22 {y}") + [4, 6, 11, 13].map(y => "21 {y}")
+  aim(tab, 22, 4)
+  expect cells(tab, "#score .copy") == ["1 4"]
+  expect advice(tab) == "1 layer here. D4 would clash with C4 on beat 2."
+}
+
+test "all eight layers of a thick stack count, in the shades, the lines and the sentence" {
+  tab = open_tab("/#major_240_p15.0.0_e8_e12_s-8")
+  wait(2s)
+  expect cells(tab, "#folded .sour") == ["15 0", "15 1", "15 2", "15 6", "15 7"]
+  expect cells(tab, "#folded .tart")
+    == ["14 0", "14 1", "14 7", "13 0", "13 1", "13 7", "12 0", "12 1", "12 7"]
+
+  // Only the last of this spot's copies clashes.
+  aim(tab, 15, 2)
+  expect cells(tab, "#score .copy")
+    == ["0 2", "0 13", "7 2", "7 13", "8 2", "8 13", "15 2", "15 13"]
+  expect advice(tab) == "8 layers here. F♯5 would clash with G3 on beat 16."
+  expect tab.attribute(css("#score .link.old"), "d") == "M 15.5 13.5 C 16.5 13.5 16.5 0.5 15.5 0.5"
+  aim(tab, 12, 7)
+  expect advice(tab)
+    == "8 layers here. G4 would clash with A4 on beat 4, and so would 3 more pairs."
+  expect tab.count(css("#score .link.own")) == 4 and tab.count(css("#score .link.old")) == 0
 }

@@ -11,23 +11,27 @@ fn any_clash(tuning: Tuning, notes: [Cell], others: [Cell]) -> Bool {
   notes.any(note => others.any(other => tuning.clashes(note, other)))
 }
 
-// The spots to shade, because a punch there would clash with a note that's already on the napkin.
-pub fn clashing_spots(napkin: Napkin, tuning: Tuning) -> List<Cell> {
+pub spec fn clashes_with_hole(napkin: Napkin, tuning: Tuning, spot: Cell) -> Bool {
+  any cell in folding.layers(napkin.creases, spot) {
+    any hole in napkin.holes() { tuning.clashes(cell, hole) }
+  }
+}
+
+pub spec fn clashes_with_itself(napkin: Napkin, tuning: Tuning, spot: Cell) -> Bool {
+  any cell in folding.layers(napkin.creases, spot) {
+    any other in folding.layers(napkin.creases, spot) { tuning.clashes(cell, other) }
+  }
+}
+
+// The spots where a punch would clash with a note that's already on the napkin.
+fn clashing_spots(napkin: Napkin, tuning: Tuning) -> List<Cell> {
   // No clash goes unmarked, however deep in the stack its copy lies.
-  claim every spot in folding.footprint(napkin.creases) {
-    every cell in folding.layers(napkin.creases, spot) {
-      every hole in napkin.holes() {
-        if tuning.clashes(cell, hole) { result.has(spot) }
-      }
-    }
+  claim every spot: Cell {
+    if clashes_with_hole(napkin, tuning, spot) { result.has(spot) }
   }
 
   // Nor is there a false alarm.
-  claim every spot in result {
-    any cell in folding.layers(napkin.creases, spot) {
-      any hole in napkin.holes() { tuning.clashes(cell, hole) }
-    }
-  }
+  claim every spot in result { clashes_with_hole(napkin, tuning, spot) }
 
   holes = napkin.holes()
   folding.footprint(napkin.creases)
@@ -35,11 +39,42 @@ pub fn clashing_spots(napkin: Napkin, tuning: Tuning) -> List<Cell> {
 }
 
 // The spots whose copies would clash with one another, even on a napkin that has no holes.
-pub fn self_clashing_spots(napkin: Napkin, tuning: Tuning) -> List<Cell> {
+fn self_clashing_spots(napkin: Napkin, tuning: Tuning) -> List<Cell> {
+  claim every spot: Cell {
+    if clashes_with_itself(napkin, tuning, spot) { result.has(spot) }
+  }
+
+  claim every spot in result { clashes_with_itself(napkin, tuning, spot) }
+
   folding.footprint(napkin.creases).filter(spot => {
     copies = folding.layers(napkin.creases, spot)
     any_clash(tuning, copies, copies)
   })
+}
+
+// A punch on a sour spot would clash with a note that's already there, and on a tart one only with
+// its own copies.
+pub data ShadedSpots { sour: List<Cell>, tart: List<Cell> }
+
+// Just what the page draws. A warning would mean nothing on a spot that can't be punched.
+pub fn shaded_spots(napkin: Napkin, tuning: Tuning) -> ShadedSpots {
+  claim every spot: Cell {
+    result.sour.has(spot)
+      == (napkin.refusal(spot) is none and clashes_with_hole(napkin, tuning, spot))
+  }
+
+  claim every spot: Cell {
+    result.tart.has(spot)
+      == (napkin.refusal(spot) is none
+        and clashes_with_itself(napkin, tuning, spot)
+        and not clashes_with_hole(napkin, tuning, spot))
+  }
+
+  sour = clashing_spots(napkin, tuning).filter(spot => napkin.refusal(spot) is none)
+  tart = self_clashing_spots(napkin, tuning)
+    .filter(spot => napkin.refusal(spot) is none and not sour.has(spot))
+
+  ShadedSpots { sour, tart }
 }
 
 fn clashes(tuning: Tuning, notes: [Cell], others: [Cell]) -> List<Clash> {
