@@ -108,3 +108,20 @@ test "all eight layers of a thick stack count, in the shades, the lines and the 
     == "8 layers here. G4 would clash with A4 on beat 4, and so would 3 more pairs."
   expect tab.count(css("#score .link.own")) == 4 and tab.count(css("#score .link.old")) == 0
 }
+
+test "a pair of notes counts once, though a copy goes through one of them or both" {
+  (moves, x, sentence, lines) = each(
+    ("p0.0.0_s-8", 0, "2 layers here. A5 would clash with G3 on beat 1.", 1),
+    (
+      "s-8_p0.0.0_e8",
+      15,
+      "4 layers here. G3 would clash with A5 on beat 1, and so would 1 more pair.",
+      2,
+    ),
+  )
+  tab = open_tab("/#major_240_{moves}")
+  wait(2s)
+  aim(tab, x, 0)
+  expect advice(tab) == sentence
+  expect tab.count(css("#score .link")) == lines and tab.count(css("#score .link.old")) == 1
+}

@@ -7,6 +7,8 @@ import ./tuning { Tuning }
 // A new note, and one that it would clash with.
 pub data Clash { note: Cell, other: Cell }
 
+fn Clash.is_upward(self) -> Bool { @note.y < @other.y }
+
 fn any_clash(tuning: Tuning, notes: [Cell], others: [Cell]) -> Bool {
   notes.any(note => others.any(other => tuning.clashes(note, other)))
 }
@@ -88,9 +90,14 @@ pub data Forecast { copies: List<Cell>, with_old: List<Clash>, with_own: List<Cl
 
 pub fn forecast(napkin: Napkin, tuning: Tuning, spot: Cell) -> Forecast {
   copies = folding.layers(napkin.creases, spot).sorted_by(cell => (cell.x, cell.y))
+  holes = napkin.holes()
+
+  // A copy may go through an old hole, and its clashes mustn't count once for each.
+  fresh = copies.filter(cell => not holes.has(cell))
   Forecast {
     copies,
-    with_old: clashes(tuning, copies, napkin.holes()),
-    with_own: clashes(tuning, copies, copies).filter(clash => clash.note.y < clash.other.y),
+    with_old: clashes(tuning, copies, holes)
+      .filter(clash => clash.is_upward() or fresh.has(clash.note) or not copies.has(clash.other)),
+    with_own: clashes(tuning, fresh, fresh).filter(clash => clash.is_upward()),
   }
 }
