@@ -38,9 +38,17 @@ pub fn Tuning.note_name(self, row: Int) -> Text {
 
 pub fn Tuning.is_keynote(self, row: Int) -> Bool { row % scale(self).size == 0 }
 
+// How many semitones a string is above the nearest keynote below it.
+spec fn degree(tuning: Tuning, row: Int) -> Int { scale(tuning)[row.floor_mod(scale(tuning).size)] }
+
 // Two notes clash if they share a beat and are a second, a tritone or a seventh apart, in whichever
 // octaves.
+pub spec fn Tuning.is_clash(self, a: Cell, b: Cell) -> Bool {
+  a.x == b.x and (degree(self, a.y) - degree(self, b.y)).abs() is 1 | 2 | 6 | 10 | 11
+}
+
 pub fn Tuning.clashes(self, a: Cell, b: Cell) -> Bool {
+  claim result == @is_clash(a, b)
   claim if result { a.x == b.x and a.y != b.y }
 
   a.x == b.x and (@pitch(a.y) - @pitch(b.y)).abs() % 12 is 1 | 2 | 6 | 10 | 11

@@ -10,18 +10,22 @@ pub data Clash { note: Cell, other: Cell }
 fn Clash.is_upward(self) -> Bool { @note.y < @other.y }
 
 fn any_clash(tuning: Tuning, notes: [Cell], others: [Cell]) -> Bool {
+  claim result == any note in notes {
+    any other in others { tuning.is_clash(note, other) }
+  }
+
   notes.any(note => others.any(other => tuning.clashes(note, other)))
 }
 
 pub spec fn clashes_with_hole(napkin: Napkin, tuning: Tuning, spot: Cell) -> Bool {
   any cell in folding.layers(napkin.creases, spot) {
-    any hole in napkin.holes() { tuning.clashes(cell, hole) }
+    any hole in napkin.holes() { tuning.is_clash(cell, hole) }
   }
 }
 
 pub spec fn clashes_with_itself(napkin: Napkin, tuning: Tuning, spot: Cell) -> Bool {
   any cell in folding.layers(napkin.creases, spot) {
-    any other in folding.layers(napkin.creases, spot) { tuning.clashes(cell, other) }
+    any other in folding.layers(napkin.creases, spot) { tuning.is_clash(cell, other) }
   }
 }
 
@@ -80,6 +84,13 @@ pub fn shaded_spots(napkin: Napkin, tuning: Tuning) -> ShadedSpots {
 }
 
 fn clashes(tuning: Tuning, notes: [Cell], others: [Cell]) -> List<Clash> {
+  claim every clash: Clash {
+    result.has(clash)
+      == (notes.has(clash.note)
+        and others.has(clash.other)
+        and tuning.is_clash(clash.note, clash.other))
+  }
+
   notes.flat_map(note => {
     others.filter(other => tuning.clashes(note, other)).map(other => Clash { note, other })
   })
@@ -88,16 +99,77 @@ fn clashes(tuning: Tuning, notes: [Cell], others: [Cell]) -> List<Clash> {
 // The notes that a punch would make, and their clashes with old notes and with one another.
 pub data Forecast { copies: List<Cell>, with_old: List<Clash>, with_own: List<Clash> }
 
+pub spec fn has_pair(listed: [Clash], a: Cell, b: Cell) -> Bool {
+  listed.has(Clash { note: a, other: b }) or listed.has(Clash { note: b, other: a })
+}
+
 pub fn forecast(napkin: Napkin, tuning: Tuning, spot: Cell) -> Forecast {
+  spec layers = folding.layers(napkin.creases, spot)
+  claim is_permutation(result.copies, layers)
+
+  // No clash is missed, with a hole or with another copy.
+  claim every cell in layers {
+    every hole in napkin.holes() {
+      if tuning.is_clash(cell, hole) { has_pair(result.with_old, cell, hole) }
+    }
+  }
+
+  claim every cell in layers {
+    every other in layers {
+      if tuning.is_clash(cell, other) {
+        has_pair(result.with_own, cell, other) or has_pair(result.with_old, cell, other)
+      }
+    }
+  }
+
+  // Nor is there a false alarm.
+  claim every clash in result.with_old {
+    layers.has(clash.note)
+      and napkin.holes().has(clash.other)
+      and tuning.is_clash(clash.note, clash.other)
+  }
+
+  claim every clash in result.with_own {
+    layers.has(clash.note) and layers.has(clash.other) and tuning.is_clash(clash.note, clash.other)
+  }
+
+  // No pair is in both lists, or is listed from both of its ends.
+  claim every clash in result.with_old {
+    not result.with_old.has(Clash { note: clash.other, other: clash.note })
+  }
+
+  claim every clash in result.with_own {
+    clash.note.y < clash.other.y and not has_pair(result.with_old, clash.note, clash.other)
+  }
+
   copies = folding.layers(napkin.creases, spot).sorted_by(cell => (cell.x, cell.y))
   holes = napkin.holes()
 
   // A copy may go through an old hole, and its clashes mustn't count once for each.
   fresh = copies.filter(cell => not holes.has(cell))
-  Forecast {
-    copies,
-    with_old: clashes(tuning, copies, holes)
-      .filter(clash => clash.is_upward() or fresh.has(clash.note) or not copies.has(clash.other)),
-    with_own: clashes(tuning, fresh, fresh).filter(clash => clash.is_upward()),
+  with_old = clashes(tuning, copies, holes)
+    .filter(clash => clash.is_upward() or fresh.has(clash.note) or not copies.has(clash.other))
+  with_own = clashes(tuning, fresh, fresh).filter(clash => clash.is_upward())
+  prove every cell: Cell { copies.has(cell) == layers.has(cell) }
+  prove every cell: Cell {
+    fresh.has(cell) == (layers.has(cell) and not holes.has(cell))
   }
+
+  prove every clash: Clash {
+    with_old.has(clash)
+      == (layers.has(clash.note)
+        and holes.has(clash.other)
+        and tuning.is_clash(clash.note, clash.other)
+        and (clash.is_upward() or not holes.has(clash.note) or not layers.has(clash.other)))
+  }
+
+  prove every clash: Clash {
+    with_own.has(clash)
+      == (fresh.has(clash.note)
+        and fresh.has(clash.other)
+        and tuning.is_clash(clash.note, clash.other)
+        and clash.is_upward())
+  }
+
+  Forecast { copies, with_old, with_own }
 }
