@@ -11,7 +11,7 @@ pub type Deed = fold | unfold | punch | mend | tuning | tempo | napkin | special
 data Step { tune: Tune, deed: Deed }
 
 pub type Journal { now: Step, history: History<Step> }
-  claim @history.max_steps > 0
+  claim @history.max_steps == 1000
 
 pub fn Journal.new(take tune: Tune) -> Journal {
   Journal { now: Step { tune, deed: :napkin }, history: History<Step>.new() }
@@ -25,6 +25,13 @@ pub fn Journal.undoable(self) -> Deed? {
 }
 
 pub fn Journal.record(edit self, deed: Deed, take tune: Tune) {
+  claim @tune() == tune
+  claim if tune == old @tune() {
+    identical(self, old self)
+  } else {
+    not @can_redo() and @now.deed == deed
+  }
+
   if tune == @now.tune { return }
 
   // Sliding the tempo is one step, however many values it passes, and so is being served a special.
@@ -36,14 +43,59 @@ pub fn Journal.record(edit self, deed: Deed, take tune: Tune) {
 pub fn Journal.undo(edit self) { @history.undo(edit @now) }
 pub fn Journal.redo(edit self) { @history.redo(edit @now) }
 
-fn punched_and_undone(take journal: Journal, punched: Tune) -> Tune {
-  journal.record(:punch, punched)
-  journal.undo()
-  journal.tune()
+// A claim can't make a call that edits, so the rules below are about these copies.
+fn recorded(take journal: Journal, deed: Deed, tune: Tune) -> Journal {
+  journal.record(deed, tune)
+  journal
 }
 
-// Undo brings back the napkin as it was before the punch, with every earlier hole.
-pub proof fn undo_restores(journal: Journal, punched: Tune) {
-  require punched != journal.tune()
-  claim punched_and_undone(journal, punched) == journal.tune()
+fn undone(take journal: Journal) -> Journal {
+  journal.undo()
+  journal
+}
+
+fn redone(take journal: Journal) -> Journal {
+  journal.redo()
+  journal
+}
+
+// These two are none if there aren't that many steps.
+spec fn rewound(journal: Journal, count: Size) -> Journal? {
+  if count == 0 { return journal }
+  if journal.undoable() is none { none } else { rewound(undone(journal), count - 1) }
+}
+
+spec fn replayed(journal: Journal, count: Size) -> Journal? {
+  if count == 0 { return journal }
+  nearly = try replayed(journal, count - 1)
+  if nearly.can_redo() { redone(nearly) } else { none }
+}
+
+// Undo brings back the napkin as it was before a punch, with every earlier hole. So it does for any
+// other step, unless that only carries on the one before it.
+pub proof fn undo_restores(journal: Journal, deed: Deed, next: Tune) {
+  require next != journal.tune()
+  require deed is not :tempo | :special or deed != journal.now.deed or journal.can_redo()
+  claim undone(recorded(journal, deed, next)).tune() == journal.tune()
+  claim undone(recorded(journal, deed, next)).undoable() == journal.undoable()
+}
+
+// No later step swallows a punch, or changes what undoing it brings back.
+pub proof fn undo_restores_after_a_detour(journal: Journal, deed: Deed, next: Tune) {
+  require journal.undoable() == :punch and next != journal.tune()
+  claim undone(undone(recorded(journal, deed, next))).tune() == undone(journal).tune()
+}
+
+// However far back the guest goes, as many Redos bring back the tune and all of its history.
+pub proof fn redo_reverses_undo(journal: Journal, count: Size) {
+  claim if rewound(journal, count) is some(earlier) {
+    replayed(earlier, count) is some(again) and identical(again, journal)
+  }
+
+  if count > 0 { redo_reverses_undo(undone(journal), count - 1) }
+}
+
+pub proof fn undo_reverses_redo(journal: Journal) {
+  require journal.can_redo()
+  claim identical(undone(redone(journal)), journal)
 }
