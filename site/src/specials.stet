@@ -45,6 +45,9 @@ action serve(special: Special) {
     guest.be_served(Tune { ..guest.tune, napkin: copy cloth })
     if move is :punch(_, _) { player.hear_punch() }
     await sleep(if move is :unfold { 500ms } else { 650ms })
+
+    // Undo may have brought back a napkin that looks just like this one.
+    if guest.can_redo { return }
   }
 }
 

@@ -44,3 +44,25 @@ test "ordering a second special replaces the first" with test_tabs {
   wait(10s)
   expect notes(tab).size == 20 and tab.count(css(".family")) == 4
 }
+
+test "Undo stops a special, even one that has only got as far as the guest's own fold"
+    with test_tabs {
+  tab = open_tab("/")
+  tab.set_frame_rate(4)
+  tab.click("Fold left over right")
+  tab.click("Specials")
+  tab.click("Serve the Snowflake")
+  tab.click("Undo special")
+  wait(3s)
+  expect notes(tab).is_empty() and tab.is_enabled("Undo fold")
+}
+
+test "a special is served though there's a step to redo" with test_tabs {
+  tab = open_tab("/")
+  tab.set_frame_rate(4)
+  tab.click("Fold top over bottom")
+  tab.click("Undo fold")
+  tab.click("Snowflake")
+  wait(2200ms)
+  expect notes(tab).size == 8
+}
