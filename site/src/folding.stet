@@ -100,6 +100,13 @@ pub fn can_fold(creases: [Crease], next: Crease) -> Bool {
   creases.size < max_folds and depths.any(depth => depth > 0) and depths.any(depth => depth < 0)
 }
 
+// Each of these creases could be made after those before it.
+pub spec fn is_foldable(creases: [Crease]) -> Bool {
+  creases.size <= max_folds and every i, next in creases {
+    if can_fold(creases[..i], next) returns allowed { allowed }
+  }
+}
+
 // The crease that comes nearest to folding the napkin in half that way, if it can be made.
 pub fn halving(creases: [Crease], heading: Heading) -> Crease? {
   depths = footprint(creases).map(spot => Crease(heading, 0).depth(spot))

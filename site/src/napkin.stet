@@ -19,6 +19,22 @@ pub table Dye | label: Str  | color: Literal {
 // The holes of one punch, with the creases that the napkin had then and the spot that was punched.
 pub data Family { dye: Dye, creases: List<Crease>, spot: Cell, holes: List<Cell> }
 
+// Its holes are the layers that lay beneath its spot, and none of those was halved.
+pub spec fn Family.is_true_to_its_punch(self) -> Bool {
+  folding.is_foldable(@creases)
+    and (if folding.layers(@creases, @spot) returns cells { @holes == cells })
+    and every hole in @holes {
+      if folding.is_halved(@creases, hole) returns halved { not halved }
+    }
+}
+
+// It made a hole that none of the earlier families has.
+pub spec fn Family.adds_to(self, earlier: [Family]) -> Bool {
+  any hole in @holes {
+    every other in earlier { not other.holes.has(hole) }
+  }
+}
+
 pub type Refusal = no_cloth | on_crease | already_punched
 
 pub type Napkin { pub readonly creases: List<Crease>, pub readonly families: List<Family> }
@@ -26,6 +42,10 @@ pub type Napkin { pub readonly creases: List<Crease>, pub readonly families: Lis
   claim every family in @families {
     every hole in family.holes { hole.is_cloth() }
   }
+  // These hold for a napkin from any source, whatever has been mended since.
+  claim folding.is_foldable(@creases)
+  claim every family in @families { family.is_true_to_its_punch() }
+  claim every i, family in @families { family.adds_to(@families[..i]) }
 
 pub fn Napkin.new() -> Napkin { Napkin { creases: [], families: [] } }
 
