@@ -22,7 +22,8 @@ pub data Family { dye: Dye, creases: List<Crease>, spot: Cell, holes: List<Cell>
 // Its holes are the layers that lay beneath its spot, and none of those was halved.
 pub spec fn Family.is_true_to_its_punch(self) -> Bool {
   folding.is_foldable(@creases)
-    and (if folding.layers(@creases, @spot) returns cells { @holes == cells })
+    and folding.layers(@creases, @spot) returns _
+    and @holes == folding.layers(@creases, @spot)
     and every hole in @holes {
       if folding.is_halved(@creases, hole) returns halved { not halved }
     }

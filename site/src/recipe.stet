@@ -7,7 +7,7 @@ import ./crease { Crease, Heading }
 import ./folding
 import ./grid { Cell }
 import ./journal { Tune }
-import ./napkin { Dye, Napkin }
+import ./napkin { Dye, Family, Napkin }
 import ./tuning { Tempo, Tuning }
 
 // Each punch makes at least one new hole, and needs at most one complete refolding.
@@ -29,22 +29,62 @@ table abbreviation(heading: Heading) -> Str {
   :south_east => "se"
 }
 
+// What some moves mean: the creases that they leave, and the punches that they make.
+pub spec data Plan { creases: [Crease], punches: [Punch] }
+pub spec data Punch { dye: Dye, creases: [Crease], spot: Cell }
+
+pub spec fn plan_of(steps: [Move]) -> Plan {
+  last = steps.last() else return Plan { creases: [], punches: [] }
+  Plan { creases, punches } = plan_of(steps[..steps.size - 1])
+  match last {
+    :fold(next) => Plan { creases: creases + [next], punches }
+    :unfold => Plan { creases: creases[..max(creases.size - 1, 0)], punches }
+    :punch(spot, dye) => Plan { creases, punches: punches + [Punch { dye, creases, spot }] }
+  }
+}
+
+pub spec fn punches_of(families: [Family]) -> [Punch] {
+  families.map(family => Punch { dye: family.dye, creases: family.creases, spot: family.spot })
+}
+
 // The moves that make this napkin from a fresh one.
 pub fn moves(goal: Napkin) -> List<Move> {
+  claim plan_of(result).creases == goal.creases
+  claim plan_of(result).punches == punches_of(goal.families)
+
   var steps = List<Move>(), creases = List<Crease>()
-  for family in goal.families {
-    steps += refolding(creases, family.creases)
+  for at, family in goal.families {
+    invariant plan_of(steps).creases == creases
+    invariant plan_of(steps).punches == punches_of(goal.families[..at])
+
+    refold(edit steps, creases, family.creases)
     steps.push(:punch(family.spot, family.dye))
     creases = family.creases
   }
 
-  steps + refolding(creases, goal.creases)
+  refold(edit steps, creases, goal.creases)
+  steps
 }
 
-fn refolding(from: [Crease], to: [Crease]) -> List<Move> {
+fn refold(edit steps: List<Move>, from: [Crease], to: [Crease]) {
+  proved require plan_of(steps).creases == from
+  claim plan_of(steps).creases == to and plan_of(steps).punches == plan_of(old steps).punches
+
   var shared = from.size
-  while not to.starts_with(from[..shared]) { shared -= 1 }
-  List.filled(from.size - shared, Move.unfold) + to[shared..].map(next => Move.fold(next))
+  while not to.starts_with(from[..shared]) {
+    invariant 0 <= shared <= from.size and plan_of(steps).creases == from[..shared]
+    invariant plan_of(steps).punches == plan_of(old steps).punches
+
+    steps.push(:unfold)
+    shared -= 1
+  }
+
+  for at in shared..to.size {
+    invariant plan_of(steps).creases == to[..at]
+    invariant plan_of(steps).punches == plan_of(old steps).punches
+
+    steps.push(:fold(to[at]))
+  }
 }
 
 // Returns false if the napkin refuses the move.
@@ -56,6 +96,45 @@ pub fn Move.make(self, edit cloth: Napkin) -> Bool {
   }
 
   true
+}
+
+// The napkin that these moves make from a fresh one, unless it refuses one of them.
+fn follow(steps: [Move]) -> Napkin? {
+  claim if result is some(made) {
+    made.creases == plan_of(steps).creases and punches_of(made.families) == plan_of(steps).punches
+  }
+
+  var cloth = Napkin()
+  for at, move in steps {
+    invariant cloth.creases == plan_of(steps[..at]).creases
+    invariant punches_of(cloth.families) == plan_of(steps[..at]).punches
+
+    if not move.make(edit cloth) { return none }
+  }
+
+  cloth
+}
+
+// The moves of a link or a save never make a different napkin.
+pub proof fn moves_remake(goal: Napkin) {
+  claim if moves(goal) returns steps {
+    if follow(steps) returns some(made) { made == goal }
+  }
+
+  prove every made: Napkin {
+    if punches_of(made.families) == punches_of(goal.families) { made.families == goal.families }
+  } by {
+    punches_decide_holes(made, goal)
+  }
+}
+
+proof fn punches_decide_holes(a: Napkin, b: Napkin) {
+  require punches_of(a.families) == punches_of(b.families)
+  claim a.families == b.families
+
+  prove every i, family in a.families {
+    punches_of(a.families)[i] == punches_of(b.families)[i] and family == b.families[i]
+  }
 }
 
 pub fn write(tune: Tune) -> Text {
@@ -74,17 +153,13 @@ fn write_move(move: Move) -> Text {
 pub fn parse(text: Str) -> Tune? {
   words = text.split('_').list()
   if not (2 <= words.size <= max_moves + 2) { return none }
-  var tune = Tune {
+  var steps = List<Move>()
+  for word in words[2..] { steps.push(try parse_move(word)) }
+  Tune {
     tuning: try Tuning.from_name(words[0]),
     tempo: try Tempo.of(try words[1].to_int()),
+    napkin: try follow(steps),
   }
-
-  for word in words[2..] {
-    move = try parse_move(word)
-    if not move.make(edit tune.napkin) { return none }
-  }
-
-  tune
 }
 
 fn parse_move(word: Str) -> Move? {

@@ -20,3 +20,34 @@ test "text that's damaged, or has a move that can't be made, is refused" {
   expect parse("major_240_{move}") is none
   expect parse("major_240" + "_u".repeat(max_moves + 1)) is none
 }
+
+test "every heading and dye keeps its spelling, since old links and saves have them" {
+  tune = parse("lydian_100_e1_ne4_n1_nw-12_w-15_sw-28_s-15_u_se-12") else panic("it's a recipe")
+  expect tune.napkin.creases.map(next => next.heading)
+    == [:east, :north_east, :north, :north_west, :west, :south_west, :south_east]
+  expect parse_move("s-15") == :fold(Crease(:south, -15))
+  dyes = [Dye.cherry, :blueberry, :saffron, :basil, :plum, :apricot, :mint, :rose, :olive, :cocoa]
+  for i, dye in dyes { expect parse_move("p-3.20.{i}") == :punch(Cell(-3, 20), dye) }
+}
+
+// Opens the napkin, and rolls up one half of it in seven folds.
+fn roll(edit cloth: Napkin, heading: Heading) {
+  edge = if heading is :east | :north { 0 } else { -grid.side }
+  cloth.open()
+  for i in 1..=7 { expect cloth.fold(Crease(heading, edge + i)) }
+}
+
+test "the longest recipe reads back, with a punch for each cell and seven new folds for each punch" {
+  set_time_limit(120s)
+  var tune = Tune {}
+  for i, cell in grid.cloth() {
+    across = if cell.x < 8 { Heading.west } else { :east }
+    upward = if cell.y < 8 { Heading.south } else { :north }
+    roll(edit tune.napkin, if i % 2 == 0 { across } else { upward })
+    tune.napkin.punch(cell, :cherry)
+  }
+
+  roll(edit tune.napkin, :east)
+  expect moves(tune.napkin).size == 7 + 256 * 15
+  expect parse(write(tune)) == tune
+}
