@@ -1,4 +1,5 @@
 // Plays the opened napkin from left to right, over and over.
+import ./chord { Chord }
 import ./grid
 import ./guest
 import ./napkin { Dye }
@@ -61,11 +62,14 @@ fn show_pluck(row: Int, dye: Dye?) {
 fn time_until(due: MonotonicTime) -> Duration { max(due - Clock.monotonic(), 0s) }
 
 fn play_beat(column: Int, due: MonotonicTime) {
-  await sleep(time_until(due - lead))
-  notes = guest.holes.filter(hole => hole.x == column)
-  if not notes.is_empty() {
-    Speaker.strum(notes.map(note => guest.tuning.pitch(note.y)), time_until(due))
+  // What it strums is the whole chord of its own beat.
+  claim before Speaker.strum(sent, _) {
+    last chord.on_beat(_, _, column) returned found and sent == found.pitches
   }
+
+  await sleep(time_until(due - lead))
+  Chord { notes, pitches } = chord.on_beat(guest.holes, guest.tuning, column)
+  if not pitches.is_empty() { Speaker.strum(pitches, time_until(due)) }
 
   await sleep(time_until(due))
   @beat = column

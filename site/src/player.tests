@@ -69,3 +69,25 @@ test "a string can be plucked by hand" with test_tabs, Speaker = SilentSpeaker {
   wait(100ms)
   expect Speaker.strum.calls[0].args.pitches == [67] and tab.is_disabled("Play")
 }
+
+test "a loop plays every hole once, from a full first beat to a shared hole on the last"
+    with test_tabs, Speaker = SilentSpeaker {} {
+  tab = open_tab("/#major_240_n8_n12_n14_n15_p0.15.0_u_u_u_u_p15.3.1_s-8_p15.3.2_u")
+  tab.set_frame_rate(4)
+  tab.click("Play")
+  wait(400ms)
+  expect tab.count(css(".blur")) == 16 and tab.count(css("#score .ripple")) == 16
+  wait(3750ms)
+  expect Speaker.strum.calls.map(call => call.args.pitches)
+    == [[55, 57, 59, 60, 62, 64, 66, 67, 69, 71, 72, 74, 76, 78, 79, 81], [60, 76]]
+}
+
+test "a punch that's undone falls silent, and the earlier one plays on"
+    with test_tabs, Speaker = SilentSpeaker {} {
+  tab = two_chords()
+  punch(tab, 13, 4)
+  wait(1s)
+  tab.click("Undo punch")
+  wait(3s)
+  expect Speaker.strum.calls.map(call => call.args.pitches) == [[59, 62, 74, 78], [59, 78]]
+}
