@@ -1,0 +1,104 @@
+#!/usr/bin/env python3
+"""Plays the built page in Chromium, and measures the sound that reaches Web Audio's output."""
+import cmath
+import math
+import os
+import pathlib
+import signal
+import sys
+
+sys.dont_write_bytecode = True
+import chromium
+
+RATE = 16_000
+SECONDS = 12
+SILENCE = 0.001
+
+# The major tuning's strings, in hertz.
+STRINGS = {
+    "G3": 196.0, "A3": 220.0, "B3": 246.9, "C4": 261.6, "D4": 293.7, "E4": 329.6, "F#4": 370.0,
+    "G4": 392.0, "A4": 440.0, "B4": 493.9, "C5": 523.3, "D5": 587.3, "E5": 659.3, "F#5": 740.0,
+    "G5": 784.0, "A5": 880.0,
+}
+
+PLAY = "document.querySelector('button.primary').click()"
+
+
+def key(name):
+    event = f"new KeyboardEvent('keydown', {{ key: '{name}', bubbles: true }})"
+    return f"document.querySelector('#folded').dispatchEvent({event})"
+
+
+def record(address, *gestures):
+    ear = pathlib.Path(__file__).with_name("ear.js").read_text()
+    with chromium.open_tab(os.environ["SITE"]) as tab:
+        tab.visit(address, f"const RATE = {RATE}, SECONDS = {SECONDS}\n{ear}")
+        for gesture in gestures:
+            tab.evaluate(gesture)
+        tab.wait(SECONDS)
+        tab.evaluate("recorder.finish()")
+        while not (ears := tab.evaluate("recorder.ears")):
+            tab.wait(0.01)
+    for loudest in map(peak, ears):
+        assert loudest > 0.1, f"{address} can't be heard: its peak is {loudest}"
+        assert loudest < 1.0, f"{address} clips: its peak is {loudest}"
+    return [(left + right) / 2 for left, right in zip(*ears)]
+
+
+def peak(samples):
+    return max(map(abs, samples))
+
+
+def excerpt(sound, start, seconds):
+    return sound[int(start * RATE):int((start + seconds) * RATE)]
+
+
+def onset(samples):
+    return next(i for i, sample in enumerate(samples) if abs(sample) > SILENCE) / RATE
+
+
+def strength(samples, hertz):
+    """The amplitude at one frequency. The ends are tapered, so that the next string doesn't leak in."""
+    total = sum(
+        sample * math.sin(math.pi * i / len(samples)) ** 2 * cmath.exp(1j * math.tau * hertz * i / RATE)
+        for i, sample in enumerate(samples)
+    )
+    return 4 * abs(total) / len(samples)
+
+
+def plucked(sound, time):
+    """The strings that get much louder at this time. An overtone rises too little to count."""
+    before, after = excerpt(sound, time - 0.15, 0.15), excerpt(sound, time, 0.15)
+    rises = {name: strength(after, hertz) - strength(before, hertz) for name, hertz in STRINGS.items()}
+    return [name for name, rise in rises.items() if rise > max(0.04, max(rises.values()) / 2)]
+
+
+def each_hole_sounds_on_its_beat_and_string():
+    sound = record("/#major_100_p0.0.0_p2.2.1_p2.4.2_p2.6.3_p2.8.4_p2.10.5_p3.15.6_p15.3.7", PLAY)
+    beat_length, start = 0.6, onset(sound)
+    expected = {0: ["G3"], 2: ["B3", "D4", "F#4", "A4", "C5"], 3: ["A5"], 15: ["C4"], 16: ["G3"]}
+    for beat in range(18):
+        heard = plucked(sound, start + beat * beat_length)
+        assert heard == expected.get(beat, []), f"beat {beat} has {heard}"
+
+    # The last beat follows a silence, so its start can be timed closely.
+    lateness = onset(excerpt(sound, start + 14 * beat_length, 1)) - beat_length
+    assert abs(lateness) < 0.01, f"the last beat is {lateness} seconds late"
+
+
+def the_first_punch_knocks_and_starts_the_harp():
+    # The punch starts at (7, 7), which is a G4 on the eighth beat.
+    sound = record("/", key("ArrowUp"), key("Enter"))
+    assert peak(excerpt(sound, 0, 0.1)) > 0.02, "the punch has no knock"
+    assert plucked(sound, 0.3 + 7 * 0.25) == ["G4"], "the punched note isn't played"
+
+
+def a_napkin_of_nothing_but_holes_does_not_clip():
+    record("/#major_420_e8_e12_e14_e15_n8_n12_n14_p15.14.0_p15.15.1", PLAY)
+
+
+signal.signal(signal.SIGALRM, lambda *_: sys.exit("Chromium took too long"))
+signal.alarm(300)
+each_hole_sounds_on_its_beat_and_string()
+the_first_punch_knocks_and_starts_the_harp()
+a_napkin_of_nothing_but_holes_does_not_clip()
