@@ -64,3 +64,15 @@ test "a key that changes nothing doesn't save a link's napkin over the guest's" 
   tab.click("Fold left over right")
   expect tab.stored(:local, "napkin") is not none
 }
+
+test "a reload keeps what Undo, Redo or mending did" {
+  (buttons, left) = each(
+    ("Mend punch 1, Cherry", "1 1"),
+    ("Mend punch 1, Cherry|Undo mend", "0 0, 1 1"),
+    ("Mend punch 1, Cherry|Undo mend|Redo", "1 1"),
+  )
+  tab = open_tab("/#major_240_p0.0.0_p1.1.1")
+  for button in buttons.split('|') { tab.click(button) }
+  tab.reload()
+  expect notes(tab).join(", ") == left
+}

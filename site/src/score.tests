@@ -59,3 +59,15 @@ test "on the plate, a hole is drawn in its own layer, and is turned over with it
   expect tab.count(css("#folded .eyelet")) == 1 and tab.count(css(".wrong-side .eyelet")) == 1
   expect tab.attribute(css(".wrong-side"), "transform") == "matrix(-1,0 0,1 16,0)"
 }
+
+test "on the plate, a hole is cut and stitched on its own cell" {
+  tab = open_tab("/#major_240_p2.5.0")
+  expect tab.count(css("#folded [transform='translate(2.5 5.5)'] > .eyelet")) == 1
+  expect (tab.attribute(css("#folded .cloth"), "d") else "").contains("M 2.5 5.5 m")
+}
+
+test "two punches through 128 layers put a note on every cell" {
+  tab = open_tab("/#major_240_e8_e12_e14_e15_n8_n12_n14_p15.14.0_p15.15.1{"_u".repeat(7)}")
+  expect notes(tab) == grid.cloth().map(cell => "{cell.x} {cell.y}")
+  expect count_dyed(tab, :cherry) == 128 and tab.count(css("#folded .eyelet")) == 256
+}

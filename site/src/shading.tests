@@ -125,3 +125,17 @@ test "a pair of notes counts once, though a copy goes through one of them or bot
   expect advice(tab) == sentence
   expect tab.count(css("#score .link")) == lines and tab.count(css("#score .link.old")) == 1
 }
+
+test "copies that clash with each other are shaded past the open napkin's edge too" {
+  tab = open_tab("/#major_240_e12_s-8")
+  wait(2s)
+  expect cells(tab, "#folded .tart")
+    == List.filled_by(12, i => 23 - i).flat_map(x => [0, 1, 7].map(y => "{x} {y}"))
+}
+
+test "each old note that a punch would clash with gets a line" {
+  tab = open_tab("/#major_240_e8_e12_e14_p15.0.0_s-8")
+  wait(3s)
+  aim(tab, 15, 2)
+  expect tab.count(css("#score .copy")) == 16 and tab.count(css("#score .link.old")) == 8
+}

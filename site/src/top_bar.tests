@@ -55,3 +55,9 @@ test "each chip mends its own family" {
   tab.click("Mend punch 2, Blueberry")
   expect notes(tab) == ["0 0", "2 2"]
 }
+
+test "a fresh napkin keeps the tuning and the tempo" {
+  tab = open_tab("/#minor_180_p0.0.0")
+  tab.click("Fresh napkin")
+  expect tab.value("Tuning") == "minor" and tab.value("Tempo") == "180"
+}
