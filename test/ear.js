@@ -2,6 +2,7 @@
 // and the rest of Web Audio is the browser's own.
 window.AudioContext = class extends OfflineAudioContext {
   #wokeAt = null
+  voices = new Set()
 
   constructor() {
     super({ numberOfChannels: 2, length: RATE * SECONDS, sampleRate: RATE })
@@ -31,4 +32,10 @@ window.AudioContext = class extends OfflineAudioContext {
     const sound = await this.startRendering()
     this.ears = [0, 1].map(channel => Array.from(sound.getChannelData(channel)))
   }
+}
+
+const startSource = AudioBufferSourceNode.prototype.start
+AudioBufferSourceNode.prototype.start = function (...times) {
+  this.context.voices.add(this.buffer)
+  startSource.apply(this, times)
 }

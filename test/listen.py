@@ -30,6 +30,7 @@ def key(name):
 
 
 def record(address, *gestures):
+    """Returns the sound, and the number of different waves that were started."""
     ear = pathlib.Path(__file__).with_name("ear.js").read_text()
     with chromium.open_tab(os.environ["SITE"]) as tab:
         tab.visit(address, f"const RATE = {RATE}, SECONDS = {SECONDS}\n{ear}")
@@ -39,10 +40,11 @@ def record(address, *gestures):
         tab.evaluate("recorder.finish()")
         while not (ears := tab.evaluate("recorder.ears")):
             tab.wait(0.01)
+        voices = tab.evaluate("recorder.voices.size")
     for loudest in map(peak, ears):
         assert loudest > 0.1, f"{address} can't be heard: its peak is {loudest}"
         assert loudest < 1.0, f"{address} clips: its peak is {loudest}"
-    return [(left + right) / 2 for left, right in zip(*ears)]
+    return [(left + right) / 2 for left, right in zip(*ears)], voices
 
 
 def peak(samples):
@@ -74,12 +76,13 @@ def plucked(sound, time):
 
 
 def each_hole_sounds_on_its_beat_and_string():
-    sound = record("/#major_100_p0.0.0_p2.2.1_p2.4.2_p2.6.3_p2.8.4_p2.10.5_p3.15.6_p15.3.7", PLAY)
+    expected = {0: ["G3"], 2: ["B3", "D4", "F#4", "A4", "C5"], 3: ["A5"], 15: ["C4"]}
+    punches = [f"p{x}.{[*STRINGS].index(name)}.0" for x, names in expected.items() for name in names]
+    sound, _ = record("/#major_100_" + "_".join(punches), PLAY)
     beat_length, start = 0.6, onset(sound)
-    expected = {0: ["G3"], 2: ["B3", "D4", "F#4", "A4", "C5"], 3: ["A5"], 15: ["C4"], 16: ["G3"]}
     for beat in range(18):
         heard = plucked(sound, start + beat * beat_length)
-        assert heard == expected.get(beat, []), f"beat {beat} has {heard}"
+        assert heard == expected.get(beat % 16, []), f"beat {beat} has {heard}"
 
     # The last beat follows a silence, so its start can be timed closely.
     lateness = onset(excerpt(sound, start + 14 * beat_length, 1)) - beat_length
@@ -88,17 +91,20 @@ def each_hole_sounds_on_its_beat_and_string():
 
 def the_first_punch_knocks_and_starts_the_harp():
     # The punch starts at (7, 7), which is a G4 on the eighth beat.
-    sound = record("/", key("ArrowUp"), key("Enter"))
+    sound, _ = record("/", key("ArrowUp"), key("Enter"))
     assert peak(excerpt(sound, 0, 0.1)) > 0.02, "the punch has no knock"
     assert plucked(sound, 0.3 + 7 * 0.25) == ["G4"], "the punched note isn't played"
 
 
-def a_napkin_of_nothing_but_holes_does_not_clip():
-    record("/#major_420_e8_e12_e14_e15_n8_n12_n14_p15.14.0_p15.15.1", PLAY)
+def a_full_napkin_plays_every_string_without_clipping():
+    _, voices = record("/#major_420_e8_e12_e14_e15_n8_n12_n14_p15.14.0_p15.15.1", PLAY)
+
+    # In so thick a chord, overtones cancel the upper strings too much for `plucked` to find them.
+    assert voices == len(STRINGS), f"a full chord has {voices} strings"
 
 
 signal.signal(signal.SIGALRM, lambda *_: sys.exit("Chromium took too long"))
 signal.alarm(300)
 each_hole_sounds_on_its_beat_and_string()
 the_first_punch_knocks_and_starts_the_harp()
-a_napkin_of_nothing_but_holes_does_not_clip()
+a_full_napkin_plays_every_string_without_clipping()
