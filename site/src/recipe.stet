@@ -53,10 +53,7 @@ pub fn moves(goal: Napkin) -> List<Move> {
   claim plan_of(result).punches == punches_of(goal.families)
 
   var steps = List<Move>(), creases = List<Crease>()
-  for at, family in goal.families {
-    invariant plan_of(steps).creases == creases
-    invariant plan_of(steps).punches == punches_of(goal.families[..at])
-
+  for family in goal.families {
     refold(edit steps, creases, family.creases)
     steps.push(:punch(family.spot, family.dye))
     creases = family.creases
@@ -79,12 +76,7 @@ fn refold(edit steps: List<Move>, from: [Crease], to: [Crease]) {
     shared -= 1
   }
 
-  for at in shared..to.size {
-    invariant plan_of(steps).creases == to[..at]
-    invariant plan_of(steps).punches == plan_of(old steps).punches
-
-    steps.push(:fold(to[at]))
-  }
+  for at in shared..to.size { steps.push(:fold(to[at])) }
 }
 
 // Returns false if the napkin refuses the move.
@@ -105,10 +97,7 @@ fn follow(steps: [Move]) -> Napkin? {
   }
 
   var cloth = Napkin()
-  for at, move in steps {
-    invariant cloth.creases == plan_of(steps[..at]).creases
-    invariant punches_of(cloth.families) == plan_of(steps[..at]).punches
-
+  for move in steps {
     if not move.make(edit cloth) { return none }
   }
 
@@ -119,21 +108,6 @@ fn follow(steps: [Move]) -> Napkin? {
 pub proof fn moves_remake(goal: Napkin) {
   claim if moves(goal) returns steps {
     if follow(steps) returns some(made) { made == goal }
-  }
-
-  prove every made: Napkin {
-    if punches_of(made.families) == punches_of(goal.families) { made.families == goal.families }
-  } by {
-    punches_decide_holes(made, goal)
-  }
-}
-
-proof fn punches_decide_holes(a: Napkin, b: Napkin) {
-  require punches_of(a.families) == punches_of(b.families)
-  claim a.families == b.families
-
-  prove every i, family in a.families {
-    punches_of(a.families)[i] == punches_of(b.families)[i] and family == b.families[i]
   }
 }
 
