@@ -12,38 +12,43 @@ It's written in Stet, whose pages are experimental, and it has only been tried i
 
     stet run --watch                  # serves the page, and needs Node 22.15 or later
     stet prove --thorough
-    stet test --thorough --scripts    # needs Chromium
+    stet test --thorough --scripts    # needs Chromium and Python 3
     stet release                      # writes site/dist, to be served at the top of a site
 
 ## The rules that it keeps
 
 | Rule | Proved | Only tested |
 |-|-|-|
-| A punch makes exactly one hole in every layer beneath it. | A punch's holes are the cells of cloth that the folds carry to that spot, each once, and no others. It's refused only if there's no cloth there, every layer has a hole already, or a diagonal crease has halved one of the cells. | That folds carry cells as real cloth would. Random foldings are compared with a pin pushed through the polygons that are drawn. |
-| Unfolding puts each hole on a whole grid cell. | A crease mirrors a cell onto a cell with no rounding, and every hole is on the napkin. Folding and unfolding change no hole. | That each hole is drawn on its cell, and played on its beat and string. |
-| Clash warnings consider all the copies. | A spot is listed as clashing when, and only when, one of its layers would clash with a hole that's there. | Which intervals clash, the shading of the listed spots, clashes among a punch's own copies, and the sentence that names a clash. |
-| Undoing a punch leaves earlier holes intact. | Undo straight after a punch gives back the napkin as it was. Mending any punch keeps all the holes of the others, even shared ones. | Longer runs of Undo and Redo, and that the buttons act on the right punch. |
+| A punch makes exactly one hole in every layer beneath it. | On any napkin, each family's holes are the cells of cloth that its folds carried to its spot, each once, and no others. A punch is refused just when there's no cloth there, every layer has a hole already, or a diagonal crease has halved one of the cells. | That a series of folds carries cells as real cloth would, since the claims and the code share that definition. Random foldings are compared with a pin pushed through the polygons that are drawn. |
+| Unfolding puts each hole on a whole grid cell. | A crease mirrors a cell onto a cell with no rounding, and every hole is on the napkin. Unfolding opens the latest crease alone. Folding and unfolding change no hole. | That each hole is drawn on its cell, on both napkins. |
+| Clash warnings consider all the copies. | A spot that can be punched, even past the open napkin's edge, is listed for red just when one of its layers would clash with a hole. It's listed for yellow just when its layers would clash only with each other. The preview's lists have every copy and every clashing pair, and no false one. | That the page draws those lists in full. That the sentence names a clash and counts each pair once, which is compared with a slow count. The pitches of each tuning. |
+| Undoing a punch leaves earlier holes intact. | Undo gives back the napkin as it was before a punch, even if one later step was made and undone first. Any number of Undos, and then as many Redos, change nothing. Mending any punch keeps all the holes of the others, even shared ones. | Undoing a punch from under two or more later steps, since a claim here can't name the private lists of extra/undo. Random runs are compared with a plain list, and one run goes back 1,000 steps. That the buttons act on the right punch. |
+| The opened cloth plays continuously. | The score lists each hole once, even a shared one. A beat's chord has each hole of its column, on its row's string, and whatever is strummed on a beat is that whole chord. | That the player is given the present napkin and tuning, and strums every beat on time. The waves, and the sound that comes out of Web Audio. |
+| A family shares a color. | A punch keeps the dye that it's given, the next dye is one that's used least, and a hole has the dyes of just its own families. | That the page punches with the next dye, and draws those colors. |
+| A link or a save gives the same napkin back. | The moves that are worked out for a napkin make that same napkin, unless one is refused. | That none is refused, and that their text, the tuning and the tempo read back, up to the longest recipe. That changes are saved, and shared between tabs. |
+| The napkin takes seven folds. | No napkin has more. With fewer, a fold is allowed just when it has cloth on both sides. | Which crease a drag or a button makes. |
 
-The proofs cover calls that return, so they say nothing of numbers large enough to overflow. A link that has such a number is refused, which is tested.
+The proofs cover calls that return, so they say nothing of numbers large enough to overflow. A link that has such a number is refused, which is tested. The claim about strumming rests on Stet's experimental model of a page. That a tempo is in range, and that a mended punch exists, are checked at run time.
 
-Gestures, keys, saving, links and the specials are only tested. So are the synthesized waves, and the notes that are sent to the speaker. No test hears what comes out of Web Audio.
+Gestures, keys and the specials are only tested. test/listen.py records the built page in Chromium, and measures its pitches, timing and loudness. No test can say whether it sounds like a harp.
 
 ## What the brief left open
 
 - Two notes **clash** if they share a beat and are a second, a tritone or a seventh apart, in any octaves. A note that's still ringing from an earlier beat doesn't count.
 - A **diagonal crease** cuts through cells. Those can't be punched while they're folded, since two layers would each get half a hole. A spot that can't be punched isn't shaded.
-- A punch may go through **an older hole**. That hole then has both colors, sounds once, and stays until both punches are undone.
+- A punch may go through **an older hole**. That hole then has both colors, sounds once, and stays until both punches are undone. A clash that it already has is warned of again, and counted once.
 - The napkin takes **seven folds** at a time. There are **ten colors**, and an eleventh family reuses one.
-- The browser keeps **one napkin**, which all its tabs share. A special or a fresh napkin replaces it, and Undo brings it back until the page is reloaded. A napkin from a link replaces it only once you change that one.
+- The browser keeps **one napkin**, which all its tabs share. A special or a fresh napkin replaces it, and Undo brings it back. A napkin from a link replaces it only once you change that one.
+- **Undo** keeps the latest 1,000 steps, until the page is reloaded or another tab changes the napkin. Several changes of tempo in a row are one step, and so are several specials.
 
 ## The code
 
-It's all in site/src, with each file's tests and styles beside it.
+The page is in site/src, with each file's tests and styles beside it. The script that listens to it is in test/.
 
 | Part | Files |
 |-|-|
-| The rules | grid, crease, folding, napkin, tuning, warnings, journal |
-| Other plain functions | geometry, facets, pose, camera, pulling, svg, advice, recipe, synth |
+| The rules | grid, crease, folding, napkin, tuning, warnings, chord, journal, recipe |
+| Other plain functions | geometry, facets, pose, camera, pulling, svg, advice, synth |
 | State | guest (the tune), hand (gestures), motion (animation), player, speaker |
 | Views | app, plate, score, linen, shading, harp, families, specials, help and the three bars |
 

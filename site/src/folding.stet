@@ -66,6 +66,7 @@ pub fn footprint(creases: [Crease]) -> List<Cell> {
     if not spots.has(spot) { spots.push(spot) }
   }
 
+  // A spot's first layer is a cell of the cloth, whose landing the loop has just listed.
   prove every cell in grid.cloth() { landing(creases, cell) returns _ }
   prove every cell: Cell {
     if cell.is_cloth() { grid.cloth().has(cell) and landing(creases, cell) returns _ }

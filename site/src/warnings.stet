@@ -150,6 +150,8 @@ pub fn forecast(napkin: Napkin, tuning: Tuning, spot: Cell) -> Forecast {
   with_old = clashes(tuning, copies, holes)
     .filter(clash => clash.is_upward() or fresh.has(clash.note) or not copies.has(clash.other))
   with_own = clashes(tuning, fresh, fresh).filter(clash => clash.is_upward())
+
+  // The claims follow once it's known just what each list holds.
   prove every cell: Cell { copies.has(cell) == layers.has(cell) }
   prove every cell: Cell {
     fresh.has(cell) == (layers.has(cell) and not holes.has(cell))
