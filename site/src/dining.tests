@@ -1,5 +1,14 @@
 // Steps and questions that the page's tests share. Cells are counted from 0, as in the code.
 import test_tabs { BrowserTab, css, wait }
+import ./speaker { Speaker }
+
+pub data SilentSpeaker {}
+
+pub SilentSpeaker is Speaker {
+  fn wake(self) {}
+  fn strum(self, _pitches: List<Int>, _delay: Duration) {}
+  fn knock(self) {}
+}
 
 // Presses a button, and waits for the cloth to stop moving.
 pub fn press(tab: BrowserTab, button: Str) {

@@ -1,7 +1,8 @@
-import test_tabs { css, open_blank_tab, open_tab, wait }
-import ./dining { notes, press }
+import test_tabs { BrowserTab, css, open_blank_tab, open_tab, wait }
+import ./dining { SilentSpeaker, notes, press }
+import ./speaker { Speaker }
 
-with test_tabs
+with test_tabs, Speaker = SilentSpeaker {}
 
 const gift_link = "/#minor_180_e8_p9.2.0_u"
 
@@ -75,4 +76,44 @@ test "a reload keeps what Undo, Redo or mending did" {
   for button in buttons.split('|') { tab.click(button) }
   tab.reload()
   expect notes(tab).join(", ") == left
+}
+
+const own_recipe = "major_240_p1.1.0"
+
+fn returning_guest() -> BrowserTab {
+  tab = open_blank_tab()
+  tab.store(:local, "napkin", "\"{own_recipe}\"")
+  tab.visit("/")
+  tab.set_frame_rate(4)
+  tab
+}
+
+fn order_a_special(tab: BrowserTab) {
+  tab.click("Specials")
+  tab.click("Serve the Staircase")
+}
+
+test "the guest's napkin is still there after a special and a reload" {
+  tab = returning_guest()
+  order_a_special(tab)
+  wait(2200ms)
+  expect notes(tab).size == 8
+  tab.reload()
+  expect notes(tab) == ["1 1"]
+}
+
+test "slowing down a friend's napkin in a new tab leaves the guest's alone" {
+  (own, friends) = (returning_guest(), open_tab(gift_link))
+  friends.type("Tempo", "120")
+  friends.close()
+  wait(1s)
+  expect notes(own) == ["1 1"]
+}
+
+test "Undo and Redo don't save a link's napkin that the guest never changed" {
+  tab = returning_guest()
+  tab.visit(gift_link)
+  tab.click("Undo napkin")
+  tab.click("Redo")
+  expect notes(tab) == ["6 2", "9 2"] and notes(open_tab("/")) == ["1 1"]
 }

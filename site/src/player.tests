@@ -1,13 +1,5 @@
 import test_tabs { BrowserTab, css, open_tab, wait }
-import ./dining { press, punch }
-
-type SilentSpeaker {}
-
-SilentSpeaker is Speaker {
-  fn wake(self) {}
-  fn strum(self, _pitches: List<Int>, _delay: Duration) {}
-  fn knock(self) {}
-}
+import ./dining { SilentSpeaker, press, punch }
 
 // It has B3 and F♯5 on beats 3 and 14. At the first tempo a beat is 250 ms, and a loop 4 seconds.
 fn two_chords() -> BrowserTab {
