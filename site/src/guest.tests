@@ -117,3 +117,36 @@ test "Undo and Redo don't save a link's napkin that the guest never changed" {
   tab.click("Redo")
   expect notes(tab) == ["6 2", "9 2"] and notes(open_tab("/")) == ["1 1"]
 }
+
+// All that a guest can do with a napkin that isn't theirs, short of folding, punching or mending.
+type Pastime = link(Tuning) | special | tempo | tuning | key(Shortcut) | idle | reload
+
+table Shortcut | keys: Str {
+  unfold       | "u"
+  open         | "o"
+  undo         | "ctrl+z"
+  redo         | "ctrl+shift+z"
+}
+
+test "only the guest's own handiwork replaces the saved napkin" (pastimes: List<Pastime>) {
+  set_time_limit(120s)
+  tab = returning_guest()
+  for pastime in pastimes {
+    match pastime {
+      :link(choice) => tab.visit("/#{choice.name}_180_e8_p9.2.0")
+      :special => order_a_special(tab)
+      :tempo => tab.type("Tempo", "120")
+      :tuning => tab.type("Tuning", "Bitter (minor)")
+      :key(shortcut) => tab.press_in(css("#folded"), shortcut.keys)
+      :idle => wait(2s)
+      :reload => tab.reload()
+    }
+
+    expect (tab.stored(:local, "napkin") else "").split('_').list()[2..] == ["p1.1.0\""]
+  }
+
+  tab.click("Fold top over bottom")
+  shown = notes(tab)
+  tab.reload()
+  expect notes(tab) == shown and tab.is_enabled("Open it")
+}
