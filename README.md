@@ -38,7 +38,7 @@ Gestures, keys and the specials are only tested. test/listen.py records the buil
 - A **diagonal crease** cuts through cells. Those can't be punched while they're folded, since two layers would each get half a hole. A spot that can't be punched isn't shaded.
 - A punch may go through **an older hole**. That hole then has both colors, sounds once, and stays until both punches are undone. A clash that it already has is warned of again, and counted once.
 - The napkin takes **seven folds** at a time. There are **ten colors**, and an eleventh family reuses one.
-- The browser keeps **one napkin**, which all its tabs share. A special or a fresh napkin replaces it, and Undo brings it back. A napkin from a link replaces it only once you change that one.
+- The browser keeps **one napkin**, which all its tabs share. A special or a napkin from a link is only **borrowed**: you can play, open, retune or clear it, and a reload brings back your own, unless that was blank. Once you fold, punch or mend it, it replaces yours. So does **Fresh napkin** on your own, and then only Undo brings yours back.
 - **Undo** keeps the latest 1,000 steps, until the page is reloaded or another tab changes the napkin. Several changes of tempo in a row are one step, and so are several specials.
 
 ## The code

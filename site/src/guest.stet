@@ -25,14 +25,13 @@ pub live can_redo = @steps.can_redo()
 
 fn saved_tune() -> Tune { recipe.parse(@saved.value) else Tune {} }
 
-// A napkin from a link doesn't replace the saved one until the guest changes it.
 task open_link {
   restart on router.fragment()
 
   if router.fragment().is_empty() { return }
   if recipe.parse(router.fragment()) is some(gift) {
     if gift == @tune { return }
-    @steps.record(:napkin, gift)
+    @steps.record(:link, gift)
     toasts.show("Someone has passed you a napkin.")
   } else {
     toasts.show("That link is torn, so its napkin can't be opened.", kind: :warning)
@@ -40,7 +39,7 @@ task open_link {
 }
 
 fn save() {
-  @saved.set(recipe.write(@tune))
+  @saved.set(recipe.write(@steps.to_save()))
   if not router.fragment().is_empty() { router.replace("/") }
 }
 

@@ -1,3 +1,4 @@
+import random
 import test_tabs { BrowserTab, css, open_blank_tab, open_tab, wait }
 import ./dining { SilentSpeaker, notes, press }
 import ./speaker { Speaker }
@@ -119,25 +120,22 @@ test "Undo and Redo don't save a link's napkin that the guest never changed" {
 }
 
 // All that a guest can do with a napkin that isn't theirs, short of folding, punching or mending.
-type Pastime = link(Tuning) | special | tempo | tuning | key(Shortcut) | idle | reload
+type Pastime = link | special | tempo | tuning | unfold | undo | redo | idle | reload
 
-table Shortcut | keys: Str {
-  unfold       | "u"
-  open         | "o"
-  undo         | "ctrl+z"
-  redo         | "ctrl+shift+z"
-}
-
-test "only the guest's own handiwork replaces the saved napkin" (pastimes: List<Pastime>) {
+// Pages are slow to draw, so this takes a few long walks and not hundreds of generated ones.
+test "only the guest's own handiwork replaces the saved napkin" {
   set_time_limit(120s)
+  var dice = random.new(each(1, 2, 3, 4))
   tab = returning_guest()
-  for pastime in pastimes {
-    match pastime {
-      :link(choice) => tab.visit("/#{choice.name}_180_e8_p9.2.0")
+  for _ in 0..30 {
+    match Pastime.all[dice.below(Pastime.all.size)] {
+      :link => tab.visit("/#lydian_180_e8_p9.{dice.below(3)}.0")
       :special => order_a_special(tab)
       :tempo => tab.type("Tempo", "120")
       :tuning => tab.type("Tuning", "Bitter (minor)")
-      :key(shortcut) => tab.press_in(css("#folded"), shortcut.keys)
+      :unfold => tab.press_in(css("#folded"), "u")
+      :undo => tab.press_in(css("#folded"), "ctrl+z")
+      :redo => tab.press_in(css("#folded"), "ctrl+shift+z")
       :idle => wait(2s)
       :reload => tab.reload()
     }

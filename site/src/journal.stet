@@ -5,10 +5,22 @@ import ./tuning { Tempo, Tuning }
 
 pub data Tune { napkin: Napkin = Napkin(), tuning: Tuning = :major, tempo: Tempo = 240 }
 
-// What a step did. Its name finishes the label of the Undo button.
-pub type Deed = fold | unfold | punch | mend | tuning | tempo | napkin | special
+// What a step did. Its `noun` finishes the label of the Undo button.
+pub table Deed | noun: Str {
+  fold         | "fold"
+  unfold       | "unfold"
+  punch        | "punch"
+  mend         | "mend"
+  tuning       | "tuning"
+  tempo        | "tempo"
+  napkin       | "napkin"
+  link         | "napkin"
+  special      | "special"
+}
 
-data Step { tune: Tune, deed: Deed }
+// A napkin from a link or a special is only borrowed, until the guest folds, punches or mends it.
+// Meanwhile their own tune is `set_aside`.
+data Step { tune: Tune, deed: Deed, set_aside: Tune? = none }
 
 pub type Journal { now: Step, history: History<Step> }
   claim @history.max_steps == 1000
@@ -19,6 +31,11 @@ pub fn Journal.new(take tune: Tune) -> Journal {
 
 pub fn Journal.tune(self) -> Tune { @now.tune }
 pub fn Journal.can_redo(self) -> Bool { @history.can_redo() }
+
+// What should be there at the guest's next visit. A borrowed napkin is better than a blank one.
+pub fn Journal.to_save(self) -> Tune {
+  if @now.set_aside is some(own) and own.napkin != Napkin() { own } else { @now.tune }
+}
 
 pub fn Journal.undoable(self) -> Deed? {
   if @history.can_undo() { @now.deed } else { none }
@@ -32,12 +49,23 @@ pub fn Journal.record(edit self, deed: Deed, take tune: Tune) {
     not @can_redo() and @now.deed == deed
   }
 
+  // The guest's handiwork is always saved, and so is any other change to their own napkin.
+  spec was_own = old @now.set_aside is none
+  claim if tune != old @tune() and deed is not :link | :special {
+    if was_own or deed is :fold | :punch | :mend { @now.set_aside is none and @to_save() == tune }
+  }
+
   if tune == @now.tune { return }
+  set_aside: Tune? = match deed {
+    :fold | :punch | :mend => none
+    :link | :special => @now.set_aside else @now.tune
+    :unfold | :tuning | :tempo | :napkin => @now.set_aside
+  }
 
   // Sliding the tempo is one step, however many values it passes, and so is being served a special.
   is_same_step = deed is :tempo | :special and deed == @now.deed and not @history.can_redo()
-  if not is_same_step { @history.record(@now) }
-  @now = Step { tune, deed }
+  before = replace(edit @now, Step { tune, deed, set_aside })
+  if not is_same_step { @history.record(before) }
 }
 
 pub fn Journal.undo(edit self) { @history.undo(edit @now) }
@@ -77,6 +105,7 @@ pub proof fn undo_restores(journal: Journal, deed: Deed, next: Tune) {
   require next != journal.tune()
   require deed is not :tempo | :special or deed != journal.now.deed or journal.can_redo()
   claim undone(recorded(journal, deed, next)).tune() == journal.tune()
+  claim undone(recorded(journal, deed, next)).to_save() == journal.to_save()
   claim undone(recorded(journal, deed, next)).undoable() == journal.undoable()
 }
 
@@ -98,4 +127,20 @@ pub proof fn redo_reverses_undo(journal: Journal, count: Size) {
 pub proof fn undo_reverses_redo(journal: Journal) {
   require journal.can_redo()
   claim identical(undone(redone(journal)), journal)
+}
+
+spec fn recorded_all(journal: Journal, steps: [(Deed, Tune)]) -> Journal {
+  (deed, tune) = steps.last() else return journal
+  recorded(recorded_all(journal, steps[..steps.size - 1]), deed, tune)
+}
+
+// However many other napkins the guest listens to, and however they play them, their own is saved.
+pub proof fn listening_loses_nothing(journal: Journal, steps: [(Deed, Tune)]) {
+  require journal.now.set_aside is none and journal.tune().napkin != Napkin()
+  require steps.size > 0 and steps[0].0 is :link | :special and steps[0].1 != journal.tune()
+  require every step in steps { step.0 is not :fold | :punch | :mend }
+  claim recorded_all(journal, steps).now.set_aside == journal.tune()
+  claim recorded_all(journal, steps).to_save() == journal.tune()
+
+  if steps.size > 1 { listening_loses_nothing(journal, steps[..steps.size - 1]) }
 }

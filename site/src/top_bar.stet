@@ -22,7 +22,7 @@ action share() {
 }
 
 pub view TopBar() {
-  live undo_label = if guest.undoable is some(deed) { "Undo {deed.name}" } else { "Undo" }
+  live undo_label = if guest.undoable is some(deed) { "Undo {deed.noun}" } else { "Undo" }
 
   <div class="bar">
     <Tool label={@undo_label} disabled={guest.undoable is none} on.click={guest.undo()}>
