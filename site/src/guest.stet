@@ -45,8 +45,12 @@ fn save() {
 
 fn record(deed: Deed, next: Tune) {
   if next == @tune { return }
+  was_waiting = @steps.waiting() is not none
   @steps.record(deed, next)
   save()
+  if was_waiting and @steps.waiting() is none {
+    toasts.show("This napkin is now saved in place of yours. Undo brings yours back.")
+  }
 }
 
 fn change_napkin<E>(deed: Deed, change: fn(edit Napkin) fails E) fails E {

@@ -148,3 +148,14 @@ test "only the guest's own handiwork replaces the saved napkin" {
   tab.reload()
   expect notes(tab) == shown and tab.is_enabled("Open it")
 }
+
+test "the guest is told when a borrowed napkin takes the place of their own" {
+  has_own = each(true, false)
+  tab = if has_own { returning_guest() } else { open_tab("/") }
+  notice = "This napkin is now saved in place of yours. Undo brings yours back."
+  tab.visit(gift_link)
+  tab.type("Tempo", "120")
+  expect not tab.is_visible(notice)
+  tab.click("Fold left over right")
+  expect tab.is_visible(notice) == has_own
+}

@@ -32,10 +32,13 @@ pub fn Journal.new(take tune: Tune) -> Journal {
 pub fn Journal.tune(self) -> Tune { @now.tune }
 pub fn Journal.can_redo(self) -> Bool { @history.can_redo() }
 
-// What should be there at the guest's next visit. A borrowed napkin is better than a blank one.
-pub fn Journal.to_save(self) -> Tune {
-  if @now.set_aside is some(own) and own.napkin != Napkin() { own } else { @now.tune }
+// The tune that's set aside, unless its napkin is blank and so isn't worth coming back to.
+pub fn Journal.waiting(self) -> Tune? {
+  if @now.set_aside is some(own) and own.napkin != Napkin() { own } else { none }
 }
+
+// What should be there at the guest's next visit.
+pub fn Journal.to_save(self) -> Tune { @waiting() else @now.tune }
 
 pub fn Journal.undoable(self) -> Deed? {
   if @history.can_undo() { @now.deed } else { none }
