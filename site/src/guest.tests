@@ -159,3 +159,12 @@ test "the guest is told when a borrowed napkin takes the place of their own" {
   tab.click("Fold left over right")
   expect tab.is_visible(notice) == has_own
 }
+
+test "a friend's napkin stays in its tab while the guest works on their own in another" {
+  (own, friends) = (returning_guest(), open_tab(gift_link))
+  own.click("Fold left over right")
+  wait(1s)
+  expect friends.address() == gift_link and notes(friends) == ["6 2", "9 2"]
+  friends.click("Undo napkin")
+  expect notes(friends) == ["1 1"] and friends.is_enabled("Open it")
+}
