@@ -168,3 +168,18 @@ test "a friend's napkin stays in its tab while the guest works on their own in a
   friends.click("Undo napkin")
   expect notes(friends) == ["1 1"] and friends.is_enabled("Open it")
 }
+
+test "after another tab's change, a tab shows the napkin that its address gives" {
+  set_time_limit(120s)
+  tab = returning_guest()
+  tab.visit(each("/", gift_link, "/#{own_recipe}", "/#torn"))
+  for key in each("", "ctrl+z ctrl+shift+z", "shift+right enter").words() {
+    tab.press_in(css("#folded"), key)
+  }
+
+  tab.store(:local, "napkin", "\"major_240_p5.5.0\"")
+  wait(1s)
+  shown = notes(tab)
+  tab.reload()
+  expect notes(tab) == shown
+}
