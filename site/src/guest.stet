@@ -9,8 +9,7 @@ import ./napkin { Napkin }
 import ./recipe
 import ./tuning { Tempo, Tuning }
 
-// Another tab's change starts the journal again, or else Undo here would erase it.
-live saved = storage.slot("napkin", "", on.outside_change: @steps = Journal(saved_tune()))
+live saved = storage.slot("napkin", "", on.outside_change: follow_other_tab())
 
 var steps = Journal(saved_tune())
 
@@ -38,9 +37,22 @@ task open_link {
   }
 }
 
+fn forget_link() {
+  if not router.fragment().is_empty() { router.replace("/") }
+}
+
+// The journal starts again, or else Undo here would erase the other tab's change. A friend's napkin
+// stays for as long as its link is in the address bar.
+fn follow_other_tab() {
+  var restarted = Journal(saved_tune())
+  is_at_link = @undoable == :link and not router.fragment().is_empty()
+  if is_at_link { restarted.record(:link, @tune) } else { forget_link() }
+  @steps = restarted
+}
+
 fn save() {
   @saved.set(recipe.write(@steps.to_save()))
-  if not router.fragment().is_empty() { router.replace("/") }
+  forget_link()
 }
 
 fn record(deed: Deed, next: Tune) {
