@@ -183,3 +183,16 @@ test "after another tab's change, a tab shows the napkin that its address gives"
   tab.reload()
   expect notes(tab) == shown
 }
+
+test "a save that can't be read is reported, and isn't erased by the next one" {
+  damaged = each("\"dorian_240_p1.1.0\"", "\"major_240_p1.1.0_e99\"", "][")
+  tab = open_blank_tab()
+  tab.store(:local, "napkin", damaged)
+  tab.visit("/")
+  notice = "Your saved napkin can't be read, so here's a fresh one."
+  expect tab.is_visible(notice)
+  tab.click("Fold left over right")
+  expect tab.stored(:local, "napkin.unread") == damaged
+  tab.reload()
+  expect not tab.is_visible(notice)
+}
