@@ -1,4 +1,5 @@
 // What the guest has made, and the ways to change it.
+import json
 import router
 import storage
 import widgets/toasts
@@ -9,7 +10,8 @@ import ./napkin { Napkin }
 import ./recipe
 import ./tuning { Tempo, Tuning }
 
-live saved = storage.slot("napkin", "", on.outside_change: follow_other_tab())
+live saved =
+  storage.slot("napkin", "", from_text: read_recipe, on.outside_change: follow_other_tab())
 
 var steps = Journal(saved_tune())
 
@@ -22,7 +24,22 @@ pub live beat_length = 1m / @tempo
 pub live undoable = @steps.undoable()
 pub live can_redo = @steps.can_redo()
 
-fn saved_tune() -> Tune { recipe.parse(@saved.value) else Tune {} }
+// The slot keeps a copy of any text that this refuses.
+fn read_recipe(stored: Str) -> Text? {
+  text = try json.try_decode<Text>(stored)
+  if recipe.parse(text) is none { none } else { text }
+}
+
+fn saved_tune() -> Tune {
+  text = @saved.found else return Tune {}
+  recipe.parse(text) else panic("the slot only holds recipes that can be read")
+}
+
+task report_damage {
+  if @saved.is_unreadable {
+    toasts.show("Your saved napkin can't be read, so here's a fresh one.", kind: :warning)
+  }
+}
 
 task open_link {
   restart on router.fragment()
