@@ -56,3 +56,9 @@ test "refolding takes the punch away from where it was aimed" {
   type_keys(tab, "o")
   expect tab.count(css(".copy")) == 0
 }
+
+test "tabbing to a chip picks out its family" {
+  tab = open_tab("/#major_240_p0.0.0_p1.1.0")
+  tab.press_in("Tuning", "tab")
+  expect tab.is_focused("Mend punch 1, Cherry") and tab.count(css(".note.faded")) == 1
+}

@@ -83,3 +83,11 @@ test "a punch that's undone falls silent, and the earlier one plays on"
   wait(3s)
   expect Speaker.strum.calls.map(call => call.args.pitches) == [[59, 62, 74, 78], [59, 78]]
 }
+
+test "a string can be plucked by keyboard" with test_tabs, Speaker = SilentSpeaker {} {
+  tab = open_tab("/#major_240_e8")
+  tab.press_in("Open it", "tab")
+  tab.press("enter")
+  wait(100ms)
+  expect Speaker.strum.calls.map(call => call.args.pitches) == [[55]]
+}
