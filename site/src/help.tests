@@ -62,3 +62,20 @@ test "tabbing to a chip picks out its family" {
   tab.press_in("Tuning", "tab")
   expect tab.is_focused("Mend punch 1, Cherry") and tab.count(css(".note.faded")) == 1
 }
+
+fn faded(tab: BrowserTab) -> List<Bool> {
+  List.filled_by(notes(tab).size, i => tab.count(css(".note.faded:nth-child({i + 1})")) == 1)
+}
+
+test "each chip picks out the same holes for the keyboard as for the pointer, until it's left" {
+  tab = open_tab("/#major_240_p9.0.0_e8_p9.0.0_s-8_p12.3.0")
+  chip = each(1, 2, 3)
+  tab.hover("Mend punch {chip}, Cherry")
+  by_pointer = faded(tab)
+  tab.hover("Help")
+  tab.focus("Tuning")
+  for _ in 0..chip { tab.press("tab") }
+  expect by_pointer.has(true) and faded(tab) == by_pointer
+  tab.focus("Tuning")
+  expect not faded(tab).has(true)
+}

@@ -91,3 +91,20 @@ test "a string can be plucked by keyboard" with test_tabs, Speaker = SilentSpeak
   wait(100ms)
   expect Speaker.strum.calls.map(call => call.args.pitches) == [[55]]
 }
+
+test "the keyboard plucks every string that the pointer does, and stops at the harp's ends"
+    with test_tabs, Speaker = SilentSpeaker {} {
+  set_time_limit(120s)
+  tab = open_tab("/#major_240_e8")
+  for row in List.filled_by(16, i => i) + [15, 14] {
+    tab.point_at(css("#score"), -2.5, -F64(row) - 0.5)
+    tab.pointer_down()
+    tab.pointer_up()
+  }
+
+  tab.press_in("Open it", "tab")
+  for key in "down {"up ".repeat(16)} down".words() { tab.press(key) }
+  wait(100ms)
+  heard = Speaker.strum.calls.map(call => call.args.pitches)
+  expect heard.size == 36 and heard[18..] == heard[..18]
+}
