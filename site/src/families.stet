@@ -6,7 +6,7 @@ import ./napkin { Family }
 
 var pointed_at: Family? = none
 
-// While a chip is pointed at, the holes of the other families fade.
+// While a chip is pointed at or tabbed to, the holes of the other families fade.
 pub fn is_faded(hole: Cell) -> Bool {
   @pointed_at is some(family) and guest.current.families.has(family) and not family.holes.has(hole)
 }
@@ -29,6 +29,9 @@ pub view Families() {
           aria-label="Mend punch {i + 1}, {family.dye.label}"
           data-tip="Mend these holes"
           on.click={mend(i, event)}
+          // A click gives it the focus too, so it waits for the release of the Tab key.
+          on.keyup={@pointed_at = family}
+          on.blur={if @pointed_at == family { @pointed_at = none }}
         >
           <Icon name={icons.x}/>
         </button>

@@ -6,6 +6,8 @@
 
 .string line { stroke: #e8e2d0; stroke-width: 0.035; opacity: 0.75 }
 .keynote line { stroke: var(--gold); stroke-width: 0.06; opacity: 1 }
+.strings:focus { outline: none }
+.strings:focus-visible .chosen line { stroke: #fff; stroke-width: 0.18; opacity: 1 }
 .blur { opacity: 0; animation: die-away 1.3s ease-out, quiver 65ms 20 alternate }
 
 @keyframes die-away { from { opacity: 1 } to { transform: scaleY(0.1) } }

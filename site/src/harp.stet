@@ -44,15 +44,43 @@ pub view Harp() {
       d="M 0 0 a 0.1 0.1 0 0 1 0.2 0 a 0.24 0.24 0 0 1 -0.48 0 a 0.36 0.36 0 0 1 0.72 0"
     />
   </g>
-  for row in 0..grid.side { <HarpString row={row}/> }
+  <Strings/>
 }
 
-view HarpString(row: Int) {
+view Strings() {
+  var chosen = 0
+
+  fn press_key(event: KeyEvent) {
+    if event.ctrl or event.alt or event.meta { return }
+    match event.key {
+      "ArrowUp" => @chosen = min(@chosen + 1, grid.side - 1)
+      "ArrowDown" => @chosen = max(@chosen - 1, 0)
+      "Enter" | " " => {}
+      else => return
+    }
+
+    event.prevent_default()
+    player.pluck_by_hand(@chosen)
+  }
+
+  <g
+    class="strings"
+    role="application"
+    tabindex="0"
+    aria-label="The harp. The up and down arrows pluck the next string, and Enter plucks it again."
+    on.keydown={press_key(event)}
+  >
+    for row in 0..grid.side { <HarpString row={row} is_chosen={row == @chosen}/> }
+  </g>
+}
+
+view HarpString(row: Int, is_chosen: Bool) {
   live y = F64(row) + 0.5
   live length = soundboard_x - neck_x(@y)
 
   <g
     class="string"
+    class.chosen={is_chosen}
     class.keynote={guest.tuning.is_keynote(row)}
     transform="translate({neck_x(@y)} {@y})"
   >

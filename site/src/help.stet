@@ -63,6 +63,6 @@ view Manners() {
   <p>
     <b>"By keyboard,"</b>
     " Tab to the napkin. The arrows aim, Shift and the arrows pull a fold (mix two for a diagonal), "
-    "and Enter makes the punch or the fold."
+    "and Enter makes the punch or the fold. On the harp, the up and down arrows pluck the strings."
   </p>
 }

@@ -46,7 +46,7 @@ view Drawing() {
   <svg
     id="score"
     viewBox="{left} {-top} {width} {height}"
-    role="img"
+    role="group"
     aria-label="The opened napkin, with {guest.holes.size.with_noun("hole", "holes")}"
   >
     <Axes/>
