@@ -139,3 +139,19 @@ test "each old note that a punch would clash with gets a line" {
   aim(tab, 15, 2)
   expect tab.count(css("#score .copy")) == 16 and tab.count(css("#score .link.old")) == 8
 }
+
+test "the sentence doesn't suggest a move that can't be made, or mistake what a crease mirrors" {
+  (moves, pulls, sentence) = each(
+    ("e8_e12_e14_e15", 3, "The napkin is too narrow to fold that way."),
+    ("e1_e2_e3_e4_e5_e6_e7", 0, "Now click or tap the cloth to punch through every layer."),
+    (
+      "e8_e12_e14_n8_n12_n14_se0_p15.14.0",
+      0,
+      "There's nowhere left to punch. Open the napkin, or mend some holes.",
+    ),
+    ("ne30", 8, "This crease mirrors time, or pitch in layers that a diagonal has turned."),
+  )
+  tab = open_tab("/#major_240_{moves}")
+  for _ in 0..pulls { tab.press_in(css("#folded"), "shift+right") }
+  expect advice(tab) == sentence
+}
