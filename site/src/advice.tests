@@ -1,3 +1,6 @@
+import ./crease { Heading }
+import ./facets
+import ./pulling
 import ./recipe
 import ./whims { Whim, indulge }
 
@@ -41,4 +44,51 @@ test "the thickest stack is forecast in full" {
   // old F♯5 clashes with G3, C4, G4 and E5 too.
   expect on_punching(tune.napkin, :major, Cell(15, 15))
     == "128 layers here. G3 would clash with F♯5 on beat 16, and so would 131 more pairs."
+}
+
+// Halving soon makes a napkin that's narrow, thick or full, which whims alone seldom do.
+fn worn(halvings: [Heading], whims: [Whim]) -> Napkin {
+  var napkin = Napkin()
+  for heading in halvings {
+    if folding.halving(napkin.creases, heading) is some(next) { _ = napkin.fold(next) }
+  }
+
+  for whim in whims { indulge(edit napkin, whim) }
+  napkin
+}
+
+fn gives_way(napkin: Napkin, heading: Heading) -> Bool {
+  pulling.crease_for(napkin.creases, facets.direction(heading) * 500.0) is not none
+}
+
+test "whatever the sentence suggests can be done" (halvings: List<Heading>, whims: List<Whim>) {
+  napkin = worn(halvings, whims)
+  sentence = next_step(napkin)
+  has_room = folding.footprint(napkin.creases).any(spot => napkin.refusal(spot) is none)
+  expect sentence.contains("nowhere left to punch") == not has_room
+  expect not sentence.contains("fold it again") or Heading.all.any(way => gives_way(napkin, way))
+  for way in Heading.all {
+    pull = facets.direction(way) * 0.1
+    expect on_folding(napkin, pulling.crease_for(napkin.creases, pull)).starts_with("Pull further")
+      == gives_way(napkin, way)
+  }
+}
+
+test "the sentence names all that a straight crease mirrors" (halvings: List<Heading>) {
+  napkin = worn(halvings, [])
+  before = napkin.creases
+  for way in Heading.all.filter(heading => not heading.is_diagonal()) {
+    pull = facets.direction(way) * 4.0
+    next = pulling.crease_for(before, pull) else continue
+    for (word, dx, dy) in [("time", 1, 0), ("pitch", 0, 1)] {
+      // The crease runs between two cells that are next to each other in that dimension.
+      is_mirrored = grid.cloth().any(cell => {
+        other = Cell(cell.x + dx, cell.y + dy)
+        other.is_cloth()
+          and next.mirror(folding.landing(before, cell)) == folding.landing(before, other)
+      })
+
+      expect not is_mirrored or on_folding(napkin, next).contains(word)
+    }
+  }
 }
