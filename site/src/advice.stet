@@ -1,26 +1,45 @@
 // The sentence under the plate, which says what would happen next.
-import ./crease { Crease }
 import ./folding
+import ./geometry { Point }
 import ./grid { Cell }
 import ./napkin { Napkin, Refusal }
+import ./pulling
 import ./tuning { Tuning }
 import ./warnings
 
 pub fn next_step(napkin: Napkin) -> Text {
-  suggest(not napkin.creases.is_empty(), not napkin.families.is_empty())
+  has_room = folding.footprint(napkin.creases).any(spot => napkin.refusal(spot) is none)
+  suggest(napkin.creases.size, not napkin.families.is_empty(), has_room)
 }
 
-table suggest(is_folded: Bool, has_holes: Bool) -> Str {
-  false | false => "Drag an edge or a corner across the napkin to fold it."
-  true  | false => "Now click or tap the cloth to punch through every layer, or fold it again."
-  true  | true  => "Punch again, or open the napkin and fold it a new way."
-  false | true  => "Fold it a new way, and add another family of notes."
+table suggest(folds: Int, has_holes: Bool, has_room: Bool) -> Str {
+  0                 | _     | false => "There's nowhere left to punch. Mend some holes, or take a fresh napkin."
+  _                 | false | false => "There's nowhere left to punch. Open the napkin, and fold it a new way."
+  _                 | true  | false => "There's nowhere left to punch. Open the napkin, or mend some holes."
+  0                 | false | true  => "Drag an edge or a corner across the napkin to fold it."
+  0                 | true  | true  => "Fold it a new way, and add another family of notes."
+  folding.max_folds | false | true  => "Now click or tap the cloth to punch through every layer."
+  _                 | false | true  => "Now click or tap the cloth to punch through every layer, or fold it again."
+  _                 | true  | true  => "Punch again, or open the napkin and fold it a new way."
 }
 
-pub fn on_folding(napkin: Napkin, planned: Crease?) -> Text {
+pub fn on_folding(napkin: Napkin, pull: Point) -> Text {
   if napkin.creases.size == folding.max_folds { return "The napkin is too thick to fold again." }
-  next = planned else return "Pull further across the cloth to fold it."
-  match next.heading {
+  heading = pulling.heading_of(pull)
+  if folding.halving(napkin.creases, heading) is none {
+    return "The napkin is too narrow to fold that way."
+  }
+
+  if pulling.crease_for(napkin.creases, pull) is none {
+    return "Pull further across the cloth to fold it."
+  }
+
+  is_turned = napkin.creases.any(crease => crease.heading.is_diagonal())
+  match heading {
+    :east | :west if is_turned =>
+      "This crease mirrors time, or pitch in layers that a diagonal has turned."
+    :north | :south if is_turned =>
+      "This crease mirrors pitch, or time in layers that a diagonal has turned."
     :east | :west => "This crease mirrors time, so notes come back in reverse."
     :north | :south => "This crease mirrors pitch, so a rising tune also falls."
     else => "This crease trades time for pitch, so rhythms turn into chords."

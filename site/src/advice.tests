@@ -69,8 +69,7 @@ test "whatever the sentence suggests can be done" (halvings: List<Heading>, whim
   expect not sentence.contains("fold it again") or Heading.all.any(way => gives_way(napkin, way))
   for way in Heading.all {
     pull = facets.direction(way) * 0.1
-    expect on_folding(napkin, pulling.crease_for(napkin.creases, pull)).starts_with("Pull further")
-      == gives_way(napkin, way)
+    expect on_folding(napkin, pull).starts_with("Pull further") == gives_way(napkin, way)
   }
 }
 
@@ -88,7 +87,7 @@ test "the sentence names all that a straight crease mirrors" (halvings: List<Hea
           and next.mirror(folding.landing(before, cell)) == folding.landing(before, other)
       })
 
-      expect not is_mirrored or on_folding(napkin, next).contains(word)
+      expect not is_mirrored or on_folding(napkin, pull).contains(word)
     }
   }
 }

@@ -57,8 +57,8 @@ view DragHint() {
 
 pub view Advice() {
   <p id="advice" role="status">
-    if hand.pull is not none {
-      {advice.on_folding(guest.current, hand.planned)}
+    if hand.pull is some(pull) {
+      {advice.on_folding(guest.current, pull)}
     } else if hand.aim is some(spot) {
       {advice.on_punching(guest.current, guest.tuning, spot)}
     } else {

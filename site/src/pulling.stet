@@ -4,12 +4,15 @@ import ./facets
 import ./folding
 import ./geometry { Point }
 
+pub fn heading_of(pull: Point) -> Heading {
+  Heading.all.max_by(way => facets.direction(way).dot(pull) / facets.direction(way).length())
+    else panic("there are headings")
+}
+
 // The far edge or corner of the napkin follows the pull, which puts the crease half as far in. It's
 // none if the pull is too short to fold anything, or the napkin can't be folded that way.
 pub fn crease_for(creases: [Crease], pull: Point) -> Crease? {
-  heading = try Heading.all.max_by(way => {
-    facets.direction(way).dot(pull) / facets.direction(way).length()
-  })
+  heading = heading_of(pull)
 
   // These are the offsets of the lines that just touch the cloth's two ends.
   depths = folding.footprint(creases).map(spot => Crease(heading, 0).depth(spot))
