@@ -196,3 +196,10 @@ test "a save that can't be read is reported, and isn't erased by the next one" {
   tab.reload()
   expect not tab.is_visible(notice)
 }
+
+test "a copied link has the borrowed napkin, and not the one that's set aside" {
+  tab = returning_guest()
+  tab.visit(gift_link)
+  tab.click("Copy link")
+  expect (tab.copied() else "").ends_with(gift_link)
+}

@@ -108,3 +108,18 @@ test "the keyboard plucks every string that the pointer does, and stops at the h
   heard = Speaker.strum.calls.map(call => call.args.pitches)
   expect heard.size == 36 and heard[18..] == heard[..18]
 }
+
+test "the loop keeps its place whatever the guest does to the napkin"
+    with test_tabs, Speaker = SilentSpeaker {} {
+  tab = open_tab("/#major_240_p0.0.0")
+  tab.set_frame_rate(4)
+  tab.click("Play")
+  wait(400ms)
+  for beat, keys in ["shift+right enter", "up enter", "u", "ctrl+z", "ctrl+z", "ctrl+shift+z"] {
+    for key in keys.words() { tab.press_in(css("#folded"), key) }
+    wait(250ms)
+    expect tab.attribute(css(".playhead"), "x") == "{beat + 1}"
+  }
+
+  expect tab.count(css(".family")) == 2
+}

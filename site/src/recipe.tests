@@ -1,3 +1,5 @@
+import ./facets
+import ./pulling
 import ./whims { Whim, indulge }
 
 test "a recipe makes its napkin" {
@@ -50,4 +52,20 @@ test "the longest recipe reads back, with a punch for each cell and seven new fo
   roll(edit tune.napkin, :east)
   expect moves(tune.napkin).size == 7 + 256 * 15
   expect parse(write(tune)) == tune
+}
+
+test "a napkin that's been folded as far across the table as it goes reads back" {
+  for heading in Heading.all {
+    var tune = Tune {}
+    while pulling.crease_for(tune.napkin.creases, facets.direction(heading) * 500.0) is some(next) {
+      expect tune.napkin.fold(next)
+    }
+
+    for cell in [Cell(0, 0), Cell(15, 15), Cell(0, 15), Cell(15, 0)] {
+      _ = Move.punch(folding.landing(tune.napkin.creases, cell), :cherry).make(edit tune.napkin)
+    }
+
+    expect tune.napkin.creases.size == 7 and not tune.napkin.families.is_empty()
+    expect parse(write(tune)) == tune
+  }
 }
