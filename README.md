@@ -26,11 +26,12 @@ It's written in Stet, whose pages are experimental, and it has only been tried i
 | The opened cloth plays continuously. | The score lists each hole once, even a shared one. A beat's chord has each hole of its column, on its row's string, and whatever is strummed on a beat is that whole chord. | That the player is given the present napkin and tuning, and strums every beat on time. The waves, and the sound that comes out of Web Audio. |
 | A family shares a color. | A punch keeps the dye that it's given, the next dye is one that's used least, and a hole has the dyes of just its own families. | That the page punches with the next dye, and draws those colors. |
 | A link or a save gives the same napkin back. | The moves that are worked out for a napkin make that same napkin, unless one is refused. | That none is refused, and that their text, the tuning and the tempo read back, up to the longest recipe. That changes are saved, and shared between tabs. |
-| The napkin takes seven folds. | No napkin has more. With fewer, a fold is allowed just when it has cloth on both sides. | Which crease a drag or a button makes. |
+| Listening to another napkin doesn't lose yours. | After a link or a special, the tune to save is still yours, through any number of steps that don't fold, punch or mend, unless yours was blank. After a fold, a punch, a mend or any other change to your own napkin, it's the one on show. | That this tune is what the page saves, and long runs with Undo, Redo and reloads in them. That a save which can't be read is reported, and copied before it's overwritten. |
+| The napkin takes seven folds. | No napkin has more. With fewer, a fold is allowed just when there's a cell on each side that its crease doesn't cut. | Which crease a drag or a button makes. |
 
 The proofs cover calls that return, so they say nothing of numbers large enough to overflow. A link that has such a number is refused, which is tested. The claim about strumming rests on Stet's experimental model of a page. That a tempo is in range, and that a mended punch exists, are checked at run time.
 
-Gestures, keys and the specials are only tested. test/listen.py records the built page in Chromium, and measures its pitches, timing and loudness. No test can say whether it sounds like a harp.
+Gestures, keys, the advice under the plate and the specials are only tested. test/listen.py records the built page in Chromium, and measures its pitches, timing and loudness. No test can say whether it sounds like a harp.
 
 ## What the brief left open
 
@@ -38,8 +39,8 @@ Gestures, keys and the specials are only tested. test/listen.py records the buil
 - A **diagonal crease** cuts through cells. Those can't be punched while they're folded, since two layers would each get half a hole. A spot that can't be punched isn't shaded.
 - A punch may go through **an older hole**. That hole then has both colors, sounds once, and stays until both punches are undone. A clash that it already has is warned of again, and counted once.
 - The napkin takes **seven folds** at a time. There are **ten colors**, and an eleventh family reuses one.
-- The browser keeps **one napkin**, which all its tabs share. A special or a napkin from a link is only **borrowed**: you can play, open, retune or clear it, and a reload brings back your own, unless that was blank. Once you fold, punch or mend it, it replaces yours. So does **Fresh napkin** on your own, and then only Undo brings yours back.
-- **Undo** keeps the latest 1,000 steps, until the page is reloaded or another tab changes the napkin. Several changes of tempo in a row are one step, and so are several specials.
+- The browser keeps **one napkin**, which all its tabs share. A special or a napkin from a link is only **borrowed**: you can play, open, retune or clear it, and a reload brings back your own, unless that was blank. Once you fold, punch or mend it, it replaces yours, and the page says so. After that, or after **Fresh napkin** on your own, only Undo brings yours back.
+- **Undo** keeps the latest 1,000 steps, until the page is reloaded or another tab changes the napkin. Several changes of tempo in a row are one step, and so are several specials. A change of tempo or tuning during a special splits it in two.
 
 ## The code
 

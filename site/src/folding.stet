@@ -90,7 +90,7 @@ pub fn footprint(creases: [Crease]) -> List<Cell> {
 // Past this, the napkin is too thick to fold again.
 pub const max_folds = 7
 
-// A fold needs cloth on both sides of its crease.
+// A fold needs a cell on each side of its crease. Those that the crease cuts through don't count.
 pub fn can_fold(creases: [Crease], next: Crease) -> Bool {
   claim result
     == (creases.size < 7
