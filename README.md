@@ -39,7 +39,8 @@ Gestures, keys, the advice under the plate and the specials are only tested. tes
 - A **diagonal crease** cuts through cells. Those can't be punched while they're folded, since two layers would each get half a hole. A spot that can't be punched isn't shaded.
 - A punch may go through **an older hole**. That hole then has both colors, sounds once, and stays until both punches are undone. A clash that it already has is warned of again, and counted once.
 - The napkin takes **seven folds** at a time. There are **ten colors**, and an eleventh family reuses one.
-- The browser keeps **one napkin**, which all its tabs share. A special or a napkin from a link is only **borrowed**: you can play, open, retune or clear it, and a reload brings back your own, unless that was blank. Once you fold, punch or mend it, it replaces yours, and the page says so. After that, or after **Fresh napkin** on your own, only Undo brings yours back.
+- The browser keeps **one napkin**, which all its tabs share. A special or a napkin from a link is only **borrowed**: you can play, open, retune or clear it, and a reload brings back your own, unless that was blank. Once you fold, punch or mend it, it replaces yours, and the page says so.
+- Your own napkin goes to the top of **Earlier napkins** when another replaces it, if it has holes. That's at Fresh napkin, at a fold, punch or mend of a borrowed one, at choosing an entry, and at Redo of any of those. One that's alike in its folds, families, colors, tuning and tempo is listed once. Choosing an entry is one Undo step, and leaves the entry as it is. Undo neither adds an entry nor removes one: only its own button removes it, after asking. The list outlasts reloads, and tabs share it.
 - **Undo** keeps the latest 1,000 steps, until the page is reloaded or another tab changes the napkin. Several changes of tempo in a row are one step, and so are several specials. A change of tempo or tuning during a special splits it in two.
 
 ## The code
