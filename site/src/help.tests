@@ -79,3 +79,9 @@ test "each chip picks out the same holes for the keyboard as for the pointer, un
   tab.focus("Tuning")
   expect not faded(tab).has(true)
 }
+
+test "a keyboard pull comes straight back, however far it was pushed" {
+  tab = open_tab("/")
+  type_keys(tab, "{"shift+right ".repeat(20)} shift+left enter")
+  expect tab.stored(:local, "napkin") == "\"major_240_e14\""
+}
