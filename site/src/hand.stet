@@ -1,6 +1,5 @@
 // What the guest's hand is doing. A press that stays put is a punch, and one that moves is a fold.
 import ./crease { Heading }
-import ./facets
 import ./folding
 import ./geometry { Point }
 import ./grid { Cell }
@@ -150,9 +149,8 @@ table arrow(key: Str) -> Heading? {
   else         => none
 }
 
-// Pulling an edge two cells moves its crease by one.
 fn tug(heading: Heading) {
-  @pull = (@pull else Point {}) + facets.direction(heading) * 2.0
+  @pull = pulling.tugged(guest.current.creases, @pull else Point {}, heading)
   @aim = none
 }
 

@@ -24,3 +24,8 @@ pub fn crease_for(creases: [Crease], pull: Point) -> Crease? {
   next = Crease(heading, min(near_end + travel, far_end - cell_depth))
   if folding.can_fold(creases, next) { next } else { none }
 }
+
+// The pull after an arrow key. Pulling an edge two cells moves its crease by one.
+pub fn tugged(_creases: [Crease], pull: Point, arrow: Heading) -> Point {
+  pull + facets.direction(arrow) * 2.0
+}
