@@ -1,5 +1,5 @@
 // Steps and questions that the page's tests share. Cells are counted from 0, as in the code.
-import test_tabs { BrowserTab, css, wait }
+import test_tabs { BrowserTab, css, open_tab, wait }
 import ./speaker { Speaker }
 
 pub data SilentSpeaker {}
@@ -37,3 +37,18 @@ pub fn cells(tab: BrowserTab, selector: Str) -> List<Text> {
 }
 
 pub fn notes(tab: BrowserTab) -> List<Text> { cells(tab, "#score .note") }
+
+pub fn on_show(tab: BrowserTab) -> Text {
+  "{notes(tab).join(", ")} in {tab.value("Tuning")} at {tab.value("Tempo")}"
+}
+
+// It has holes on E4 at beats 5 and 12.
+pub const friends_link = "/#minor_180_e8_p11.4.0_u"
+
+// It has holes on B3 at beats 7 and 10, and is still folded.
+pub fn make_mine() -> BrowserTab {
+  tab = open_tab("/")
+  press(tab, "Fold left over right")
+  punch(tab, 9, 2)
+  tab
+}

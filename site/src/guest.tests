@@ -203,3 +203,12 @@ test "a copied link has the borrowed napkin, and not the one that's set aside" {
   tab.click("Copy link")
   expect (tab.copied() else "").ends_with(gift_link)
 }
+
+test "Back from a friend's link shows the guest's napkin, and Forward the friend's" {
+  tab = dining.make_mine()
+  tab.visit(dining.friends_link)
+  tab.back()
+  expect dining.on_show(tab) == "6 2, 9 2 in major at 240" and tab.address() == "/"
+  tab.forward()
+  expect dining.on_show(tab) == "4 4, 11 4 in minor at 180"
+}
