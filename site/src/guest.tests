@@ -212,3 +212,49 @@ test "Back from a friend's link shows the guest's napkin, and Forward the friend
   tab.forward()
   expect dining.on_show(tab) == "4 4, 11 4 in minor at 180"
 }
+
+type Errand = link | back | forward | reload | tempo | undo | redo
+
+test "wherever the browser goes, the tab shows the napkin that its address gives" {
+  set_time_limit(120s)
+  var dice = random.new(each(1, 2, 3)), behind = 0, ahead = 0
+  tab = returning_guest()
+  for step in 0..40 {
+    errand = Errand.all[dice.below(Errand.all.size)]
+    match errand {
+      :link => {
+        tab.visit("/#lydian_{200 + step}_p9.{dice.below(3)}.0")
+        behind += 1
+        ahead = 0
+      }
+      :back if behind > 0 => {
+        tab.back()
+        behind -= 1
+        ahead += 1
+      }
+      :forward if ahead > 0 => {
+        tab.forward()
+        behind += 1
+        ahead -= 1
+      }
+      :back | :forward => continue
+      :reload => tab.reload()
+      :tempo => tab.type("Tempo", "120")
+      :undo => tab.press_in(css("#folded"), "ctrl+z")
+      :redo => tab.press_in(css("#folded"), "ctrl+shift+z")
+    }
+
+    if errand is :tempo | :undo | :redo { continue }
+    row = tab.address().split('.').list().get(1).map(digit => "9 {digit}")
+    expect notes(tab) == [row else "1 1"]
+  }
+}
+
+test "Back gives a new guest their blank napkin, and Undo the friend's again" {
+  tab = open_tab("/")
+  tab.visit(gift_link)
+  tab.back()
+  expect dining.on_show(tab) == " in major at 240"
+  tab.click("Undo napkin")
+  expect notes(tab) == ["6 2", "9 2"]
+}
