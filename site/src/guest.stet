@@ -41,17 +41,23 @@ task report_damage {
   }
 }
 
-task open_link {
-  restart on router.fragment()
+task follow_address {
+  restart on router.fragment(), router.arrival
 
-  if router.fragment().is_empty() { return }
-  if recipe.parse(router.fragment()) is some(gift) {
+  if router.fragment().is_empty() {
+    if router.arrival == :back_forward { come_home() }
+  } else if recipe.parse(router.fragment()) is some(gift) {
     if gift == @tune { return }
     @steps.record(:link, gift)
     toasts.show("Someone has passed you a napkin.")
   } else {
     toasts.show("That link is torn, so its napkin can't be opened.", kind: :warning)
   }
+}
+
+// The guest's own address shows what a reload of it would.
+fn come_home() {
+  if @steps.is_borrowed() { @steps.record(:reclaim, @steps.waiting() else saved_tune()) }
 }
 
 fn forget_link() {

@@ -16,10 +16,11 @@ pub table Deed | noun: Str {
   napkin       | "napkin"
   link         | "napkin"
   special      | "special"
+  reclaim      | "napkin"
 }
 
 // A napkin from a link or a special is only borrowed, until the guest folds, punches or mends it.
-// Meanwhile their own tune is `set_aside`.
+// Meanwhile their own tune is `set_aside`. One that they reclaim is theirs at once.
 data Step { tune: Tune, deed: Deed, set_aside: Tune? = none }
 
 pub type Journal { now: Step, history: History<Step> }
@@ -30,6 +31,7 @@ pub fn Journal.new(take tune: Tune) -> Journal {
 }
 
 pub fn Journal.tune(self) -> Tune { @now.tune }
+pub fn Journal.is_borrowed(self) -> Bool { @now.set_aside is not none }
 pub fn Journal.can_redo(self) -> Bool { @history.can_redo() }
 
 // The tune that's set aside, unless its napkin is blank and so isn't worth coming back to.
@@ -55,12 +57,12 @@ pub fn Journal.record(edit self, deed: Deed, take tune: Tune) {
   // The guest's handiwork is always saved, and so is any other change to their own napkin.
   spec was_own = old @now.set_aside is none
   claim if tune != old @tune() and deed is not :link | :special {
-    if was_own or deed is :fold | :punch | :mend { @now.set_aside is none and @to_save() == tune }
+    if was_own or deed is :fold | :punch | :mend | :reclaim { @now.set_aside is none and @to_save() == tune }
   }
 
   if tune == @now.tune { return }
   set_aside: Tune? = match deed {
-    :fold | :punch | :mend => none
+    :fold | :punch | :mend | :reclaim => none
     :link | :special => @now.set_aside else @now.tune
     :unfold | :tuning | :tempo | :napkin => @now.set_aside
   }
@@ -141,7 +143,7 @@ spec fn recorded_all(journal: Journal, steps: [(Deed, Tune)]) -> Journal {
 pub proof fn listening_loses_nothing(journal: Journal, steps: [(Deed, Tune)]) {
   require journal.now.set_aside is none and journal.tune().napkin != Napkin()
   require steps.size > 0 and steps[0].0 is :link | :special and steps[0].1 != journal.tune()
-  require every step in steps { step.0 is not :fold | :punch | :mend }
+  require every step in steps { step.0 is not :fold | :punch | :mend | :reclaim }
   claim recorded_all(journal, steps).now.set_aside == journal.tune()
   claim recorded_all(journal, steps).to_save() == journal.tune()
 
