@@ -1,4 +1,4 @@
-import test_tabs { css, open_tab, role }
+import test_tabs { BrowserTab, css, open_blank_tab, open_tab, role, wait }
 
 with test_tabs
 
@@ -34,4 +34,34 @@ test "a restless guest can't break the page" {
   tab = open_tab("/")
   tab.set_frame_rate(4)
   tab.run_random_steps(40)
+}
+
+fn phone_at(address: Str, has_touch: Bool) -> BrowserTab {
+  tab = open_blank_tab()
+  if has_touch { tab.add_touch_screen() }
+  tab.resize(390, 700)
+  tab.visit(address)
+  tab.set_frame_rate(10)
+  wait(4s)
+  tab
+}
+
+// Each match is wholly on the phone's screen, with no notice over it.
+fn is_in_view(tab: BrowserTab, target: Str) -> Bool {
+  notices = if tab.count(css(".toast")) == 0 { [] } else { tab.bounding_boxes(css(".toast")) }
+  tab.bounding_boxes(target).all(box => {
+    0.0 <= box.x <= 390.0 - box.width
+      and 0.0 <= box.y <= 700.0 - box.height
+      and not notices.any(notice => notice.overlaps(box))
+  })
+}
+
+test "on a phone, a punch's new holes and Pause are in view" {
+  tab = phone_at("/#major_240_e8_s-8_p11.2.0_p13.4.1", true)
+  tab.finger_down(css("#folded"), 9.5, -5.5)
+  tab.finger_up()
+  expect is_in_view(tab, "Pause")
+  for place in ["6.5 5.5", "9.5 5.5", "6.5 10.5", "9.5 10.5"] {
+    expect is_in_view(tab, css("#score .note[transform='translate({place})']"))
+  }
 }
