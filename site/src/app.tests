@@ -65,3 +65,25 @@ test "on a phone, a punch's new holes and Pause are in view" {
     expect is_in_view(tab, css("#score .note[transform='translate({place})']"))
   }
 }
+
+test "a phone shows both napkins and their buttons at once, however the cloth is folded" {
+  set_time_limit(120s)
+  (moves, least_cell) = each(
+    ("", 18.0),
+    ("_e8_s-8_p11.2.0", 24.0),
+    ("_ne20_p15.15.0", 14.0),
+    ("_e8_s-8_e12_s-4_e14_s-2_e15_p15.1.0", 24.0),
+  )
+  tab = phone_at("/#major_240{moves}", each(true, false))
+
+  // Aiming gives the longest sentences.
+  tab.press_in(css("#folded"), "up")
+  for target in [css("#folded"), css("#score"), css("#advice"), "Play", "Open it"] {
+    expect is_in_view(tab, target)
+  }
+
+  view_box = (tab.attribute(css("#folded"), "viewBox") else "").words().list()
+  cells_across = view_box[2].to_float() else panic("it's a number")
+  expect tab.bounding_box(css("#folded")).width / cells_across >= least_cell
+  expect tab.bounding_box(css("#score .cloth")).width / 16.0 >= 13.5
+}
