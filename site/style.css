@@ -64,8 +64,26 @@ h2 { font: italic 1.4rem / 1.3 var(--font-heading); letter-spacing: 0 }
   .setting { grid-template-columns: minmax(0, 34rem); justify-content: center }
 }
 
+/* A phone shows both napkins at once, with their buttons in a rail beside them. */
 @media (width < 34rem) {
-  main > header > .bar { flex: 1; justify-content: space-between; gap: 0 }
-  .bar > button:not(.icon) { padding-inline: 0.5rem }
-  .bar > select { flex: 1 1 100% }
+  main { gap: 0; padding: 0.25rem 0.5rem 1.5rem }
+  main > header { gap: 0 }
+  main > header > .bar { flex: 1 0 100%; justify-content: space-between; gap: 0 }
+  main > header > .bar > button:not(.icon) { padding-inline: 0.5rem }
+  h1 { font-size: 1.45rem; line-height: 2.25rem }
+  hgroup p { display: none }
+
+  .setting {
+    grid-template-columns: minmax(0, max(20.25rem, 56svh - 4.25rem)) 2.75rem;
+    gap: 0.125rem 0.375rem;
+  }
+
+  .setting > section, .setting .stack { display: contents }
+  .setting h2 { position: absolute; clip-path: inset(50%) }
+  .setting header { grid-column: 1 / -1; order: 1; margin-top: 0.5rem }
+  .music-stand { grid-row: 3 }
+
+  /* At the foot of the screen, a notice would cover the opened napkin. */
+  .toasts { --toasts-inset: 0 0 auto auto }
+  .toast { margin-block: 0 }
 }

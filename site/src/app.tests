@@ -2,12 +2,12 @@ import test_tabs { BrowserTab, css, open_blank_tab, open_tab, role, wait }
 
 with test_tabs
 
-test "on a phone, everything fits and each bar of buttons is one row" {
+test "on a phone, everything fits and each bar of buttons is one row or one column" {
   tab = open_tab("/#major_240_e8_p9.2.0")
   tab.resize(360, 740)
   expect not tab.overflows_horizontally(css("html, main"))
   expect tab.bounding_box("Undo napkin").y == tab.bounding_box("Help").y
-  expect tab.bounding_box("Fold left over right").y == tab.bounding_box("Open it").y
+  expect tab.bounding_box("Fold left over right").x == tab.bounding_box("Open it").x
 }
 
 test "on a small laptop, both napkins and their buttons are in view" {

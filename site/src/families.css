@@ -12,3 +12,7 @@ li { margin: 0 }
 
 .family button { border-radius: 50% }
 .swatch { width: 0.95rem; height: 0.95rem; border: 0.27rem solid; border-radius: 50% }
+
+@media (width < 34rem) {
+  ul { grid-column: 1 / -1 }
+}

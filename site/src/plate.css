@@ -34,3 +34,7 @@ svg.held { z-index: 1; cursor: grabbing }
 
 .hint { fill: var(--indigo); font: italic 0.95px var(--font-heading) }
 .hint path { fill: none; stroke: var(--indigo); stroke-width: 0.08; stroke-linecap: round; stroke-linejoin: round }
+
+@media (width < 34rem) {
+  #advice { grid-column: 1 / -1; font-size: 0.875rem }
+}
