@@ -3,12 +3,16 @@
 import contextlib
 import os
 import pathlib
+import random
 import signal
 import sys
 
 sys.dont_write_bytecode = True
 import chromium
 import rhythm
+
+# Each beat has a string of its own, so a beat that's skipped or repeated shows.
+SCALE = "_".join(f"p{i}.{i}.0" for i in range(16))
 
 
 @contextlib.contextmanager
@@ -35,7 +39,56 @@ def a_busy_page_makes_no_beat_late(tempo):
     assert all(len(strings) == 8 for _, strings in chords), "a chord hasn't got its eight notes"
 
 
+def check_order(chords):
+    heard = [strings for _, strings in chords]
+    assert len(heard) > 32 and heard == [[i % 16] for i in range(len(heard))], f"it played {heard}"
+
+
+def check_unhurried(chords, tempo):
+    shortest = min(rhythm.gaps(chords))
+    assert shortest > 60 / tempo - 0.002, f"at {tempo}, two beats are only {shortest:.3f} s apart"
+
+
+def the_beat_is_kept_through_any_work(tempo):
+    dice = random.Random(tempo)
+    with playing(tempo, SCALE) as tab:
+        for _ in range(60):
+            rhythm.press(tab, dice.choice(["Fold left over right", "Fold top over bottom", "Unfold once"]))
+            work = dice.uniform(0, 0.7)
+            tab.evaluate(f"freeze({work})")
+            tab.wait(work + dice.uniform(0.02, 0.2))
+        chords = rhythm.beats(tab)
+    rhythm.check_steady(chords, tempo)
+    check_order(chords)
+
+
+def a_stall_makes_one_gap_and_no_rush():
+    with playing(240, "e8_e12_e14_e15_p15.0.0_u_u_u_u") as tab:
+        tab.evaluate("freeze(2)")
+        tab.wait(5)
+        chords = rhythm.beats(tab)
+    check_unhurried(chords, 240)
+    *others, longest = sorted(rhythm.gaps(chords))
+    assert len(others) >= 12 and max(others) < 0.252 and longest < 2.5, f"its gaps are {others}, {longest}"
+
+
+def no_stall_skips_or_crowds_a_beat(tempo):
+    dice = random.Random(tempo)
+    with playing(tempo, SCALE) as tab:
+        for _ in range(30):
+            stall = dice.uniform(0, 5)
+            tab.evaluate(f"freeze({stall})")
+            tab.wait(stall + dice.uniform(0.02, 1.5))
+        chords = rhythm.beats(tab)
+    check_unhurried(chords, tempo)
+    check_order(chords)
+
+
 signal.signal(signal.SIGALRM, lambda *_: sys.exit("Chromium took too long"))
 signal.alarm(600)
 a_busy_page_makes_no_beat_late(420)
 a_busy_page_makes_no_beat_late(240)
+a_stall_makes_one_gap_and_no_rush()
+for tempo in [100, 240, 330, 420]:
+    no_stall_skips_or_crowds_a_beat(tempo)
+    the_beat_is_kept_through_any_work(tempo)

@@ -11,7 +11,8 @@ ROLL = 0.016
 
 
 def press(tab, label):
-    tab.evaluate(f"[...document.querySelectorAll('button')].find(it => it.textContent == '{label}').click()")
+    buttons = "[...document.querySelectorAll('button')]"
+    tab.evaluate(f"{buttons}.find(it => (it.ariaLabel ?? it.textContent) == '{label}').click()")
 
 
 def beats(tab):
