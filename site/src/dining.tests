@@ -2,11 +2,17 @@
 import test_tabs { BrowserTab, css, open_tab, wait }
 import ./speaker { Speaker }
 
-pub data SilentSpeaker {}
+pub data Strum { pitches: List<Int>, due: Duration }
+
+// It lists the chords that have been sent, and not recalled.
+pub shared type SilentSpeaker { pub strums: List<Strum> = [] }
 
 pub SilentSpeaker is Speaker {
   fn wake(self) {}
-  fn strum(self, _pitches: List<Int>, _delay: Duration) {}
+  fn time(self) -> Duration? { none }
+  fn prepare(self, _pitches: List<Int>) {}
+  fn strum(edit self, pitches: List<Int>, due: Duration) { @strums.push(Strum { pitches, due }) }
+  fn recall(edit self, after: Duration) { @strums.retain(strum => strum.due <= after) }
   fn knock(self) {}
 }
 

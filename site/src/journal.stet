@@ -57,7 +57,9 @@ pub fn Journal.record(edit self, deed: Deed, take tune: Tune) {
   // The guest's handiwork is always saved, and so is any other change to their own napkin.
   spec was_own = old @now.set_aside is none
   claim if tune != old @tune() and deed is not :link | :special {
-    if was_own or deed is :fold | :punch | :mend | :reclaim { @now.set_aside is none and @to_save() == tune }
+    if was_own or deed is :fold | :punch | :mend | :reclaim {
+      @now.set_aside is none and @to_save() == tune
+    }
   }
 
   if tune == @now.tune { return }

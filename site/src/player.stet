@@ -1,20 +1,34 @@
 // Plays the opened napkin from left to right, over and over.
-import ./chord { Chord }
+import ./chord
 import ./grid
 import ./guest
 import ./napkin { Dye }
+import ./schedule { Cue, Schedule }
 import ./speaker { Speaker }
 
-// Each beat is sent to the speaker this early, so that a busy page doesn't make it late.
-const lead = 100ms
+// Each beat is sent to the speaker at least this early, so that a busy page doesn't make it late.
+const lead = 1s
 
-// The pause before the first beat, in which the speaker wakes up.
+// The speaker needs this much notice. The second is longer, so that a beat that's recalled can be
+// sent again for the same time.
+const time_to_send = 25ms
+const time_to_recall = 60ms
+
+// The speaker's clock moves in jumps, so there's no use in reading it more often.
+const tick = 5ms
+
+// The pause before the first beat.
 const breath = 300ms
 
 // The first punch starts the music, unless the guest has asked for quiet.
 type Wish = undecided | music | quiet
 
 var wish = Wish.undecided
+
+var schedule = Schedule()
+
+// When the first beat since Play is due.
+var opening: Duration? = none
 
 // The column that's sounding.
 pub var beat: Int? = none
@@ -52,42 +66,73 @@ action sound_soon(pitch: Int) {
   overlap if running
 
   await sleep(40ms)
-  Speaker.strum([pitch], 0s)
+  Speaker.strum([pitch], now())
 }
 
 fn show_pluck(row: Int, dye: Dye?) {
   @plucks[row] = Pluck { number: (@plucks.get(row)?.number else 0) + 1, dye }
 }
 
-fn time_until(due: MonotonicTime) -> Duration { max(due - Clock.monotonic(), 0s) }
+// A browser with no sound still shows the beats going by.
+fn now() -> Duration { Speaker.time() else (Clock.monotonic_micros() * 1us) }
 
-fn play_beat(column: Int, due: MonotonicTime) {
-  // What it strums is the whole chord of its own beat.
-  claim before Speaker.strum(sent, _) {
-    last chord.on_beat(_, _, column) returned found and sent == found.pitches
+fn send(cue: Cue) {
+  // What it strums is the whole chord of its own beat, at that beat's time.
+  claim before Speaker.strum(sent, due) {
+    last chord.on_beat(_, _, cue.column) returned found and sent == found.pitches and due == cue.due
   }
 
-  await sleep(time_until(due - lead))
-  Chord { notes, pitches } = chord.on_beat(guest.holes, guest.tuning, column)
-  if not pitches.is_empty() { Speaker.strum(pitches, time_until(due)) }
-
-  await sleep(time_until(due))
-  @beat = column
-  for note in notes { show_pluck(note.y, guest.current.dyes_at(note).last()) }
+  pitches = chord.on_beat(guest.holes, guest.tuning, cue.column).pitches
+  if not pitches.is_empty() { Speaker.strum(pitches, cue.due) }
 }
 
-task perform {
-  restart on @is_playing
-
-  @beat = none
-  if not @is_playing { return }
-  var due = Clock.monotonic() + breath
-  loop {
-    for column in 0..grid.side {
-      await play_beat(column, due)
-
-      // After a stall it carries on from now, and doesn't rush to catch up.
-      due = max(due + guest.beat_length, Clock.monotonic() + lead)
+fn show_beats(until: Duration) {
+  while @schedule.advance(until) is some(cue) {
+    @beat = cue.column
+    for note in chord.on_beat(guest.holes, guest.tuning, cue.column).notes {
+      show_pluck(note.y, guest.current.dyes_at(note).last())
     }
+  }
+}
+
+// Whenever the music changes, the beats that were sent ahead are recalled and sent again.
+task perform {
+  restart on @is_playing, guest.holes, guest.tuning, guest.tempo
+
+  if @is_playing {
+    Speaker.prepare(guest.holes.map(hole => guest.tuning.pitch(hole.y)))
+  }
+
+  cutoff = now() + time_to_recall
+  Speaker.recall(cutoff)
+  @schedule.recall(cutoff)
+  if not @is_playing {
+    @schedule = Schedule()
+    @beat = none
+    @opening = none
+    return
+  }
+
+  start = @opening else now() + breath
+  @opening = start
+  loop {
+    time = now()
+    show_beats(time)
+    while @schedule.last().due <= time + lead {
+      send(@schedule.add(guest.beat_length, max(start, now() + time_to_send)))
+    }
+
+    await sleep(max(@schedule.cues[1].due - now(), tick))
+  }
+}
+
+// The other strings are made in the background, so that a punch needn't wait for them.
+task string_the_harp {
+  run while @is_playing
+  restart on guest.tuning
+
+  for row in 0..grid.side {
+    await sleep(tick)
+    Speaker.prepare([guest.tuning.pitch(row)])
   }
 }

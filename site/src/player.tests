@@ -1,5 +1,11 @@
 import test_tabs { BrowserTab, css, open_tab, wait }
-import ./dining { SilentSpeaker, press, punch }
+import ./dining { SilentSpeaker, Strum, press, punch }
+
+with test_tabs, Speaker = SilentSpeaker {}
+
+fn clock() -> Duration { Clock.monotonic_micros() * 1us }
+fn sounded() -> List<Strum> { Speaker.strums.filter(strum => strum.due <= clock()) }
+fn heard() -> List<List<Int>> { sounded().map(strum => strum.pitches) }
 
 // It has B3 and F♯5 on beats 3 and 14. At the first tempo a beat is 250 ms, and a loop 4 seconds.
 fn two_chords() -> BrowserTab {
@@ -10,42 +16,40 @@ fn two_chords() -> BrowserTab {
   tab
 }
 
-test "the first punch starts a loop that plays every copy on its beat"
-    with test_tabs, Speaker = SilentSpeaker {} {
+test "the first punch starts a loop that plays every copy on its beat" {
   tab = two_chords()
   expect Speaker.knock.calls.size == 1 and Speaker.wake.calls.size == 1
 
   // These waits end in the middle of beats 2, 3, 13 and 14, and then of 2 and 3 again.
   for (time, chords) in [(620ms, 0), (250ms, 1), (2500ms, 1), (250ms, 2), (1s, 2), (250ms, 3)] {
     wait(time)
-    expect Speaker.strum.calls.size == chords
+    expect heard().size == chords
   }
 
-  expect Speaker.strum.calls.all(call => call.args.pitches == [59, 78])
+  expect heard().all(pitches => pitches == [59, 78])
   expect tab.attribute(css(".playhead"), "x") == "2"
 }
 
-test "a pause lasts through later punches, until Play" with test_tabs, Speaker = SilentSpeaker {} {
+test "a pause lasts through later punches, until Play" {
   tab = two_chords()
   tab.click("Pause")
   punch(tab, 15, 4)
   wait(5s)
-  expect Speaker.strum.calls.is_empty() and tab.count(css(".playhead")) == 0
+  expect heard().is_empty() and tab.count(css(".playhead")) == 0
   tab.click("Play")
   wait(4100ms)
-  expect Speaker.strum.calls.size == 4
+  expect heard().size == 4
 }
 
-test "the tuning and the tempo change what's played" with test_tabs, Speaker = SilentSpeaker {} {
+test "the tuning and the tempo change what's played" {
   tab = two_chords()
   tab.type("Tuning", "Bitter (minor)")
   tab.type("Tempo", "120")
   wait(6s)
-  expect Speaker.strum.calls.size == 1 and Speaker.strum.calls[0].args.pitches == [60, 79]
+  expect heard().size == 1 and heard()[0] == [60, 79]
 }
 
-test "the strings that are played quiver in their family's color"
-    with test_tabs, Speaker = SilentSpeaker {} {
+test "the strings that are played quiver in their family's color" {
   tab = two_chords()
   wait(900ms)
   expect tab.count(css(".blur")) == 2 and tab.count(css("#score .ripple")) == 2
@@ -53,47 +57,43 @@ test "the strings that are played quiver in their family's color"
   expect tab.attribute(css("#blur-13"), "fill") == Dye.cherry.color
 }
 
-test "a string can be plucked by hand" with test_tabs, Speaker = SilentSpeaker {} {
+test "a string can be plucked by hand" {
   tab = open_tab("/")
   tab.point_at(css("#score"), -3.0, -7.5)
   tab.pointer_down()
   tab.pointer_up()
   wait(100ms)
-  expect Speaker.strum.calls[0].args.pitches == [67] and tab.is_disabled("Play")
+  expect heard()[0] == [67] and tab.is_disabled("Play")
 }
 
-test "a loop plays every hole once, from a full first beat to a shared hole on the last"
-    with test_tabs, Speaker = SilentSpeaker {} {
+test "a loop plays every hole once, from a full first beat to a shared hole on the last" {
   tab = open_tab("/#major_240_n8_n12_n14_n15_p0.15.0_u_u_u_u_p15.3.1_s-8_p15.3.2_u")
   tab.set_frame_rate(4)
   tab.click("Play")
   wait(400ms)
   expect tab.count(css(".blur")) == 16 and tab.count(css("#score .ripple")) == 16
   wait(3750ms)
-  expect Speaker.strum.calls.map(call => call.args.pitches)
-    == [[55, 57, 59, 60, 62, 64, 66, 67, 69, 71, 72, 74, 76, 78, 79, 81], [60, 76]]
+  expect heard() == [[55, 57, 59, 60, 62, 64, 66, 67, 69, 71, 72, 74, 76, 78, 79, 81], [60, 76]]
 }
 
-test "a punch that's undone falls silent, and the earlier one plays on"
-    with test_tabs, Speaker = SilentSpeaker {} {
+test "a punch that's undone falls silent, and the earlier one plays on" {
   tab = two_chords()
   punch(tab, 13, 4)
   wait(1s)
   tab.click("Undo punch")
   wait(3s)
-  expect Speaker.strum.calls.map(call => call.args.pitches) == [[59, 62, 74, 78], [59, 78]]
+  expect heard() == [[59, 62, 74, 78], [59, 78]]
 }
 
-test "a string can be plucked by keyboard" with test_tabs, Speaker = SilentSpeaker {} {
+test "a string can be plucked by keyboard" {
   tab = open_tab("/#major_240_e8")
   tab.press_in("Open it", "tab")
   tab.press("enter")
   wait(100ms)
-  expect Speaker.strum.calls.map(call => call.args.pitches) == [[55]]
+  expect heard() == [[55]]
 }
 
-test "the keyboard plucks every string that the pointer does, and stops at the harp's ends"
-    with test_tabs, Speaker = SilentSpeaker {} {
+test "the keyboard plucks every string that the pointer does, and stops at the harp's ends" {
   set_time_limit(120s)
   tab = open_tab("/#major_240_e8")
   for row in List.filled_by(16, i => i) + [15, 14] {
@@ -105,12 +105,10 @@ test "the keyboard plucks every string that the pointer does, and stops at the h
   tab.press_in("Open it", "tab")
   for key in "down {"up ".repeat(16)} down".words() { tab.press(key) }
   wait(100ms)
-  heard = Speaker.strum.calls.map(call => call.args.pitches)
-  expect heard.size == 36 and heard[18..] == heard[..18]
+  expect heard().size == 36 and heard()[18..] == heard()[..18]
 }
 
-test "the loop keeps its place whatever the guest does to the napkin"
-    with test_tabs, Speaker = SilentSpeaker {} {
+test "the loop keeps its place whatever the guest does to the napkin" {
   tab = open_tab("/#major_240_p0.0.0")
   tab.set_frame_rate(4)
   tab.click("Play")
@@ -122,4 +120,25 @@ test "the loop keeps its place whatever the guest does to the napkin"
   }
 
   expect tab.count(css(".family")) == 2
+}
+
+test "Pause, a punch and Undo reach every beat that's due a quarter of a second later" {
+  set_time_limit(120s)
+  tempo = each(100, 420)
+
+  // Each punch through this strip sounds on every beat.
+  tab = open_tab("/#major_{tempo}_e8_e12_e14_e15_p15.0.0")
+  tab.set_frame_rate(4)
+  tab.click("Play")
+  wait(1s)
+  for (keys, strings) in [("up enter", 2), ("ctrl+z", 1), ("ctrl+shift+z", 2), ("p", 0)] {
+    for key in keys.words() { tab.press_in(css("#folded"), key) }
+    reached = clock() + 250ms
+    wait(1500ms)
+    later = sounded().filter(strum => strum.due >= reached)
+    expect later.is_empty() == (strings == 0) and later.all(strum => strum.pitches.size == strings)
+  }
+
+  beats = sounded()
+  for i in 1..beats.size { expect beats[i].due - beats[i - 1].due == 1m / tempo }
 }

@@ -5,7 +5,17 @@ import ./synth
 pub port Speaker {
   // A browser only allows sound to start during a click or a key press, so call this in one.
   wake()
-  strum(pitches: List<Int>, delay: Duration)
+
+  // The sound card's clock. It stands still while the speaker sleeps, so no beat is lost then.
+  // It's none if there's no sound.
+  time() -> Duration?
+
+  // A string takes a while to synthesize, which would make its first note late.
+  prepare(pitches: List<Int>)
+  strum(pitches: List<Int>, due: Duration)
+
+  // Cancels the chords that are due after this time.
+  recall(after: Duration)
   knock()
 }
 
@@ -13,18 +23,20 @@ pub data WebAudio {}
 
 pub WebAudio is Speaker {
   fn wake(self) { wake_audio() }
-  fn strum(self, pitches: List<Int>, delay: Duration) { play_chord(pitches, delay) }
+  fn time(self) -> Duration? { speaker.room.map(built => audio_time(built.context)) }
+  fn prepare(self, pitches: List<Int>) { make_strings(pitches) }
+  fn strum(self, pitches: List<Int>, due: Duration) { play_chord(pitches, due) }
+  fn recall(self, after: Duration) { cancel_notes(after) }
   fn knock(self) { play_knock() }
 }
-
-// The sound card's clock and the page's may drift this many seconds apart before they're realigned.
-const max_drift = 0.05
 
 data Room { context: AudioContext, input: GainNode }
 
 var room: Room? = none
 var strings = Map<Int, AudioBuffer>()
-var clock_offset = 0.0
+
+// The notes that may still be recalled, each with its chord's time.
+var pending = List<(Duration, AudioBufferSourceNode)>()
 
 fn wake_audio() {
   if @room is none and window.supports("AudioContext") { @room = build_room(AudioContext()) }
@@ -62,32 +74,43 @@ fn buffer_of(context: AudioContext, channels: [List<F32>]) -> AudioBuffer {
   buffer
 }
 
-fn play_chord(pitches: [Int], delay: Duration) {
-  built = @room else return
+fn audio_time(context: AudioContext) -> Duration {
+  Duration.from_float_seconds(context.current_time) else panic("a context's time is finite")
+}
 
-  // Notes that were sent to a sleeping context would all burst out when it woke.
-  if built.context.state != :running { return }
-  time = audio_time(built.context) + F64(delay.ms()) / 1000.0
+fn make_strings(pitches: [Int]) {
+  built = @room else return
+  for pitch in pitches { _ = string_sound(built.context, pitch) }
+}
+
+fn play_chord(pitches: [Int], due: Duration) {
+  built = @room else return
+  now = audio_time(built.context)
+
+  // Notes that were wanted at once from a sleeping context would all burst out when it woke.
+  if built.context.state != :running and due <= now { return }
+  @pending.retain(((time, _)) => time > now)
   for i, pitch in pitches {
     // A harpist rolls a chord from the bottom, and a big one isn't much louder than a single note.
     roll = 0.03 * F64(i) / F64(pitches.size)
     pan = F64(pitch - 67) / 45.0
-    play(built, string_sound(built.context, pitch), time + roll, F64(pitches.size).pow(-0.4), pan)
+    sound = string_sound(built.context, pitch)
+    source = play(built, sound, due.float_seconds() + roll, F64(pitches.size).pow(-0.4), pan)
+    @pending.push((due, source))
   }
+}
+
+fn cancel_notes(after: Duration) {
+  for (due, source) in @pending {
+    if due > after { source.stop() }
+  }
+
+  @pending.retain(((due, _)) => due <= after)
 }
 
 fn play_knock() {
   built = @room else return
-  play(built, buffer_of(built.context, [synth.knock(built.context.sample_rate)]), 0.0, 0.7, 0.0)
-}
-
-// The sound card's clock moves in jumps, which would make the rhythm limp. So this follows the
-// page's clock, and only checks it against the card's.
-fn audio_time(context: AudioContext) -> F64 {
-  page_time = F64(Clock.monotonic_micros()) / 1e6
-  offset = context.current_time - page_time
-  if (offset - @clock_offset).abs() > max_drift { @clock_offset = offset }
-  max(page_time + @clock_offset, 0.0)
+  _ = play(built, buffer_of(built.context, [synth.knock(built.context.sample_rate)]), 0.0, 0.7, 0.0)
 }
 
 fn string_sound(context: AudioContext, pitch: Int) -> AudioBuffer {
@@ -97,7 +120,13 @@ fn string_sound(context: AudioContext, pitch: Int) -> AudioBuffer {
   sound
 }
 
-fn play(built: Room, sound: AudioBuffer, time: F64, loudness: F64, pan: F64) {
+fn play(
+  built: Room,
+  sound: AudioBuffer,
+  time: F64,
+  loudness: F64,
+  pan: F64,
+) -> AudioBufferSourceNode {
   source = AudioBufferSourceNode(built.context, buffer: sound)
   volume = GainNode(built.context, gain: loudness)
   panner = StereoPannerNode(built.context, pan: pan)
@@ -105,4 +134,5 @@ fn play(built: Room, sound: AudioBuffer, time: F64, loudness: F64, pan: F64) {
   volume.connect(panner)
   panner.connect(built.input)
   source.start(time)
+  source
 }
