@@ -142,3 +142,24 @@ test "Pause, a punch and Undo reach every beat that's due a quarter of a second 
   beats = sounded()
   for i in 1..beats.size { expect beats[i].due - beats[i - 1].due == 1m / tempo }
 }
+
+fn playhead(tab: BrowserTab) -> Text? { tab.attribute(css(".playhead"), "x") }
+
+fn paused_after_beat_nine() -> BrowserTab {
+  tab = open_tab("/#major_240_e8_e12_e14_e15_p15.0.0_u_u_u_u")
+  tab.set_frame_rate(4)
+  tab.click("Play")
+  wait(2320ms)
+  expect playhead(tab) == "8"
+  tab.click("Pause")
+  wait(1s)
+  expect heard().size == 9
+  tab
+}
+
+test "Play goes on from where Pause stopped" {
+  tab = paused_after_beat_nine()
+  tab.click("Play")
+  wait(400ms)
+  expect heard().size == 10 and playhead(tab) == "9"
+}
