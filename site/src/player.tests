@@ -1,5 +1,7 @@
+import random
 import test_tabs { BrowserTab, css, open_tab, wait }
 import ./dining { SilentSpeaker, Strum, press, punch }
+import ./tuning { Tuning }
 
 with test_tabs, Speaker = SilentSpeaker {}
 
@@ -162,4 +164,59 @@ test "Play goes on from where Pause stopped" {
   tab.click("Play")
   wait(400ms)
   expect heard().size == 10 and playhead(tab) == "9"
+}
+
+test "every beat sounds once a loop, in order, through any pauses and changes of tempo" {
+  set_time_limit(120s)
+  var dice = random.new(each(1, 2, 3))
+
+  // Each beat has a string of its own.
+  tab = open_tab("/#major_420{List.filled_by(16, i => "_p{i}.{i}.0").join("")}")
+  tab.set_frame_rate(4)
+  for _ in 0..80 {
+    if dice.below(4) == 0 { tab.type("Tempo", "{100 + 80 * dice.below(5)}") }
+    tab.press_in(css("#folded"), "p")
+    wait(dice.below(if dice.below(3) == 0 { 70 } else { 1500 }) * 1ms)
+  }
+
+  expect heard().size > 32
+  expect heard() == List.filled_by(heard().size, i => [Tuning.major.pitch(i % 16)].list())
+  beats = sounded()
+  for i in 1..beats.size { expect beats[i].due - beats[i - 1].due >= 1m / 420 }
+}
+
+test "a paused harp keeps its place through changes to the same napkin" {
+  tab = paused_after_beat_nine()
+  match each("punch", "fold", "retune", "mend") {
+    "punch" => for key in ["up", "enter"] { tab.press_in(css("#folded"), key) }
+    "fold" => tab.click("Fold top over bottom")
+    "retune" => tab.type("Tuning", "Bitter (minor)")
+    else => for button in ["Mend punch 1, Cherry", "Undo mend"] { tab.click(button) }
+  }
+
+  tab.click("Play")
+  wait(400ms)
+  expect playhead(tab) == "9"
+}
+
+test "a paused harp starts another napkin from its first beat" {
+  tab = paused_after_beat_nine()
+  match each("fresh", "link", "undo", "other tab", "special") {
+    "fresh" => {
+      tab.click("Fresh napkin")
+      for key in ["up", "enter"] { tab.press_in(css("#folded"), key) }
+    }
+    "link" => tab.visit(dining.friends_link)
+    "undo" => for button in ["Undo napkin", "Redo"] { tab.click(button) }
+    "other tab" => {
+      tab.click("Fold top over bottom")
+      tab.store(:local, "napkin", "\"major_240_p5.5.0\"")
+      wait(1s)
+    }
+    else => for button in ["Specials", "Serve the Concertina"] { tab.click(button) }
+  }
+
+  if tab.is_enabled("Play") { tab.click("Play") }
+  expect test_tabs.becomes_true(5s, () => tab.count(css(".playhead")) == 1)
+  expect playhead(tab) == "0"
 }
