@@ -15,6 +15,9 @@ live saved =
 
 var steps = Journal(saved_tune())
 
+// How many times a different napkin has been laid on the plate.
+pub var swaps = 0
+
 pub live tune = @steps.tune()
 pub live current = @tune.napkin
 pub live tuning = @tune.tuning
@@ -48,7 +51,7 @@ task follow_address {
     if router.arrival == :back_forward { come_home() }
   } else if recipe.parse(router.fragment()) is some(gift) {
     if gift == @tune { return }
-    @steps.record(:link, gift)
+    take_step(:link, gift)
     toasts.show("Someone has passed you a napkin.")
   } else {
     toasts.show("That link is torn, so its napkin can't be opened.", kind: :warning)
@@ -57,7 +60,7 @@ task follow_address {
 
 // The guest's own address shows what a reload of it would.
 fn come_home() {
-  if @steps.is_borrowed() { @steps.record(:reclaim, @steps.waiting() else saved_tune()) }
+  if @steps.is_borrowed() { take_step(:reclaim, @steps.waiting() else saved_tune()) }
 }
 
 fn forget_link() {
@@ -70,6 +73,9 @@ fn follow_other_tab() {
   var restarted = Journal(saved_tune())
   is_at_link = @undoable == :link and not router.fragment().is_empty()
   if is_at_link { restarted.record(:link, @tune) } else { forget_link() }
+
+  // Only the result of the other tab's step is known here.
+  if not restarted.tune().napkin.families.any(family => @current.families.has(family)) { @swaps += 1 }
   @steps = restarted
 }
 
@@ -78,10 +84,17 @@ fn save() {
   forget_link()
 }
 
+fn take_step(deed: Deed, next: Tune) {
+  // A special arrives blank, and its later moves are made on that same napkin.
+  is_later_move = deed == :special and next.napkin != Napkin()
+  if deed.swaps_napkin() and not is_later_move { @swaps += 1 }
+  @steps.record(deed, next)
+}
+
 fn record(deed: Deed, next: Tune) {
   if next == @tune { return }
   was_waiting = @steps.waiting() is not none
-  @steps.record(deed, next)
+  take_step(deed, next)
   save()
   if was_waiting and @steps.waiting() is none {
     toasts.show("This napkin is now saved in place of yours. Undo brings yours back.")
@@ -111,7 +124,8 @@ pub fn set_tuning(choice: Tuning) { record(:tuning, Tune { ..@tune, tuning: choi
 pub fn set_tempo(choice: Tempo) { record(:tempo, Tune { ..@tune, tempo: choice }) }
 
 pub fn undo() {
-  if @undoable is none { return }
+  deed = @undoable else return
+  if deed.swaps_napkin() { @swaps += 1 }
   @steps.undo()
   save()
 }
@@ -119,5 +133,6 @@ pub fn undo() {
 pub fn redo() {
   if not @can_redo { return }
   @steps.redo()
+  if @undoable is some(deed) and deed.swaps_napkin() { @swaps += 1 }
   save()
 }

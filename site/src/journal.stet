@@ -19,6 +19,8 @@ pub table Deed | noun: Str {
   reclaim      | "napkin"
 }
 
+pub fn Deed.swaps_napkin(self) -> Bool { self is :napkin | :link | :special | :reclaim }
+
 // A napkin from a link or a special is only borrowed, until the guest folds, punches or mends it.
 // Meanwhile their own tune is `set_aside`. One that they reclaim is theirs at once.
 data Step { tune: Tune, deed: Deed, set_aside: Tune? = none }

@@ -107,7 +107,10 @@ task perform {
   Speaker.recall(cutoff)
   @schedule.recall(cutoff)
   if not @is_playing {
-    @schedule = Schedule()
+    show_beats(cutoff)
+
+    // Only a pause keeps its place, and not a napkin that has run out of holes.
+    if @wish != :quiet { @schedule = Schedule() }
     @beat = none
     @opening = none
     return
@@ -124,6 +127,12 @@ task perform {
 
     await sleep(max(@schedule.cues[1].due - now(), tick))
   }
+}
+
+task rewind {
+  restart on guest.swaps
+
+  if @wish == :quiet { @schedule = Schedule() }
 }
 
 // The other strings are made in the background, so that a punch needn't wait for them.
