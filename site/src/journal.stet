@@ -25,6 +25,13 @@ pub fn Deed.swaps_napkin(self) -> Bool { self is :napkin | :link | :special | :r
 // Meanwhile their own tune is `set_aside`. One that they reclaim is theirs at once.
 data Step { tune: Tune, deed: Deed, set_aside: Tune? = none }
 
+fn Step.own(self) -> Tune { @set_aside else @tune }
+
+fn Step.replaces(self, before: Step) -> Tune? {
+  is_swap = before.set_aside is not none or @deed.swaps_napkin()
+  if is_swap and @own() != before.own() { before.own() } else { none }
+}
+
 pub type Journal { now: Step, history: History<Step> }
   claim @history.max_steps == 1000
 
@@ -33,6 +40,7 @@ pub fn Journal.new(take tune: Tune) -> Journal {
 }
 
 pub fn Journal.tune(self) -> Tune { @now.tune }
+pub fn Journal.own(self) -> Tune { @now.own() }
 pub fn Journal.is_borrowed(self) -> Bool { @now.set_aside is not none }
 pub fn Journal.can_redo(self) -> Bool { @history.can_redo() }
 
@@ -42,29 +50,33 @@ pub fn Journal.waiting(self) -> Tune? {
 }
 
 // What should be there at the guest's next visit.
-pub fn Journal.to_save(self) -> Tune { @waiting() else @now.tune }
+pub fn Journal.to_save(self) -> Tune {
+  claim if @own().napkin != Napkin() { result == @own() }
+
+  @waiting() else @now.tune
+}
 
 pub fn Journal.undoable(self) -> Deed? {
   if @history.can_undo() { @now.deed } else { none }
 }
 
-pub fn Journal.record(edit self, deed: Deed, take tune: Tune) {
+// Returns the guest's own tune, if the step puts another napkin in its place.
+pub fn Journal.record(edit self, deed: Deed, take tune: Tune) -> ignorable Tune? {
+  spec is_change = (old tune) != old @tune() or (deed == :reclaim and old @is_borrowed())
   claim @tune() == tune
-  claim if tune == old @tune() {
-    identical(self, old self)
-  } else {
-    not @can_redo() and @now.deed == deed
-  }
+  claim if is_change { not @can_redo() and @now.deed == deed } else { identical(self, old self) }
 
   // The guest's handiwork is always saved, and so is any other change to their own napkin.
   spec was_own = old @now.set_aside is none
-  claim if tune != old @tune() and deed is not :link | :special {
+  claim if is_change and deed is not :link | :special {
     if was_own or deed is :fold | :punch | :mend | :reclaim {
       @now.set_aside is none and @to_save() == tune
     }
   }
 
-  if tune == @now.tune { return }
+  claim result == lost(old self, self, deed)
+
+  if tune == @now.tune and not (deed == :reclaim and @is_borrowed()) { return none }
   set_aside: Tune? = match deed {
     :fold | :punch | :mend | :reclaim => none
     :link | :special => @now.set_aside else @now.tune
@@ -74,11 +86,35 @@ pub fn Journal.record(edit self, deed: Deed, take tune: Tune) {
   // Sliding the tempo is one step, however many values it passes, and so is being served a special.
   is_same_step = deed is :tempo | :special and deed == @now.deed and not @history.can_redo()
   before = replace(edit @now, Step { tune, deed, set_aside })
+  replaced = @now.replaces(before)
   if not is_same_step { @history.record(before) }
+  replaced
 }
 
-pub fn Journal.undo(edit self) { @history.undo(edit @now) }
-pub fn Journal.redo(edit self) { @history.redo(edit @now) }
+// Returns the guest's own tune if they had just reclaimed it, and it's now gone. Undoing any other
+// step takes away only that step's work.
+pub fn Journal.undo(edit self) -> ignorable Tune? {
+  claim result == if old @undoable() == :reclaim { lost(old self, self, :reclaim) } else { none }
+
+  reclaimed: Tune? = if @now.deed == :reclaim { @own() } else { none }
+  @history.undo(edit @now)
+  if reclaimed == @own() { none } else { reclaimed }
+}
+
+// Returns the guest's own tune, if the step puts another napkin in its place.
+pub fn Journal.redo(edit self) -> ignorable Tune? {
+  claim result == lost(old self, self, @now.deed)
+
+  before = copy @now
+  @history.redo(edit @now)
+  @now.replaces(before)
+}
+
+// The guest loses their tune if it's no longer theirs, unless they've only been working on it.
+pub spec fn lost(before: Journal, after: Journal, deed: Deed) -> Tune? {
+  is_work = not before.is_borrowed() and deed is :fold | :unfold | :punch | :mend | :tuning | :tempo
+  if is_work or after.own() == before.own() { none } else { before.own() }
+}
 
 // A claim can't make a call that edits, so the rules below are about these copies.
 fn recorded(take journal: Journal, deed: Deed, tune: Tune) -> Journal {

@@ -16,8 +16,9 @@ test "Undo and Redo move along a plain list of steps" (gestures: List<Gesture>) 
   for gesture in gestures + List.filled(gestures.size, Gesture.back) {
     match gesture {
       :make(deed, x) => {
+        changes_owner = deed == :reclaim and journal.is_borrowed()
         journal.record(deed, one_hole(x))
-        if one_hole(x) != steps[at].0 {
+        if one_hole(x) != steps[at].0 or changes_owner {
           carries_on = deed is :tempo | :special and steps[at].1 == deed and at == steps.size - 1
           if not carries_on { at += 1 }
           steps.truncate(at)
@@ -59,4 +60,24 @@ test "Undo goes back through the latest thousand steps" {
   }
 
   expect journal.undoable() is none
+}
+
+test "a step hands back the guest's tune just when another napkin replaces it" {
+  var journal = Journal(one_hole(0))
+  expect journal.record(:punch, one_hole(1)) is none
+  expect journal.record(each(Deed.link, :special), one_hole(2)) is none
+  expect journal.record(each(Deed.unfold, :tuning, :tempo, :napkin), one_hole(3)) is none
+  expect journal.record(each(Deed.fold, :punch, :mend), one_hole(4)) == one_hole(1)
+  expect journal.undo() is none
+  expect journal.redo() == one_hole(1)
+  expect journal.record(each(Deed.napkin, :reclaim), Tune {}) == one_hole(4)
+}
+
+test "reclaiming the very napkin that's borrowed makes it the guest's" {
+  var journal = Journal(one_hole(0))
+  journal.record(:link, one_hole(1))
+  expect journal.record(:reclaim, one_hole(1)) == one_hole(0)
+  expect journal.to_save() == one_hole(1)
+  expect journal.undo() == one_hole(1)
+  expect journal.to_save() == one_hole(0)
 }
