@@ -1,5 +1,6 @@
 import widgets/toasts
 import widgets/tooltips
+import ./earlier_list { EarlierList }
 import ./families { Families }
 import ./fold_bar { FoldBar }
 import ./help
@@ -38,6 +39,7 @@ view Page() {
         <div class="stack"><PlayBar/><Families/></div>
       </section>
     </div>
+    <EarlierList/>
     <linen.Patterns/>
     <tooltips.Tooltips/>
     <toasts.ToastList/>

@@ -4,6 +4,7 @@ import router
 import storage
 import widgets/toasts
 import ./crease { Crease }
+import ./earlier
 import ./grid { Cell }
 import ./journal { Deed, Journal, Tune }
 import ./napkin { Napkin }
@@ -75,7 +76,10 @@ fn follow_other_tab() {
   if is_at_link { restarted.record(:link, @tune) } else { forget_link() }
 
   // Only the result of the other tab's step is known here.
-  if not restarted.tune().napkin.families.any(family => @current.families.has(family)) { @swaps += 1 }
+  if not restarted.tune().napkin.families.any(family => @current.families.has(family)) {
+    @swaps += 1
+  }
+
   @steps = restarted
 }
 
@@ -88,15 +92,21 @@ fn take_step(deed: Deed, next: Tune) {
   // A special arrives blank, and its later moves are made on that same napkin.
   is_later_move = deed == :special and next.napkin != Napkin()
   if deed.swaps_napkin() and not is_later_move { @swaps += 1 }
-  @steps.record(deed, next)
+  if @steps.record(deed, next) is some(replaced) { put_away(replaced) }
+}
+
+fn put_away(own: Tune) {
+  if own.napkin.families.is_empty() { return }
+  earlier.add(own)
+  toasts.show("Yours is now in Earlier napkins, below.")
 }
 
 fn record(deed: Deed, next: Tune) {
   if next == @tune { return }
-  was_waiting = @steps.waiting() is not none
+  was_only_folded = @steps.waiting() is some(own) and own.napkin.families.is_empty()
   take_step(deed, next)
   save()
-  if was_waiting and @steps.waiting() is none {
+  if was_only_folded and @steps.waiting() is none {
     toasts.show("This napkin is now saved in place of yours. Undo brings yours back.")
   }
 }
@@ -132,7 +142,7 @@ pub fn undo() {
 
 pub fn redo() {
   if not @can_redo { return }
-  @steps.redo()
+  if @steps.redo() is some(replaced) { put_away(replaced) }
   if @undoable is some(deed) and deed.swaps_napkin() { @swaps += 1 }
   save()
 }

@@ -150,14 +150,17 @@ test "only the guest's own handiwork replaces the saved napkin" {
 }
 
 test "the guest is told when a borrowed napkin takes the place of their own" {
-  has_own = each(true, false)
-  tab = if has_own { returning_guest() } else { open_tab("/") }
-  notice = "This napkin is now saved in place of yours. Undo brings yours back."
+  own = each("punched", "folded", "blank")
+  tab = if own == "punched" { returning_guest() } else { open_tab("/") }
+  if own == "folded" { tab.click("Fold top over bottom") }
+  listed = "Yours is now in Earlier napkins, below."
+  unlisted = "This napkin is now saved in place of yours. Undo brings yours back."
   tab.visit(gift_link)
   tab.type("Tempo", "120")
-  expect not tab.is_visible(notice)
+  expect not tab.is_visible(listed) and not tab.is_visible(unlisted)
   tab.click("Fold left over right")
-  expect tab.is_visible(notice) == has_own
+  expect tab.is_visible(listed) == (own == "punched")
+  expect tab.is_visible(unlisted) == (own == "folded")
 }
 
 test "a friend's napkin stays in its tab while the guest works on their own in another" {

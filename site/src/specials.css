@@ -1,5 +1,3 @@
-.miniature { display: block; width: 100%; height: auto; border-radius: 3px; background: var(--linen) }
-
 .dish { display: grid; grid-template-columns: 3rem auto; align-items: center; gap: 0.75rem; padding-block: 0.2rem }
 .dish small { display: block }
 

@@ -1,10 +1,10 @@
 // Napkins that the page can fold and punch by itself, a move at a time, to show how it's done.
 import icons { Icon }
 import widgets/menus
-import ./geometry
 import ./guest
 import ./hand
 import ./journal { Tune }
+import ./miniature { Miniature }
 import ./motion
 import ./napkin { Napkin }
 import ./player
@@ -57,7 +57,7 @@ pub view SpecialsMenu() {
     for special in Special.all {
       <menus.MenuItem aria-label="Serve the {special.label}" on.click={serve(special)}>
         <span class="dish">
-          <Miniature special={special}/>
+          <Miniature napkin={special.tune().napkin}/>
           <span>{special.label}<small class="muted">{special.method}</small></span>
         </span>
       </menus.MenuItem>
@@ -73,19 +73,8 @@ pub view SpecialsCard() {
     <p class="wide-only">"Fold your own, or watch one of ours."</p>
     for special in Special.all {
       <button class="plain" on.click={serve(special)}>
-        <Miniature special={special}/>{special.label}
+        <Miniature napkin={special.tune().napkin}/>{special.label}
       </button>
     }
   </div>
-}
-
-view Miniature(special: Special) {
-  <svg class="miniature" viewBox="-1 -17 18 18" aria-hidden="true">
-    for i, family in special.tune().napkin.families key i {
-      for hole in family.holes key (hole.x, hole.y) {
-        center = geometry.middle(hole)
-        <circle cx={center.x} cy={-center.y} r="0.58" fill={family.dye.color}/>
-      }
-    }
-  </svg>
 }
