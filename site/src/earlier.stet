@@ -8,6 +8,8 @@ live saved = storage.slot("earlier", Drawer())
 
 pub live recipes = @saved.value.recipes
 
+pub fn has(tune: Tune) -> Bool { @recipes.has(recipe.write(tune)) }
+
 pub fn add(tune: Tune) {
   entry = recipe.write(tune)
   @saved.change(it => it.put(entry))

@@ -1,5 +1,6 @@
 // The napkins that the guest had before this one.
 import ./earlier
+import ./guest
 import ./journal { Tune }
 import ./miniature { Miniature }
 import ./recipe
@@ -23,14 +24,25 @@ view Entry(number: Int, entry: Str) {
 
   <li class="entry">
     if @tune is some(tune) {
-      <div class="napkin">
+      <button
+        class="plain napkin"
+        aria-label="Choose napkin {number}: {looks(tune)}, {sound(tune)}"
+        on.click={choose(tune, event)}
+      >
         <Miniature napkin={tune.napkin}/>
         <span>{looks(tune)}<small class="muted">{sound(tune)}</small></span>
-      </div>
+      </button>
     } else {
       <p class="muted">"Napkin {number} can't be read."</p>
     }
   </li>
+}
+
+// Another entry slides under the pointer, where a double click's second half would choose it too.
+fn choose(tune: Tune, event: PointerEvent) {
+  if event.click_count > 1 { return }
+  guest.reclaim(tune)
+  Window.scroll_into_view("folded")
 }
 
 fn looks(tune: Tune) -> Text {

@@ -1,5 +1,5 @@
 import test_tabs { BrowserTab, css, open_tab, wait }
-import ./dining { SilentSpeaker, friends_link, make_mine }
+import ./dining { SilentSpeaker, friends_link, make_mine, notes, on_show }
 import ./napkin { Dye }
 import ./speaker { Speaker }
 
@@ -9,6 +9,7 @@ const mine = "2 holes, folded once Sweet (major) at 240"
 const notice = "Yours is now in Earlier napkins, below."
 
 fn entries(tab: BrowserTab) -> List<Text> { tab.texts(css(".entry")) }
+fn entry(number: Int) -> Text { css(".entry:nth-child({number}) .napkin") }
 
 test "Fresh napkin lists the guest's with a picture, and says where it went" {
   tab = make_mine()
@@ -57,4 +58,69 @@ test "a napkin is listed again if it differs in any way, and otherwise moves to 
   }
 
   expect entries(tab).size == 6 and entries(tab)[5] == "2 holes, folded once Bitter (minor) at 240"
+}
+
+test "a napkin can be had back after Fresh napkin and a reload" {
+  tab = make_mine()
+  for button in ["Fresh napkin", "Undo napkin", "Fresh napkin"] { tab.click(button) }
+  tab.reload()
+  expect tab.is_disabled("Fresh napkin") and entries(tab) == [mine]
+  tab.click(entry(1))
+  expect on_show(tab) == "6 2, 9 2 in major at 240" and entries(tab) == [mine]
+  expect tab.stored(:local, "napkin") == "\"major_240_e8_p9.2.0\""
+}
+
+test "tabs share the list, and an entry stays as it was whatever is done on the plate" {
+  (first, second) = (make_mine(), open_tab(friends_link))
+  first.click("Pause")
+  expect entries(second).is_empty()
+  second.click("Fold top over bottom")
+  second.reload()
+  second.set_frame_rate(10)
+  wait(1s)
+  expect entries(first) == [mine] and entries(second) == [mine]
+  second.click(entry(1))
+  both: List<Text> = ["2 holes, folded once Bitter (minor) at 180", mine]
+  expect entries(second) == both
+  wait(3s)
+  dining.punch(second, 15, 0)
+  expect notes(second).size == 4 and entries(second) == both and entries(first) == both
+  expect second.count(css(".entry .miniature circle")) == 4
+}
+
+// Its own napkin has one hole, and the list has two others.
+fn regular_guest() -> BrowserTab {
+  tab = test_tabs.open_blank_tab()
+  tab.store(:local, "napkin", `"lydian_300_p1.1.0"`)
+  tab.store(:local, "earlier", `{"recipes":["minor_180_p5.5.3","major_240_e8_p9.2.0"]}`)
+  tab.visit("/")
+  tab.set_frame_rate(4)
+  tab
+}
+
+const lydian = "1 hole, open Sparkling (Lydian) at 300"
+const minor = "1 hole, open Bitter (minor) at 180"
+
+test "choosing an entry is one step, by keyboard or by a double click" {
+  tab = regular_guest()
+  if each(true, false) {
+    tab.press_in(entry(2), "enter")
+    expect tab.is_focused(entry(3))
+  } else {
+    tab.resize(1280, 1200)
+    tab.double_click(entry(2))
+  }
+
+  expect on_show(tab) == "6 2, 9 2 in major at 240" and entries(tab) == [lydian, minor, mine]
+  tab.click("Undo napkin")
+  expect on_show(tab) == "1 1 in lydian at 300" and entries(tab) == [lydian, minor, mine]
+  expect tab.is_disabled("Undo")
+}
+
+test "choosing an entry makes it the guest's, even if a link has already put it on show" {
+  tab = regular_guest()
+  tab.visit("/#minor_180_p5.5.3")
+  tab.click(entry(1))
+  tab.reload()
+  expect tab.address() == "/" and notes(tab) == ["5 5"] and entries(tab) == [lydian, minor, mine]
 }

@@ -133,10 +133,19 @@ pub fn start_afresh() { record(:napkin, Tune { ..@tune, napkin: Napkin() }) }
 pub fn set_tuning(choice: Tuning) { record(:tuning, Tune { ..@tune, tuning: choice }) }
 pub fn set_tempo(choice: Tempo) { record(:tempo, Tune { ..@tune, tempo: choice }) }
 
+// Even the napkin that's on show may only be borrowed.
+pub fn reclaim(entry: Tune) {
+  if entry == @tune and not @steps.is_borrowed() { return }
+  take_step(:reclaim, entry)
+  save()
+}
+
 pub fn undo() {
   deed = @undoable else return
   if deed.swaps_napkin() { @swaps += 1 }
-  @steps.undo()
+
+  // A napkin that was chosen from the list may have been removed from it since.
+  if @steps.undo() is some(chosen) and not earlier.has(chosen) { put_away(chosen) }
   save()
 }
 

@@ -199,6 +199,17 @@ test "a paused harp keeps its place through changes to the same napkin" {
   expect playhead(tab) == "9"
 }
 
+test "a paused harp starts an earlier napkin from its first beat" {
+  other = dining.make_mine()
+  other.click("Fresh napkin")
+  other.close()
+  tab = paused_after_beat_nine()
+  tab.click(css(".entry .napkin"))
+  tab.click("Play")
+  wait(400ms)
+  expect playhead(tab) == "0"
+}
+
 test "a paused harp starts another napkin from its first beat" {
   tab = paused_after_beat_nine()
   match each("fresh", "link", "undo", "other tab", "special") {
