@@ -1,5 +1,8 @@
+import widgets/dialog
 import widgets/toasts
 import widgets/tooltips
+import ./drawer { Drawer }
+import ./earlier
 import ./earlier_list { EarlierList }
 import ./families { Families }
 import ./fold_bar { FoldBar }
@@ -14,6 +17,9 @@ import ./specials { SpecialsCard }
 import ./top_bar { TopBar }
 
 with Speaker = WebAudio {}
+
+// Only the guest removes an earlier napkin, and only after confirming.
+claim before earlier.remove(_) { dialog.confirm returned true }
 
 view Page() {
   <main class="dark" on.keydown={help.hear_key(event)}>
@@ -41,6 +47,7 @@ view Page() {
     </div>
     <EarlierList/>
     <linen.Patterns/>
+    <dialog.ConfirmDialog/>
     <tooltips.Tooltips/>
     <toasts.ToastList/>
   </main>

@@ -14,3 +14,5 @@ pub fn add(tune: Tune) {
   entry = recipe.write(tune)
   @saved.change(it => it.put(entry))
 }
+
+pub fn remove(entry: Text) { @saved.change(it => it.remove(entry)) }

@@ -1,4 +1,6 @@
 // The napkins that the guest had before this one.
+import icons { Icon }
+import widgets/dialog
 import ./earlier
 import ./guest
 import ./journal { Tune }
@@ -6,7 +8,7 @@ import ./miniature { Miniature }
 import ./recipe
 
 pub view EarlierList() {
-  <section aria-label="Earlier napkins" tabindex="-1">
+  <section id="earlier" aria-label="Earlier napkins" tabindex="-1">
     <h2>"Earlier napkins"</h2>
     if earlier.recipes.is_empty() {
       <p class="muted">
@@ -27,7 +29,7 @@ view Entry(number: Int, entry: Str) {
       <button
         class="plain napkin"
         aria-label="Choose napkin {number}: {looks(tune)}, {sound(tune)}"
-        on.click={choose(tune, event)}
+        on.click={choose(tune)}
       >
         <Miniature napkin={tune.napkin}/>
         <span>{looks(tune)}<small class="muted">{sound(tune)}</small></span>
@@ -35,14 +37,35 @@ view Entry(number: Int, entry: Str) {
     } else {
       <p class="muted">"Napkin {number} can't be read."</p>
     }
+    <button
+      class="ghost icon"
+      aria-label="Remove napkin {number}"
+      data-tip="Remove this napkin"
+      on.click={ask_to_remove(entry)}
+    >
+      <Icon name={icons.trash_2}/>
+    </button>
   </li>
 }
 
-// Another entry slides under the pointer, where a double click's second half would choose it too.
-fn choose(tune: Tune, event: PointerEvent) {
-  if event.click_count > 1 { return }
+fn choose(tune: Tune) {
   guest.reclaim(tune)
   Window.scroll_into_view("folded")
+}
+
+action ask_to_remove(entry: Text) {
+  skip if running
+
+  detail = recipe.parse(entry).map(tune => "{looks(tune)}. {sound(tune)}.") else ""
+  if await dialog.confirm(
+    "Remove this napkin for good?",
+    detail: detail,
+    accept: "Remove",
+    is_destructive: true,
+  ) {
+    earlier.remove(entry)
+    Window.focus("earlier")
+  }
 }
 
 fn looks(tune: Tune) -> Text {

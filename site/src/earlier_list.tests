@@ -124,3 +124,41 @@ test "choosing an entry makes it the guest's, even if a link has already put it 
   tab.reload()
   expect tab.address() == "/" and notes(tab) == ["5 5"] and entries(tab) == [lydian, minor, mine]
 }
+
+test "an entry is removed by its own button, and only after confirming" {
+  tab = regular_guest()
+  tab.press_in("Remove napkin 2", "enter")
+  if each(true, false) { tab.press("escape") } else { tab.click("Cancel") }
+  expect entries(tab) == [minor, mine]
+  tab.press_in("Remove napkin 2", "enter")
+  tab.press_in("Remove", "enter")
+  tab.press("tab")
+  expect tab.is_focused(entry(1))
+  tab.reload()
+  expect entries(tab) == [minor] and notes(tab) == ["1 1"]
+}
+
+test "the entry that was asked about is removed, whatever another tab lists meanwhile" {
+  (tab, other) = (regular_guest(), open_tab("/"))
+  tab.click("Remove napkin 1")
+  other.click("Fresh napkin")
+  wait(1s)
+  tab.click("Remove")
+  wait(1s)
+  expect entries(tab) == [lydian, mine] and entries(other) == [lydian, mine]
+}
+
+test "Redo lists a napkin again, if it was removed after Undo" {
+  tab = regular_guest()
+  for button in ["Fresh napkin", "Undo napkin", "Remove napkin 1", "Remove"] { tab.click(button) }
+  expect entries(tab) == [minor, mine]
+  tab.click("Redo")
+  expect entries(tab) == [lydian, minor, mine]
+}
+
+test "Undo doesn't lose a chosen napkin whose entry was removed while it lay on the plate" {
+  tab = regular_guest()
+  tab.click(entry(2))
+  for button in ["Remove napkin 3", "Remove", "Undo napkin"] { tab.click(button) }
+  expect entries(tab) == [mine, lydian, minor]
+}
