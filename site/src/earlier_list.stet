@@ -10,6 +10,12 @@ import ./recipe
 pub view EarlierList() {
   <section id="earlier" aria-label="Earlier napkins" tabindex="-1">
     <h2>"Earlier napkins"</h2>
+    if earlier.has_failed {
+      <p class="alert warning" role="alert">
+        "This browser can't store the list. Nothing more is saved until it can, so that a reload "
+        "brings back the last napkin that was."
+      </p>
+    }
     if earlier.recipes.is_empty() {
       <p class="muted">
         "When another napkin replaces one that you've punched, yours is kept here."
@@ -63,7 +69,7 @@ action ask_to_remove(entry: Text) {
     accept: "Remove",
     is_destructive: true,
   ) {
-    earlier.remove(entry)
+    guest.discard(entry)
     Window.focus("earlier")
   }
 }

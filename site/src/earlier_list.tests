@@ -162,3 +162,46 @@ test "Undo doesn't lose a chosen napkin whose entry was removed while it lay on 
   for button in ["Remove napkin 3", "Remove", "Undo napkin"] { tab.click(button) }
   expect entries(tab) == [mine, lydian, minor]
 }
+
+test "a list that can't be stored is reported, and the napkin that it lacks stays saved" {
+  tab = regular_guest()
+  tab.set_storage_full(true)
+  tab.click(each("Fresh napkin", entry(1)))
+  tab.click("Fold top over bottom")
+  expect entries(tab) == [lydian, minor, mine] and not tab.is_visible(notice)
+  expect tab.has_text(css("#earlier .alert"), "This browser can't store the list.")
+  expect tab.is_visible("Your changes couldn't be saved on this device.")
+  tab.reload()
+  expect on_show(tab) == "1 1 in lydian at 300" and entries(tab) == [minor, mine]
+}
+
+test "once there's room again, the list and the new napkin are both saved" {
+  tab = regular_guest()
+  tab.set_storage_full(true)
+  tab.click("Fresh napkin")
+  tab.set_storage_full(false)
+  for button in each("Fold top over bottom", "Remove napkin 3|Remove").split('|') {
+    tab.click(button)
+  }
+
+  expect tab.count(css("#earlier .alert")) == 0
+  tab.reload()
+  expect notes(tab).is_empty() and entries(tab)[..2] == [lydian, minor]
+}
+
+test "a list that can't be read is reported, and isn't erased by the next entry" {
+  tab = regular_guest()
+  tab.store(:local, "earlier", "][")
+  tab.reload()
+  expect tab.is_visible("Your earlier napkins can't be read.")
+  tab.click("Fresh napkin")
+  expect entries(tab) == [lydian] and tab.stored(:local, "earlier.unread") == "]["
+}
+
+test "an entry that can't be read stays in the list" {
+  tab = regular_guest()
+  tab.store(:local, "earlier", `{"recipes":["dorian_240_p1.1.0"]}`)
+  tab.click("Fresh napkin")
+  tab.reload()
+  expect entries(tab) == [lydian, "Napkin 2 can't be read."]
+}

@@ -84,7 +84,8 @@ fn follow_other_tab() {
 }
 
 fn save() {
-  @saved.set(recipe.write(@steps.to_save()))
+  // Until the list is stored, the old save may be the only lasting copy of a napkin in it.
+  if earlier.store() { @saved.set(recipe.write(@steps.to_save())) }
   forget_link()
 }
 
@@ -98,7 +99,7 @@ fn take_step(deed: Deed, next: Tune) {
 fn put_away(own: Tune) {
   if own.napkin.families.is_empty() { return }
   earlier.add(own)
-  toasts.show("Yours is now in Earlier napkins, below.")
+  if not earlier.has_failed { toasts.show("Yours is now in Earlier napkins, below.") }
 }
 
 fn record(deed: Deed, next: Tune) {
@@ -138,6 +139,13 @@ pub fn reclaim(entry: Tune) {
   if entry == @tune and not @steps.is_borrowed() { return }
   take_step(:reclaim, entry)
   save()
+}
+
+// That may make room for a save that has been held back.
+pub fn discard(entry: Text) {
+  was_held_back = earlier.has_failed
+  earlier.remove(entry)
+  if was_held_back { save() }
 }
 
 pub fn undo() {
