@@ -1,7 +1,6 @@
 import widgets/dialog
 import widgets/toasts
 import widgets/tooltips
-import ./drawer { Drawer }
 import ./earlier
 import ./earlier_list { EarlierList }
 import ./families { Families }

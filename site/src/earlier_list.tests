@@ -1,5 +1,8 @@
+import json
+import random
 import test_tabs { BrowserTab, css, open_tab, wait }
 import ./dining { SilentSpeaker, friends_link, make_mine, notes, on_show }
+import ./drawer { Drawer }
 import ./napkin { Dye }
 import ./speaker { Speaker }
 
@@ -204,4 +207,48 @@ test "an entry that can't be read stays in the list" {
   tab.click("Fresh napkin")
   tab.reload()
   expect entries(tab) == [lydian, "Napkin 2 can't be read."]
+}
+
+type Whim = punch | fold | fresh | link | back | special | choose | undo | redo | reload
+
+fn saved_recipe(tab: BrowserTab) -> Text { (tab.stored(:local, "napkin") else "").replace(`"`, "") }
+
+fn listed(tab: BrowserTab) -> List<Text> {
+  json.decode<Drawer>(tab.stored(:local, "earlier") else "").recipes
+}
+
+test "whatever two tabs do, no entry goes, and a saved napkin that's replaced is listed" {
+  set_time_limit(240s)
+  var dice = random.new(each(1, 2, 3)), replaced = 0
+  tabs = [regular_guest(), open_tab("/")]
+  tabs[1].set_frame_rate(4)
+  for step in 0..50 {
+    tab = tabs[dice.below(2)]
+    (own, kept) = (saved_recipe(tab), listed(tab))
+    whim = Whim.all[dice.below(Whim.all.size)]
+    was_at_link = tab.address() != "/"
+    match whim {
+      :punch => for key in ["up", "up", "enter"] { tab.press_in(css("#folded"), key) }
+      :fold => for key in ["shift+right", "enter"] { tab.press_in(css("#folded"), key) }
+      :fresh => if tab.is_enabled("Fresh napkin") { tab.press_in("Fresh napkin", "enter") }
+      :link => tab.visit("/#minor_{100 + step}_p9.{dice.below(3)}.0")
+      :back => if was_at_link { tab.back() }
+      :special => for button in ["Specials", "Serve the Parcel"] { tab.press_in(button, "enter") }
+      :choose => tab.press_in(entry(1 + dice.below(kept.size)), "enter")
+      :undo => tab.press_in(css("#folded"), "ctrl+z")
+      :redo => tab.press_in(css("#folded"), "ctrl+shift+z")
+      :reload => tab.reload()
+    }
+
+    wait(10ms)
+    expect kept.all(old_entry => listed(tab).has(old_entry))
+      and entries(tabs[0]) == entries(tabs[1])
+    may_be_own_work = whim is :undo | :redo or (whim is :punch | :fold and not was_at_link)
+    if own.contains("_p") and saved_recipe(tab) != own and not may_be_own_work {
+      expect listed(tab)[0] == own
+      replaced += 1
+    }
+  }
+
+  expect replaced >= 3
 }
