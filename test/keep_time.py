@@ -16,10 +16,11 @@ SCALE = "_".join(f"p{i}.{i}.0" for i in range(16))
 
 
 @contextlib.contextmanager
-def playing(tempo, moves):
+def playing(tempo, moves, script=""):
     ear = pathlib.Path(__file__).with_name("ear.js").read_text()
     with chromium.open_tab(os.environ["SITE"]) as tab:
-        tab.visit(f"/#major_{tempo}_{moves}", f"const RATE = 8000, SECONDS = 1\n{ear}\n{rhythm.STOPWATCH}")
+        scripts = ["const RATE = 8000, SECONDS = 1", ear, rhythm.STOPWATCH, script]
+        tab.visit(f"/#major_{tempo}_{moves}", "\n".join(scripts))
 
         # Painting takes no simulated time, but plenty of the real kind.
         tab.evaluate("document.body.style.display = 'none'")
@@ -84,11 +85,41 @@ def no_stall_skips_or_crowds_a_beat(tempo):
     check_order(chords)
 
 
+def a_pause_is_silent_and_skips_no_beat(tempo):
+    dice, silences = random.Random(tempo), []
+    with playing(tempo, SCALE) as tab:
+        for _ in range(30):
+            rhythm.press(tab, "Pause")
+            start = tab.evaluate("recorder.currentTime")
+            tab.wait(dice.uniform(0.01, 1.5))
+            silences.append((start + 0.25, tab.evaluate("recorder.currentTime")))
+            rhythm.press(tab, "Play")
+            tab.wait(dice.uniform(0.01, 2))
+        chords = rhythm.beats(tab)
+    check_unhurried(chords, tempo)
+    check_order(chords)
+    assert not any(start <= time <= end for time, _ in chords for start, end in silences), "it played on"
+
+
+def a_speaker_that_is_slow_to_wake_loses_no_beat():
+    sleepy = """
+        const { resume } = AudioContext.prototype
+        AudioContext.prototype.resume = async function () { setTimeout(() => resume.call(this), 900) }
+    """
+    with playing(240, SCALE, sleepy) as tab:
+        tab.wait(10)
+        chords = rhythm.beats(tab)
+    rhythm.check_steady(chords, 240)
+    assert abs(chords[0][0] - 0.3) < 0.002 and len(chords) == 40, f"it played {chords}"
+
+
 signal.signal(signal.SIGALRM, lambda *_: sys.exit("Chromium took too long"))
 signal.alarm(600)
 a_busy_page_makes_no_beat_late(420)
 a_busy_page_makes_no_beat_late(240)
 a_stall_makes_one_gap_and_no_rush()
+a_speaker_that_is_slow_to_wake_loses_no_beat()
 for tempo in [100, 240, 330, 420]:
     no_stall_skips_or_crowds_a_beat(tempo)
     the_beat_is_kept_through_any_work(tempo)
+    a_pause_is_silent_and_skips_no_beat(tempo)
