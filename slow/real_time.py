@@ -22,7 +22,7 @@ def play(site, tempo, moves, buttons):
         plate = tab.evaluate("document.querySelector('#folded').getBoundingClientRect().toJSON()")
         x, y = plate["x"] + plate["width"] / 2, plate["y"] + plate["height"] / 2
         for button in buttons:
-            rhythm.press(tab, button)
+            tab.press(button)
             end = time.monotonic() + SECONDS / len(buttons)
             while (now := time.monotonic()) < end:
                 tab.call("Input.dispatchMouseEvent", type="mouseMoved",

@@ -61,6 +61,10 @@ class Tab:
         reply = self.call("Runtime.evaluate", expression=script, userGesture=True, returnByValue=True)
         return reply["result"].get("value")
 
+    def press(self, label):
+        buttons = "[...document.querySelectorAll('button')]"
+        self.evaluate(f"{buttons}.find(it => (it.ariaLabel ?? it.textContent) == '{label}').click()")
+
 
 def command(profile):
     names = [os.environ.get("CHROME_PATH"), "chromium", "chromium-browser", "google-chrome"]

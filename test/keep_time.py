@@ -24,7 +24,7 @@ def playing(tempo, moves, script=""):
 
         # Painting takes no simulated time, but plenty of the real kind.
         tab.evaluate("document.body.style.display = 'none'")
-        rhythm.press(tab, "Play")
+        tab.press("Play")
         tab.wait(1)
         yield tab
 
@@ -54,7 +54,7 @@ def the_beat_is_kept_through_any_work(tempo):
     dice = random.Random(tempo)
     with playing(tempo, SCALE) as tab:
         for _ in range(60):
-            rhythm.press(tab, dice.choice(["Fold left over right", "Fold top over bottom", "Unfold once"]))
+            tab.press(dice.choice(["Fold left over right", "Fold top over bottom", "Unfold once"]))
             work = dice.uniform(0, 0.7)
             tab.evaluate(f"freeze({work})")
             tab.wait(work + dice.uniform(0.02, 0.2))
@@ -89,11 +89,11 @@ def a_pause_is_silent_and_skips_no_beat(tempo):
     dice, silences = random.Random(tempo), []
     with playing(tempo, SCALE) as tab:
         for _ in range(30):
-            rhythm.press(tab, "Pause")
+            tab.press("Pause")
             start = tab.evaluate("recorder.currentTime")
             tab.wait(dice.uniform(0.01, 1.5))
             silences.append((start + 0.25, tab.evaluate("recorder.currentTime")))
-            rhythm.press(tab, "Play")
+            tab.press("Play")
             tab.wait(dice.uniform(0.01, 2))
         chords = rhythm.beats(tab)
     check_unhurried(chords, tempo)

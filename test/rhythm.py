@@ -10,11 +10,6 @@ THICK = "e8_s-8_e12_s-4_e14_s-2_e15_p15.0.0"
 ROLL = 0.016
 
 
-def press(tab, label):
-    buttons = "[...document.querySelectorAll('button')]"
-    tab.evaluate(f"{buttons}.find(it => (it.ariaLabel ?? it.textContent) == '{label}').click()")
-
-
 def beats(tab):
     """Each chord that has sounded, as its time and its strings."""
     chords, latest = [], -1
