@@ -90,9 +90,7 @@ fn save() {
 }
 
 fn take_step(deed: Deed, next: Tune) {
-  // A special arrives blank, and its later moves are made on that same napkin.
-  is_later_move = deed == :special and next.napkin != Napkin()
-  if deed.swaps_napkin() and not is_later_move { @swaps += 1 }
+  if deed.swaps_napkin() and deed != :special { @swaps += 1 }
   if @steps.record(deed, next) is some(replaced) { put_away(replaced) }
 }
 
@@ -129,7 +127,12 @@ pub fn punch(spot: Cell) -> Bool {
   true
 }
 
-pub fn be_served(dish: Tune) { record(:special, dish) }
+pub fn be_served(dish: Tune) {
+  // A special arrives blank, and its later moves are made on that same napkin.
+  if dish.napkin == Napkin() { @swaps += 1 }
+  record(:special, dish)
+}
+
 pub fn start_afresh() { record(:napkin, Tune { ..@tune, napkin: Napkin() }) }
 pub fn set_tuning(choice: Tuning) { record(:tuning, Tune { ..@tune, tuning: choice }) }
 pub fn set_tempo(choice: Tempo) { record(:tempo, Tune { ..@tune, tempo: choice }) }

@@ -132,7 +132,7 @@ task perform {
 task rewind {
   restart on guest.swaps
 
-  if @wish == :quiet { @schedule = Schedule() }
+  if not @is_playing { @schedule = Schedule() }
 }
 
 // The other strings are made in the background, so that a punch needn't wait for them.
@@ -141,7 +141,7 @@ task string_the_harp {
   restart on guest.tuning
 
   for row in 0..grid.side {
-    await sleep(tick)
+    await sleep(5ms)
     Speaker.prepare([guest.tuning.pitch(row)])
   }
 }

@@ -212,7 +212,7 @@ test "a paused harp starts an earlier napkin from its first beat" {
 
 test "a paused harp starts another napkin from its first beat" {
   tab = paused_after_beat_nine()
-  match each("fresh", "link", "undo", "other tab", "special") {
+  match each("fresh", "link", "undo", "other tab", "mended", "special") {
     "fresh" => {
       tab.click("Fresh napkin")
       for key in ["up", "enter"] { tab.press_in(css("#folded"), key) }
@@ -224,6 +224,7 @@ test "a paused harp starts another napkin from its first beat" {
       tab.store(:local, "napkin", "\"major_240_p5.5.0\"")
       wait(1s)
     }
+    "mended" => for button in ["Mend punch 1, Cherry", "Snowflake"] { tab.click(button) }
     else => for button in ["Specials", "Serve the Concertina"] { tab.click(button) }
   }
 
