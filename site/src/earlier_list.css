@@ -3,5 +3,5 @@ ol { display: grid; grid-template-columns: repeat(auto-fill, minmax(min(18rem, 1
 small { display: block }
 
 .entry { display: flex; align-items: center; justify-content: space-between; margin: 0; padding: 0.5rem; border-radius: 0.5rem; background: #0a1a19aa }
-.napkin { display: grid; flex: 1; grid-template-columns: 4rem auto; align-items: center; gap: 0.75rem }
+.napkin { display: grid; flex: 1; grid-template-columns: 4rem 1fr; align-items: center; gap: 0.75rem }
 .napkin:hover { color: var(--gold) }

@@ -36,5 +36,6 @@ svg.held { z-index: 1; cursor: grabbing }
 .hint path { fill: none; stroke: var(--indigo); stroke-width: 0.08; stroke-linecap: round; stroke-linejoin: round }
 
 @media (width < 34rem) {
+  svg { scroll-margin-top: 5.5rem }
   #advice { grid-column: 1 / -1; font-size: 0.875rem }
 }
