@@ -6,6 +6,7 @@ Fold a napkin, punch a few holes, and hear it played on a small harp. The napkin
 - **Punch** by clicking the cloth. The opened napkin beside it shows where the copies will fall, and plays in a loop from your first punch.
 - **Shaded spots would clash.** Red stripes clash with a note that's already there, and yellow dots with another of the same punch's copies. You may punch them anyway.
 - **Undo** takes back a step, and the × on a family's chip mends that punch alone.
+- **Earlier napkins**, at the foot of the page, keeps each napkin of yours that another has replaced. Choose one to have it back.
 - **Specials** are four napkins that the page folds while you watch, and **Copy link** passes yours to a friend. Press `?` for the keys.
 
 It's written in Stet, whose pages are experimental, and it has only been tried in Chromium.
@@ -13,6 +14,7 @@ It's written in Stet, whose pages are experimental, and it has only been tried i
     stet run --watch                  # serves the page, and needs Node 22.15 or later
     stet prove --thorough
     stet test --thorough --scripts    # needs Chromium and Python 3
+    stet build && slow/real_time.py site/tmp/site    # times the beat on the real clock
     stet release                      # writes site/dist, to be served at the top of a site
 
 ## The rules that it keeps
@@ -23,15 +25,17 @@ It's written in Stet, whose pages are experimental, and it has only been tried i
 | Unfolding puts each hole on a whole grid cell. | A crease mirrors a cell onto a cell with no rounding, and every hole is on the napkin. Unfolding opens the latest crease alone. Folding and unfolding change no hole. | That each hole is drawn on its cell, on both napkins. |
 | Clash warnings consider all the copies. | A spot that can be punched, even past the open napkin's edge, is listed for red just when one of its layers would clash with a hole. It's listed for yellow just when its layers would clash only with each other. The preview's lists have every copy and every clashing pair, and no false one. | That the page draws those lists in full. That the sentence names a clash and counts each pair once, which is compared with a slow count. The pitches of each tuning. |
 | Undoing a punch leaves earlier holes intact. | Undo gives back the napkin as it was before a punch, even if one later step was made and undone first. Any number of Undos, and then as many Redos, change nothing. Mending any punch keeps all the holes of the others, even shared ones. | Undoing a punch from under two or more later steps, since a claim here can't name the private lists of extra/undo. Random runs are compared with a plain list, and one run goes back 1,000 steps. That the buttons act on the right punch. |
-| The opened cloth plays continuously. | The score lists each hole once, even a shared one. A beat's chord has each hole of its column, on its row's string, and whatever is strummed on a beat is that whole chord. | That the player is given the present napkin and tuning, and strums every beat on time. The waves, and the sound that comes out of Web Audio. |
+| The opened cloth plays continuously. | The score lists each hole once, even a shared one. A beat's chord has each hole of its column, on its row's string, and whatever is strummed on a beat is that whole chord. | That the player is given the present napkin and tuning. The waves, and the sound that comes out of Web Audio. |
+| Every beat sounds once a loop, in order and on time. | The schedule never skips or repeats a beat. Each is set a whole beat after the last, or at the earliest time that it's given if that's later, so it never rushes. A recall forgets just the beats after its cutoff. | That the player and Web Audio follow the schedule through busy spells of 0.7 s, stalls and pauses. That Pause, a punch and Undo reach every beat a quarter of a second later. When it starts again from beat 1. |
 | A family shares a color. | A punch keeps the dye that it's given, the next dye is one that's used least, and a hole has the dyes of just its own families. | That the page punches with the next dye, and draws those colors. |
 | A link or a save gives the same napkin back. | The moves that are worked out for a napkin make that same napkin, unless one is refused. | That none is refused, and that their text, the tuning and the tempo read back, up to the longest recipe. That changes are saved, and shared between tabs. |
-| Listening to another napkin doesn't lose yours. | After a link or a special, the tune to save is still yours, through any number of steps that don't fold, punch or mend, unless yours was blank. After a fold, a punch, a mend or any other change to your own napkin, it's the one on show. | That this tune is what the page saves, and long runs with Undo, Redo and reloads in them. That a save which can't be read is reported, and copied before it's overwritten. |
+| Listening to another napkin doesn't lose yours. | After a link or a special, the tune to save is still yours, through any number of steps that don't fold, punch, mend, go Back or choose an entry, unless yours was blank. After a fold, a punch, a mend or any other change to your own napkin, it's the one on show. | That this tune is what the page saves, and long runs with Undo, Redo and reloads in them. That a save which can't be read is reported, and copied before it's overwritten. |
+| A napkin of yours that's replaced can be had back. | A step or a Redo hands over your tune just when it stops being yours, other than by your work on it. So does Undo of choosing an entry. Listing a recipe puts it on top, once, and keeps the rest in order. Removing one keeps the rest, and the page only calls for that after you confirm. | That what's handed over is listed if it has holes, stored, shared between tabs and drawn, and that choosing an entry brings it back. What happens when the list can't be stored or read. |
 | The napkin takes seven folds. | No napkin has more. With fewer, a fold is allowed just when there's a cell on each side that its crease doesn't cut. | Which crease a drag or a button makes. |
 
-The proofs cover calls that return, so they say nothing of numbers large enough to overflow. A link that has such a number is refused, which is tested. The claim about strumming rests on Stet's experimental model of a page. That a tempo is in range, and that a mended punch exists, are checked at run time.
+The proofs cover calls that return, so they say nothing of numbers large enough to overflow. A link that has such a number is refused, which is tested. The claims about strumming and confirming rest on Stet's experimental model of a page. That a tempo is in range, and that a mended punch exists, are checked at run time.
 
-Gestures, keys, the advice under the plate and the specials are only tested. test/listen.py records the built page in Chromium, and measures its pitches, timing and loudness. No test can say whether it sounds like a harp.
+Gestures, keys, Back and Forward, the phone's layout, the advice under the plate and the specials are only tested. test/listen.py records the built page in Chromium, and measures its pitches, timing and loudness. test/keep_time.py holds the page up on a simulated clock, so a slow machine can't fail it, and slow/real_time.py plays the thickest napkins on the real one. No test can say whether it sounds like a harp.
 
 ## What the brief left open
 
@@ -39,19 +43,23 @@ Gestures, keys, the advice under the plate and the specials are only tested. tes
 - A **diagonal crease** cuts through cells. Those can't be punched while they're folded, since two layers would each get half a hole. A spot that can't be punched isn't shaded.
 - A punch may go through **an older hole**. That hole then has both colors, sounds once, and stays until both punches are undone. A clash that it already has is warned of again, and counted once.
 - The napkin takes **seven folds** at a time. There are **ten colors**, and an eleventh family reuses one.
-- The browser keeps **one napkin**, which all its tabs share. A special or a napkin from a link is only **borrowed**: you can play, open, retune or clear it, and a reload brings back your own, unless that was blank. Once you fold, punch or mend it, it replaces yours, and the page says so.
-- Your own napkin goes to the top of **Earlier napkins** when another replaces it, if it has holes. That's at Fresh napkin, at a fold, punch or mend of a borrowed one, at choosing an entry, and at Redo of any of those. One that's alike in its folds, families, colors, tuning and tempo is listed once. Choosing an entry is one Undo step, and leaves the entry as it is. Undo neither adds an entry nor removes one: only its own button removes it, after asking. The list outlasts reloads, and tabs share it.
+- The browser keeps **one napkin**, which all its tabs share. A special or a napkin from a link is only **borrowed**: you can play, open, retune or clear it, and a reload brings back your own, unless that was blank. Once you fold, punch or mend it, it replaces yours, and the page says so. The browser's **Back** to your own address shows what a reload would, as a step that can be undone.
+- Your own napkin goes to the top of **Earlier napkins** when another replaces it, if it has holes. That's at Fresh napkin, at a fold, punch or mend of a borrowed one, at choosing an entry, and at Redo of any of those. One that's alike in its folds, families, colors, tuning and tempo is listed once. Choosing an entry is one Undo step, and leaves the entry as it is. Only its own button removes an entry, after asking. Undo lists nothing, except a napkin that you chose and whose entry you then removed. The list has no limit, outlasts reloads, and is shared by tabs.
+- If the browser **can't store the list**, the page says so and goes on working, but saves nothing more until it can. A reload then brings back the napkin that was replaced. An entry that can't be read stays until it's removed.
+- After **Pause**, Play goes on with the first beat that hasn't sounded. It starts from beat 1 if another napkin has come to the plate meanwhile, even by Undo, Redo or Back, or from another tab if it shares no family with this one. While the harp plays, a link or an entry keeps its place in the loop.
+- The harp plays on through **a stall** of up to about a second. After a longer one it falls silent, and then goes on with the next beat.
+- On **a phone**, the buttons stand beside the two napkins. At 390 by 700, a cell on the plate is 18 pixels wide on an open napkin, and 25 on one in quarters.
 - **Undo** keeps the latest 1,000 steps, until the page is reloaded or another tab changes the napkin. Several changes of tempo in a row are one step, and so are several specials. A change of tempo or tuning during a special splits it in two.
 
 ## The code
 
-The page is in site/src, with each file's tests and styles beside it. The script that listens to it is in test/.
+The page is in site/src, with each file's tests and styles beside it. The scripts that drive the built page are in test/ and slow/.
 
 | Part | Files |
 |-|-|
-| The rules | grid, crease, folding, napkin, tuning, warnings, chord, journal, recipe |
+| The rules | grid, crease, folding, napkin, tuning, warnings, chord, schedule, journal, recipe, drawer |
 | Other plain functions | geometry, facets, pose, camera, pulling, svg, advice, synth |
-| State | guest (the tune), hand (gestures), motion (animation), player, speaker |
-| Views | app, plate, score, linen, shading, harp, families, specials, help and the three bars |
+| State | guest (the tune), earlier (the list), hand (gestures), motion (animation), player, speaker |
+| Views | app, plate, score, linen, shading, harp, families, specials, earlier_list, miniature, help and the three bars |
 
-It uses Stet's look, icons, menus, dialog, toasts, tooltips, shortcuts and extra/undo. It leaves out the `sound` module, which needs https for its audio thread. Each string is synthesized once into a buffer instead.
+It uses Stet's look, icons, menus, dialog, toasts, tooltips, shortcuts and extra/undo. It leaves out the `sound` module, which needs https for its audio thread. Each string is synthesized once into a buffer instead, and beats are sent a second ahead and recalled when the music changes.
