@@ -18,7 +18,9 @@ pub fn Drawer.put(edit self, recipe: Text) {
 }
 
 pub fn Drawer.remove(edit self, recipe: Text) {
-  claim every other: Text { @recipes.has(other) == (other != recipe and (old @recipes).has(other)) }
+  claim every other: Text {
+    @recipes.has(other) == (other != recipe and (old @recipes).has(other))
+  }
 
   @recipes.retain(other => other != recipe)
 }

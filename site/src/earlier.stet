@@ -11,12 +11,17 @@ pub live recipes = @saved.value.recipes
 pub live has_failed = @saved.has_failed
 
 task report_damage {
-  if @saved.is_unreadable { toasts.show("Your earlier napkins can't be read.", kind: :warning) }
+  if @saved.is_unreadable {
+    toasts.show("Your earlier napkins can't be read.", kind: :warning)
+  }
 }
 
 // Returns false if the browser still can't store the list.
 pub fn store() -> Bool {
-  if @has_failed { @saved.change(_ => {}) }
+  if @has_failed {
+    @saved.change(_ => {})
+  }
+
   not @has_failed
 }
 
