@@ -5,8 +5,9 @@ Fold a napkin, punch a few holes, and hear it played on a small harp. The napkin
 - **Fold** by dragging an edge or a corner of the napkin on the plate, or with the buttons under it.
 - **Punch** by clicking the cloth. The opened napkin beside it shows where the copies will fall, and plays in a loop from your first punch.
 - **Shaded spots would clash.** Red stripes clash with a note that's already there, and yellow dots with another of the same punch's copies. You may punch them anyway.
+- **A dinner** has up to eight courses, each a napkin that's played one to four times. Choose one in the row to put it on the plate, and hear the **Whole dinner** or just **This course**.
 - **Undo** takes back a step, and the × on a family's chip mends that punch alone.
-- **Earlier napkins**, at the foot of the page, keeps each napkin of yours that another has replaced. Choose one to have it back.
+- **Earlier napkins**, at the foot of the page, keeps each napkin of yours that another has replaced. Choose one to have it back, or press its **Add to dinner**.
 - **Specials** are four napkins that the page folds while you watch, and **Copy link** passes yours to a friend. Press `?` for the keys.
 
 It's written in Stet, whose pages are experimental, and it has only been tried in Chromium.
@@ -50,6 +51,20 @@ Gestures, keys, Back and Forward, the phone's layout, the advice under the plate
 - The harp plays on through **a stall** of up to about a second. After a longer one it falls silent, and then goes on with the next beat.
 - On **a phone**, the buttons stand beside the two napkins. At 390 by 700, a cell on the plate is 18 pixels wide on an open napkin, and 25 on one in quarters.
 - **Undo** keeps the latest 1,000 steps, until the page is reloaded or another tab changes the napkin. Several changes of tempo in a row are one step, and so are several specials. A change of tempo or tuning during a special splits it in two.
+
+## Dinners
+
+What's said above of the napkin that's saved, borrowed or listed goes for the whole dinner.
+
+- A **course** has its own folds, families, colors, tuning, tempo and times. **Add course** puts a blank one after the plate's, in its tuning and tempo, and **Copy course** an exact copy. A course moves one place at a time, and any but the only one can be removed. Each of those is an Undo step that makes a borrowed dinner yours. A change of times is a step that doesn't, and choosing a course is no step. Changes of tempo are one step only if they're to one course.
+- **Undo and Redo** show the course that they changed. If that's gone, the plate stays as it is, unless its own course went. Then Undo shows the course before, and Redo, like Remove, the next or else the previous.
+- **Whole dinner** plays each course that has holes its times, round and round, each beat as long as its own course's tempo says. **This course** loops the plate's, and is silent if that's blank. Switching starts on beat 1, and so does any other course that comes to the plate under This course. The opened napkin lights up only for its own course, though the harp's strings quiver for all.
+- **The sounding course** keeps its place through rearranging and Pause. If it's removed or loses its last hole, beat 1 of the next follows. Removing it while paused gives up its place, even if that's undone. If its times drop below the present round, it finishes that round.
+- **A link, a special, a chosen entry or Fresh dinner** replaces the whole dinner, and begins at course 1 on Whole dinner. So do Back, a reload, and Undo or Redo of any of those. While the harp plays, a dinner of one course keeps the place in the loop, and one of several starts on beat 1. Fresh dinner keeps the plate's tuning and tempo. A special stops if you add a course.
+- **Earlier napkins** lists a replaced dinner if any course has holes, and a removed course with holes by itself, with its times, on Redo too. **Add to dinner** copies all of an entry's courses in after the plate's, as one step, or says why they don't fit. Undoing it lists nothing.
+- **Each tab** has its own chosen course and switch, and stays with its course while another tab rearranges them.
+- In **a link**, `/` parts the courses, and `240x2` is a tempo and its times. One course that's played once is written as it always was.
+- When every spot that can be punched is shaded, **the sentence under the plate** says so, and suggests another fold or tuning.
 
 ## The code
 
