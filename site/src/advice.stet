@@ -7,8 +7,12 @@ import ./pulling
 import ./tuning { Tuning }
 import ./warnings
 
-pub fn next_step(napkin: Napkin) -> Text {
+pub fn next_step(napkin: Napkin, tuning: Tuning) -> Text {
   has_room = folding.footprint(napkin.creases).any(spot => napkin.refusal(spot) is none)
+  if has_room and warnings.is_all_shaded(napkin, tuning) {
+    return "The spots that are left all clash. Try another fold or tuning."
+  }
+
   suggest(napkin.creases.size, not napkin.families.is_empty(), has_room)
 }
 
@@ -48,7 +52,7 @@ pub fn on_folding(napkin: Napkin, pull: Point) -> Text {
 
 pub fn on_punching(napkin: Napkin, tuning: Tuning, spot: Cell) -> Text {
   match napkin.refusal(spot) {
-    some(:no_cloth) => next_step(napkin)
+    some(:no_cloth) => next_step(napkin, tuning)
     some(:on_crease) => "A diagonal crease cuts through this spot. The punch needs whole cells."
     some(:already_punched) => {
       holes = folding.layers(napkin.creases, spot).size.with_noun("hole", "holes")

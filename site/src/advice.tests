@@ -63,7 +63,7 @@ fn gives_way(napkin: Napkin, heading: Heading) -> Bool {
 
 test "whatever the sentence suggests can be done" (halvings: List<Heading>, whims: List<Whim>) {
   napkin = worn(halvings, whims)
-  sentence = next_step(napkin)
+  sentence = next_step(napkin, :major)
   has_room = folding.footprint(napkin.creases).any(spot => napkin.refusal(spot) is none)
   expect sentence.contains("nowhere left to punch") == not has_room
   expect not sentence.contains("fold it again") or Heading.all.any(way => gives_way(napkin, way))
@@ -71,6 +71,18 @@ test "whatever the sentence suggests can be done" (halvings: List<Heading>, whim
     pull = facets.direction(way) * 0.1
     expect on_folding(napkin, pull).starts_with("Pull further") == gives_way(napkin, way)
   }
+}
+
+test "the sentence says that all spots clash just when there are some, and all are shaded" (
+  halvings: List<Heading>,
+  whims: List<Whim>,
+  tuning: Tuning,
+) {
+  napkin = worn(halvings, whims)
+  spots = folding.footprint(napkin.creases).count(spot => napkin.refusal(spot) is none)
+  shaded = warnings.shaded_spots(napkin, tuning)
+  expect next_step(napkin, tuning).contains("all clash")
+    == (0 < spots == shaded.sour.size + shaded.tart.size)
 }
 
 test "the sentence names all that a straight crease mirrors" (halvings: List<Heading>) {

@@ -62,7 +62,7 @@ pub view Advice() {
     } else if hand.aim is some(spot) {
       {advice.on_punching(guest.current, guest.tuning, spot)}
     } else {
-      {advice.next_step(guest.current)}
+      {advice.next_step(guest.current, guest.tuning)}
     }
   </p>
 }

@@ -155,3 +155,13 @@ test "the sentence doesn't suggest a move that can't be made, or mistake what a 
   for _ in 0..pulls { tab.press_in(css("#folded"), "shift+right") }
   expect advice(tab) == sentence
 }
+
+test "when every spot is shaded, the sentence says so and what to try" {
+  tab = open_tab("/#major_240_s-8_s-4")
+  tab.set_frame_rate(4)
+  wait(2s)
+  all_clash = "The spots that are left all clash. Try another fold or tuning."
+  expect tab.count(css("#folded .tart")) == 64 and tab.texts(css("#advice")) == [all_clash]
+  tab.type("Tuning", "Mellow (pentatonic)")
+  expect tab.count(css("#folded :is(.tart, .sour)")) == 16 and not tab.is_visible(all_clash)
+}

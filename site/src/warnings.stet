@@ -83,6 +83,23 @@ pub fn shaded_spots(napkin: Napkin, tuning: Tuning) -> ShadedSpots {
   ShadedSpots { sour, tart }
 }
 
+// Whether the napkin has no spot left that could be punched without a clash.
+pub fn is_all_shaded(napkin: Napkin, tuning: Tuning) -> Bool {
+  claim result == every spot: Cell {
+    if napkin.refusal(spot) is none {
+      clashes_with_hole(napkin, tuning, spot) or clashes_with_itself(napkin, tuning, spot)
+    }
+  }
+
+  holes = napkin.holes()
+  folding.footprint(napkin.creases).all(spot => {
+    copies = folding.layers(napkin.creases, spot)
+    any_clash(tuning, copies, holes)
+      or any_clash(tuning, copies, copies)
+      or napkin.refusal(spot) is not none
+  })
+}
+
 fn clashes(tuning: Tuning, notes: [Cell], others: [Cell]) -> List<Clash> {
   claim every clash: Clash {
     result.has(clash)
