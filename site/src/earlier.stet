@@ -2,7 +2,7 @@
 import storage
 import widgets/toasts
 import ./drawer { Drawer }
-import ./journal { Tune }
+import ./dinner { Tune }
 import ./recipe
 
 live saved = storage.slot("earlier", Drawer())

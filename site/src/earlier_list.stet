@@ -3,7 +3,7 @@ import icons { Icon }
 import widgets/dialog
 import ./earlier
 import ./guest
-import ./journal { Tune }
+import ./dinner { Tune }
 import ./miniature { Miniature }
 import ./recipe
 

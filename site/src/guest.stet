@@ -6,7 +6,8 @@ import widgets/toasts
 import ./crease { Crease }
 import ./earlier
 import ./grid { Cell }
-import ./journal { Deed, Journal, Tune }
+import ./dinner { Tune }
+import ./journal { Deed, Journal }
 import ./napkin { Napkin }
 import ./recipe
 import ./tuning { Tempo, Tuning }

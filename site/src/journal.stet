@@ -1,9 +1,7 @@
 // The guest's tune, with the steps that led to it, for Undo and Redo.
 import extra/undo { History }
+import ./dinner { Tune }
 import ./napkin { Napkin }
-import ./tuning { Tempo, Tuning }
-
-pub data Tune { napkin: Napkin = Napkin(), tuning: Tuning = :major, tempo: Tempo = 240 }
 
 // What a step did. Its `noun` finishes the label of the Undo button.
 pub table Deed | noun: Str {

@@ -6,7 +6,7 @@
 import ./crease { Crease, Heading }
 import ./folding
 import ./grid { Cell }
-import ./journal { Tune }
+import ./dinner { Tune }
 import ./napkin { Dye, Family, Napkin }
 import ./tuning { Tempo, Tuning }
 

@@ -3,7 +3,7 @@ import icons { Icon }
 import widgets/menus
 import ./guest
 import ./hand
-import ./journal { Tune }
+import ./dinner { Tune }
 import ./miniature { Miniature }
 import ./motion
 import ./napkin { Napkin }
