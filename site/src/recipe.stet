@@ -3,10 +3,12 @@
 //
 // In "major_240_e8_p9.2.0_u", the tuning and the tempo come first. Then there's a fold with its
 // heading and offset, a punch with its spot and dye, and an unfold.
+//
+// A dinner is its courses' tunes with "/" between them. One that's played twice ends in "x2".
 import ./crease { Crease, Heading }
 import ./folding
 import ./grid { Cell }
-import ./dinner { Tune }
+import ./dinner { Course, Dinner, Times, Tune, max_courses }
 import ./napkin { Dye, Family, Napkin }
 import ./tuning { Tempo, Tuning }
 
@@ -155,4 +157,26 @@ fn parse_move(word: Str) -> Move? {
 fn parse_number(text: Str) -> Int? {
   number = try text.to_int()
   if -farthest <= number <= farthest { number } else { none }
+}
+
+pub fn write_dinner(dinner: Dinner) -> Text { dinner.courses.map(write_course).join("/") }
+
+fn write_course(course: Course) -> Text {
+  if course.times == 1 { write(course.tune) } else { "{write(course.tune)}x{course.times}" }
+}
+
+pub fn parse_dinner(text: Str) -> Dinner? {
+  parts = text.split('/').list()
+  if parts.size > max_courses { return none }
+  var courses = List<Course>()
+  for id, part in parts {
+    (tune, times) = part.cut('x')
+    courses.push(Course {
+      id,
+      tune: try parse(tune),
+      times: try Times.of(try (times else "1").to_int()),
+    })
+  }
+
+  Dinner.of(courses)
 }

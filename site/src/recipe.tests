@@ -69,3 +69,45 @@ test "a napkin that's been folded as far across the table as it goes reads back"
     expect parse(write(tune)) == tune
   }
 }
+
+test "a dinner's recipe gives its courses in order, with their times" {
+  text = "major_240_e8_p9.2.0x2/minor_120_p0.4.0/minor_240"
+  dinner = parse_dinner(text) else panic("it's a recipe")
+  expect dinner.courses.map(course => course.times) == [2, 1, 1]
+  expect dinner.courses.map(course => course.tune.tempo) == [240, 120, 240]
+  expect dinner.courses[1].tune.napkin.holes() == [Cell(0, 4)] and write_dinner(dinner) == text
+}
+
+test "one course that's played once is written as its tune" (whims: List<Whim>, tuning: Tuning) {
+  var tune = Tune { tuning }
+  for whim in whims { indulge(edit tune.napkin, whim) }
+  expect write_dinner(Dinner(tune)) == write(tune) and parse_dinner(write(tune)) == Dinner(tune)
+}
+
+data Order { tuning: Tuning, tempo: Tempo, times: Times, whim: Whim }
+
+// Each course is the one before with a change, and is put in at the front.
+fn ordered(orders: [Order]) -> Dinner {
+  var dinner = Dinner(Tune {}), napkin = Napkin()
+  for order in orders {
+    indulge(edit napkin, order.whim)
+    tune = Tune { napkin, tuning: order.tuning, tempo: order.tempo }
+    if dinner.insert_after(0, [Course { tune, times: order.times }]) { dinner.move_later(0) }
+  }
+
+  dinner
+}
+
+test "any dinner reads back as it was written" (orders: List<Order>) {
+  dinner = ordered(orders)
+  read = parse_dinner(write_dinner(dinner)) else panic("it's a recipe")
+  expect read.courses.map(course => (course.tune, course.times))
+    == dinner.courses.map(course => (course.tune, course.times))
+}
+
+test "a dinner is refused if any course is damaged, or there are more than eight" {
+  ending = each("/", "//major_240", "x", "x0", "x5", "x2x2", "_x2", "/major_240_e16")
+  expect parse_dinner("major_240{ending}") is none
+  expect parse_dinner("major_240" + "/minor_100x4".repeat(7)) is not none
+  expect parse_dinner("major_240" + "/minor_100x4".repeat(8)) is none
+}
