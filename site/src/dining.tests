@@ -1,5 +1,5 @@
 // Steps and questions that the page's tests share. Cells are counted from 0, as in the code.
-import test_tabs { BrowserTab, css, open_tab, wait }
+import test_tabs { BrowserTab, css, open_blank_tab, open_tab, wait }
 import ./speaker { Speaker }
 
 pub data Strum { pitches: List<Int>, due: Duration }
@@ -56,5 +56,16 @@ pub fn make_mine() -> BrowserTab {
   tab = open_tab("/")
   press(tab, "Fold left over right")
   punch(tab, 9, 2)
+  tab
+}
+
+// It's mine twice, then E4 on beat 1 in minor at 120, and then A4 on beat 16 in minor at 240.
+pub const trio = "major_240_e8_p9.2.0x2/minor_120_p0.4.0/minor_240_p15.7.0"
+
+pub fn open_saved(recipe: Str) -> BrowserTab {
+  tab = open_blank_tab()
+  tab.store(:local, "napkin", "\"{recipe}\"")
+  tab.visit("/")
+  tab.set_frame_rate(4)
   tab
 }

@@ -2,7 +2,7 @@
 import storage
 import widgets/toasts
 import ./drawer { Drawer }
-import ./dinner { Tune }
+import ./dinner { Dinner }
 import ./recipe
 
 live saved = storage.slot("earlier", Drawer())
@@ -25,10 +25,10 @@ pub fn store() -> Bool {
   not @has_failed
 }
 
-pub fn has(tune: Tune) -> Bool { @recipes.has(recipe.write(tune)) }
+pub fn has(dinner: Dinner) -> Bool { @recipes.has(recipe.write_dinner(dinner)) }
 
-pub fn add(tune: Tune) {
-  entry = recipe.write(tune)
+pub fn add(dinner: Dinner) {
+  entry = recipe.write_dinner(dinner)
   @saved.change(it => it.put(entry))
 }
 

@@ -3,7 +3,7 @@ import icons { Icon }
 import widgets/dialog
 import ./earlier
 import ./guest
-import ./dinner { Tune }
+import ./dinner { Course, Dinner }
 import ./miniature { Miniature }
 import ./recipe
 
@@ -28,17 +28,20 @@ pub view EarlierList() {
 }
 
 view Entry(number: Int, entry: Str) {
-  live tune = recipe.parse(entry)
+  live dinner = recipe.parse_dinner(entry)
 
   <li class="entry">
-    if @tune is some(tune) {
+    if @dinner is some(dinner) {
       <button
         class="plain napkin"
-        aria-label="Choose napkin {number}: {looks(tune)}, {sound(tune)}"
-        on.click={choose(tune)}
+        class.several={dinner.courses.size > 1}
+        aria-label="Choose napkin {number}: {looks(dinner)}, {sound(dinner)}"
+        on.click={choose(dinner)}
       >
-        <Miniature napkin={tune.napkin}/>
-        <span>{looks(tune)}<small class="muted">{sound(tune)}</small></span>
+        <span class="pictures">
+          for course in dinner.courses { <Miniature napkin={course.tune.napkin}/> }
+        </span>
+        <span>{looks(dinner)}<small class="muted">{sound(dinner)}</small></span>
       </button>
     } else {
       <p class="muted">"Napkin {number} can't be read."</p>
@@ -54,15 +57,15 @@ view Entry(number: Int, entry: Str) {
   </li>
 }
 
-fn choose(tune: Tune) {
-  guest.reclaim(tune)
+fn choose(dinner: Dinner) {
+  guest.reclaim(dinner)
   Window.scroll_into_view("folded")
 }
 
 action ask_to_remove(entry: Text) {
   skip if running
 
-  detail = recipe.parse(entry).map(tune => "{looks(tune)}. {sound(tune)}.") else ""
+  detail = recipe.parse_dinner(entry).map(dinner => "{looks(dinner)}. {sound(dinner)}.") else ""
   if await dialog.confirm(
     "Remove this napkin for good?",
     detail: detail,
@@ -74,15 +77,22 @@ action ask_to_remove(entry: Text) {
   }
 }
 
-fn looks(tune: Tune) -> Text {
-  folds: Text = match tune.napkin.creases.size {
+fn looks(dinner: Dinner) -> Text {
+  holes = dinner.courses.sum(course => course.tune.napkin.holes().size).with_noun("hole", "holes")
+  [only] = dinner.courses else return "{holes}, {dinner.courses.size} courses"
+  folds: Text = match only.tune.napkin.creases.size {
     0 => "open"
     1 => "folded once"
     2 => "folded twice"
-    else => "folded {tune.napkin.creases.size} times"
+    else => "folded {only.tune.napkin.creases.size} times"
   }
 
-  "{tune.napkin.holes().size.with_noun("hole", "holes")}, {folds}"
+  "{holes}, {folds}"
 }
 
-fn sound(tune: Tune) -> Text { "{tune.tuning.label} at {tune.tempo}" }
+fn sound(dinner: Dinner) -> Text { dinner.courses.map(sound_of_course).join(", ") }
+
+fn sound_of_course(course: Course) -> Text {
+  manner = "{course.tune.tuning.label} at {course.tune.tempo}"
+  if course.times == 1 { manner } else { "{manner} ×{course.times}" }
+}

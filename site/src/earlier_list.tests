@@ -252,3 +252,27 @@ test "whatever two tabs do, no entry goes, and a saved napkin that's replaced is
 
   expect replaced >= 3
 }
+
+const trio_entry =
+  "4 holes, 3 courses Sweet (major) at 240 ×2, Bitter (minor) at 120, Bitter (minor) at 240"
+
+test "a whole dinner is listed, with a picture of each course, and can be had back" {
+  tab = dining.open_saved(dining.trio)
+  tab.click("Fresh dinner")
+  tab.reload()
+  expect tab.is_disabled("Fresh napkin") and entries(tab) == [trio_entry]
+  for i, holes in [2, 1, 1] {
+    expect tab.count(css(".entry .miniature:nth-child({i + 1}) circle")) == holes
+  }
+
+  tab.click(entry(1))
+  tab.click("Copy link")
+  expect saved_recipe(tab) == dining.trio and (tab.copied() else "").ends_with("/#{dining.trio}")
+}
+
+test "a dinner is listed if any of its courses has holes" {
+  (last, count) = each(("major_240_e8", 0), ("major_240_p1.1.0", 1))
+  tab = dining.open_saved("major_240/{last}")
+  tab.click("Fresh dinner")
+  expect entries(tab).size == count
+}

@@ -6,7 +6,7 @@ import widgets/toasts
 import ./crease { Crease }
 import ./earlier
 import ./grid { Cell }
-import ./dinner { Tune }
+import ./dinner { CourseId, Dinner, Times, Tune }
 import ./journal { Deed, Journal }
 import ./napkin { Napkin }
 import ./recipe
@@ -15,12 +15,18 @@ import ./tuning { Tempo, Tuning }
 live saved =
   storage.slot("napkin", "", from_text: read_recipe, on.outside_change: follow_other_tab())
 
-var steps = Journal(saved_tune())
+var steps = Journal(saved_dinner())
 
-// How many times a different napkin has been laid on the plate.
+// The course that's on the plate.
+pub var chosen: CourseId = @steps.dinner().courses[0].id
+
+// How many times a different dinner has been laid on the table.
 pub var swaps = 0
 
-pub live tune = @steps.tune()
+pub live dinner = @steps.dinner()
+pub live place = @dinner.find(@chosen) else panic("each step puts one of its courses on the plate")
+pub live course = @dinner.courses[@place]
+pub live tune = @course.tune
 pub live current = @tune.napkin
 pub live tuning = @tune.tuning
 pub live tempo = @tune.tempo
@@ -32,12 +38,12 @@ pub live can_redo = @steps.can_redo()
 // The slot keeps a copy of any text that this refuses.
 fn read_recipe(stored: Str) -> Text? {
   text = try json.try_decode<Text>(stored)
-  if recipe.parse(text) is none { none } else { text }
+  if recipe.parse_dinner(text) is none { none } else { text }
 }
 
-fn saved_tune() -> Tune {
-  text = @saved.found else return Tune {}
-  recipe.parse(text) else panic("the slot only holds recipes that can be read")
+fn saved_dinner() -> Dinner {
+  text = @saved.found else return Dinner(Tune {})
+  recipe.parse_dinner(text) else panic("the slot only holds recipes that can be read")
 }
 
 task report_damage {
@@ -51,10 +57,10 @@ task follow_address {
 
   if router.fragment().is_empty() {
     if router.arrival == :back_forward { come_home() }
-  } else if recipe.parse(router.fragment()) is some(gift) {
-    if gift == @tune { return }
-    take_step(:link, gift)
-    toasts.show("Someone has passed you a napkin.")
+  } else if recipe.parse_dinner(router.fragment()) is some(gift) {
+    if gift.is_like(@dinner) { return }
+    take_step(:link, @chosen, gift)
+    toasts.show("Someone has passed you a {gift.noun()}.")
   } else {
     toasts.show("That link is torn, so its napkin can't be opened.", kind: :warning)
   }
@@ -62,86 +68,105 @@ task follow_address {
 
 // The guest's own address shows what a reload of it would.
 fn come_home() {
-  if @steps.is_borrowed() { take_step(:reclaim, @steps.waiting() else saved_tune()) }
+  if @steps.is_borrowed() {
+    take_step(:reclaim, @chosen, @steps.waiting() else saved_dinner())
+  }
 }
 
 fn forget_link() {
   if not router.fragment().is_empty() { router.replace("/") }
 }
 
-// The journal starts again, or else Undo here would erase the other tab's change. A friend's napkin
+// The journal starts again, or else Undo here would erase the other tab's change. A friend's dinner
 // stays for as long as its link is in the address bar.
 fn follow_other_tab() {
-  var restarted = Journal(saved_tune())
+  var restarted = Journal(saved_dinner())
   is_at_link = @undoable == :link and not router.fragment().is_empty()
-  if is_at_link { restarted.record(:link, @tune) } else { forget_link() }
+  if is_at_link { restarted.record(:link, @chosen, @dinner) } else { forget_link() }
 
   // Only the result of the other tab's step is known here.
-  if not restarted.tune().napkin.families.any(family => @current.families.has(family)) {
-    @swaps += 1
-  }
-
+  if not restarted.dinner().shares_family(@dinner) { @swaps += 1 }
+  order = @dinner.ids()
   @steps = restarted
+  @chosen = @dinner.stand_in(order, @chosen)
 }
 
 fn save() {
   // Until the list is stored, the old save may be the only lasting copy of a napkin in it.
-  if earlier.store() { @saved.set(recipe.write(@steps.to_save())) }
+  if earlier.store() { @saved.set(recipe.write_dinner(@steps.to_save())) }
   forget_link()
 }
 
-fn take_step(deed: Deed, next: Tune) {
-  if deed.swaps_napkin() and deed != :special { @swaps += 1 }
-  if @steps.record(deed, next) is some(replaced) { put_away(replaced) }
+// A dinner that has just been laid begins with its first course.
+fn begin() {
+  @swaps += 1
+  @chosen = @dinner.courses[0].id
 }
 
-fn put_away(own: Tune) {
-  if own.napkin.families.is_empty() { return }
+fn take_step(deed: Deed, changed: CourseId, next: Dinner) {
+  if @steps.record(deed, changed, next) is some(replaced) { put_away(replaced) }
+  if deed.swaps_napkin() and deed != :special { begin() }
+}
+
+fn put_away(own: Dinner) {
+  if not own.has_holes() { return }
   earlier.add(own)
   if not earlier.has_failed { toasts.show("Yours is now in Earlier napkins, below.") }
 }
 
-fn record(deed: Deed, next: Tune) {
-  if next == @tune { return }
-  was_only_folded = @steps.waiting() is some(own) and own.napkin.families.is_empty()
-  take_step(deed, next)
+fn record(deed: Deed, changed: CourseId, next: Dinner) {
+  if next == @dinner { return }
+  was_only_folded = @steps.waiting() is some(own) and not own.has_holes()
+  take_step(deed, changed, next)
   save()
   if was_only_folded and @steps.waiting() is none {
-    toasts.show("This napkin is now saved in place of yours. Undo brings yours back.")
+    toasts.show("This {next.noun()} is now saved in place of yours. Undo brings yours back.")
   }
 }
 
-fn change_napkin<E>(deed: Deed, change: fn(edit Napkin) fails E) fails E {
-  var next = copy @tune
-  change(edit next.napkin)
-  record(deed, next)
+fn change_course(deed: Deed, changed: Tune, times: Times) {
+  var next = copy @dinner
+  next.set(@place, changed, times)
+  record(deed, @chosen, next)
 }
 
-pub fn fold(next: Crease) { change_napkin(:fold, it => _ = it.fold(next)) }
-pub fn unfold() { change_napkin(:unfold, it => it.unfold()) }
-pub fn open() { change_napkin(:unfold, it => it.open()) }
-pub fn mend(index: Int) { change_napkin(:mend, it => it.mend(index)) }
+fn change_tune<E>(deed: Deed, change: fn(edit Tune) fails E) fails E {
+  var next = copy @tune
+  change(edit next)
+  change_course(deed, next, @course.times)
+}
+
+pub fn fold(next: Crease) { change_tune(:fold, it => _ = it.napkin.fold(next)) }
+pub fn unfold() { change_tune(:unfold, it => it.napkin.unfold()) }
+pub fn open() { change_tune(:unfold, it => it.napkin.open()) }
+pub fn mend(index: Int) { change_tune(:mend, it => it.napkin.mend(index)) }
+pub fn set_tuning(choice: Tuning) { change_tune(:tuning, it => it.tuning = choice) }
+pub fn set_tempo(choice: Tempo) { change_tune(:tempo, it => it.tempo = choice) }
 
 // Returns false if the spot can't be punched.
 pub fn punch(spot: Cell) -> Bool {
-  change_napkin(:punch, it => it.punch(spot, it.next_dye())) catch _ { return false }
+  change_tune(:punch, it => it.napkin.punch(spot, it.napkin.next_dye())) catch _ { return false }
   true
 }
 
-pub fn be_served(dish: Tune) {
-  // A special arrives blank, and its later moves are made on that same napkin.
-  if dish.napkin == Napkin() { @swaps += 1 }
-  record(:special, dish)
+// A special arrives blank, and its later moves are made on that same napkin.
+pub fn be_served(blank: Tune) {
+  next = Dinner(blank)
+  record(:special, next.courses[0].id, next)
+  begin()
 }
 
-pub fn start_afresh() { record(:napkin, Tune { ..@tune, napkin: Napkin() }) }
-pub fn set_tuning(choice: Tuning) { record(:tuning, Tune { ..@tune, tuning: choice }) }
-pub fn set_tempo(choice: Tempo) { record(:tempo, Tune { ..@tune, tempo: choice }) }
+pub fn watch_move(cloth: Napkin) { change_tune(:special, it => it.napkin = cloth) }
 
-// Even the napkin that's on show may only be borrowed.
-pub fn reclaim(entry: Tune) {
-  if entry == @tune and not @steps.is_borrowed() { return }
-  take_step(:reclaim, entry)
+pub fn start_afresh() {
+  record(:napkin, @chosen, Dinner(Tune { ..@tune, napkin: Napkin() }))
+}
+
+// Even the dinner that's on show may only be borrowed.
+pub fn reclaim(entry: Dinner) {
+  next = if entry.is_like(@steps.own()) { @steps.own() } else { entry }
+  if next == @dinner and not @steps.is_borrowed() { return }
+  take_step(:reclaim, @chosen, next)
   save()
 }
 
@@ -154,16 +179,16 @@ pub fn discard(entry: Text) {
 
 pub fn undo() {
   deed = @undoable else return
-  if deed.swaps_napkin() { @swaps += 1 }
 
-  // A napkin that was chosen from the list may have been removed from it since.
-  if @steps.undo() is some(chosen) and not earlier.has(chosen) { put_away(chosen) }
+  // A dinner that was chosen from the list may have been removed from it since.
+  if @steps.undo() is some(entry) and not earlier.has(entry) { put_away(entry) }
+  if deed.swaps_napkin() { begin() }
   save()
 }
 
 pub fn redo() {
   if not @can_redo { return }
   if @steps.redo() is some(replaced) { put_away(replaced) }
-  if @undoable is some(deed) and deed.swaps_napkin() { @swaps += 1 }
+  if @undoable is some(deed) and deed.swaps_napkin() { begin() }
   save()
 }

@@ -1,7 +1,6 @@
-// The guest's tune, with the steps that led to it, for Undo and Redo.
+// The guest's dinner, with the steps that led to it, for Undo and Redo.
 import extra/undo { History }
-import ./dinner { Tune }
-import ./napkin { Napkin }
+import ./dinner { CourseId, Dinner }
 
 // What a step did. Its `noun` finishes the label of the Undo button.
 pub table Deed | noun: Str {
@@ -19,13 +18,13 @@ pub table Deed | noun: Str {
 
 pub fn Deed.swaps_napkin(self) -> Bool { self is :napkin | :link | :special | :reclaim }
 
-// A napkin from a link or a special is only borrowed, until the guest folds, punches or mends it.
-// Meanwhile their own tune is `set_aside`. One that they reclaim is theirs at once.
-data Step { tune: Tune, deed: Deed, set_aside: Tune? = none }
+// A dinner from a link or a special is only borrowed, until the guest folds, punches or mends it.
+// Meanwhile their own dinner is `set_aside`. One that they reclaim is theirs at once.
+data Step { dinner: Dinner, deed: Deed, course: CourseId, set_aside: Dinner? = none }
 
-fn Step.own(self) -> Tune { @set_aside else @tune }
+fn Step.own(self) -> Dinner { @set_aside else @dinner }
 
-fn Step.replaces(self, before: Step) -> Tune? {
+fn Step.replaces(self, before: Step) -> Dinner? {
   is_swap = before.set_aside is not none or @deed.swaps_napkin()
   if is_swap and @own() != before.own() { before.own() } else { none }
 }
@@ -33,74 +32,90 @@ fn Step.replaces(self, before: Step) -> Tune? {
 pub type Journal { now: Step, history: History<Step> }
   claim @history.max_steps == 1000
 
-pub fn Journal.new(take tune: Tune) -> Journal {
-  Journal { now: Step { tune, deed: :napkin }, history: History<Step>.new() }
+pub fn Journal.new(take dinner: Dinner) -> Journal {
+  Journal { now: Step { dinner, deed: :napkin, course: 0 }, history: History<Step>.new() }
 }
 
-pub fn Journal.tune(self) -> Tune { @now.tune }
-pub fn Journal.own(self) -> Tune { @now.own() }
+pub fn Journal.dinner(self) -> Dinner { @now.dinner }
+pub fn Journal.own(self) -> Dinner { @now.own() }
 pub fn Journal.is_borrowed(self) -> Bool { @now.set_aside is not none }
 pub fn Journal.can_redo(self) -> Bool { @history.can_redo() }
 
-// The tune that's set aside, unless its napkin is blank and so isn't worth coming back to.
-pub fn Journal.waiting(self) -> Tune? {
-  if @now.set_aside is some(own) and own.napkin != Napkin() { own } else { none }
+// The dinner that's set aside, unless it's blank and so isn't worth coming back to.
+pub fn Journal.waiting(self) -> Dinner? {
+  if @now.set_aside is some(own) and not own.is_blank() { own } else { none }
 }
 
 // What should be there at the guest's next visit.
-pub fn Journal.to_save(self) -> Tune {
-  claim if @own().napkin != Napkin() { result == @own() }
+pub fn Journal.to_save(self) -> Dinner {
+  claim if not @own().is_blank() { result == @own() }
 
-  @waiting() else @now.tune
+  @waiting() else @now.dinner
 }
 
 pub fn Journal.undoable(self) -> Deed? {
   if @history.can_undo() { @now.deed } else { none }
 }
 
-// Returns the guest's own tune, if the step puts another napkin in its place.
-pub fn Journal.record(edit self, deed: Deed, take tune: Tune) -> ignorable Tune? {
-  spec is_change = (old tune) != old @tune() or (deed == :reclaim and old @is_borrowed())
-  claim @tune() == tune
-  claim if is_change { not @can_redo() and @now.deed == deed } else { identical(self, old self) }
+// The course that the present step was about.
+pub fn Journal.course(self) -> CourseId { @now.course }
 
-  // The guest's handiwork is always saved, and so is any other change to their own napkin.
+// Returns the guest's own dinner, if the step puts another in its place.
+pub fn Journal.record(
+  edit self,
+  deed: Deed,
+  course: CourseId,
+  take dinner: Dinner,
+) -> ignorable Dinner? {
+  spec is_change = (old dinner) != old @dinner() or (deed == :reclaim and old @is_borrowed())
+  claim @dinner() == dinner
+  claim if is_change {
+    not @can_redo() and @now.deed == deed and @course() == course
+  } else {
+    identical(self, old self)
+  }
+
+  // The guest's handiwork is always saved, and so is any other change to their own dinner.
   spec was_own = old @now.set_aside is none
   claim if is_change and deed is not :link | :special {
     if was_own or deed is :fold | :punch | :mend | :reclaim {
-      @now.set_aside is none and @to_save() == tune
+      @now.set_aside is none and @to_save() == dinner
     }
   }
 
   claim result == lost(old self, self, deed)
 
-  if tune == @now.tune and not (deed == :reclaim and @is_borrowed()) { return none }
-  set_aside: Tune? = match deed {
+  if dinner == @now.dinner and not (deed == :reclaim and @is_borrowed()) { return none }
+  set_aside: Dinner? = match deed {
     :fold | :punch | :mend | :reclaim => none
-    :link | :special => @now.set_aside else @now.tune
+    :link | :special => @now.set_aside else @now.dinner
     :unfold | :tuning | :tempo | :napkin => @now.set_aside
   }
 
-  // Sliding the tempo is one step, however many values it passes, and so is being served a special.
-  is_same_step = deed is :tempo | :special and deed == @now.deed and not @history.can_redo()
-  before = replace(edit @now, Step { tune, deed, set_aside })
+  // Sliding a course's tempo is one step, however many values it passes, and so is being served a
+  // special.
+  is_same_step = deed is :tempo | :special
+    and deed == @now.deed
+    and course == @now.course
+    and not @history.can_redo()
+  before = replace(edit @now, Step { dinner, deed, course, set_aside })
   replaced = @now.replaces(before)
   if not is_same_step { @history.record(before) }
   replaced
 }
 
-// Returns the guest's own tune if they had just reclaimed it, and it's now gone. Undoing any other
-// step takes away only that step's work.
-pub fn Journal.undo(edit self) -> ignorable Tune? {
+// Returns the guest's own dinner if they had just reclaimed it, and it's now gone. Undoing any
+// other step takes away only that step's work.
+pub fn Journal.undo(edit self) -> ignorable Dinner? {
   claim result == if old @undoable() == :reclaim { lost(old self, self, :reclaim) } else { none }
 
-  reclaimed: Tune? = if @now.deed == :reclaim { @own() } else { none }
+  reclaimed: Dinner? = if @now.deed == :reclaim { @own() } else { none }
   @history.undo(edit @now)
   if reclaimed == @own() { none } else { reclaimed }
 }
 
-// Returns the guest's own tune, if the step puts another napkin in its place.
-pub fn Journal.redo(edit self) -> ignorable Tune? {
+// Returns the guest's own dinner, if the step puts another in its place.
+pub fn Journal.redo(edit self) -> ignorable Dinner? {
   claim result == lost(old self, self, @now.deed)
 
   before = copy @now
@@ -108,15 +123,15 @@ pub fn Journal.redo(edit self) -> ignorable Tune? {
   @now.replaces(before)
 }
 
-// The guest loses their tune if it's no longer theirs, unless they've only been working on it.
-pub spec fn lost(before: Journal, after: Journal, deed: Deed) -> Tune? {
+// The guest loses their dinner if it's no longer theirs, unless they've only been working on it.
+pub spec fn lost(before: Journal, after: Journal, deed: Deed) -> Dinner? {
   is_work = not before.is_borrowed() and deed is :fold | :unfold | :punch | :mend | :tuning | :tempo
   if is_work or after.own() == before.own() { none } else { before.own() }
 }
 
 // A claim can't make a call that edits, so the rules below are about these copies.
-fn recorded(take journal: Journal, deed: Deed, tune: Tune) -> Journal {
-  journal.record(deed, tune)
+fn recorded(take journal: Journal, deed: Deed, course: CourseId, dinner: Dinner) -> Journal {
+  journal.record(deed, course, dinner)
   journal
 }
 
@@ -143,22 +158,30 @@ spec fn replayed(journal: Journal, count: Size) -> Journal? {
 }
 
 // Undo brings back the napkin as it was before a punch, with every earlier hole. So it does for any
-// other step, unless that only carries on the one before it.
-pub proof fn undo_restores(journal: Journal, deed: Deed, next: Tune) {
-  require next != journal.tune()
-  require deed is not :tempo | :special or deed != journal.now.deed or journal.can_redo()
-  claim undone(recorded(journal, deed, next)).tune() == journal.tune()
-  claim undone(recorded(journal, deed, next)).to_save() == journal.to_save()
-  claim undone(recorded(journal, deed, next)).undoable() == journal.undoable()
+// other step, unless that only carries on the one before it, on the same course.
+pub proof fn undo_restores(journal: Journal, deed: Deed, course: CourseId, next: Dinner) {
+  require next != journal.dinner()
+  require deed is not :tempo | :special
+    or deed != journal.now.deed
+    or course != journal.course()
+    or journal.can_redo()
+  claim undone(recorded(journal, deed, course, next)).dinner() == journal.dinner()
+  claim undone(recorded(journal, deed, course, next)).to_save() == journal.to_save()
+  claim undone(recorded(journal, deed, course, next)).undoable() == journal.undoable()
 }
 
 // No later step swallows a punch, or changes what undoing it brings back.
-pub proof fn undo_restores_after_a_detour(journal: Journal, deed: Deed, next: Tune) {
-  require journal.undoable() == :punch and next != journal.tune()
-  claim undone(undone(recorded(journal, deed, next))).tune() == undone(journal).tune()
+pub proof fn undo_restores_after_a_detour(
+  journal: Journal,
+  deed: Deed,
+  course: CourseId,
+  next: Dinner,
+) {
+  require journal.undoable() == :punch and next != journal.dinner()
+  claim undone(undone(recorded(journal, deed, course, next))).dinner() == undone(journal).dinner()
 }
 
-// However far back the guest goes, as many Redos bring back the tune and all of its history.
+// However far back the guest goes, as many Redos bring back the dinner and all of its history.
 pub proof fn redo_reverses_undo(journal: Journal, count: Size) {
   claim if rewound(journal, count) is some(earlier) {
     replayed(earlier, count) is some(again) and identical(again, journal)
@@ -172,18 +195,18 @@ pub proof fn undo_reverses_redo(journal: Journal) {
   claim identical(undone(redone(journal)), journal)
 }
 
-spec fn recorded_all(journal: Journal, steps: [(Deed, Tune)]) -> Journal {
-  (deed, tune) = steps.last() else return journal
-  recorded(recorded_all(journal, steps[..steps.size - 1]), deed, tune)
+spec fn recorded_all(journal: Journal, steps: [(Deed, CourseId, Dinner)]) -> Journal {
+  (deed, course, dinner) = steps.last() else return journal
+  recorded(recorded_all(journal, steps[..steps.size - 1]), deed, course, dinner)
 }
 
-// However many other napkins the guest listens to, and however they play them, their own is saved.
-pub proof fn listening_loses_nothing(journal: Journal, steps: [(Deed, Tune)]) {
-  require journal.now.set_aside is none and journal.tune().napkin != Napkin()
-  require steps.size > 0 and steps[0].0 is :link | :special and steps[0].1 != journal.tune()
+// However many other dinners the guest listens to, and however they play them, their own is saved.
+pub proof fn listening_loses_nothing(journal: Journal, steps: [(Deed, CourseId, Dinner)]) {
+  require journal.now.set_aside is none and not journal.dinner().is_blank()
+  require steps.size > 0 and steps[0].0 is :link | :special and steps[0].2 != journal.dinner()
   require every step in steps { step.0 is not :fold | :punch | :mend | :reclaim }
-  claim recorded_all(journal, steps).now.set_aside == journal.tune()
-  claim recorded_all(journal, steps).to_save() == journal.tune()
+  claim recorded_all(journal, steps).now.set_aside == journal.dinner()
+  claim recorded_all(journal, steps).to_save() == journal.dinner()
 
   if steps.size > 1 { listening_loses_nothing(journal, steps[..steps.size - 1]) }
 }

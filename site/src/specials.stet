@@ -42,7 +42,7 @@ action serve(special: Special) {
     // As soon as the guest takes hold of the napkin, it's theirs.
     if guest.current != cloth or hand.pull is not none { return }
     _ = move.make(edit cloth)
-    guest.be_served(Tune { ..guest.tune, napkin: copy cloth })
+    guest.watch_move(cloth)
     if move is :punch(_, _) { player.hear_punch() }
     await sleep(if move is :unfold { 500ms } else { 650ms })
 
@@ -67,7 +67,7 @@ pub view SpecialsMenu() {
 
 // A menu card, which lies on the score until there's something there to see.
 pub view SpecialsCard() {
-  if guest.current != Napkin() or hand.pull is not none { return }
+  if not guest.dinner.is_blank() or hand.pull is not none { return }
   <div class="menu-card">
     <h3>"House specials"</h3>
     <p class="wide-only">"Fold your own, or watch one of ours."</p>

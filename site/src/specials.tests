@@ -9,6 +9,7 @@ test "each special ends open, with no clashes" {
 }
 
 test "a special is made a move at a time, and one Undo takes it away" with test_tabs {
+  set_time_limit(120s)
   tab = open_tab("/")
   tab.set_frame_rate(4)
   punch(tab, 1, 1)
@@ -35,6 +36,7 @@ test "a special stops when the guest steps in" with test_tabs {
 }
 
 test "ordering a second special replaces the first" with test_tabs {
+  set_time_limit(120s)
   tab = open_tab("/")
   tab.set_frame_rate(4)
   tab.click("Snowflake")

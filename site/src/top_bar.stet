@@ -1,20 +1,19 @@
-// The buttons that act on the whole napkin.
+// The buttons that act on the whole dinner.
 import browser
 import icons { Icon }
 import router
 import widgets/toasts
 import ./guest
 import ./help { Help }
-import ./napkin { Napkin }
 import ./recipe
 import ./specials { SpecialsMenu }
 
 action share() {
   skip if running
 
-  text = recipe.write(guest.tune)
+  text = recipe.write_dinner(guest.dinner)
   if await Clipboard.write("{window.location.origin}{window.location.pathname}#{text}") {
-    toasts.show("A link to this napkin is on your clipboard.", kind: :success)
+    toasts.show("A link to this {guest.dinner.noun()} is on your clipboard.", kind: :success)
   } else {
     router.replace("/#{text}")
     toasts.show("The link couldn't be copied, but it's now in the address bar.", kind: :warning)
@@ -31,11 +30,11 @@ pub view TopBar() {
     <Tool label="Redo" disabled={not guest.can_redo} on.click={guest.redo()}>
       <Icon name={icons.redo_2}/>
     </Tool>
-    <button class="ghost" disabled={guest.current == Napkin()} on.click={guest.start_afresh()}>
-      "Fresh napkin"
+    <button class="ghost" disabled={guest.dinner.is_blank()} on.click={guest.start_afresh()}>
+      "Fresh {guest.dinner.noun()}"
     </button>
     <SpecialsMenu/>
-    <Tool label="Copy link" disabled={guest.holes.is_empty()} on.click={share()}>
+    <Tool label="Copy link" disabled={not guest.dinner.has_holes()} on.click={share()}>
       <Icon name={icons.link}/>
     </Tool>
     <Help/>
