@@ -37,12 +37,12 @@ body {
 main {
   display: grid;
   grid-template-columns: minmax(0, 1fr);
-  gap: 1rem;
+  gap: 0.5rem;
 
   /* A short window narrows the page, so that both napkins and their buttons stay in view. */
   max-width: clamp(64rem, 160dvh, 120rem);
   margin-inline: auto;
-  padding: 1rem clamp(0.75rem, 3vw, 2.5rem) 1.5rem;
+  padding: 0.5rem clamp(0.75rem, 3vw, 2.5rem) 1.5rem;
   overflow-x: clip;
   background: none;
 }
@@ -53,12 +53,26 @@ h1 em { color: var(--gold) }
 h2 { font: italic 1.4rem / 1.3 var(--font-heading); letter-spacing: 0 }
 
 .setting { display: grid; grid-template-columns: minmax(0, 10fr) minmax(0, 13fr); gap: 1.5rem 2.5rem }
-.setting > section { display: grid; grid-row: span 3; grid-template: subgrid / minmax(0, 1fr); gap: 0.75rem; align-items: start }
+.setting section { display: grid; grid-row: span 3; grid-template: subgrid / minmax(0, 1fr); gap: 0.75rem; align-items: start }
 .setting header { display: flex; flex-wrap: wrap; align-items: baseline; justify-content: space-between; gap: 0 1rem }
 .setting .stack { --gap: 0.6rem }
+.course { display: contents }
+
+.courses { grid-column: 1 / -1; display: flex; flex-wrap: wrap; align-items: center; gap: 0.5rem 1rem }
+.courses [role=tablist] { flex: 1 1 36rem; display: grid; grid-template-columns: repeat(8, minmax(0, 5.5rem)); gap: 0.25rem; margin: 0; border: 0; box-shadow: none; overflow: visible }
+.courses [role=tab] { height: auto; min-width: 0; margin: 0; padding: 0.25rem; border: 1px solid transparent; border-radius: 0.5rem; background: #0a1a19aa; box-shadow: none }
+.courses [role=tab][aria-selected=true] { border-color: var(--gold); background: var(--selected); color: var(--gold) }
+
 .music-stand { position: relative; container-type: inline-size }
 .bar { display: flex; flex-wrap: wrap; align-items: center; gap: 0.4rem }
 .bar > .end { margin-inline-start: auto }
+
+/* Side by side, the two napkins have the height that the row and the buttons leave. */
+@media (width >= 52rem) {
+  .setting { --room: max(20rem, 100dvh - 18.5rem); row-gap: 0.75rem }
+  .setting .plate { justify-self: center; width: min(100%, var(--room)) }
+  .music-stand { justify-self: center; width: min(100%, 1.3 * var(--room)) }
+}
 
 @media (width < 52rem) {
   .setting { grid-template-columns: minmax(0, 34rem); justify-content: center }
@@ -78,10 +92,11 @@ h2 { font: italic 1.4rem / 1.3 var(--font-heading); letter-spacing: 0 }
     gap: 0.125rem 0.375rem;
   }
 
-  .setting > section, .setting .stack { display: contents }
+  .setting section, .setting .stack { display: contents }
   .setting h2 { position: absolute; clip-path: inset(50%) }
   .setting header { grid-column: 1 / -1; order: 1; margin-top: 0.5rem }
   .music-stand { grid-row: 3 }
+  .courses { grid-row: 4; margin-block: 0.5rem }
 
   /* At the foot of the screen, a notice would cover the opened napkin. */
   .toasts { --toasts-inset: 0 0 auto auto }

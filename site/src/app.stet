@@ -1,6 +1,8 @@
 import widgets/dialog
+import widgets/tabs
 import widgets/toasts
 import widgets/tooltips
+import ./course_row { CourseRow }
 import ./earlier
 import ./earlier_list { EarlierList }
 import ./families { Families }
@@ -30,19 +32,22 @@ view Page() {
       <TopBar/>
     </header>
     <div class="setting">
-      <section aria-label="On your plate">
-        <header><h2>"On your plate"</h2><Legend/></header>
-        <Plate/>
-        <div class="stack"><Advice/><FoldBar/></div>
-      </section>
-      <section aria-label="Opened out">
-        <header>
-          <h2>"Opened out"</h2>
-          <small class="muted">"Time runs across, and pitch runs upward"</small>
-        </header>
-        <div class="music-stand"><Score/><SpecialsCard/></div>
-        <div class="stack"><PlayBar/><Families/></div>
-      </section>
+      <div class="courses"><CourseRow/></div>
+      <tabs.Panel id="courses" class="course">
+        <section aria-label="On your plate">
+          <header><h2>"On your plate"</h2><Legend/></header>
+          <Plate/>
+          <div class="stack"><Advice/><FoldBar/></div>
+        </section>
+        <section aria-label="Opened out">
+          <header>
+            <h2>"Opened out"</h2>
+            <small class="muted">"Time runs across, and pitch runs upward"</small>
+          </header>
+          <div class="music-stand"><Score/><SpecialsCard/></div>
+          <div class="stack"><PlayBar/><Families/></div>
+        </section>
+      </tabs.Panel>
     </div>
     <EarlierList/>
     <linen.Patterns/>

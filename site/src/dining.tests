@@ -69,3 +69,16 @@ pub fn open_saved(recipe: Str) -> BrowserTab {
   tab.set_frame_rate(4)
   tab
 }
+
+// Courses are counted from 1, as on the page.
+pub fn course(number: Int) -> Text { css("[role=tab]:nth-of-type({number})") }
+
+pub fn on_plate(tab: BrowserTab) -> Text { tab.texts(css("[aria-selected=true] b")).join(" ") }
+
+// Each course's times and number of holes, such as "×2 4".
+pub fn row(tab: BrowserTab) -> List<Text> {
+  times = tab.texts(css(".tile small"))
+  List.filled_by(times.size, i => {
+    "{times[i]} {tab.count(css("[role=tab]:nth-of-type({i + 1}) circle"))}"
+  })
+}

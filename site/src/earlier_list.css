@@ -1,4 +1,4 @@
-section { display: grid; gap: 0.5rem; margin-top: 1rem; outline: none }
+section { display: grid; gap: 0.5rem; margin-top: 1.5rem; outline: none }
 ol { display: grid; grid-template-columns: repeat(auto-fill, minmax(min(18rem, 100%), 1fr)); gap: 0.6rem; margin: 0; padding: 0; list-style: none }
 small { display: block }
 

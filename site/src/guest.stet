@@ -103,6 +103,8 @@ fn begin() {
   @chosen = @dinner.courses[0].id
 }
 
+pub fn choose(id: CourseId) { @chosen = id }
+
 fn take_step(deed: Deed, changed: CourseId, next: Dinner) {
   if @steps.record(deed, changed, next) is some(replaced) { put_away(replaced) }
   if deed.swaps_napkin() and deed != :special { begin() }
@@ -179,16 +181,17 @@ pub fn discard(entry: Text) {
 
 pub fn undo() {
   deed = @undoable else return
+  changed = @steps.course()
 
   // A dinner that was chosen from the list may have been removed from it since.
   if @steps.undo() is some(entry) and not earlier.has(entry) { put_away(entry) }
-  if deed.swaps_napkin() { begin() }
+  if deed.swaps_napkin() { begin() } else { @chosen = changed }
   save()
 }
 
 pub fn redo() {
   if not @can_redo { return }
   if @steps.redo() is some(replaced) { put_away(replaced) }
-  if @undoable is some(deed) and deed.swaps_napkin() { begin() }
+  if @undoable is some(deed) and deed.swaps_napkin() { begin() } else { @chosen = @steps.course() }
   save()
 }

@@ -165,9 +165,9 @@ fn nudge(heading: Heading) {
   }
 }
 
-// An aim or a hold means nothing once the cloth under it has been refolded.
+// An aim or a hold means nothing once the cloth under it has been refolded, or is another's.
 task drop_stale_hold {
-  restart on guest.current.creases
+  restart on guest.current.creases, guest.chosen
 
   let_go()
 }

@@ -21,6 +21,14 @@ live framing = Camera.framing(facets.stack(@next_rest))
 // Skips the rest of the cloth's movement.
 pub fn settle() { @shown = Pose { creases: guest.current.creases } }
 
+// Another course comes to the plate as it is, already folded.
+task change_course {
+  restart on guest.chosen
+
+  settle()
+  @lens = @framing
+}
+
 task follow {
   run while not @is_settled or @lens != @framing
 

@@ -1,0 +1,29 @@
+// The dinner's courses, in a row. Choosing one puts it on the plate.
+import widgets/tabs
+import ./dinner { Course }
+import ./guest
+import ./miniature { Miniature }
+
+pub view CourseRow() {
+  <tabs.Tabs
+    id="courses"
+    aria-label="Courses"
+    items={guest.dinner.ids()}
+    selected={guest.chosen}
+    on.select={guest.choose(value)}
+  >
+    view label(id) {
+      at = guest.dinner.find(id) else return
+      <Tile number={at + 1} course={guest.dinner.courses[at]}/>
+    }
+  </tabs.Tabs>
+}
+
+view Tile(number: Int, course: Course) {
+  <span class="tile">
+    <span class="sr-only">"Course {number}, played {course.times.with_noun("time", "times")}"</span>
+    <b aria-hidden="true">{number}</b>
+    <small aria-hidden="true">"×{course.times}"</small>
+    <span class="picture"><Miniature napkin={course.tune.napkin}/></span>
+  </span>
+}
