@@ -2,6 +2,7 @@ import widgets/dialog
 import widgets/tabs
 import widgets/toasts
 import widgets/tooltips
+import ./course_bar { CourseBar }
 import ./course_row { CourseRow }
 import ./earlier
 import ./earlier_list { EarlierList }
@@ -32,7 +33,7 @@ view Page() {
       <TopBar/>
     </header>
     <div class="setting">
-      <div class="courses"><CourseRow/></div>
+      <div class="courses"><CourseRow/><CourseBar/></div>
       <tabs.Panel id="courses" class="course">
         <section aria-label="On your plate">
           <header><h2>"On your plate"</h2><Legend/></header>

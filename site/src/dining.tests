@@ -82,3 +82,19 @@ pub fn row(tab: BrowserTab) -> List<Text> {
     "{times[i]} {tab.count(css("[role=tab]:nth-of-type({i + 1}) circle"))}"
   })
 }
+
+pub fn saved(tab: BrowserTab) -> Text { (tab.stored(:local, "napkin") else "").replace(`"`, "") }
+pub fn entries(tab: BrowserTab) -> List<Text> { tab.texts(css(".entry > :first-child")) }
+
+pub fn make_trio() -> BrowserTab {
+  tab = make_mine()
+  tab.type("Times", "2")
+  tab.click("Add course")
+  tab.type("Tuning", "Bitter (minor)")
+  tab.type("Tempo", "120")
+  punch(tab, 0, 4)
+  tab.click("Add course")
+  tab.type("Tempo", "240")
+  punch(tab, 15, 7)
+  tab
+}

@@ -1,7 +1,7 @@
 import json
 import random
 import test_tabs { BrowserTab, css, open_tab, wait }
-import ./dining { SilentSpeaker, friends_link, make_mine, notes, on_show }
+import ./dining { SilentSpeaker, entries, friends_link, make_mine, notes, on_show, saved }
 import ./drawer { Drawer }
 import ./napkin { Dye }
 import ./speaker { Speaker }
@@ -11,7 +11,6 @@ with test_tabs, Speaker = SilentSpeaker {}
 const mine = "2 holes, folded once Sweet (major) at 240"
 const notice = "Yours is now in Earlier napkins, below."
 
-fn entries(tab: BrowserTab) -> List<Text> { tab.texts(css(".entry")) }
 fn entry(number: Int) -> Text { css(".entry:nth-child({number}) .napkin") }
 
 test "Fresh napkin lists the guest's with a picture, and says where it went" {
@@ -211,8 +210,6 @@ test "an entry that can't be read stays in the list" {
 
 type Whim = punch | fold | fresh | link | back | special | choose | undo | redo | reload
 
-fn saved_recipe(tab: BrowserTab) -> Text { (tab.stored(:local, "napkin") else "").replace(`"`, "") }
-
 fn listed(tab: BrowserTab) -> List<Text> {
   json.decode<Drawer>(tab.stored(:local, "earlier") else "").recipes
 }
@@ -224,7 +221,7 @@ test "whatever two tabs do, no entry goes, and a saved napkin that's replaced is
   tabs[1].set_frame_rate(4)
   for step in 0..50 {
     tab = tabs[dice.below(2)]
-    (own, kept) = (saved_recipe(tab), listed(tab))
+    (own, kept) = (saved(tab), listed(tab))
     whim = Whim.all[dice.below(Whim.all.size)]
     was_at_link = tab.address() != "/"
     match whim {
@@ -244,7 +241,7 @@ test "whatever two tabs do, no entry goes, and a saved napkin that's replaced is
     expect kept.all(old_entry => listed(tab).has(old_entry))
       and entries(tabs[0]) == entries(tabs[1])
     may_be_own_work = whim is :undo | :redo or (whim is :punch | :fold and not was_at_link)
-    if own.contains("_p") and saved_recipe(tab) != own and not may_be_own_work {
+    if own.contains("_p") and saved(tab) != own and not may_be_own_work {
       expect listed(tab)[0] == own
       replaced += 1
     }
@@ -267,7 +264,7 @@ test "a whole dinner is listed, with a picture of each course, and can be had ba
 
   tab.click(entry(1))
   tab.click("Copy link")
-  expect saved_recipe(tab) == dining.trio and (tab.copied() else "").ends_with("/#{dining.trio}")
+  expect saved(tab) == dining.trio and (tab.copied() else "").ends_with("/#{dining.trio}")
 }
 
 test "a dinner is listed if any of its courses has holes" {

@@ -6,7 +6,7 @@ import widgets/toasts
 import ./crease { Crease }
 import ./earlier
 import ./grid { Cell }
-import ./dinner { CourseId, Dinner, Times, Tune }
+import ./dinner { Course, CourseId, Dinner, Times, Tune }
 import ./journal { Deed, Journal }
 import ./napkin { Napkin }
 import ./recipe
@@ -105,15 +105,32 @@ fn begin() {
 
 pub fn choose(id: CourseId) { @chosen = id }
 
-fn take_step(deed: Deed, changed: CourseId, next: Dinner) {
-  if @steps.record(deed, changed, next) is some(replaced) { put_away(replaced) }
-  if deed.swaps_napkin() and deed != :special { begin() }
+// Puts on the plate the course that a step has changed, or else keeps to the one that's there.
+fn show(changed: CourseId, order: [CourseId]) {
+  @chosen = if @dinner.find(changed) is none { @dinner.stand_in(order, @chosen) } else { changed }
 }
 
-fn put_away(own: Dinner) {
-  if not own.has_holes() { return }
-  earlier.add(own)
-  if not earlier.has_failed { toasts.show("Yours is now in Earlier napkins, below.") }
+// What follows a step, whether it's new or redone.
+fn clear_up(deed: Deed, before: Dinner) {
+  changed = @steps.course()
+  if deed == :remove_course and before.find(changed) is some(at) {
+    removed = before.courses[at]
+    put_away(Dinner(removed.tune, times: removed.times), "That course")
+  }
+
+  if deed.swaps_napkin() { begin() } else { show(changed, before.ids()) }
+}
+
+fn take_step(deed: Deed, changed: CourseId, next: Dinner) {
+  before = copy @dinner
+  if @steps.record(deed, changed, next) is some(replaced) { put_away(replaced, "Yours") }
+  if deed != :special { clear_up(deed, before) }
+}
+
+fn put_away(gone: Dinner, name: Str) {
+  if not gone.has_holes() { return }
+  earlier.add(gone)
+  if not earlier.has_failed { toasts.show("{name} is now in Earlier napkins, below.") }
 }
 
 fn record(deed: Deed, changed: CourseId, next: Dinner) {
@@ -126,16 +143,16 @@ fn record(deed: Deed, changed: CourseId, next: Dinner) {
   }
 }
 
-fn change_course(deed: Deed, changed: Tune, times: Times) {
+fn change_dinner(deed: Deed, change: fn(edit Dinner)) {
   var next = copy @dinner
-  next.set(@place, changed, times)
+  change(edit next)
   record(deed, @chosen, next)
 }
 
 fn change_tune<E>(deed: Deed, change: fn(edit Tune) fails E) fails E {
   var next = copy @tune
   change(edit next)
-  change_course(deed, next, @course.times)
+  change_dinner(deed, it => it.set(@place, next, @course.times))
 }
 
 pub fn fold(next: Crease) { change_tune(:fold, it => _ = it.napkin.fold(next)) }
@@ -144,12 +161,28 @@ pub fn open() { change_tune(:unfold, it => it.napkin.open()) }
 pub fn mend(index: Int) { change_tune(:mend, it => it.napkin.mend(index)) }
 pub fn set_tuning(choice: Tuning) { change_tune(:tuning, it => it.tuning = choice) }
 pub fn set_tempo(choice: Tempo) { change_tune(:tempo, it => it.tempo = choice) }
+pub fn set_times(choice: Times) { change_dinner(:times, it => it.set(@place, @tune, choice)) }
 
 // Returns false if the spot can't be punched.
 pub fn punch(spot: Cell) -> Bool {
   change_tune(:punch, it => it.napkin.punch(spot, it.napkin.next_dye())) catch _ { return false }
   true
 }
+
+// Returns false if they don't all fit.
+fn insert(deed: Deed, extras: [Course]) -> Bool {
+  var next = copy @dinner
+  if not next.insert_after(@place, extras) { return false }
+  record(deed, next.courses[@place + 1].id, next)
+  true
+}
+
+pub fn add_course() { _ = insert(:add_course, [Course { tune: Tune { ..@tune, napkin: Napkin() } }]) }
+pub fn copy_course() { _ = insert(:copy_course, [@course]) }
+
+pub fn move_earlier() { change_dinner(:move_course, it => it.move_later(@place - 1)) }
+pub fn move_later() { change_dinner(:move_course, it => it.move_later(@place)) }
+pub fn remove_course() { change_dinner(:remove_course, it => it.remove(@place)) }
 
 // A special arrives blank, and its later moves are made on that same napkin.
 pub fn be_served(blank: Tune) {
@@ -181,17 +214,20 @@ pub fn discard(entry: Text) {
 
 pub fn undo() {
   deed = @undoable else return
-  changed = @steps.course()
+  (changed, order) = (@steps.course(), @dinner.ids())
 
   // A dinner that was chosen from the list may have been removed from it since.
-  if @steps.undo() is some(entry) and not earlier.has(entry) { put_away(entry) }
-  if deed.swaps_napkin() { begin() } else { @chosen = changed }
+  if @steps.undo() is some(entry) and not earlier.has(entry) { put_away(entry, "Yours") }
+
+  // A new course that's taken back gives way to the one that it was put after.
+  if deed.swaps_napkin() { begin() } else { show(changed, order.reversed()) }
   save()
 }
 
 pub fn redo() {
   if not @can_redo { return }
-  if @steps.redo() is some(replaced) { put_away(replaced) }
-  if @undoable is some(deed) and deed.swaps_napkin() { begin() } else { @chosen = @steps.course() }
+  before = copy @dinner
+  if @steps.redo() is some(replaced) { put_away(replaced, "Yours") }
+  if @undoable is some(deed) { clear_up(deed, before) }
   save()
 }

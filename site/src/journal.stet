@@ -3,23 +3,28 @@ import extra/undo { History }
 import ./dinner { CourseId, Dinner }
 
 // What a step did. Its `noun` finishes the label of the Undo button.
-pub table Deed | noun: Str {
-  fold         | "fold"
-  unfold       | "unfold"
-  punch        | "punch"
-  mend         | "mend"
-  tuning       | "tuning"
-  tempo        | "tempo"
-  napkin       | "napkin"
-  link         | "napkin"
-  special      | "special"
-  reclaim      | "napkin"
+pub table Deed  | noun: Str {
+  fold          | "fold"
+  unfold        | "unfold"
+  punch         | "punch"
+  mend          | "mend"
+  tuning        | "tuning"
+  tempo         | "tempo"
+  times         | "times"
+  add_course    | "new course"
+  copy_course   | "copy"
+  move_course   | "move"
+  remove_course | "removal"
+  napkin        | "napkin"
+  link          | "napkin"
+  special       | "special"
+  reclaim       | "napkin"
 }
 
 pub fn Deed.swaps_napkin(self) -> Bool { self is :napkin | :link | :special | :reclaim }
 
-// A dinner from a link or a special is only borrowed, until the guest folds, punches or mends it.
-// Meanwhile their own dinner is `set_aside`. One that they reclaim is theirs at once.
+// A dinner from a link or a special is only borrowed, until the guest folds, punches, mends or
+// rearranges it. Meanwhile their own is `set_aside`. One that they reclaim is theirs at once.
 data Step { dinner: Dinner, deed: Deed, course: CourseId, set_aside: Dinner? = none }
 
 fn Step.own(self) -> Dinner { @set_aside else @dinner }
@@ -78,7 +83,7 @@ pub fn Journal.record(
   // The guest's handiwork is always saved, and so is any other change to their own dinner.
   spec was_own = old @now.set_aside is none
   claim if is_change and deed is not :link | :special {
-    if was_own or deed is :fold | :punch | :mend | :reclaim {
+    if was_own or is_handiwork(deed) or deed == :reclaim {
       @now.set_aside is none and @to_save() == dinner
     }
   }
@@ -88,8 +93,9 @@ pub fn Journal.record(
   if dinner == @now.dinner and not (deed == :reclaim and @is_borrowed()) { return none }
   set_aside: Dinner? = match deed {
     :fold | :punch | :mend | :reclaim => none
+    :add_course | :copy_course | :move_course | :remove_course => none
     :link | :special => @now.set_aside else @now.dinner
-    :unfold | :tuning | :tempo | :napkin => @now.set_aside
+    :unfold | :tuning | :tempo | :times | :napkin => @now.set_aside
   }
 
   // Sliding a course's tempo is one step, however many values it passes, and so is being served a
@@ -123,9 +129,14 @@ pub fn Journal.redo(edit self) -> ignorable Dinner? {
   @now.replaces(before)
 }
 
+pub spec fn is_handiwork(deed: Deed) -> Bool {
+  deed is :fold | :punch | :mend | :add_course | :copy_course | :move_course | :remove_course
+}
+
 // The guest loses their dinner if it's no longer theirs, unless they've only been working on it.
 pub spec fn lost(before: Journal, after: Journal, deed: Deed) -> Dinner? {
-  is_work = not before.is_borrowed() and deed is :fold | :unfold | :punch | :mend | :tuning | :tempo
+  is_work =
+    not before.is_borrowed() and (is_handiwork(deed) or deed is :unfold | :tuning | :tempo | :times)
   if is_work or after.own() == before.own() { none } else { before.own() }
 }
 
@@ -204,7 +215,7 @@ spec fn recorded_all(journal: Journal, steps: [(Deed, CourseId, Dinner)]) -> Jou
 pub proof fn listening_loses_nothing(journal: Journal, steps: [(Deed, CourseId, Dinner)]) {
   require journal.now.set_aside is none and not journal.dinner().is_blank()
   require steps.size > 0 and steps[0].0 is :link | :special and steps[0].2 != journal.dinner()
-  require every step in steps { step.0 is not :fold | :punch | :mend | :reclaim }
+  require every step in steps { not is_handiwork(step.0) and step.0 != :reclaim }
   claim recorded_all(journal, steps).now.set_aside == journal.dinner()
   claim recorded_all(journal, steps).to_save() == journal.dinner()
 

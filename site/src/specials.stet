@@ -40,7 +40,7 @@ action serve(special: Special) {
   Window.scroll_into_view("folded")
   for move in recipe.moves(dish.napkin) {
     // As soon as the guest takes hold of the napkin, it's theirs.
-    if guest.current != cloth or hand.pull is not none { return }
+    if guest.current != cloth or hand.pull is not none or guest.dinner.courses.size > 1 { return }
     _ = move.make(edit cloth)
     guest.watch_move(cloth)
     if move is :punch(_, _) { player.hear_punch() }

@@ -28,7 +28,7 @@ test "a special stops when the guest steps in" with test_tabs {
   tab.set_frame_rate(4)
   tab.click("Snowflake")
   wait(1s)
-  tab.click(each("Open it", "Undo special", "Fresh napkin", "Fold left over right"))
+  tab.click(each("Open it", "Undo special", "Fresh napkin", "Fold left over right", "Copy course"))
 
   // The first punch would have come a second from now.
   wait(3s)

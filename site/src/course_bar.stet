@@ -1,0 +1,48 @@
+// The buttons that arrange the dinner. Each acts on the course that's on the plate.
+import icons { Icon }
+import ./dinner { max_times }
+import ./guest
+
+pub view CourseBar() {
+  live count = guest.dinner.courses.size
+  live is_full = not guest.dinner.has_room_for(1)
+
+  <div class="arranging">
+    <div class="bar">
+      <button class="small" disabled={@is_full} on.click={guest.add_course()}>"Add course"</button>
+      <button class="small" disabled={@is_full} on.click={guest.copy_course()}>
+        "Copy course"
+      </button>
+      <Tool label="Move course earlier" disabled={guest.place == 0} on.click={guest.move_earlier()}>
+        <Icon name={icons.arrow_left}/>
+      </Tool>
+      <Tool
+        label="Move course later"
+        disabled={guest.place == @count - 1}
+        on.click={guest.move_later()}
+      >
+        <Icon name={icons.arrow_right}/>
+      </Tool>
+      // The next course comes to the plate, where a double click's second half would remove it too.
+      <Tool
+        label="Remove course"
+        disabled={@count == 1}
+        on.click={if event.click_count <= 1 { guest.remove_course() }}
+      >
+        <Icon name={icons.trash_2}/>
+      </Tool>
+    </div>
+    <div class="bar">
+      <label>
+        "Times"
+        <select value={guest.course.times} on.change={guest.set_times(value)}>
+          for times in 1..=max_times { <option value={times}>{times}</option> }
+        </select>
+      </label>
+    </div>
+  </div>
+}
+
+view Tool(label: Str, children: view(), ...button) {
+  <button class="icon small" aria-label={label} data-tip={label} ...>children()</button>
+}
