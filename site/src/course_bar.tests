@@ -1,15 +1,10 @@
-import test_tabs { BrowserTab, css, open_tab, wait }
+import test_tabs { css, open_tab }
 import ./dining {
-  SilentSpeaker, course, entries, notes, on_plate, on_show, open_saved, row, saved, trio,
+  SilentSpeaker, course, entries, link, notes, on_plate, on_show, open_saved, row, saved, trio,
 }
 import ./speaker { Speaker }
 
 with test_tabs, Speaker = SilentSpeaker {}
-
-fn link(tab: BrowserTab) -> Text {
-  tab.click("Copy link")
-  (tab.copied() else "").cut('#').1 else ""
-}
 
 test "the trio is made by adding courses, each in the tuning and tempo of the one before" {
   set_time_limit(120s)

@@ -1,4 +1,4 @@
-import test_tabs { BrowserTab, css, open_tab, role, wait }
+import test_tabs { css }
 import ./dining { SilentSpeaker, course, on_plate, on_show, open_saved, row, trio }
 import ./speaker { Speaker }
 

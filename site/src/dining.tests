@@ -86,6 +86,11 @@ pub fn row(tab: BrowserTab) -> List<Text> {
 pub fn saved(tab: BrowserTab) -> Text { (tab.stored(:local, "napkin") else "").replace(`"`, "") }
 pub fn entries(tab: BrowserTab) -> List<Text> { tab.texts(css(".entry > :first-child")) }
 
+pub fn link(tab: BrowserTab) -> Text {
+  tab.click("Copy link")
+  (tab.copied() else "").cut('#').1 else ""
+}
+
 pub fn make_trio() -> BrowserTab {
   tab = make_mine()
   tab.type("Times", "2")

@@ -1,9 +1,10 @@
 // The napkins that the guest had before this one.
 import icons { Icon }
 import widgets/dialog
+import widgets/toasts
 import ./earlier
 import ./guest
-import ./dinner { Course, Dinner }
+import ./dinner { Course, Dinner, max_courses }
 import ./miniature { Miniature }
 import ./recipe
 
@@ -43,6 +44,9 @@ view Entry(number: Int, entry: Str) {
         </span>
         <span>{looks(dinner)}<small class="muted">{sound(dinner)}</small></span>
       </button>
+      <button class="small add" aria-label="Add to dinner: napkin {number}" on.click={add(dinner)}>
+        "Add to dinner"
+      </button>
     } else {
       <p class="muted">"Napkin {number} can't be read."</p>
     }
@@ -60,6 +64,18 @@ view Entry(number: Int, entry: Str) {
 fn choose(dinner: Dinner) {
   guest.reclaim(dinner)
   Window.scroll_into_view("folded")
+}
+
+fn add(dinner: Dinner) {
+  if guest.add_to_dinner(dinner) {
+    Window.scroll_into_view("folded")
+  } else {
+    total = guest.dinner.courses.size + dinner.courses.size
+    toasts.show(
+      "That would make {total} courses, and a dinner has room for {max_courses}.",
+      kind: :warning,
+    )
+  }
 }
 
 action ask_to_remove(entry: Text) {

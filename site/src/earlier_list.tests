@@ -273,3 +273,27 @@ test "a dinner is listed if any of its courses has holes" {
   tab.click("Fresh dinner")
   expect entries(tab).size == count
 }
+
+test "Add to dinner copies an entry's courses in after the plate's, or says why it can't" {
+  tab = dining.open_saved(dining.trio)
+  tab.click("Fresh dinner")
+  tab.click(entry(1))
+  tab.click("Add to dinner: napkin 1")
+  (b3, e4, a4) = ("major_240_e8_p9.2.0x2", "minor_120_p0.4.0", "minor_240_p15.7.0")
+  too_many = "That would make 9 courses, and a dinner has room for 8."
+  expect dining.link(tab) == [b3, b3, e4, a4, e4, a4].join("/") and dining.on_plate(tab) == "2"
+  expect not tab.is_visible(too_many)
+  tab.press_in("Add to dinner: napkin 1", "enter")
+  expect dining.row(tab).size == 6 and tab.is_visible(too_many)
+  tab.click("Undo new course")
+  expect saved(tab) == dining.trio and entries(tab) == [trio_entry]
+}
+
+test "adding an entry to a borrowed dinner makes it the guest's" {
+  tab = regular_guest()
+  tab.visit(friends_link)
+  tab.click("Add to dinner: napkin 2")
+  tab.reload()
+  expect dining.link(tab) == "minor_180_e8_p11.4.0_u/major_240_e8_p9.2.0"
+  expect entries(tab) == [lydian, minor, mine]
+}

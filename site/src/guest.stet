@@ -179,6 +179,7 @@ fn insert(deed: Deed, extras: [Course]) -> Bool {
 
 pub fn add_course() { _ = insert(:add_course, [Course { tune: Tune { ..@tune, napkin: Napkin() } }]) }
 pub fn copy_course() { _ = insert(:copy_course, [@course]) }
+pub fn add_to_dinner(entry: Dinner) -> Bool { insert(:add_course, entry.courses) }
 
 pub fn move_earlier() { change_dinner(:move_course, it => it.move_later(@place - 1)) }
 pub fn move_later() { change_dinner(:move_course, it => it.move_later(@place)) }

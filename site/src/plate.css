@@ -18,6 +18,7 @@ svg {
   display: block;
   width: 100%;
   overflow: visible;
+  scroll-margin-top: 12rem;
   border-radius: 12px;
   cursor: crosshair;
   touch-action: none;
