@@ -3,6 +3,7 @@ import widgets/tabs
 import ./dinner { Course }
 import ./guest
 import ./miniature { Miniature }
+import ./player
 
 pub view CourseRow() {
   <tabs.Tabs
@@ -20,10 +21,15 @@ pub view CourseRow() {
 }
 
 view Tile(number: Int, course: Course) {
+  live column: Int? = if player.sounding is some(beat) and beat.course == course.id { beat.column } else { none }
+
   <span class="tile">
     <span class="sr-only">"Course {number}, played {course.times.with_noun("time", "times")}"</span>
     <b aria-hidden="true">{number}</b>
     <small aria-hidden="true">"×{course.times}"</small>
-    <span class="picture"><Miniature napkin={course.tune.napkin}/></span>
+    <span class="picture" class.sounding={@column is not none}>
+      <Miniature napkin={course.tune.napkin}/>
+      if @column is some(x) { <span class="needle" data-beat={x + 1} style.translate="{100 * (x + 1)}%"></span> }
+    </span>
   </span>
 }

@@ -13,7 +13,9 @@ pub fn is_faded(hole: Cell) -> Bool {
 
 pub view Families() {
   <ul class="bar" aria-label="Punches" tabindex="-1">
-    if guest.holes.is_empty() {
+    if guest.holes.is_empty() and guest.dinner.has_holes() {
+      <li class="muted">"A course is skipped until it has a hole."</li>
+    } else if guest.holes.is_empty() {
       <li class="muted">"The harp starts with your first punch."</li>
     }
     for i, family in guest.current.families key i {

@@ -31,7 +31,6 @@ pub live current = @tune.napkin
 pub live tuning = @tune.tuning
 pub live tempo = @tune.tempo
 pub live holes = @current.holes()
-pub live beat_length = 1m / @tempo
 pub live undoable = @steps.undoable()
 pub live can_redo = @steps.can_redo()
 

@@ -6,7 +6,7 @@ import ./tuning { Tuning, fastest, slowest }
 
 pub view PlayBar() {
   <div class="bar">
-    <button class="primary" disabled={guest.holes.is_empty()} on.click={player.toggle()}>
+    <button class="primary" disabled={not player.has_music} on.click={player.toggle()}>
       if player.is_playing {
         <Icon name={icons.pause}/>"Pause"
       } else {

@@ -1,0 +1,135 @@
+// How the page plays a dinner of several courses.
+import test_tabs { BrowserTab, css, wait }
+import ./dining { SilentSpeaker, course, entries, on_plate, open_saved, saved, trio }
+import ./speaker { Speaker }
+
+with test_tabs, Speaker = SilentSpeaker {}
+
+table note_name(pitch: Int) -> Str {
+  55   => "G3"
+  59   => "B3"
+  64   => "E4"
+  69   => "A4"
+  else => "another"
+}
+
+fn clock() -> Duration { Clock.monotonic_micros() * 1us }
+
+// Each note that has sounded since `start`, and its milliseconds from the first of them.
+fn heard(start: Duration = 0s) -> Text {
+  strums = Speaker.strums.filter(strum => start <= strum.due <= clock())
+  strums.map(strum => "{note_name(strum.pitches[0])} {(strum.due - strums[0].due).ms()}").join(", ")
+}
+
+// It returns just after the trio's first B3, which is 1.8 seconds after Play.
+fn playing_trio() -> BrowserTab {
+  tab = open_saved(trio)
+  tab.click("Play")
+  wait(1850ms)
+  tab
+}
+
+// The course and the beat that the row shows as sounding.
+fn needle(tab: BrowserTab) -> Text {
+  beat = tab.attribute(css(".needle"), "data-beat") else "none"
+  "{tab.texts(css(".tile:has(.needle) b")).join(" ")}:{beat}"
+}
+
+const one_dinner = "B3 0, B3 750, B3 4000, B3 4750, E4 6500, A4 18250, B3 20000"
+
+test "the courses play in order, each its times and at its tempo, and a blank one is skipped" {
+  set_time_limit(120s)
+  tab = playing_trio()
+  has_blank = each(false, true)
+  if has_blank { tab.click("Add course") }
+  wait(20100ms)
+  expect heard() == one_dinner and on_plate(tab) == if has_blank { "2" } else { "1" }
+}
+
+test "the row shows what's sounding, and the opened napkin lights up only for its own course" {
+  tab = playing_trio()
+  lights = css("#score .playhead, #score .ripple, #folded .ripple")
+  expect needle(tab) == "1:7" and tab.count(lights) == 3
+  wait(6500ms)
+  expect needle(tab) == "2:1" and on_plate(tab) == "1" and tab.count(lights) == 0
+  tab.click(course(2))
+  expect tab.attribute(css(".playhead"), "x") == "0" and tab.count(lights) == 3
+}
+
+test "the sounding course keeps its place as it's moved, and through Pause" {
+  set_time_limit(120s)
+  tab = playing_trio()
+  tab.click("Move course later")
+  wait(24s)
+  expect heard()
+    == "B3 0, B3 750, B3 4000, B3 4750, A4 10250, E4 10500, B3 20000, B3 20750, B3 24000"
+  tab.click("Pause")
+  paused = clock()
+  wait(3s)
+  tab.click("Play")
+  wait(7s)
+  expect heard(start: paused) == "B3 0, A4 5500, E4 5750"
+}
+
+test "when the sounding course is removed or loses its last hole, the next one's first beat follows" {
+  set_time_limit(120s)
+  tab = playing_trio()
+  tab.click(course(2))
+  wait(7500ms)
+  is_removed = each(true, false)
+  tab.click(if is_removed { "Remove course" } else { "Mend punch 1, Cherry" })
+  wait(500ms)
+  expect needle(tab) == if is_removed { "2:1" } else { "3:1" }
+  if is_removed {
+    expect dining.on_show(tab) == "15 7 in minor at 240"
+    expect entries(tab) == ["1 hole, open Bitter (minor) at 120"]
+  }
+
+  tab.press("ctrl+z")
+  wait(4s)
+  expect saved(tab) == trio and on_plate(tab) == "2"
+  expect entries(tab).size == if is_removed { 1 } else { 0 }
+  expect heard() == "B3 0, B3 750, B3 4000, B3 4750, E4 6500, A4 11750"
+}
+
+test "a new course doesn't inherit the place of one that was removed while paused" {
+  tab = playing_trio()
+  for button in ["Pause", "Remove course", "Copy course", "Play"] { tab.click(button) }
+  wait(400ms)
+  expect needle(tab) == "1:1"
+}
+
+test "a course whose times are lowered finishes its round" {
+  tab = playing_trio()
+  wait(3s)
+  tab.type("Times", "1")
+  wait(4s)
+  expect heard() == "B3 0, B3 750, B3 4000, B3 4750, E4 6500"
+}
+
+test "a dinner that hasn't begun starts with whichever course is first" {
+  tab = open_saved(trio)
+  for button in ["Move course later", "Play"] { tab.click(button) }
+  wait(400ms)
+  expect heard() == "E4 0"
+}
+
+test "a dinner from a link plays from the top, though the harp was in the middle of a loop" {
+  set_time_limit(120s)
+  tab = open_saved("major_240_e8_p9.2.0")
+  tab.click("Play")
+  wait(2100ms)
+  arrived = clock()
+  tab.visit("/#{trio}")
+  wait(22s)
+  expect heard(start: arrived) == one_dinner
+}
+
+test "a single napkin from a link keeps the place in the loop, whichever course was sounding" {
+  tab = playing_trio()
+  wait(7500ms)
+  expect needle(tab) == "2:3"
+  tab.visit(dining.friends_link)
+  wait(500ms)
+  expect needle(tab) == "1:4"
+}
