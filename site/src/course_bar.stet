@@ -1,4 +1,4 @@
-// The buttons that arrange the dinner. Each acts on the course that's on the plate.
+// The buttons that arrange the dinner. They act on the course that's on the plate.
 import icons { Icon }
 import ./dinner { max_times }
 import ./guest
@@ -39,6 +39,10 @@ pub view CourseBar() {
           for times in 1..=max_times { <option value={times}>{times}</option> }
         </select>
       </label>
+      <div class="segmented" role="group" aria-label="What the harp plays">
+        <button class="small" aria-pressed={not guest.is_solo} on.click={guest.set_solo(false)}>"Whole dinner"</button>
+        <button class="small" aria-pressed={guest.is_solo} on.click={guest.set_solo(true)}>"This course"</button>
+      </div>
     </div>
   </div>
 }

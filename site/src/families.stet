@@ -14,7 +14,7 @@ pub fn is_faded(hole: Cell) -> Bool {
 pub view Families() {
   <ul class="bar" aria-label="Punches" tabindex="-1">
     if guest.holes.is_empty() and guest.dinner.has_holes() {
-      <li class="muted">"A course is skipped until it has a hole."</li>
+      <li class="muted">"This course isn't played until it has a hole."</li>
     } else if guest.holes.is_empty() {
       <li class="muted">"The harp starts with your first punch."</li>
     }

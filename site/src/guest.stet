@@ -20,6 +20,9 @@ var steps = Journal(saved_dinner())
 // The course that's on the plate.
 pub var chosen: CourseId = @steps.dinner().courses[0].id
 
+// Whether the harp loops just that course.
+pub var is_solo = false
+
 // How many times a different dinner has been laid on the table.
 pub var swaps = 0
 
@@ -57,9 +60,12 @@ task follow_address {
   if router.fragment().is_empty() {
     if router.arrival == :back_forward { come_home() }
   } else if recipe.parse_dinner(router.fragment()) is some(gift) {
-    if gift.is_like(@dinner) { return }
-    take_step(:link, @chosen, gift)
-    toasts.show("Someone has passed you a {gift.noun()}.")
+    if not gift.is_like(@dinner) {
+      take_step(:link, @chosen, gift)
+      toasts.show("Someone has passed you a {gift.noun()}.")
+    } else if router.arrival != :replaced {
+      begin_again()
+    }
   } else {
     toasts.show("That link is torn, so its napkin can't be opened.", kind: :warning)
   }
@@ -96,13 +102,20 @@ fn save() {
   forget_link()
 }
 
-// A dinner that has just been laid begins with its first course.
+// A dinner that has just been laid begins with its first course, and is played whole.
 fn begin() {
   @swaps += 1
+  @is_solo = false
   @chosen = @dinner.courses[0].id
 }
 
+// So does one that's laid again, though a single napkin keeps its place.
+fn begin_again() {
+  if @dinner.courses.size > 1 { begin() } else { @is_solo = false }
+}
+
 pub fn choose(id: CourseId) { @chosen = id }
+pub fn set_solo(choice: Bool) { @is_solo = choice }
 
 // Puts on the plate the course that a step has changed, or else keeps to the one that's there.
 fn show(changed: CourseId, order: [CourseId]) {
@@ -200,7 +213,7 @@ pub fn start_afresh() {
 // Even the dinner that's on show may only be borrowed.
 pub fn reclaim(entry: Dinner) {
   next = if entry.is_like(@steps.own()) { @steps.own() } else { entry }
-  if next == @dinner and not @steps.is_borrowed() { return }
+  if next == @dinner and not @steps.is_borrowed() { return begin_again() }
   take_step(:reclaim, @chosen, next)
   save()
 }

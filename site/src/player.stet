@@ -33,7 +33,7 @@ var schedule = Schedule()
 var opening: Duration? = none
 
 // What the player knew of the dinner when it last found its place.
-data Followed { swaps: Int = 0, order: List<CourseId> = [] }
+data Followed { swaps: Int = 0, solo: CourseId? = none, order: List<CourseId> = [] }
 
 var followed = Followed {}
 
@@ -51,7 +51,9 @@ pub data Pluck { number: Int, dye: Dye? }
 
 pub var plucks = Map<Int, Pluck>()
 
-live parts = guest.dinner.courses.map(course => Part(course))
+live solo: CourseId? = if guest.is_solo { guest.chosen } else { none }
+live whole_dinner = guest.dinner.courses.map(course => Part(course))
+live parts = @whole_dinner.filter(part => @solo is none or part.id == @solo)
 
 pub live has_music = @parts.any(part => part.has_holes())
 pub live is_playing = @wish == :music and @has_music
@@ -119,7 +121,7 @@ fn show_beats(until: Duration) {
 
 // Decides where the music goes on from, now that the dinner may have changed.
 fn find_place() {
-  known = replace(edit @followed, Followed { swaps: guest.swaps, order: guest.dinner.ids() })
+  known = replace(edit @followed, Followed { swaps: guest.swaps, solo: @solo, order: guest.dinner.ids() })
   latest = @schedule.last().onward else return
   if guest.swaps != known.swaps {
     // While the harp plays, a single napkin takes over in the middle of the loop.
@@ -127,6 +129,8 @@ fn find_place() {
     @schedule.divert(
       if is_seamless { Beat { ..latest, course: @parts[0].id, round: 1 } } else { none }
     )
+  } else if @solo != known.solo {
+    @schedule.divert(none)
   } else if guest.dinner.find(latest.course) is none {
     @schedule.divert(
       guest.dinner.survivor(known.order, latest.course).map(heir => Beat.before(heir))
@@ -136,7 +140,7 @@ fn find_place() {
 
 // Whenever the music changes, the beats that were sent ahead are recalled and sent again.
 task perform {
-  restart on @is_playing, @parts, guest.swaps
+  restart on @is_playing, @parts, @solo, guest.swaps
 
   if @is_playing {
     for part in @parts {

@@ -133,3 +133,64 @@ test "a single napkin from a link keeps the place in the loop, whichever course 
   wait(500ms)
   expect needle(tab) == "1:4"
 }
+
+fn switch(tab: BrowserTab) -> Text { tab.texts(css("[aria-pressed=true]")).join(", ") }
+
+test "This course loops the one on the plate, and the beat goes on without a gap" {
+  set_time_limit(120s)
+  tab = playing_trio()
+  tab.click(course(2))
+  tab.click("This course")
+  wait(17s)
+  expect heard() == "B3 0, E4 250, E4 8250, E4 16250" and switch(tab) == "This course"
+}
+
+test "switching, or another course under This course, starts on beat 1, even after Pause" {
+  set_time_limit(120s)
+  (button, next) = each(
+    ("Whole dinner", "1:1"),
+    (course(1), "1:1"),
+    ("Copy course", "4:1"),
+    (course(3), "3:5"),
+    ("This course", "3:5"),
+  )
+  tab = open_saved(trio)
+  for step in [course(3), "This course", "Play"] { tab.click(step) }
+  wait(1100ms)
+  expect needle(tab) == "3:4"
+  if each(true, false) {
+    for step in ["Pause", button, "Play"] { tab.click(step) }
+    wait(400ms)
+  } else {
+    tab.click(button)
+    wait(250ms)
+  }
+
+  expect needle(tab) == next
+}
+
+test "a blank course is silent under This course, until it's punched" {
+  tab = playing_trio()
+  for button in ["This course", "Add course"] { tab.click(button) }
+  wait(1s)
+  expect tab.is_disabled("Play") and heard() == "B3 0"
+  for key in ["up", "enter"] { tab.press_in(css("#folded"), key) }
+  wait(400ms)
+  expect needle(tab) == "2:1"
+}
+
+test "whatever replaces the dinner begins at course 1, on Whole dinner" {
+  set_time_limit(120s)
+  tab = open_saved(trio)
+  for button in ["Fresh dinner", "Undo napkin", course(2), "This course"] { tab.click(button) }
+  match each("link", "same link", "special", "same entry", "fresh", "reload") {
+    "link" => tab.visit("/#{trio}/major_240")
+    "same link" => tab.visit("/#{trio}")
+    "special" => for button in ["Specials", "Serve the Parcel"] { tab.click(button) }
+    "same entry" => tab.click(css(".entry .napkin"))
+    "fresh" => tab.click("Fresh dinner")
+    else => tab.reload()
+  }
+
+  expect on_plate(tab) == "1" and switch(tab) == "Whole dinner"
+}
