@@ -69,7 +69,7 @@ h2 { font: italic 1.4rem / 1.3 var(--font-heading); letter-spacing: 0 }
 
 /* Side by side, the two napkins have the height that the row and the buttons leave. */
 @media (width >= 52rem) {
-  .setting { --room: max(20rem, 100dvh - 18.5rem); row-gap: 0.75rem }
+  .setting { --room: max(20rem, 100dvh - 19rem); row-gap: 0.75rem }
   .setting .plate { justify-self: center; width: min(100%, var(--room)) }
   .music-stand { justify-self: center; width: min(100%, 1.3 * var(--room)) }
 }

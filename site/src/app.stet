@@ -3,7 +3,7 @@ import widgets/tabs
 import widgets/toasts
 import widgets/tooltips
 import ./course_bar { CourseBar }
-import ./course_row { CourseRow }
+import ./course_row { CourseRow, PlaceCard }
 import ./earlier
 import ./earlier_list { EarlierList }
 import ./families { Families }
@@ -46,7 +46,7 @@ view Page() {
             <small class="muted">"Time runs across, and pitch runs upward"</small>
           </header>
           <div class="music-stand"><Score/><SpecialsCard/></div>
-          <div class="stack"><PlayBar/><Families/></div>
+          <div class="stack"><PlaceCard/><PlayBar/><Families/></div>
         </section>
       </tabs.Panel>
     </div>

@@ -1,4 +1,5 @@
 import test_tabs { BrowserTab, css, open_blank_tab, open_tab, role, wait }
+import ./dining
 
 with test_tabs
 
@@ -86,4 +87,36 @@ test "a phone shows both napkins and their buttons at once, however the cloth is
   cells_across = view_box[2].to_float() else panic("it's a number")
   expect tab.bounding_box(css("#folded")).width / cells_across >= least_cell
   expect tab.bounding_box(css("#score .cloth")).width / 16.0 >= 13.5
+}
+
+const thick = "/#major_420_e8_s-8_e12_s-4_e14_s-2_e15_p15.0.0"
+
+test "on a laptop, eight courses are in view with both napkins and Pause" {
+  set_time_limit(120s)
+  tab = open_tab(thick)
+  tab.resize(1366, 768)
+  tab.set_frame_rate(4)
+  for _ in 0..7 { tab.click("Copy course") }
+  tab.click("Play")
+  boxes =
+    [css("[role=tab], #folded, #score"), "Pause"].flat_map(target => tab.bounding_boxes(target))
+  expect boxes.size == 11 and boxes.all(box => {
+    0.0 <= box.x <= 1366.0 - box.width and 0.0 <= box.y <= 768.0 - box.height
+  })
+}
+
+test "on a phone, courses are arranged by touch, and the plate's number is in view with Pause" {
+  set_time_limit(120s)
+  tab = phone_at(thick, true)
+  for _ in 0..7 { tab.tap("Copy course") }
+  for target in [dining.course(6), "Move course earlier", "This course", "Play"] { tab.tap(target) }
+  expect not tab.overflows_horizontally(css("html, main"))
+  tab.scroll_by(css("html"), 0.0, -2000.0)
+  wait(1s)
+  expect tab.texts(css("#place-card")) == ["Course 5 of 8"]
+  for target in [css("#place-card"), css("#folded"), css("#score"), "Pause"] {
+    expect is_in_view(tab, target)
+  }
+
+  expect not tab.bounding_box(css("#place-card")).overlaps(tab.bounding_box("Pause"))
 }

@@ -20,6 +20,11 @@ pub view CourseRow() {
   </tabs.Tabs>
 }
 
+// On a phone the row is out of view, below both napkins, so this stands beside them.
+pub view PlaceCard() {
+  <p id="place-card">"Course " <b>{guest.place + 1}</b> " of {guest.dinner.courses.size}"</p>
+}
+
 view Tile(number: Int, course: Course) {
   live column: Int? = if player.sounding is some(beat) and beat.course == course.id { beat.column } else { none }
 

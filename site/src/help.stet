@@ -61,6 +61,11 @@ view Manners() {
     "You may punch them anyway."
   </p>
   <p>
+    <b>"Add a course"</b>
+    " to follow one napkin with another, up to eight. Choose one in the row, by a click or the "
+    "arrows, to put it on your plate."
+  </p>
+  <p>
     <b>"By keyboard,"</b>
     " Tab to the napkin. The arrows aim, Shift and the arrows pull a fold (mix two for a diagonal), "
     "and Enter makes the punch or the fold. On the harp, the up and down arrows pluck the strings."
