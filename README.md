@@ -62,7 +62,7 @@ What's said above of the napkin that's saved, borrowed or listed goes for the wh
 - **The sounding course** keeps its place through rearranging and Pause. If it's removed or loses its last hole, beat 1 of the next follows. Removing it while paused gives up its place, even if that's undone. If its times drop below the present round, it finishes that round.
 - **A link, a special, a chosen entry or Fresh dinner** replaces the whole dinner, and begins at course 1 on Whole dinner. So do Back, a reload, and Undo or Redo of any of those. While the harp plays, a dinner of one course keeps the place in the loop, and one of several starts on beat 1. Fresh dinner keeps the plate's tuning and tempo. A special stops if you add a course.
 - **Earlier napkins** lists a replaced dinner if any course has holes, and a removed course with holes by itself, with its times, on Redo too. **Add to dinner** copies all of an entry's courses in after the plate's, as one step, or says why they don't fit. Undoing it lists nothing.
-- **Each tab** has its own chosen course and switch, and stays with its course while another tab rearranges them.
+- **Each tab** has its own chosen course and switch, and stays with its course while another tab rearranges them. It goes to course 1 if the other tab brings a dinner that shares no family with this one.
 - In **a link**, `/` parts the courses, and one that's played twice ends in `x2`. A single course that's played once is written as it always was.
 - When every spot that can be punched is shaded, **the sentence under the plate** says so, and suggests another fold or tuning.
 

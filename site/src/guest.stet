@@ -40,12 +40,12 @@ pub live can_redo = @steps.can_redo()
 // The slot keeps a copy of any text that this refuses.
 fn read_recipe(stored: Str) -> Text? {
   text = try json.try_decode<Text>(stored)
-  if recipe.parse_dinner(text) is none { none } else { text }
+  if recipe.parse_save(text) is none { none } else { text }
 }
 
 fn saved_dinner() -> Dinner {
   text = @saved.found else return Dinner(Tune {})
-  recipe.parse_dinner(text) else panic("the slot only holds recipes that can be read")
+  recipe.parse_save(text) else panic("the slot only holds recipes that can be read")
 }
 
 task report_damage {
@@ -90,15 +90,17 @@ fn follow_other_tab() {
   if is_at_link { restarted.record(:link, @chosen, @dinner) } else { forget_link() }
 
   // Only the result of the other tab's step is known here.
-  if not restarted.dinner().shares_family(@dinner) { @swaps += 1 }
-  order = @dinner.ids()
+  before = copy @dinner
   @steps = restarted
-  @chosen = @dinner.stand_in(order, @chosen)
+  is_unrelated = not @dinner.shares_family(before)
+  if is_unrelated { @swaps += 1 }
+  is_replaced = is_unrelated and before.has_holes() and @dinner.has_holes()
+  @chosen = if is_replaced { @dinner.courses[0].id } else { @dinner.stand_in(before.ids(), @chosen) }
 }
 
 fn save() {
   // Until the list is stored, the old save may be the only lasting copy of a napkin in it.
-  if earlier.store() { @saved.set(recipe.write_dinner(@steps.to_save())) }
+  if earlier.store() { @saved.set(recipe.write_save(@steps.to_save())) }
   forget_link()
 }
 

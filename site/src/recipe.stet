@@ -8,7 +8,7 @@
 import ./crease { Crease, Heading }
 import ./folding
 import ./grid { Cell }
-import ./dinner { Course, Dinner, Times, Tune, max_courses }
+import ./dinner { Course, CourseId, Dinner, Times, Tune, max_courses }
 import ./napkin { Dye, Family, Napkin }
 import ./tuning { Tempo, Tuning }
 
@@ -178,5 +178,23 @@ pub fn parse_dinner(text: Str) -> Dinner? {
     })
   }
 
+  Dinner.of(courses)
+}
+
+// A save ends with the courses' ids, as in "@021", unless they count up from 0. That lets another
+// tab tell which course has gone where, even among copies.
+pub fn write_save(dinner: Dinner) -> Text {
+  is_plain = every i, course in dinner.courses { course.id == i }
+  ids = dinner.courses.map(course => "{course.id}").join("")
+  if is_plain { write_dinner(dinner) } else { "{write_dinner(dinner)}@{ids}" }
+}
+
+pub fn parse_save(text: Str) -> Dinner? {
+  (recipe, ending) = text.cut('@')
+  dinner = try parse_dinner(recipe)
+  ids = ending else return dinner
+  if ids.size != dinner.courses.size { return none }
+  var courses = copy dinner.courses
+  for i, digit in ids.bytes { courses[i].id = try CourseId.of(try digit.to_digit(10)) }
   Dinner.of(courses)
 }

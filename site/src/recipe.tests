@@ -111,3 +111,12 @@ test "a dinner is refused if any course is damaged, or there are more than eight
   expect parse_dinner("major_240" + "/minor_100x4".repeat(7)) is not none
   expect parse_dinner("major_240" + "/minor_100x4".repeat(8)) is none
 }
+
+test "a save reads back with its courses' ids" (orders: List<Order>) {
+  expect parse_save(write_save(ordered(orders))) == ordered(orders)
+}
+
+test "a save is refused unless it has one id of its own for each course" {
+  expect parse_save("major_240/minor_100@70")?.ids() == [7, 0]
+  expect parse_save("major_240/minor_100@{each("", "0", "012", "11", "08", "0a", "é")}") is none
+}
