@@ -40,8 +40,12 @@ pub view CourseBar() {
         </select>
       </label>
       <div class="segmented" role="group" aria-label="What the harp plays">
-        <button class="small" aria-pressed={not guest.is_solo} on.click={guest.set_solo(false)}>"Whole dinner"</button>
-        <button class="small" aria-pressed={guest.is_solo} on.click={guest.set_solo(true)}>"This course"</button>
+        <button class="small" aria-pressed={not guest.is_solo} on.click={guest.set_solo(false)}>
+          "Whole dinner"
+        </button>
+        <button class="small" aria-pressed={guest.is_solo} on.click={guest.set_solo(true)}>
+          "This course"
+        </button>
       </div>
     </div>
   </div>

@@ -1,4 +1,5 @@
-import test_tabs { css, open_tab }
+import random
+import test_tabs { css, open_tab, role }
 import ./dining {
   SilentSpeaker, course, entries, link, notes, on_plate, on_show, open_saved, row, saved, trio,
 }
@@ -129,4 +130,69 @@ test "a special replaces the whole dinner, until Undo" {
   expect row(tab) == ["×1 0"] and saved(tab) == trio
   tab.click("Undo special")
   expect row(tab).size == 3 and on_plate(tab) == "1"
+}
+
+type Chore = choose | add | repeat | later | remove | tuning | fold | undo | redo
+
+// The model keeps every dinner that there has been, as the recipes of its courses.
+test "the dinner agrees with a plain list, through any work, Undo and Redo" {
+  set_time_limit(240s)
+  var dice = random.new(each(1, 2, 3)), now = 0
+  var past: List<List<Text>> = [["major_240_p0.0.0", "major_240_p1.1.0"]]
+  tab = open_saved(past[0].join("/"))
+  for _ in 0..50 {
+    plate = (on_plate(tab).to_int() else panic("a course is chosen")) - 1
+    var next = copy past[now]
+    (tuning, rest) = past[now][plate].cut('_')
+    match Chore.all[dice.below(Chore.all.size)] {
+      :choose => {
+        tab.click(course(1 + dice.below(next.size)))
+        continue
+      }
+      :add if next.size < 8 => {
+        tab.click("Add course")
+        next.insert(plate + 1, "{tuning}_240")
+      }
+      :repeat if next.size < 8 => {
+        tab.click("Copy course")
+        next.insert(plate + 1, past[now][plate])
+      }
+      :later if plate < next.size - 1 => {
+        tab.click("Move course later")
+        next.swap(plate, plate + 1)
+      }
+      :remove if next.size > 1 => {
+        tab.press_in(role(:button, "Remove course"), "enter")
+        gone = next.remove(plate)
+        expect (tab.stored(:local, "earlier") else "").contains("[\"{gone}\"")
+          == gone.contains("_p")
+      }
+      :tuning => {
+        tab.type("Tuning", if tuning == "major" { "Bitter (minor)" } else { "Sweet (major)" })
+        next[plate] = "{if tuning == "major" { "minor" } else { "major" }}_{rest else ""}"
+      }
+      :fold if not next[plate].ends_with("_e8") => {
+        tab.click("Fold left over right")
+        next[plate] += "_e8"
+      }
+      :undo if now > 0 => {
+        tab.press("ctrl+z")
+        now -= 1
+        expect saved(tab).cut('@').0 == past[now].join("/")
+        continue
+      }
+      :redo if now < past.size - 1 => {
+        tab.press("ctrl+shift+z")
+        now += 1
+        expect saved(tab).cut('@').0 == past[now].join("/")
+        continue
+      }
+      else => continue
+    }
+
+    expect saved(tab).cut('@').0 == next.join("/")
+    now += 1
+    past.truncate(now)
+    past.push(next)
+  }
 }

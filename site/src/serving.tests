@@ -1,7 +1,9 @@
 // How the page plays a dinner of several courses.
-import test_tabs { BrowserTab, css, wait }
+import random
+import test_tabs { BrowserTab, css, role, wait }
 import ./dining { SilentSpeaker, course, entries, on_plate, open_saved, saved, trio }
 import ./speaker { Speaker }
+import ./tuning { Tuning }
 
 with test_tabs, Speaker = SilentSpeaker {}
 
@@ -231,5 +233,95 @@ test "a tab keeps its course through another's first punch, but not through anot
     tab.store(:local, "napkin", "\"{recipe}\"")
     wait(1s)
     expect on_plate(tab) == number
+  }
+}
+
+// A slow model, from the ticket's words. The harp's place travels with the dish that has it.
+data Dish { tempo: Int, times: Int, beats_played: Int? = none }
+
+type Fuss = choose | earlier | later | repeat | remove | times | pause
+
+// Moves the model on by a beat, and returns the dish's place and the beat's column.
+fn model_beat(edit dishes: List<Dish>) -> (Int, Int) {
+  var at = dishes.find_where(dish => dish.beats_played is not none) else panic("one has the harp")
+  var played = dishes[at].beats_played else 0
+  if played % 16 == 0 and played >= 16 * dishes[at].times {
+    dishes[at].beats_played = none
+    at = (at + 1) % dishes.size
+    played = 0
+  }
+
+  dishes[at].beats_played = played + 1
+  (at, played % 16)
+}
+
+test "each beat sounds in its turn and on time, through any pauses and rearranging" {
+  set_time_limit(240s)
+  var dice = random.new(each(1, 2, 3)), plate = 0
+  var gap: Duration? = none
+  var dishes: List<Dish> = [
+    Dish { tempo: 400, times: 2, beats_played: 0 },
+    Dish { tempo: 200, times: 1 },
+    Dish { tempo: 300, times: 1 },
+  ]
+
+  // Each beat has a string of its own.
+  scale = List.filled_by(16, i => "_p{i}.{i}.0").join("")
+  tab = open_saved(dishes.map(dish => "major_{dish.tempo}{scale}x{dish.times}").join("/"))
+  tab.click("Play")
+  var due = clock() + 300ms, count = 0
+  for _ in 0..40 {
+    for _ in 0..=dice.below(9) {
+      wait(due + 10ms - clock())
+      (at, column) = model_beat(edit dishes)
+      count += 1
+      strums = Speaker.strums.filter(strum => strum.due <= clock())
+      expect strums.size == count and strums[count - 1].pitches == [Tuning.major.pitch(column)]
+      expect needle(tab) == "{at + 1}:{column + 1}"
+      expect gap is none or strums[count - 1].due - strums[count - 2].due == gap
+      gap = 1m / dishes[at].tempo
+      due = strums[count - 1].due + 1m / dishes[at].tempo
+    }
+
+    match Fuss.all[dice.below(Fuss.all.size)] {
+      :choose => {
+        plate = dice.below(dishes.size)
+        tab.click(course(plate + 1))
+      }
+      :earlier => if plate > 0 {
+        tab.click("Move course earlier")
+        dishes.swap(plate, plate - 1)
+        plate -= 1
+      }
+      :later => if plate < dishes.size - 1 {
+        tab.click("Move course later")
+        dishes.swap(plate, plate + 1)
+        plate += 1
+      }
+      :repeat => if dishes.size < 8 {
+        tab.click("Copy course")
+        dishes.insert(plate + 1, Dish { ..dishes[plate], beats_played: none })
+        plate += 1
+      }
+      :remove => if dishes.size > 1 {
+        tab.press_in(role(:button, "Remove course"), "enter")
+        gone = dishes.remove(plate)
+        if gone.beats_played is not none { dishes[plate % dishes.size].beats_played = 0 }
+        plate = min(plate, dishes.size - 1)
+      }
+      :times => {
+        dishes[plate].times = 1 + dice.below(3)
+        tab.type("Times", "{dishes[plate].times}")
+      }
+      :pause => {
+        tab.click("Pause")
+        wait(dice.below(2000) * 1ms)
+        tab.click("Play")
+        due = max(due, clock() + 300ms)
+        gap = none
+      }
+    }
+
+    expect on_plate(tab) == "{plate + 1}"
   }
 }
