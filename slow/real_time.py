@@ -14,6 +14,7 @@ SECONDS = 15
 
 
 def play(site, tempo, moves, buttons):
+    """A number among the buttons is the place of a course to choose."""
     with chromium.open_tab(site) as tab:
         tab.call("Emulation.setDeviceMetricsOverride", width=1280, height=800, deviceScaleFactor=1, mobile=False)
         tab.call("Page.addScriptToEvaluateOnNewDocument", source=rhythm.STOPWATCH)
@@ -22,7 +23,7 @@ def play(site, tempo, moves, buttons):
         plate = tab.evaluate("document.querySelector('#folded').getBoundingClientRect().toJSON()")
         x, y = plate["x"] + plate["width"] / 2, plate["y"] + plate["height"] / 2
         for button in buttons:
-            tab.press(button)
+            rhythm.choose(tab, button) if isinstance(button, int) else tab.press(button)
             end = time.monotonic() + SECONDS / len(buttons)
             while (now := time.monotonic()) < end:
                 tab.call("Input.dispatchMouseEvent", type="mouseMoved",
@@ -38,3 +39,4 @@ def play(site, tempo, moves, buttons):
 play(site, 420, rhythm.THICK, ["Play"])
 play(site, 240, rhythm.THICK, ["Play"])
 play(site, 420, rhythm.THICK + "_p15.1.1", ["Play", "Open it", "Undo unfold", "Unfold once"])
+play(site, 420, rhythm.THICK, ["Play"] + 7 * ["Copy course"] + 4 * list(range(8)))

@@ -113,12 +113,42 @@ def a_speaker_that_is_slow_to_wake_loses_no_beat():
     assert abs(chords[0][0] - 0.3) < 0.002 and len(chords) == 40, f"it played {chords}"
 
 
+def a_dinner_keeps_its_beat_across_every_join():
+    with playing(420, rhythm.THICK) as tab:
+        for _ in range(7):
+            tab.press("Copy course")
+        for step in range(64):
+            rhythm.choose(tab, step % 8)
+            tab.evaluate("freeze(0.275)")
+            tab.wait(0.3)
+        chords = rhythm.beats(tab)
+    rhythm.check_steady(chords, 420)
+    assert len(chords) > 8 * 16, f"only {len(chords)} beats sounded"
+    assert all(len(strings) == 8 for _, strings in chords), "a chord hasn't got its eight notes"
+
+
+def no_stall_costs_a_course_its_turn():
+    dice, tempos = random.Random(1), [420, 420, 200, 300]
+    with playing(420, f"{SCALE}x2/major_200_{SCALE}/major_100/major_300_{SCALE}") as tab:
+        for _ in range(20):
+            stall = dice.uniform(0, 3)
+            tab.evaluate(f"freeze({stall})")
+            tab.wait(stall + dice.uniform(0.02, 1.5))
+        chords = rhythm.beats(tab)
+    check_order(chords)
+    delays = [gap - 60 / tempos[i // 16 % 4] for i, gap in enumerate(rhythm.gaps(chords))]
+    assert len(delays) > 80 and min(delays) > -0.002, "a beat was rushed"
+    assert sum(delay > 0.002 for delay in delays) <= 20, "more beats were late than there were stalls"
+
+
 signal.signal(signal.SIGALRM, lambda *_: sys.exit("Chromium took too long"))
 signal.alarm(600)
 a_busy_page_makes_no_beat_late(420)
 a_busy_page_makes_no_beat_late(240)
 a_stall_makes_one_gap_and_no_rush()
 a_speaker_that_is_slow_to_wake_loses_no_beat()
+a_dinner_keeps_its_beat_across_every_join()
+no_stall_costs_a_course_its_turn()
 for tempo in [100, 240, 330, 420]:
     no_stall_skips_or_crowds_a_beat(tempo)
     the_beat_is_kept_through_any_work(tempo)

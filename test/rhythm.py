@@ -21,6 +21,10 @@ def beats(tab):
     return chords
 
 
+def choose(tab, place):
+    tab.evaluate(f"document.querySelectorAll('[role=tab]')[{place}].click()")
+
+
 def gaps(chords):
     return [later[0] - earlier[0] for earlier, later in zip(chords, chords[1:])]
 
