@@ -26,7 +26,11 @@ pub view PlaceCard() {
 }
 
 view Tile(number: Int, course: Course) {
-  live column: Int? = if player.sounding is some(beat) and beat.course == course.id { beat.column } else { none }
+  live column: Int? = if player.sounding is some(beat) and beat.course == course.id {
+    beat.column
+  } else {
+    none
+  }
 
   <span class="tile">
     <span class="sr-only">"Course {number}, played {course.times.with_noun("time", "times")}"</span>
@@ -34,7 +38,9 @@ view Tile(number: Int, course: Course) {
     <small aria-hidden="true">"×{course.times}"</small>
     <span class="picture" class.sounding={@column is not none}>
       <Miniature napkin={course.tune.napkin}/>
-      if @column is some(x) { <span class="needle" data-beat={x + 1} style.translate="{100 * (x + 1)}%"></span> }
+      if @column is some(x) {
+        <span class="needle" data-beat={x + 1} style.translate="{100 * (x + 1)}%"></span>
+      }
     </span>
   </span>
 }

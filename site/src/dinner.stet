@@ -44,7 +44,10 @@ pub fn Dinner.find(self, id: CourseId) -> Int? { @courses.find_where(course => c
 pub fn Dinner.has_holes(self) -> Bool { @courses.any(course => course.has_holes()) }
 pub fn Dinner.is_blank(self) -> Bool { @courses.size == 1 and @courses[0].tune.napkin == Napkin() }
 pub fn Dinner.has_room_for(self, count: Size) -> Bool { @courses.size + count <= max_courses }
-pub fn Dinner.noun(self) -> Str { if @courses.size == 1 { "napkin" } else { "dinner" } }
+
+pub fn Dinner.noun(self) -> Str {
+  if @courses.size == 1 { "napkin" } else { "dinner" }
+}
 
 // Whether they differ only by their ids, which the guest never sees.
 pub fn Dinner.is_like(self, other: Dinner) -> Bool {
@@ -128,7 +131,8 @@ pub fn Dinner.survivor(self, order: [CourseId], id: CourseId) -> CourseId? {
   order[at..].first_where(other => @find(other) is not none)
 }
 
-// The course itself if it's still here, or else the next in the earlier order, or else the previous.
+// The course itself if it's still here, or else the next in the earlier order, or else the
+// previous.
 pub fn Dinner.stand_in(self, order: [CourseId], id: CourseId) -> CourseId {
   claim @find(result) is not none
 

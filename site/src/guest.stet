@@ -95,7 +95,11 @@ fn follow_other_tab() {
   is_unrelated = not @dinner.shares_family(before)
   if is_unrelated { @swaps += 1 }
   is_replaced = is_unrelated and before.has_holes() and @dinner.has_holes()
-  @chosen = if is_replaced { @dinner.courses[0].id } else { @dinner.stand_in(before.ids(), @chosen) }
+  @chosen = if is_replaced {
+    @dinner.courses[0].id
+  } else {
+    @dinner.stand_in(before.ids(), @chosen)
+  }
 }
 
 fn save() {
@@ -191,7 +195,10 @@ fn insert(deed: Deed, extras: [Course]) -> Bool {
   true
 }
 
-pub fn add_course() { _ = insert(:add_course, [Course { tune: Tune { ..@tune, napkin: Napkin() } }]) }
+pub fn add_course() {
+  _ = insert(:add_course, [Course { tune: Tune { ..@tune, napkin: Napkin() } }])
+}
+
 pub fn copy_course() { _ = insert(:copy_course, [@course]) }
 pub fn add_to_dinner(entry: Dinner) -> Bool { insert(:add_course, entry.courses) }
 

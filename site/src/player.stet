@@ -97,7 +97,7 @@ fn now() -> Duration { Speaker.time() else (Clock.monotonic_micros() * 1us) }
 fn send(cue: Cue, part: Part) {
   // What it strums is the whole chord of its own beat, at that beat's time.
   claim before Speaker.strum(sent, due) {
-    last chord.on_beat(_, part.tuning, cue.beat.column) returned found
+    last chord.on_beat(part.holes, part.tuning, cue.beat.column) returned found
       and sent == found.pitches
       and due == cue.due
   }
@@ -121,7 +121,8 @@ fn show_beats(until: Duration) {
 
 // Decides where the music goes on from, now that the dinner may have changed.
 fn find_place() {
-  known = replace(edit @followed, Followed { swaps: guest.swaps, solo: @solo, order: guest.dinner.ids() })
+  known =
+    replace(edit @followed, Followed { swaps: guest.swaps, solo: @solo, order: guest.dinner.ids() })
   latest = @schedule.last().onward else return
   if guest.swaps != known.swaps {
     // While the harp plays, a single napkin takes over in the middle of the loop.

@@ -41,11 +41,17 @@ pub fn Schedule.add(edit self, parts: [Part], earliest: Duration) -> Cue {
     } else {
       before.length
     }
+
   claim result.due >= on_time and result.due >= earliest
   claim result.due == on_time or result.due == earliest
 
   latest = @last()
-  gap = if latest.onward == latest.beat { length_of(parts, latest.beat) else latest.length } else { latest.length }
+  gap = if latest.onward == latest.beat {
+    length_of(parts, latest.beat) else latest.length
+  } else {
+    latest.length
+  }
+
   beat = turns.next_beat(parts, latest.onward)
   length = length_of(parts, beat) else panic("the next beat is one of these parts'")
   next = Cue { beat, due: max(latest.due + gap, earliest), length, onward: beat }
@@ -59,7 +65,10 @@ fn length_of(parts: [Part], beat: Beat) -> Duration? {
 
 // Has the music go on from another beat, and changes nothing that has been sent.
 pub fn Schedule.divert(edit self, onward: Beat?) {
-  require if onward is some(from) { from.column == @last().beat.column or from.column == grid.side - 1 }
+  require if onward is some(from) {
+    from.column == @last().beat.column or from.column == grid.side - 1
+  }
+
   claim @cues == (old @cues)[..old @cues.size - 1] + [Cue { ..old @last(), onward }]
 
   @cues[@cues.size - 1].onward = onward

@@ -86,7 +86,7 @@ pub fn shaded_spots(napkin: Napkin, tuning: Tuning) -> ShadedSpots {
 // Whether the napkin has no spot left that could be punched without a clash.
 pub fn is_all_shaded(napkin: Napkin, tuning: Tuning) -> Bool {
   claim result == every spot: Cell {
-    if napkin.refusal(spot) is none {
+    if napkin.refusal(spot) returns none {
       clashes_with_hole(napkin, tuning, spot) or clashes_with_itself(napkin, tuning, spot)
     }
   }
@@ -94,9 +94,9 @@ pub fn is_all_shaded(napkin: Napkin, tuning: Tuning) -> Bool {
   holes = napkin.holes()
   folding.footprint(napkin.creases).all(spot => {
     copies = folding.layers(napkin.creases, spot)
-    any_clash(tuning, copies, holes)
+    napkin.refusal(spot) is not none
+      or any_clash(tuning, copies, holes)
       or any_clash(tuning, copies, copies)
-      or napkin.refusal(spot) is not none
   })
 }
 
