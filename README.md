@@ -24,17 +24,18 @@ It's written in Stet, whose pages are experimental, and it has only been tried i
 |-|-|-|
 | A punch makes exactly one hole in every layer beneath it. | On any napkin, each family's holes are the cells of cloth that its folds carried to its spot, each once, and no others. A punch is refused just when there's no cloth there, every layer has a hole already, or a diagonal crease has halved one of the cells. | That a series of folds carries cells as real cloth would, since the claims and the code share that definition. Random foldings are compared with a pin pushed through the polygons that are drawn. |
 | Unfolding puts each hole on a whole grid cell. | A crease mirrors a cell onto a cell with no rounding, and every hole is on the napkin. Unfolding opens the latest crease alone. Folding and unfolding change no hole. | That each hole is drawn on its cell, on both napkins. |
-| Clash warnings consider all the copies. | A spot that can be punched, even past the open napkin's edge, is listed for red just when one of its layers would clash with a hole. It's listed for yellow just when its layers would clash only with each other. The preview's lists have every copy and every clashing pair, and no false one. | That the page draws those lists in full. That the sentence names a clash and counts each pair once, which is compared with a slow count. The pitches of each tuning. |
+| Clash warnings consider all the copies. | A spot that can be punched, even past the open napkin's edge, is listed for red just when one of its layers would clash with a hole. It's listed for yellow just when its layers would clash only with each other. The preview's lists have every copy and every clashing pair, and no false one. A napkin counts as all shaded just when every spot that can be punched would clash. | That the page draws those lists in full, and says when all is shaded. That the sentence names a clash and counts each pair once, which is compared with a slow count. The pitches of each tuning. |
 | Undoing a punch leaves earlier holes intact. | Undo gives back the napkin as it was before a punch, even if one later step was made and undone first. Any number of Undos, and then as many Redos, change nothing. Mending any punch keeps all the holes of the others, even shared ones. | Undoing a punch from under two or more later steps, since a claim here can't name the private lists of extra/undo. Random runs are compared with a plain list, and one run goes back 1,000 steps. That the buttons act on the right punch. |
-| The opened cloth plays continuously. | The score lists each hole once, even a shared one. A beat's chord has each hole of its column, on its row's string, and whatever is strummed on a beat is that whole chord. | That the player is given the present napkin and tuning. The waves, and the sound that comes out of Web Audio. |
-| Every beat sounds once a loop, in order and on time. | The schedule never skips or repeats a beat. Each is set a whole beat after the last, or at the earliest time that it's given if that's later, so it never rushes. A recall forgets just the beats after its cutoff. | That the player and Web Audio follow the schedule through busy spells of 0.7 s, stalls and pauses. That Pause, a punch and Undo reach every beat a quarter of a second later. When it starts again from beat 1. |
+| The opened cloth plays continuously. | The score lists each hole once, even a shared one. A beat's chord has each hole of its column, on its row's string, and whatever is strummed on a beat is that whole chord. | That the player is given the present napkin and tuning of the beat's course. The waves, and the sound that comes out of Web Audio. |
+| Each beat of each course sounds in its turn, once a round and on time. | Unless the player diverts it, the schedule goes on with the next beat of the round, then the course's next round, and then beat 1 of the next course with holes, passing over none. A course with no holes gets no beat. Each beat is set as long after the last as that one's course's tempo says, or at the earliest time that it's given if that's later, so it never rushes. A recall forgets just the beats after its cutoff. | That the player and Web Audio follow the schedule through busy spells of 0.7 s, stalls, pauses and rearranging, which is compared with a slow model. That Pause, a punch and Undo reach every beat a quarter of a second later. When and where the player diverts it: at a removal, a switch or another dinner. What lights up. |
+| Work on one course, or undoing it, never changes another. | A dinner has one to eight courses. Changing one leaves every other as it was, even its copy. Adding, moving and removing keep the others and their order, and new courses go in all together, just when they fit. Undo right after a step gives back the whole dinner as it was, unless the step carried on a change of tempo or a special on the same course. | That the buttons act on the plate's course, and longer runs of Undo and Redo, which are compared with a plain list. Which course comes to the plate, in this tab and in others. |
 | A family shares a color. | A punch keeps the dye that it's given, the next dye is one that's used least, and a hole has the dyes of just its own families. | That the page punches with the next dye, and draws those colors. |
-| A link or a save gives the same napkin back. | The moves that are worked out for a napkin make that same napkin, unless one is refused. | That none is refused, and that their text, the tuning and the tempo read back, up to the longest recipe. That changes are saved, and shared between tabs. |
-| Listening to another napkin doesn't lose yours. | After a link or a special, the tune to save is still yours, through any number of steps that don't fold, punch, mend, go Back or choose an entry, unless yours was blank. After a fold, a punch, a mend or any other change to your own napkin, it's the one on show. | That this tune is what the page saves, and long runs with Undo, Redo and reloads in them. That a save which can't be read is reported, and copied before it's overwritten. |
-| A napkin of yours that's replaced can be had back. | A step or a Redo hands over your tune just when it stops being yours, other than by your work on it. So does Undo of choosing an entry. Listing a recipe puts it on top, once, and keeps the rest in order. Removing one keeps the rest, and the page only calls for that after you confirm. | That what's handed over is listed if it has holes, stored, shared between tabs and drawn, and that choosing an entry brings it back. What happens when the list can't be stored or read. |
+| A link, a save or an entry gives the same dinner back. | The moves that are worked out for a napkin make that same napkin, unless one is refused. | That none is refused, and that their text, the tuning and the tempo read back, up to the longest recipe. That a dinner's courses read back in order, with their times. That changes are saved, and shared between tabs. |
+| Listening to another napkin doesn't lose yours. | After a link or a special, the dinner to save is still yours, through any number of steps that don't fold, punch, mend, add, copy, move or remove a course, go Back or choose an entry, unless yours was one blank course. After any of those steps, or any other change to your own dinner, it's the one on show. | That this dinner is what the page saves, and long runs with Undo, Redo and reloads in them. That a save which can't be read is reported, and copied before it's overwritten. |
+| A dinner of yours that's replaced, or a course that's removed, can be had back. | A step or a Redo hands over your dinner just when it stops being yours, other than by your work on it. So does Undo of choosing an entry. Listing a recipe puts it on top, once, and keeps the rest in order. Removing one keeps the rest, and the page only calls for that after you confirm. | That what's handed over is listed if it has holes, stored, shared between tabs and drawn, and that choosing an entry brings it back. That a removed course is listed. What happens when the list can't be stored or read. |
 | The napkin takes seven folds. | No napkin has more. With fewer, a fold is allowed just when there's a cell on each side that its crease doesn't cut. | Which crease a drag or a button makes. |
 
-The proofs cover calls that return, so they say nothing of numbers large enough to overflow. A link that has such a number is refused, which is tested. The claims about strumming and confirming rest on Stet's experimental model of a page. That a tempo is in range, and that a mended punch exists, are checked at run time.
+The proofs cover calls that return, so they say nothing of numbers large enough to overflow. A link that has such a number is refused, which is tested. The claims about strumming and confirming rest on Stet's experimental model of a page. That a tempo is in range, that a mended punch or a moved course exists, and that the only course isn't removed, are checked at run time.
 
 Gestures, keys, Back and Forward, the phone's layout, the advice under the plate and the specials are only tested. test/listen.py records the built page in Chromium, and measures its pitches, timing and loudness. test/keep_time.py holds the page up on a simulated clock, so a slow machine can't fail it, and slow/real_time.py plays the thickest napkins on the real one. No test can say whether it sounds like a harp.
 
@@ -45,11 +46,11 @@ Gestures, keys, Back and Forward, the phone's layout, the advice under the plate
 - A punch may go through **an older hole**. That hole then has both colors, sounds once, and stays until both punches are undone. A clash that it already has is warned of again, and counted once.
 - The napkin takes **seven folds** at a time. There are **ten colors**, and an eleventh family reuses one.
 - The browser keeps **one napkin**, which all its tabs share. A special or a napkin from a link is only **borrowed**: you can play, open, retune or clear it, and a reload brings back your own, unless that was blank. Once you fold, punch or mend it, it replaces yours, and the page says so. The browser's **Back** to your own address shows what a reload would, as a step that can be undone.
-- Your own napkin goes to the top of **Earlier napkins** when another replaces it, if it has holes. That's at Fresh napkin, at a fold, punch or mend of a borrowed one, at choosing an entry, and at Redo of any of those. One that's alike in its folds, families, colors, tuning and tempo is listed once. Choosing an entry is one Undo step, and leaves the entry as it is. Only its own button removes an entry, after asking. Undo lists nothing, except a napkin that you chose and whose entry you then removed. The list has no limit, outlasts reloads, and is shared by tabs.
+- Your own napkin goes to the top of **Earlier napkins** when another replaces it, if it has holes. That's at Fresh napkin, at a fold, punch or mend of a borrowed one, at choosing an entry, and at Redo of any of those. One that's alike in its folds, families, colors, tuning, tempo and times is listed once. Choosing an entry is one Undo step, and leaves the entry as it is. Only its own button removes an entry, after asking. Undo lists nothing, except a napkin that you chose and whose entry you then removed. The list has no limit, outlasts reloads, and is shared by tabs.
 - If the browser **can't store the list**, the page says so and goes on working, but saves nothing more until it can. A reload then brings back the napkin that was replaced. An entry that can't be read stays until it's removed.
-- After **Pause**, Play goes on with the first beat that hasn't sounded. It starts from beat 1 if another napkin has come to the plate meanwhile, even by Undo, Redo or Back, or from another tab if it shares no family with this one. While the harp plays, a link or an entry keeps its place in the loop.
+- After **Pause**, Play goes on with the first beat that hasn't sounded. It starts from beat 1 if another napkin has come to the plate meanwhile, even by Undo, Redo or Back, or from another tab if it shares no family with this one. While the harp plays, a link or an entry of one course keeps its place in the loop.
 - The harp plays on through **a stall** of up to about a second. After a longer one it falls silent, and then goes on with the next beat.
-- On **a phone**, the buttons stand beside the two napkins. At 390 by 700, a cell on the plate is 18 pixels wide on an open napkin, and 25 on one in quarters.
+- On **a phone**, the buttons and the number of the plate's course stand beside the two napkins, and the row of courses is below them. At 390 by 700, a cell on the plate is 18 pixels wide on an open napkin, and 25 on one in quarters.
 - **Undo** keeps the latest 1,000 steps, until the page is reloaded or another tab changes the napkin. Several changes of tempo in a row are one step, and so are several specials. A change of tempo or tuning during a special splits it in two.
 
 ## Dinners
@@ -63,7 +64,7 @@ What's said above of the napkin that's saved, borrowed or listed goes for the wh
 - **A link, a special, a chosen entry or Fresh dinner** replaces the whole dinner, and begins at course 1 on Whole dinner. So do Back, a reload, and Undo or Redo of any of those. While the harp plays, a dinner of one course keeps the place in the loop, and one of several starts on beat 1. Fresh dinner keeps the plate's tuning and tempo. A special stops if you add a course.
 - **Earlier napkins** lists a replaced dinner if any course has holes, and a removed course with holes by itself, with its times, on Redo too. **Add to dinner** copies all of an entry's courses in after the plate's, as one step, or says why they don't fit. Undoing it lists nothing.
 - **Each tab** has its own chosen course and switch, and stays with its course while another tab rearranges them. It goes to course 1 if the other tab brings a dinner that shares no family with this one.
-- In **a link**, `/` parts the courses, and one that's played twice ends in `x2`. A single course that's played once is written as it always was.
+- In **a link**, `/` parts the courses, and one that's played twice ends in `x2`. A single course that's played once is written as it always was. A save may also end with the courses' ids, by which another tab follows them.
 - When every spot that can be punched is shaded, **the sentence under the plate** says so, and suggests another fold or tuning.
 
 ## The code
@@ -72,9 +73,9 @@ The page is in site/src, with each file's tests and styles beside it. The script
 
 | Part | Files |
 |-|-|
-| The rules | grid, crease, folding, napkin, tuning, warnings, chord, schedule, journal, recipe, drawer |
+| The rules | grid, crease, folding, napkin, dinner, tuning, warnings, chord, turns, schedule, journal, recipe, drawer |
 | Other plain functions | geometry, facets, pose, camera, pulling, svg, advice, synth |
-| State | guest (the tune), earlier (the list), hand (gestures), motion (animation), player, speaker |
-| Views | app, plate, score, linen, shading, harp, families, specials, earlier_list, miniature, help and the three bars |
+| State | guest (the dinner), earlier (the list), hand (gestures), motion (animation), player, speaker |
+| Views | app, plate, score, linen, shading, harp, families, specials, course_row, earlier_list, miniature, help and the four bars |
 
-It uses Stet's look, icons, menus, dialog, toasts, tooltips, shortcuts and extra/undo. It leaves out the `sound` module, which needs https for its audio thread. Each string is synthesized once into a buffer instead, and beats are sent a second ahead and recalled when the music changes.
+It uses Stet's look, icons, menus, tabs, dialog, toasts, tooltips, shortcuts and extra/undo. It leaves out extra/sortable, since a course moves just one place at a time and the row is already a set of tabs. It also leaves out the `sound` module, which needs https for its audio thread. Each string is synthesized once into a buffer instead, and beats are sent a second ahead and recalled when the music changes.
