@@ -60,7 +60,7 @@ What's said above of the napkin that's saved, borrowed or listed goes for the wh
 - A **course** has its own folds, families, colors, tuning, tempo and times. **Add course** puts a blank one after the plate's, in its tuning and tempo, and **Copy course** an exact copy. A course moves one place at a time, and any but the only one can be removed. Each of those is an Undo step that makes a borrowed dinner yours. A change of times is a step that doesn't, and choosing a course is no step. Changes of tempo are one step only if they're to one course.
 - **Undo and Redo** show the course that they changed. If that's gone, the plate stays as it is, unless its own course went. Then Undo shows the course before, and Redo, like Remove, the next or else the previous.
 - **Whole dinner** plays each course that has holes its times, round and round, each beat as long as its own course's tempo says. **This course** loops the plate's, and is silent if that's blank. Switching starts on beat 1, and so does any other course that comes to the plate under This course. The opened napkin lights up only for its own course, though the harp's strings quiver for all.
-- **The sounding course** keeps its place through rearranging and Pause. If it's removed or loses its last hole, beat 1 of the next follows. Removing it while paused gives up its place, even if that's undone. If its times drop below the present round, it finishes that round.
+- **The sounding course** keeps its place through rearranging and Pause. If it's removed or loses its last hole, beat 1 of the next follows. Removing it while paused gives up its place, even if that's undone, but mending it does so only if it's still blank at Play. If its times drop below the present round, it finishes that round.
 - **A link, a special, a chosen entry or Fresh dinner** replaces the whole dinner, and begins at course 1 on Whole dinner. So do Back, a reload, and Undo or Redo of any of those. While the harp plays, a dinner of one course keeps the place in the loop, and one of several starts on beat 1. Fresh dinner keeps the plate's tuning and tempo. A special stops if you add a course.
 - **Earlier napkins** lists a replaced dinner if any course has holes, and a removed course with holes by itself, with its times, on Redo too. **Add to dinner** copies all of an entry's courses in after the plate's, as one step, or says why they don't fit. Undoing it lists nothing.
 - **Each tab** has its own chosen course and switch, and stays with its course while another tab rearranges them. It goes to course 1 if the other tab brings a dinner that shares no family with this one.

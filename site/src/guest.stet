@@ -120,7 +120,11 @@ fn begin_again() {
   if @dinner.courses.size > 1 { begin() } else { @is_solo = false }
 }
 
-pub fn choose(id: CourseId) { @chosen = id }
+// Another tab may have removed it since the row was drawn.
+pub fn choose(id: CourseId) {
+  if @dinner.find(id) is not none { @chosen = id }
+}
+
 pub fn set_solo(choice: Bool) { @is_solo = choice }
 
 // Puts on the plate the course that a step has changed, or else keeps to the one that's there.
