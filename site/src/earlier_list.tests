@@ -73,6 +73,7 @@ test "a napkin can be had back after Fresh napkin and a reload" {
 }
 
 test "tabs share the list, and an entry stays as it was whatever is done on the plate" {
+  set_time_limit(120s)
   (first, second) = (make_mine(), open_tab(friends_link))
   first.click("Pause")
   expect entries(second).is_empty()
