@@ -5,6 +5,7 @@ Fold a napkin, punch a few holes, and hear it played on a small harp. The napkin
 - **Fold** by dragging an edge or a corner of the napkin on the plate, or with the buttons under it.
 - **Punch** by clicking the cloth. The opened napkin beside it shows where the copies will fall, and plays in a loop from your first punch.
 - **Shaded spots would clash.** Red stripes clash with a note that's already there, and yellow dots with another of the same punch's copies. You may punch them anyway.
+- **Nudge** a punch by one cell: press its family's chip, and then the arrows that appear, or the arrow keys.
 - **A dinner** has up to eight courses, each a napkin that's played one to four times. Choose one in the row to put it on the plate, and hear the **Whole dinner** or just **This course**.
 - **Undo** takes back a step, and the × on a family's chip mends that punch alone.
 - **Earlier napkins**, at the foot of the page, keeps each napkin of yours that another has replaced. Choose one to have it back, or press its **Add to dinner**.
@@ -45,8 +46,8 @@ Gestures, keys, Back and Forward, the phone's layout, the advice under the plate
 - A **diagonal crease** cuts through cells. Those can't be punched while they're folded, since two layers would each get half a hole. A spot that can't be punched isn't shaded.
 - A punch may go through **an older hole**. That hole then has both colors, sounds once, and stays until both punches are undone. A clash that it already has is warned of again, and counted once.
 - The napkin takes **seven folds** at a time. There are **ten colors**, and an eleventh family reuses one.
-- The browser keeps **one napkin**, which all its tabs share. A special or a napkin from a link is only **borrowed**: you can play, open, retune or clear it, and a reload brings back your own, unless that was blank. Once you fold, punch or mend it, it replaces yours, and the page says so. The browser's **Back** to your own address shows what a reload would, as a step that can be undone.
-- Your own napkin goes to the top of **Earlier napkins** when another replaces it, if it has holes. That's at Fresh napkin, at a fold, punch or mend of a borrowed one, at choosing an entry, and at Redo of any of those. One that's alike in its folds, families, colors, tuning, tempo and times is listed once. Choosing an entry is one Undo step, and leaves the entry as it is. Only its own button removes an entry, after asking. Undo lists nothing, except a napkin that you chose and whose entry you then removed. The list has no limit, outlasts reloads, and is shared by tabs.
+- The browser keeps **one napkin**, which all its tabs share. A special or a napkin from a link is only **borrowed**: you can play, open, retune or clear it, and a reload brings back your own, unless that was blank. Once you fold, punch, nudge or mend it, it replaces yours, and the page says so. The browser's **Back** to your own address shows what a reload would, as a step that can be undone.
+- Your own napkin goes to the top of **Earlier napkins** when another replaces it, if it has holes. That's at Fresh napkin, at a fold, punch, nudge or mend of a borrowed one, at choosing an entry, and at Redo of any of those. One that's alike in its folds, families, colors, tuning, tempo and times is listed once. Choosing an entry is one Undo step, and leaves the entry as it is. Only its own button removes an entry, after asking. Undo lists nothing, except a napkin that you chose and whose entry you then removed. The list has no limit, outlasts reloads, and is shared by tabs.
 - If the browser **can't store the list**, the page says so and goes on working, but saves nothing more until it can. A reload then brings back the napkin that was replaced. An entry that can't be read stays until it's removed.
 - After **Pause**, Play goes on with the first beat that hasn't sounded. It starts from beat 1 if another napkin has come to the plate meanwhile, even by Undo, Redo or Back, or from another tab if it shares no family with this one. While the harp plays, a link or an entry of one course keeps its place in the loop.
 - The harp plays on through **a stall** of up to about a second. After a longer one it falls silent, and then goes on with the next beat.
@@ -66,6 +67,13 @@ What's said above of the napkin that's saved, borrowed or listed goes for the wh
 - **Each tab** has its own chosen course and switch, and stays with its course while another tab rearranges them. It goes to course 1 if the other tab brings a dinner that shares no family with this one.
 - In **a link**, `/` parts the courses, and one that's played twice ends in `x2`. A single course that's played once is written as it always was. A save may also end with the courses' ids, by which another tab follows them.
 - When every spot that can be punched is shaded, **the sentence under the plate** says so, and suggests another fold or tuning.
+
+## Nudges
+
+- A nudge moves a punch one cell left, right, up or down, **on the napkin as it was folded for that punch**. The family keeps its color and its place, the other families don't change, and the plate stays folded as it is. Each nudge is an Undo step that makes a borrowed dinner yours. The harp keeps its place, and a nudge never starts it.
+- **A nudge is refused** just when the napkin couldn't have been punched that way, in the chips' order. That's when there's no cloth there, a diagonal crease halves a cell there, earlier punches have been through every layer there, or a later punch would be left with no hole of its own. So every napkin still has a link, and a nudge can always be nudged back. A refusal is no step, and its reason is given beside the arrows. Clashes are allowed, as they are for a punch.
+- **The arrows** stay open until Escape, a press elsewhere, or another family takes the chip's place. Opening them brings the opened napkin into view, and its other holes aren't faded while you use them.
+- **Another tab** sees only the result. It takes a dinner that differs only in where its punches are for the same one, nudged, and keeps its course and its place in the music.
 
 ## The code
 
