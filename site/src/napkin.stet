@@ -1,5 +1,5 @@
 // The napkin: how it's folded now, and every punch that it has taken.
-import ./crease { Crease }
+import ./crease { Crease, Heading }
 import ./folding
 import ./grid { Cell }
 
@@ -36,7 +36,33 @@ pub spec fn Family.adds_to(self, earlier: [Family]) -> Bool {
   }
 }
 
+// The same punch, made one cell further that way.
+fn Family.nudged(self, way: Heading) -> Family {
+  spot = Cell(@spot.x + way.dx, @spot.y + way.dy)
+  Family { ..self, spot, holes: folding.layers(@creases, spot) }
+}
+
+// The first of these punches that would only go through the holes of those before it.
+fn first_covered(families: [Family]) -> Int? {
+  claim (result is none) == every i, family in families { family.adds_to(families[..i]) }
+  claim if result is some(at) {
+    0 <= at < families.size and not families[at].adds_to(families[..at])
+  }
+
+  var punched = Set<Cell>()
+  for i, family in families {
+    if family.holes.all(hole => punched.has(hole)) { return i }
+    for hole in family.holes { punched.add(hole) }
+  }
+
+  none
+}
+
 pub type Refusal = no_cloth | on_crease | already_punched
+
+// Why a nudge can't be made. Either the punch itself would be refused there, or a later one would
+// be left with no hole of its own.
+pub type Snag = refused(Refusal) | covers(Dye)
 
 pub type Napkin { pub readonly creases: List<Crease>, pub readonly families: List<Family> }
   // However it's been refolded since, each hole is a whole cell of the cloth.
@@ -154,6 +180,56 @@ pub fn Napkin.mend(edit self, index: Int) {
   }
 
   _ = @families.remove(index)
+}
+
+// Moves one punch by a cell, on the napkin as it was folded for that punch. The result has to be
+// one that punching could have made, since a link or a save makes each punch again.
+pub fn Napkin.nudge(edit self, index: Int, way: Heading) {
+  require 0 <= index < @families.size
+  spec before = old @families
+  spec punch = before[index]
+  spec target = Cell(punch.spot.x + way.dx, punch.spot.y + way.dy)
+  spec layers = folding.layers(punch.creases, target)
+  claim if fails { identical(self, old self) }
+
+  // The plate's folds and every other family stay as they were.
+  claim @creases == old @creases and @families.size == before.size
+  claim every i, other in before { i == index or @families[i] == other }
+
+  // It keeps its color and its folds, and has a hole in each layer beneath its new spot.
+  spec wanted = Family { dye: punch.dye, creases: punch.creases, spot: target, holes: layers }
+  claim if succeeds { @families[index] == wanted }
+
+  // It's only refused if a cell there is halved, or some punch would make no new hole.
+  spec after = before[..index] + [wanted] + before[index + 1..]
+  claim succeeds
+    == ((every cell in layers { not folding.is_halved(punch.creases, cell) })
+      and (every i, family in after { family.adds_to(after[..i]) }))
+
+  moved = @families[index].nudged(way)
+  if moved.holes.is_empty() { fail Snag.refused(:no_cloth) }
+  if not folding.can_punch(moved.creases, moved.spot) { fail Snag.refused(:on_crease) }
+  var families = copy @families
+  families[index] = moved
+  if first_covered(families) is some(at) {
+    fail if at == index { Snag.refused(:already_punched) } else { Snag.covers(families[at].dye) }
+  }
+
+  @families = families
+}
+
+// A claim can't make a call that edits, so the rule below is about this copy.
+fn nudged(take napkin: Napkin, index: Int, way: Heading) -> Napkin? {
+  napkin.nudge(index, way) catch _ { return none }
+  napkin
+}
+
+// After any nudge, its opposite is allowed, and gives back the napkin as it was.
+pub proof fn nudges_back(napkin: Napkin, index: Int, way: Heading, back: Heading) {
+  require 0 <= index < napkin.families.size and back.dx == -way.dx and back.dy == -way.dy
+  claim if nudged(napkin, index, way) returns some(moved) {
+    if nudged(moved, index, back) returns again { again == napkin }
+  }
 }
 
 // The dye that's been used least, so that no two families match until all ten are taken.
