@@ -67,6 +67,12 @@ h2 { font: italic 1.4rem / 1.3 var(--font-heading); letter-spacing: 0 }
 .bar { display: flex; flex-wrap: wrap; align-items: center; gap: 0.4rem }
 .bar > .end { margin-inline-start: auto }
 
+/* These are drawn by the popover that holds a chip's arrows. */
+.family .face { gap: 0.3rem; padding-inline: 0.5rem 0.25rem; border-radius: 1rem; font: inherit }
+.family .face > svg { width: 0.75rem; height: 0.75rem; color: var(--muted-foreground) }
+.nudging { --popover-width: 23rem }
+.nudging > [role=dialog] { padding: 0 }
+
 /* Side by side, the two napkins have the height that the row and the buttons leave. */
 @media (width >= 52rem) {
   .setting { --room: max(20rem, 100dvh - 19rem); row-gap: 0.75rem }

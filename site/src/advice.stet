@@ -1,8 +1,8 @@
-// The sentence under the plate, which says what would happen next.
+// The sentences that say what would happen next, or why it can't.
 import ./folding
 import ./geometry { Point }
 import ./grid { Cell }
-import ./napkin { Napkin, Refusal }
+import ./napkin { Napkin, Refusal, Snag }
 import ./pulling
 import ./tuning { Tuning }
 import ./warnings
@@ -59,6 +59,15 @@ pub fn on_punching(napkin: Napkin, tuning: Tuning, spot: Cell) -> Text {
       "Punched right through. This spot opens into {holes}."
     }
     none => describe(warnings.forecast(napkin, tuning, spot), tuning)
+  }
+}
+
+pub fn on_snag(snag: Snag) -> Text {
+  match snag {
+    :refused(:no_cloth) => "There's no cloth there, as the napkin was folded for this punch."
+    :refused(:on_crease) => "A diagonal crease cuts that spot. The punch needs whole cells."
+    :refused(:already_punched) => "Every layer there has a hole already."
+    :covers(dye) => "That would leave {dye.label} with no hole of its own."
   }
 }
 

@@ -44,6 +44,9 @@ pub fn cells(tab: BrowserTab, selector: Str) -> List<Text> {
 
 pub fn notes(tab: BrowserTab) -> List<Text> { cells(tab, "#score .note") }
 
+// Chips are counted from 1, as on the page. Pressing one opens its arrows.
+pub fn chip(number: Int) -> Text { css(".family:nth-child({number}) .face") }
+
 pub fn on_show(tab: BrowserTab) -> Text {
   "{notes(tab).join(", ")} in {tab.value("Tuning")} at {tab.value("Tempo")}"
 }

@@ -4,8 +4,6 @@ li { margin: 0 }
 .family {
   display: flex;
   align-items: center;
-  gap: 0.35rem;
-  padding-inline-start: 0.6rem;
   border-radius: 1rem;
   background: #0a1a19aa;
 }

@@ -1,8 +1,11 @@
-// A chip for each punch, which picks out its holes and can mend them.
+// A chip for each punch, which picks out its holes and can nudge or mend them.
 import icons { Icon }
+import widgets/floating
+import widgets/menus
 import ./grid { Cell }
 import ./guest
 import ./napkin { Family }
+import ./nudge_pad { NudgePad }
 
 var pointed_at: Family? = none
 
@@ -24,8 +27,8 @@ pub view Families() {
         on.pointerenter={@pointed_at = family}
         on.pointerleave={@pointed_at = none}
       >
-        <span class="swatch" style.border-color={family.dye.color}></span>
-        <span>"{family.dye.label} " <span class="muted">"×{family.holes.size}"</span></span>
+        // The arrows close if another family takes this chip's place.
+        <Face key={(guest.swaps, guest.chosen, family.dye)} index={i} family={family}/>
         <button
           class="ghost icon small"
           aria-label="Mend punch {i + 1}, {family.dye.label}"
@@ -40,6 +43,29 @@ pub view Families() {
       </li>
     }
   </ul>
+}
+
+view Face(index: Int, family: Family) {
+  live name = "punch {index + 1}, {family.dye.label}"
+
+  <menus.Popover
+    class="ghost small face"
+    aria-label="Nudge {@name} ×{family.holes.size}"
+    data-tip="Nudge this punch"
+    popup_label="Arrows for {@name}"
+    popup_class="nudging"
+    placement={floating.Placement { side: :top }}
+    on.keyup={@pointed_at = family}
+    on.blur={if @pointed_at == family { @pointed_at = none }}
+  >
+    view label() {
+      <span class="swatch" style.border-color={family.dye.color}></span>
+      <span>"{family.dye.label} " <span class="muted">"×{family.holes.size}"</span></span>
+      <Icon name={icons.move}/>
+    }
+    // The guest needs to see the holes that they're nudging toward.
+    <NudgePad index={index} dye={family.dye} on.use={@pointed_at = none}/>
+  </menus.Popover>
 }
 
 // The next chip slides under the pointer, where a double click's second half would mend it too.

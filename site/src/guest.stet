@@ -3,12 +3,12 @@ import json
 import router
 import storage
 import widgets/toasts
-import ./crease { Crease }
+import ./crease { Crease, Heading }
 import ./earlier
 import ./grid { Cell }
 import ./dinner { Course, CourseId, Dinner, Times, Tune }
 import ./journal { Deed, Journal }
-import ./napkin { Napkin }
+import ./napkin { Napkin, Snag }
 import ./recipe
 import ./tuning { Tempo, Tuning }
 
@@ -189,6 +189,12 @@ pub fn set_times(choice: Times) { change_dinner(:times, it => it.set(@place, @tu
 pub fn punch(spot: Cell) -> Bool {
   change_tune(:punch, it => it.napkin.punch(spot, it.napkin.next_dye())) catch _ { return false }
   true
+}
+
+// Returns the reason, if the nudge can't be made.
+pub fn nudge(index: Int, way: Heading) -> Snag? {
+  change_tune(:nudge, it => it.napkin.nudge(index, way)) catch snag { return snag }
+  none
 }
 
 // Returns false if they don't all fit.

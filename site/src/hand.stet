@@ -141,7 +141,7 @@ pub fn press_key(event: KeyEvent) {
   }
 }
 
-table arrow(key: Str) -> Heading? {
+pub table arrow(key: Str) -> Heading? {
   "ArrowRight" => :east
   "ArrowUp"    => :north
   "ArrowLeft"  => :west

@@ -61,6 +61,11 @@ view Manners() {
     "You may punch them anyway."
   </p>
   <p>
+    <b>"Nudge"</b>
+    " a punch by pressing its chip, and then the arrows that appear, or the arrow keys. It moves one "
+    "cell, on the napkin as it was folded for that punch, so its copies move in mirror image."
+  </p>
+  <p>
     <b>"Add a course"</b>
     " to follow one napkin with another, up to eight. Choose one in the row, by a click or the "
     "arrows, to put it on your plate."

@@ -36,7 +36,7 @@ test "two arrows make a diagonal pull, which is dropped if the guest does someth
 test "the help opens and closes" {
   tab = open_tab("/")
   tab.press("?")
-  expect tab.is_visible(role(:dialog))
+  expect tab.is_visible(role(:dialog)) and tab.has_text(role(:dialog), "Nudge a punch")
   tab.click("Back to the table")
   expect not tab.is_visible(role(:dialog))
 }
@@ -60,6 +60,8 @@ test "refolding takes the punch away from where it was aimed" {
 test "tabbing to a chip picks out its family" {
   tab = open_tab("/#major_240_p0.0.0_p1.1.0")
   tab.press_in("Tuning", "tab")
+  expect tab.is_focused("Nudge punch 1, Cherry ×1") and tab.count(css(".note.faded")) == 1
+  tab.press("tab")
   expect tab.is_focused("Mend punch 1, Cherry") and tab.count(css(".note.faded")) == 1
 }
 
@@ -74,7 +76,9 @@ test "each chip picks out the same holes for the keyboard as for the pointer, un
   by_pointer = faded(tab)
   tab.hover("Help")
   tab.focus("Tuning")
-  for _ in 0..chip { tab.press("tab") }
+
+  // A chip has two stops, to nudge and to mend.
+  for _ in 0..2 * chip - each(1, 0) { tab.press("tab") }
   expect by_pointer.has(true) and faded(tab) == by_pointer
   tab.focus("Tuning")
   expect not faded(tab).has(true)

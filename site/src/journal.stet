@@ -7,6 +7,7 @@ pub table Deed  | noun: Str {
   fold          | "fold"
   unfold        | "unfold"
   punch         | "punch"
+  nudge         | "nudge"
   mend          | "mend"
   tuning        | "tuning"
   tempo         | "tempo"
@@ -23,8 +24,8 @@ pub table Deed  | noun: Str {
 
 pub fn Deed.swaps_napkin(self) -> Bool { self is :napkin | :link | :special | :reclaim }
 
-// A dinner from a link or a special is only borrowed, until the guest folds, punches, mends or
-// rearranges it. Meanwhile their own is `set_aside`. One that they reclaim is theirs at once.
+// A dinner from a link or a special is only borrowed, until the guest folds, punches, nudges, mends
+// or rearranges it. Meanwhile their own is `set_aside`. One that they reclaim is theirs at once.
 data Step { dinner: Dinner, deed: Deed, course: CourseId, set_aside: Dinner? = none }
 
 fn Step.own(self) -> Dinner { @set_aside else @dinner }
@@ -92,7 +93,7 @@ pub fn Journal.record(
 
   if dinner == @now.dinner and not (deed == :reclaim and @is_borrowed()) { return none }
   set_aside: Dinner? = match deed {
-    :fold | :punch | :mend | :reclaim => none
+    :fold | :punch | :nudge | :mend | :reclaim => none
     :add_course | :copy_course | :move_course | :remove_course => none
     :link | :special => @now.set_aside else @now.dinner
     :unfold | :tuning | :tempo | :times | :napkin => @now.set_aside
@@ -130,7 +131,8 @@ pub fn Journal.redo(edit self) -> ignorable Dinner? {
 }
 
 pub spec fn is_handiwork(deed: Deed) -> Bool {
-  deed is :fold | :punch | :mend | :add_course | :copy_course | :move_course | :remove_course
+  deed is :fold | :punch | :nudge | :mend
+    or deed is :add_course | :copy_course | :move_course | :remove_course
 }
 
 // The guest loses their dinner if it's no longer theirs, unless they've only been working on it.

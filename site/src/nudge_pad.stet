@@ -1,0 +1,48 @@
+// The four arrows that a chip opens, which nudge its punch.
+import icons { Icon }
+import ./advice
+import ./crease { Heading }
+import ./guest
+import ./hand
+import ./napkin { Dye, Snag }
+
+pub view NudgePad(index: Int, dye: Dye, on.use) {
+  var snag: Snag? = none
+
+  fn nudge(way: Heading) {
+    @snag = guest.nudge(index, way)
+    on.use()
+  }
+
+  fn press_key(event: KeyEvent) {
+    if event.ctrl or event.alt or event.meta { return }
+    way = hand.arrow(event.key) else return
+    event.prevent_default()
+    nudge(way)
+  }
+
+  // A reason may no longer be true after Undo, or another tab's change.
+  task forget_snag {
+    restart on guest.current
+
+    @snag = none
+  }
+
+  <div class="pad" tabindex="-1" autofocus on.keydown={press_key(event)} on.pointerenter={on.use()}>
+    <Arrow word="left" on.click={nudge(:west)}><Icon name={icons.arrow_left}/></Arrow>
+    <Arrow word="right" on.click={nudge(:east)}><Icon name={icons.arrow_right}/></Arrow>
+    <Arrow word="up" on.click={nudge(:north)}><Icon name={icons.arrow_up}/></Arrow>
+    <Arrow word="down" on.click={nudge(:south)}><Icon name={icons.arrow_down}/></Arrow>
+    <p role="status" class.refused={@snag is not none}>
+      if @snag is some(reason) {
+        {advice.on_snag(reason)}
+      } else {
+        "Nudge {dye.label}, as the napkin was folded for it."
+      }
+    </p>
+  </div>
+}
+
+view Arrow(word: Str, children: view(), ...button) {
+  <button class="icon" aria-label="Nudge {word}" ...>children()</button>
+}

@@ -1,0 +1,155 @@
+import test_tabs { BrowserTab, css, open_tab, wait }
+import ./dining { SilentSpeaker, chip, make_mine, notes, open_saved, press, saved }
+import ./speaker { Speaker }
+
+with test_tabs, Speaker = SilentSpeaker {}
+
+fn chips(tab: BrowserTab) -> List<Text> { tab.texts(css(".face")) }
+fn caption(tab: BrowserTab) -> Text { tab.texts(css(".pad p")).join("") }
+
+fn nudge(tab: BrowserTab, number: Int, ways: Str) {
+  tab.click(chip(number))
+  for way in ways.words() { tab.click("Nudge {way}") }
+}
+
+test "each nudge moves the copies in mirror image, and is one step" {
+  set_time_limit(120s)
+  tab = make_mine()
+  nudge(tab, 1, "right")
+  expect notes(tab) == ["5 2", "10 2"]
+  tab.click("Nudge up")
+  expect notes(tab) == ["5 3", "10 3"] and chips(tab) == ["Cherry ×2"]
+  for _ in 0..2 { tab.click("Undo nudge") }
+  expect saved(tab) == "major_240_e8_p9.2.0" and tab.is_enabled("Undo punch")
+  for _ in 0..2 { tab.click("Redo") }
+  expect notes(tab) == ["5 3", "10 3"]
+}
+
+test "each family moves on its own folds, and the plate stays folded as it is" {
+  set_time_limit(120s)
+  tab = make_mine()
+  for button in ["Open it", "Fold top over bottom"] { press(tab, button) }
+  dining.punch(tab, 0, 0)
+  nudge(tab, 1, "up")
+  expect notes(tab) == ["0 0", "0 15", "6 3", "9 3"]
+  nudge(tab, 2, "up")
+  expect notes(tab) == ["0 1", "0 14", "6 3", "9 3"] and chips(tab) == ["Cherry ×2", "Blueberry ×2"]
+  expect saved(tab) == "major_240_e8_p9.3.0_u_s-8_p0.1.1"
+}
+
+test "a nudged punch may meet fewer layers, or more" {
+  tab = open_tab("/#major_240_e4_p7.2.0")
+  nudge(tab, 1, "right")
+  expect notes(tab) == ["8 2"] and chips(tab) == ["Cherry ×1"]
+  tab.click("Nudge left")
+  expect notes(tab) == ["0 2", "7 2"] and chips(tab) == ["Cherry ×2"]
+}
+
+test "a nudge off the cloth is no step, and the page says why until the napkin changes" {
+  tab = make_mine()
+  nudge(tab, 1, "left")
+  expect notes(tab) == ["7 2", "8 2"]
+  tab.click("Nudge left")
+  expect notes(tab) == ["7 2", "8 2"] and caption(tab).starts_with("There's no cloth there")
+  tab.press("ctrl+z")
+  expect saved(tab) == "major_240_e8_p9.2.0" and caption(tab).starts_with("Nudge Cherry")
+}
+
+test "any refusal is explained, and leaves a borrowed napkin borrowed" {
+  (moves, number, reason) = each(
+    ("se0_p3.2.0_u", 1, "A diagonal crease cuts that spot. The punch needs whole cells."),
+    ("p1.1.0_p2.1.1", 2, "Every layer there has a hole already."),
+    ("p2.1.0_p1.1.1", 1, "That would leave Blueberry with no hole of its own."),
+  )
+  tab = open_saved("major_240_p5.5.0")
+  tab.visit("/#major_240_{moves}")
+  before = notes(tab)
+  nudge(tab, number, "left")
+  expect caption(tab) == reason and notes(tab) == before
+  expect tab.is_enabled("Undo napkin") and saved(tab) == "major_240_p5.5.0"
+}
+
+test "a nudge changes just its own copy of a course, and the harp keeps its place" {
+  set_time_limit(120s)
+  tab = make_mine()
+  for button in ["Pause", "Copy course"] { tab.click(button) }
+  tab.reload()
+  tab.set_frame_rate(4)
+  start = Clock.monotonic_micros() * 1us
+  for button in [dining.course(2), "Play"] { tab.click(button) }
+  wait(1850ms)
+  nudge(tab, 1, "up")
+  wait(8s)
+  strums = Speaker.strums.filter(strum => strum.due > start)[..5].list()
+  expect strums.map(strum => (strum.pitches[0], (strum.due - strums[0].due).ms()))
+    == [(59, 0), (59, 750), (60, 4000), (60, 4750), (59, 8000)]
+}
+
+test "a nudge is heard on the very next beat, though that had been sent ahead" {
+  tab = open_saved("major_240_e8_p8.2.0")
+  tab.click("Play")
+  wait(2100ms)
+  nudge(tab, 1, "up")
+  wait(300ms)
+  expect Speaker.strums.map(strum => strum.pitches[0]) == [59, 60]
+}
+
+test "a nudge doesn't start the harp" {
+  tab = open_saved("major_240_p0.0.0")
+  if each(true, false) {
+    for button in ["Play", "Pause"] { tab.click(button) }
+  }
+
+  nudge(tab, 1, "up")
+  wait(5s)
+  expect notes(tab) == ["0 1"] and Speaker.strums.is_empty() and tab.is_enabled("Play")
+}
+
+test "a nudge makes a borrowed napkin the guest's own" {
+  tab = make_mine()
+  tab.visit(dining.friends_link)
+  nudge(tab, 1, "down")
+  expect dining.entries(tab) == ["2 holes, folded once Sweet (major) at 240"]
+  tab.reload()
+  expect dining.on_show(tab) == "4 3, 11 3 in minor at 180"
+}
+
+test "the plate, the shading and the course's picture follow a nudge" {
+  tab = open_saved("major_240_p3.0.0")
+  nudge(tab, 1, "right")
+  shades = dining.cells(tab, "#folded .sour")
+  expect shades.has("4 1") and shades.all(cell => cell.starts_with("4 "))
+  expect tab.count(css("#folded [transform='translate(4.5 0.5)'] .eyelet")) == 1
+  expect tab.attribute(css(".tile circle"), "cx") == "4.5"
+}
+
+test "by keyboard, each further nudge is one key, and Escape goes back to the chip" {
+  tab = make_mine()
+  tab.press_in("Tuning", "tab")
+  for key in ["enter", "up", "up", "up"] { tab.press(key) }
+  expect notes(tab) == ["6 5", "9 5"]
+  for key in ["right", "right", "down", "left", "alt+up"] { tab.press(key) }
+  expect notes(tab) == ["5 4", "10 4"]
+  tab.press("escape")
+  expect tab.is_focused(chip(1)) and not tab.is_visible("Nudge up")
+}
+
+test "both halves of a double click nudge, and no holes are faded meanwhile" {
+  tab = open_saved("major_240_p0.0.0_p5.5.1")
+  tab.hover(chip(1))
+  expect tab.count(css(".note.faded")) == 1
+  tab.click(chip(1))
+  tab.double_click("Nudge up")
+  expect notes(tab) == ["0 2", "5 5"] and tab.count(css(".note.faded")) == 0
+}
+
+test "the arrows close when Undo gives their chip to another family" {
+  tab = open_saved("major_240_p0.0.0_p5.5.1/major_240_p9.9.1")
+  tab.click("Mend punch 1, Cherry")
+  if each(true, false) { tab.click(dining.course(2)) }
+  tab.click(chip(1))
+  expect tab.is_visible("Nudge up")
+  tab.press("ctrl+z")
+  tab.press("up")
+  expect notes(tab) == ["0 0", "5 5"] and not tab.is_visible("Nudge up")
+}
