@@ -104,6 +104,9 @@ h2 { font: italic 1.4rem / 1.3 var(--font-heading); letter-spacing: 0 }
   .music-stand { grid-row: 3 }
   .courses { grid-row: 4; margin-block: 0.5rem }
 
+  /* A chip may be far below the opened napkin, so its arrows keep to the foot of the screen. */
+  .nudging { --popover-width: calc(100vw - 1rem); inset: auto 0.5rem 0.5rem !important }
+
   /* At the foot of the screen, a notice would cover the opened napkin. */
   .toasts { --toasts-inset: 0 0 auto auto }
   .toast { margin-block: 0 }

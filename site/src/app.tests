@@ -120,3 +120,38 @@ test "on a phone, courses are arranged by touch, and the plate's number is in vi
 
   expect not tab.bounding_box(css("#place-card")).overlaps(tab.bounding_box("Pause"))
 }
+
+test "on a phone, each further nudge is one tap, with the opened napkin in view" {
+  set_time_limit(120s)
+
+  // The last of many chips is more than a screen below the opened napkin.
+  others = each(0, 32)
+  crowd = List.filled_by(others, i => "_p{i % 16}.{14 + i / 16}.1").join("")
+  tab = phone_at("/#major_240{crowd}_e8_p9.2.0", true)
+  tab.tap(dining.chip(others + 1))
+  wait(1s)
+  arrow = tab.bounding_box("Nudge up")
+  expect arrow.width >= 44.0 and arrow.height >= 44.0
+  for _ in 0..3 {
+    tab.tap("Nudge up")
+    expect is_in_view(tab, css("#score")) and is_in_view(tab, css(".pad"))
+    expect not tab.bounding_box(css("#score")).overlaps(tab.bounding_box(css(".pad")))
+    expect tab.bounding_box("Nudge up") == arrow and tab.count(css(".note.faded")) == 0
+  }
+
+  expect dining.saved(tab) == "major_240{crowd}_e8_p9.5.0"
+}
+
+test "on a laptop, the arrows leave the opened napkin and Play clear, and stay put through a refusal" {
+  tab = dining.open_saved("major_240_e8_p8.2.0")
+  tab.resize(1366, 768)
+  expect tab.bounding_box(css(".family")).width < 150.0
+  tab.click(dining.chip(1))
+  wait(1s)
+  arrow = tab.bounding_box("Nudge left")
+  tab.click("Nudge left")
+  expect tab.count(css(".pad .refused")) == 1 and tab.bounding_box("Nudge left") == arrow
+  for target in [css("#score"), "Play"] {
+    expect not tab.bounding_box(css(".nudging")).overlaps(tab.bounding_box(target))
+  }
+}

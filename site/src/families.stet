@@ -54,7 +54,8 @@ view Face(index: Int, family: Family) {
     data-tip="Nudge this punch"
     popup_label="Arrows for {@name}"
     popup_class="nudging"
-    placement={floating.Placement { side: :top }}
+    // The offset keeps the first chip's arrows off the Play button.
+    placement={floating.Placement { side: :top, align_offset: 104 }}
     on.keyup={@pointed_at = family}
     on.blur={if @pointed_at == family { @pointed_at = none }}
   >

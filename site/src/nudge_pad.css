@@ -4,7 +4,7 @@ button { flex: none; touch-action: manipulation }
 p { margin: 0 0 0 0.375rem; color: var(--muted-foreground); font-size: 0.75rem; line-height: 1.2 }
 p.refused { color: var(--gold) }
 
-@media (width < 34rem) {
+@media (width < 34rem), (pointer: coarse) {
   .pad { height: 3.25rem }
   .pad button { width: 2.75rem; height: 2.75rem }
 }

@@ -21,6 +21,11 @@ pub view NudgePad(index: Int, dye: Dye, on.use) {
     nudge(way)
   }
 
+  // On a phone, reaching a chip may have scrolled the opened napkin away.
+  task show_score {
+    if Window.matches_media("(width < 34rem)") { Window.scroll_into_view("score") }
+  }
+
   // A reason may no longer be true after Undo, or another tab's change.
   task forget_snag {
     restart on guest.current

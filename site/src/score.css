@@ -11,5 +11,7 @@ text.strong { fill: var(--gold); font-weight: 700 }
 .hole { fill: #132a2a }
 
 @media (width < 34rem) {
+  /* That leaves room above it for a notice. */
+  svg { scroll-margin-top: 4.5rem }
   text { font-size: 0.58px }
 }
