@@ -60,6 +60,16 @@ pub fn Dinner.shares_family(self, other: Dinner) -> Bool {
   @courses.any(course => course.tune.napkin.families.any(family => families.has(family)))
 }
 
+// Whether it has holes, and differs from the other by no more than where its punches are.
+pub fn Dinner.is_nudged_from(self, other: Dinner) -> Bool {
+  if not @has_holes() or @courses.size != other.courses.size { return false }
+  every i, course in @courses {
+    was = other.courses[i]
+    course.tune.napkin.is_nudged_from(was.tune.napkin)
+      and Course { ..course, tune: Tune { ..course.tune, napkin: was.tune.napkin } } == was
+  }
+}
+
 pub fn Dinner.set(edit self, at: Int, take tune: Tune, times: Times) {
   require 0 <= at < @courses.size
   claim @courses[at] == Course { id: old @courses[at].id, tune, times }

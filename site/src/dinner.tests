@@ -1,3 +1,5 @@
+import ./recipe
+
 // Each course is known by its tempo.
 fn courses_at(tempos: [Tempo]) -> List<Course> {
   tempos.map(tempo => Course { tune: Tune { tempo } })
@@ -44,4 +46,18 @@ test "the survivor of a course that has gone is the next that's left" {
 test "a dinner needs a course, and an id for each" {
   expect Dinner.of([]) is none and Dinner.of(courses_at([100, 200])) is none
   expect Dinner.of(three_courses().courses) == three_courses()
+}
+
+test "a dinner is only taken for a nudged one if nothing but its punches' spots has changed" {
+  (text, is_nudged) = each(
+    ("major_240_e8_p11.4.0_u/major_240", true),
+    ("major_240_e8_p11.4.1_u/major_240", false),
+    ("major_240_e7_p11.4.0_u/major_240", false),
+    ("major_240_e8_p11.4.0/major_240", false),
+    ("minor_240_e8_p11.4.0_u/major_240", false),
+    ("major_240_e8_p11.4.0_u/major_240x2", false),
+    ("major_240_e8_p11.4.0_u", false),
+  )
+  before = recipe.parse_dinner("major_240_e8_p9.2.0_u/major_240") else panic("it's a recipe")
+  expect recipe.parse_dinner(text)?.is_nudged_from(before) == is_nudged
 }

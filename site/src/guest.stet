@@ -92,7 +92,7 @@ fn follow_other_tab() {
   // Only the result of the other tab's step is known here.
   before = copy @dinner
   @steps = restarted
-  is_unrelated = not @dinner.shares_family(before)
+  is_unrelated = not @dinner.shares_family(before) and not @dinner.is_nudged_from(before)
   if is_unrelated { @swaps += 1 }
   is_replaced = is_unrelated and before.has_holes() and @dinner.has_holes()
   @chosen = if is_replaced {

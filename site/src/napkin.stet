@@ -218,6 +218,13 @@ pub fn Napkin.nudge(edit self, index: Int, way: Heading) {
   @families = families
 }
 
+// Whether they differ by no more than where their punches are.
+pub fn Napkin.is_nudged_from(self, other: Napkin) -> Bool {
+  @creases == other.creases
+    and @families.map(family => (family.dye, family.creases))
+      == other.families.map(family => (family.dye, family.creases))
+}
+
 // A claim can't make a call that edits, so the rule below is about this copy.
 fn nudged(take napkin: Napkin, index: Int, way: Heading) -> Napkin? {
   napkin.nudge(index, way) catch _ { return none }

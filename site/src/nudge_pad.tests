@@ -153,3 +153,39 @@ test "the arrows close when Undo gives their chip to another family" {
   tab.press("up")
   expect notes(tab) == ["0 0", "5 5"] and not tab.is_visible("Nudge up")
 }
+
+test "a tab keeps its course and its place while another nudges the dinner's only punch" {
+  tab = open_saved("major_240_p0.0.0/major_240")
+  for button in [dining.course(2), "Play"] { tab.click(button) }
+  wait(1s)
+
+  // Beat 4 is 50 ms away, which is too near to be recalled.
+  is_paused = each(false, true)
+  if is_paused { tab.click("Pause") }
+
+  // A tab that has been asleep hears of several nudges at once.
+  if each(false, true) {
+    tab.store(:local, "napkin", "\"major_240_p0.3.0/major_240\"")
+  } else {
+    nudge(open_tab("/"), 1, "up")
+  }
+
+  wait(1s)
+  if is_paused { tab.click("Play") }
+  wait(400ms)
+  expect tab.attribute(css(".needle"), "data-beat") == if is_paused { "5" } else { "9" }
+  expect dining.on_plate(tab) == "2" and tab.attribute(css(".tile circle"), "cy") != "-0.5"
+}
+
+test "two tabs take turns at nudging one punch, with both sets of arrows open" {
+  (first, second) = (open_saved("major_240_p0.0.0"), open_tab("/"))
+  for tab in [first, second] { tab.click(chip(1)) }
+  for _ in 0..2 {
+    first.click("Nudge up")
+    wait(1s)
+    second.click("Nudge right")
+    wait(1s)
+  }
+
+  expect notes(first) == ["2 2"] and notes(second) == ["2 2"]
+}
