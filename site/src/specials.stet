@@ -46,8 +46,8 @@ action serve(special: Special) {
     if move is :punch(_, _) { player.hear_punch() }
     await sleep(if move is :unfold { 500ms } else { 650ms })
 
-    // Undo may have brought back a napkin that looks just like this one.
-    if guest.can_redo { return }
+    // Undo, or a nudge and its opposite, may have brought back a napkin that looks just like this.
+    if guest.can_redo or guest.undoable == :nudge { return }
   }
 }
 

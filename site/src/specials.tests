@@ -68,3 +68,14 @@ test "a special is served though there's a step to redo" with test_tabs {
   wait(2200ms)
   expect notes(tab).size == 8
 }
+
+test "a nudge stops a special, even if it's nudged straight back" with test_tabs {
+  tab = open_tab("/")
+  tab.set_frame_rate(4)
+  tab.click("Snowflake")
+  wait(2200ms)
+  tab.click(dining.chip(1))
+  for key in each("up", "up down").words() { tab.press(key) }
+  wait(3s)
+  expect notes(tab).size == 8 and tab.is_enabled("Undo nudge")
+}
