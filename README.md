@@ -27,16 +27,17 @@ It's written in Stet, whose pages are experimental, and it has only been tried i
 | Unfolding puts each hole on a whole grid cell. | A crease mirrors a cell onto a cell with no rounding, and every hole is on the napkin. Unfolding opens the latest crease alone. Folding and unfolding change no hole. | That each hole is drawn on its cell, on both napkins. |
 | Clash warnings consider all the copies. | A spot that can be punched, even past the open napkin's edge, is listed for red just when one of its layers would clash with a hole. It's listed for yellow just when its layers would clash only with each other. The preview's lists have every copy and every clashing pair, and no false one. A napkin counts as all shaded just when every spot that can be punched would clash. | That the page draws those lists in full, and says when all is shaded. That the sentence names a clash and counts each pair once, which is compared with a slow count. The pitches of each tuning. |
 | Undoing a punch leaves earlier holes intact. | Undo gives back the napkin as it was before a punch, even if one later step was made and undone first. Any number of Undos, and then as many Redos, change nothing. Mending any punch keeps all the holes of the others, even shared ones. | Undoing a punch from under two or more later steps, since a claim here can't name the private lists of extra/undo. Random runs are compared with a plain list, and one run goes back 1,000 steps. That the buttons act on the right punch. |
+| A nudge moves one punch, and can be nudged back. | The family keeps its color, folds and place, and has a hole in each layer beneath the next spot that way. No other family changes, nor the plate's folds. A nudge is refused just when a cell there is halved or some punch would make no new hole, and then nothing changes. After any nudge its opposite is allowed, and gives back the napkin as it was. | That each arrow and key nudges its own chip's punch the right way, as one step. Which reason a refusal gives. That the pictures and the music follow, and the harp keeps its place, in other tabs too. Random nudges are compared with making the napkin again by hand. |
 | The opened cloth plays continuously. | The score lists each hole once, even a shared one. A beat's chord has each hole of its column, on its row's string, and whatever is strummed on a beat is that whole chord. | That the player is given the present napkin and tuning of the beat's course. The waves, and the sound that comes out of Web Audio. |
 | Each beat of each course sounds in its turn, once a round and on time. | Unless the player diverts it, the schedule goes on with the next beat of the round, then the course's next round, and then beat 1 of the next course with holes, passing over none. A course with no holes gets no beat. Each beat is set as long after the last as that one's course's tempo says, or at the earliest time that it's given if that's later, so it never rushes. A recall forgets just the beats after its cutoff. | That the player and Web Audio follow the schedule through busy spells of 0.7 s, stalls, pauses and rearranging, which is compared with a slow model. That Pause, a punch and Undo reach every beat a quarter of a second later. When and where the player diverts it: at a removal, a switch or another dinner. What lights up. |
 | Work on one course, or undoing it, never changes another. | A dinner has one to eight courses. Changing one leaves every other as it was, even its copy. Adding, moving and removing keep the others and their order, and new courses go in all together, just when they fit. Undo right after a step gives back the whole dinner as it was, unless the step carried on a change of tempo or a special on the same course. | That the buttons act on the plate's course, and longer runs of Undo and Redo, which are compared with a plain list. Which course comes to the plate, in this tab and in others. |
 | A family shares a color. | A punch keeps the dye that it's given, the next dye is one that's used least, and a hole has the dyes of just its own families. | That the page punches with the next dye, and draws those colors. |
 | A link, a save or an entry gives the same dinner back. | The moves that are worked out for a napkin make that same napkin, unless one is refused. | That none is refused, and that their text, the tuning and the tempo read back, up to the longest recipe. That a dinner's courses read back in order, with their times. That changes are saved, and shared between tabs. |
-| Listening to another napkin doesn't lose yours. | After a link or a special, the dinner to save is still yours, through any number of steps that don't fold, punch, mend, add, copy, move or remove a course, go Back or choose an entry, unless yours was one blank course. After any of those steps, or any other change to your own dinner, it's the one on show. | That this dinner is what the page saves, and long runs with Undo, Redo and reloads in them. That a save which can't be read is reported, and copied before it's overwritten. |
+| Listening to another napkin doesn't lose yours. | After a link or a special, the dinner to save is still yours, through any number of steps that don't fold, punch, nudge, mend, add, copy, move or remove a course, go Back or choose an entry, unless yours was one blank course. After any of those steps, or any other change to your own dinner, it's the one on show. | That this dinner is what the page saves, and long runs with Undo, Redo and reloads in them. That a save which can't be read is reported, and copied before it's overwritten. |
 | A dinner of yours that's replaced, or a course that's removed, can be had back. | A step or a Redo hands over your dinner just when it stops being yours, other than by your work on it. So does Undo of choosing an entry. Listing a recipe puts it on top, once, and keeps the rest in order. Removing one keeps the rest, and the page only calls for that after you confirm. | That what's handed over is listed if it has holes, stored, shared between tabs and drawn, and that choosing an entry brings it back. That a removed course is listed. What happens when the list can't be stored or read. |
 | The napkin takes seven folds. | No napkin has more. With fewer, a fold is allowed just when there's a cell on each side that its crease doesn't cut. | Which crease a drag or a button makes. |
 
-The proofs cover calls that return, so they say nothing of numbers large enough to overflow. A link that has such a number is refused, which is tested. The claims about strumming and confirming rest on Stet's experimental model of a page. That a tempo is in range, that a mended punch or a moved course exists, and that the only course isn't removed, are checked at run time.
+The proofs cover calls that return, so they say nothing of numbers large enough to overflow. A link that has such a number is refused, which is tested. The claims about strumming and confirming rest on Stet's experimental model of a page. That a tempo is in range, that a mended or nudged punch or a moved course exists, and that the only course isn't removed, are checked at run time.
 
 Gestures, keys, Back and Forward, the phone's layout, the advice under the plate and the specials are only tested. test/listen.py records the built page in Chromium, and measures its pitches, timing and loudness. test/keep_time.py holds the page up on a simulated clock, so a slow machine can't fail it, and slow/real_time.py plays the thickest napkins on the real one. No test can say whether it sounds like a harp.
 
@@ -70,9 +71,9 @@ What's said above of the napkin that's saved, borrowed or listed goes for the wh
 
 ## Nudges
 
-- A nudge moves a punch one cell left, right, up or down, **on the napkin as it was folded for that punch**. The family keeps its color and its place, the other families don't change, and the plate stays folded as it is. Each nudge is an Undo step that makes a borrowed dinner yours. The harp keeps its place, and a nudge never starts it.
+- A nudge moves a punch one cell left, right, up or down, **on the napkin as it was folded for that punch**. The family keeps its color and its place, the other families don't change, and the plate stays folded as it is. Each nudge is an Undo step that makes a borrowed dinner yours. The harp keeps its place, and a nudge never starts it. A special stops at a nudge.
 - **A nudge is refused** just when the napkin couldn't have been punched that way, in the chips' order. That's when there's no cloth there, a diagonal crease halves a cell there, earlier punches have been through every layer there, or a later punch would be left with no hole of its own. So every napkin still has a link, and a nudge can always be nudged back. A refusal is no step, and its reason is given beside the arrows. Clashes are allowed, as they are for a punch.
-- **The arrows** stay open until Escape, a press elsewhere, or another family takes the chip's place. The other holes aren't faded while you use them. On a phone they're at the foot of the screen, and opening them brings the opened napkin into view.
+- **The arrows** stay open until Escape, a press or a Tab elsewhere, or until another course or color takes the chip's place. The other holes aren't faded while you use them. On a phone they're at the foot of the screen, and opening them brings the opened napkin into view.
 - **Another tab** sees only the result. It takes a dinner that differs only in where its punches are for the same one, nudged, and keeps its course and its place in the music.
 
 ## The code
@@ -84,6 +85,6 @@ The page is in site/src, with each file's tests and styles beside it. The script
 | The rules | grid, crease, folding, napkin, dinner, tuning, warnings, chord, turns, schedule, journal, recipe, drawer |
 | Other plain functions | geometry, facets, pose, camera, pulling, svg, advice, synth |
 | State | guest (the dinner), earlier (the list), hand (gestures), motion (animation), player, speaker |
-| Views | app, plate, score, linen, shading, harp, families, specials, course_row, earlier_list, miniature, help and the four bars |
+| Views | app, plate, score, linen, shading, harp, families, nudge_pad, specials, course_row, earlier_list, miniature, help and the four bars |
 
 It uses Stet's look, icons, menus, tabs, dialog, toasts, tooltips, shortcuts and extra/undo. It leaves out extra/sortable, since a course moves just one place at a time and the row is already a set of tabs. It also leaves out the `sound` module, which needs https for its audio thread. Each string is synthesized once into a buffer instead, and beats are sent a second ahead and recalled when the music changes.

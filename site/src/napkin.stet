@@ -51,6 +51,12 @@ fn first_covered(families: [Family]) -> Int? {
 
   var punched = Set<Cell>()
   for i, family in families {
+    invariant every cell: Cell {
+      punched.has(cell) == any other in families[..i] { other.holes.has(cell) }
+    }
+
+    invariant every j, other in families[..i] { other.adds_to(families[..j]) }
+
     if family.holes.all(hole => punched.has(hole)) { return i }
     for hole in family.holes { punched.add(hole) }
   }
