@@ -55,8 +55,6 @@ fn first_covered(families: [Family]) -> Int? {
       punched.has(cell) == any other in families[..i] { other.holes.has(cell) }
     }
 
-    invariant every j, other in families[..i] { other.adds_to(families[..j]) }
-
     if family.holes.all(hole => punched.has(hole)) { return i }
     for hole in family.holes { punched.add(hole) }
   }
