@@ -27,8 +27,7 @@ pub view Families() {
         on.pointerenter={@pointed_at = family}
         on.pointerleave={@pointed_at = none}
       >
-        // The arrows close if another family takes this chip's place.
-        <Face key={(guest.swaps, guest.chosen, family.dye)} index={i} family={family}/>
+        <Face index={i} family={family}/>
         <button
           class="ghost icon small"
           aria-label="Mend punch {i + 1}, {family.dye.label}"

@@ -1,5 +1,6 @@
 // The four arrows that a chip opens, which nudge its punch.
 import icons { Icon }
+import widgets/menus
 import ./advice
 import ./crease { Heading }
 import ./guest
@@ -7,6 +8,8 @@ import ./hand
 import ./napkin { Dye, Snag }
 
 pub view NudgePad(index: Int, dye: Dye, on.use) {
+  live subject = (guest.swaps, guest.chosen, dye)
+  var opened_for = @subject
   var snag: Snag? = none
 
   fn nudge(way: Heading) {
@@ -24,6 +27,13 @@ pub view NudgePad(index: Int, dye: Dye, on.use) {
   // On a phone, reaching a chip may have scrolled the opened napkin away.
   task show_score {
     if Window.matches_media("(width < 34rem)") { Window.scroll_into_view("score") }
+  }
+
+  // Undo or another tab may give the chip's place to another family.
+  task close_if_replaced {
+    run while @subject != @opened_for
+
+    menus.close_popover()
   }
 
   // A reason may no longer be true after Undo, or another tab's change.
