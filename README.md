@@ -21,23 +21,25 @@ It's written in Stet, whose pages are experimental, and it has only been tried i
 
 ## The rules that it keeps
 
+The proofs are about the rules, and not about the page around them. So for every row below, it's only tested that each button, key and gesture uses the right rule on the right punch and course, and that the page draws and saves the answer.
+
 | Rule | Proved | Only tested |
 |-|-|-|
-| A punch makes exactly one hole in every layer beneath it. | On any napkin, each family's holes are the cells of cloth that its folds carried to its spot, each once, and no others. A punch is refused just when there's no cloth there, every layer has a hole already, or a diagonal crease has halved one of the cells. | That a series of folds carries cells as real cloth would, since the claims and the code share that definition. Random foldings are compared with a pin pushed through the polygons that are drawn. |
-| Unfolding puts each hole on a whole grid cell. | A crease mirrors a cell onto a cell with no rounding, and every hole is on the napkin. Unfolding opens the latest crease alone. Folding and unfolding change no hole. | That each hole is drawn on its cell, on both napkins. |
-| Clash warnings consider all the copies. | A spot that can be punched, even past the open napkin's edge, is listed for red just when one of its layers would clash with a hole. It's listed for yellow just when its layers would clash only with each other. The preview's lists have every copy and every clashing pair, and no false one. A napkin counts as all shaded just when every spot that can be punched would clash. | That the page draws those lists in full, and says when all is shaded. That the sentence names a clash and counts each pair once, which is compared with a slow count. The pitches of each tuning. |
-| Undoing a punch leaves earlier holes intact. | Undo gives back the napkin as it was before a punch, even if one later step was made and undone first. Any number of Undos, and then as many Redos, change nothing. Mending any punch keeps all the holes of the others, even shared ones. | Undoing a punch from under two or more later steps, since a claim here can't name the private lists of extra/undo. Random runs are compared with a plain list, and one run goes back 1,000 steps. That the buttons act on the right punch. |
-| A nudge moves one punch, and can be nudged back. | The family keeps its color, folds and place, and has a hole in each layer beneath the next spot that way. No other family changes, nor the plate's folds. A nudge is refused just when a cell there is halved or some punch would make no new hole, and then nothing changes. After any nudge its opposite is allowed, and gives back the napkin as it was. | That each arrow and key nudges its own chip's punch the right way, as one step. Which reason a refusal gives. That the pictures and the music follow, and the harp keeps its place, in other tabs too. Random nudges are compared with making the napkin again by hand. |
-| The opened cloth plays continuously. | The score lists each hole once, even a shared one. A beat's chord has each hole of its column, on its row's string, and whatever is strummed on a beat is that whole chord. | That the player is given the present napkin and tuning of the beat's course. The waves, and the sound that comes out of Web Audio. |
-| Each beat of each course sounds in its turn, once a round and on time. | Unless the player diverts it, the schedule goes on with the next beat of the round, then the course's next round, and then beat 1 of the next course with holes, passing over none. A course with no holes gets no beat. Each beat is set as long after the last as that one's course's tempo says, or at the earliest time that it's given if that's later, so it never rushes. A recall forgets just the beats after its cutoff. | That the player and Web Audio follow the schedule through busy spells of 0.7 s, stalls, pauses and rearranging, which is compared with a slow model. That Pause, a punch and Undo reach every beat a quarter of a second later. When and where the player diverts it: at a removal, a switch or another dinner. What lights up. |
-| Work on one course, or undoing it, never changes another. | A dinner has one to eight courses. Changing one leaves every other as it was, even its copy. Adding, moving and removing keep the others and their order, and new courses go in all together, just when they fit. Undo right after a step gives back the whole dinner as it was, unless the step carried on a change of tempo or a special on the same course. | That the buttons act on the plate's course, and longer runs of Undo and Redo, which are compared with a plain list. Which course comes to the plate, in this tab and in others. |
-| A family shares a color. | A punch keeps the dye that it's given, the next dye is one that's used least, and a hole has the dyes of just its own families. | That the page punches with the next dye, and draws those colors. |
-| A link, a save or an entry gives the same dinner back. | The moves that are worked out for a napkin make that same napkin, unless one is refused. | That none is refused, and that their text, the tuning and the tempo read back, up to the longest recipe. That a dinner's courses read back in order, with their times. That changes are saved, and shared between tabs. |
-| Listening to another napkin doesn't lose yours. | After a link or a special, the dinner to save is still yours, through any number of steps that don't fold, punch, nudge, mend, add, copy, move or remove a course, go Back or choose an entry, unless yours was one blank course. After any of those steps, or any other change to your own dinner, it's the one on show. | That this dinner is what the page saves, and long runs with Undo, Redo and reloads in them. That a save which can't be read is reported, and copied before it's overwritten. |
-| A dinner of yours that's replaced, or a course that's removed, can be had back. | A step or a Redo hands over your dinner just when it stops being yours, other than by your work on it. So does Undo of choosing an entry. Listing a recipe puts it on top, once, and keeps the rest in order. Removing one keeps the rest, and the page only calls for that after you confirm. | That what's handed over is listed if it has holes, stored, shared between tabs and drawn, and that choosing an entry brings it back. That a removed course is listed. What happens when the list can't be stored or read. |
+| A punch makes exactly one hole in every layer beneath it. | A family has one hole in each cell of cloth that its folds put under the punch, and no others. A punch is refused just when there's no cloth there, every layer has a hole already, or a diagonal crease has halved one of the cells. | That a series of folds moves cells as real cloth would, since the proofs take that from the code. Random foldings are compared with a pin pushed through the drawing. |
+| Unfolding puts each hole on a whole grid cell. | A crease mirrors a cell onto a cell with no rounding, and every hole is on the napkin. Unfolding opens only the latest crease. Folding and unfolding change no hole. | That each hole is drawn on its cell, on both napkins. |
+| Clash warnings consider all the copies. | A spot that can be punched is red just when one of its copies would clash with a hole. It's yellow just when its copies would clash only with each other. That holds past the open napkin's edge too. The preview has every copy and every clashing pair, and no false one. A napkin counts as all shaded just when every spot that can be punched would clash. | The sentence under the plate: that it names a clash, counts each pair once, and says when all is shaded. That each tuning has the right pitches. |
+| Undoing a punch leaves earlier holes intact. | Undo gives back the napkin as it was before a punch, even if one later step was made and undone first. Undoing any number of steps and then redoing them changes nothing. Mending a punch keeps all the holes of the others, even shared ones. | Undoing back to before a punch that has two or more steps after it. Random runs are compared with a plain list, and one run goes back 1,000 steps. |
+| A nudge moves one punch, and can be nudged back. | The family keeps its color, its folds and its place among the chips, and has a hole in each layer beneath its new spot. No other family changes, and nor do the plate's folds. A nudge is refused just when there's no cloth there, a diagonal crease has halved a cell there, or it would leave this punch or a later one with only the holes of earlier punches. Then nothing changes. After any nudge its opposite is allowed, and gives back the napkin as it was. | That each nudge is one step, and which reason a refusal gives. That the music follows and the harp keeps its place, in other tabs too. Random nudges are compared with making the napkin again by hand. |
+| The opened cloth plays continuously. | The score has each hole once, even a shared one. If a beat is strummed, it's with every hole of its column, each on its row's string, and with nothing else. | That each beat with holes is strummed at all, and that the music keeps going. The sound itself. |
+| Each beat of each course sounds in its turn, once a round and on time. | Except at a jump, beats are planned in order: the rest of the round, then the course's other rounds, and then beat 1 of the next course that has holes. A course with no holes gets no beat. Each beat is given as long as its course's tempo says, or longer if the page was held up, so the plan never hurries to catch up. Taking back the beats planned after some moment keeps all those before it. | That the plan is given each course's present holes, tuning, tempo and times. That the sound follows the plan through busy spells of 0.7 s, stalls, pauses and rearranging. That Pause, a punch and Undo are heard within a quarter of a second. When the music jumps, and where to: at a removal, a switch or another dinner. What lights up. |
+| Work on one course, or undoing it, never changes another. | A dinner has one to eight courses. Changing one leaves every other as it was, even its copy. Adding, moving and removing keep the others in their order. New courses all go in if they fit, and otherwise none does. Undo right after a step gives back the whole dinner as it was, except in a run of tempo changes or specials, which counts as one step. | Undoing such a run, and longer runs of Undo and Redo. Which course comes to the plate, in this tab and in others. |
+| A family shares a color. | A punch keeps the color that it's given, the next color is one that's used least, and a hole has the colors of just its own families. | That a new punch is given that next color. |
+| A link, a save or an entry gives the same dinner back. | Each holds a list of folds and punches. If every move in the list is allowed, making them again gives the same napkin. | That every move is allowed. That the list, the tuning, the tempo, the times and the order of courses are written and read back correctly, up to the longest link. That tabs share changes. |
+| Listening to another napkin doesn't lose yours. | After a link or a special, your own dinner is still the one to be saved, unless it was a single course with no folds or holes. That lasts until you fold, punch, nudge or mend, or add, copy, move or remove a course, or go Back or choose an entry. After one of those, or any change to your own dinner, the one on show is the one to be saved. | Runs with Undo, Redo and reloads in them. That a save which can't be read is reported, and copied before it's overwritten. |
+| A dinner of yours that's replaced, or a course that's removed, can be had back. | Your dinner is passed on for Earlier napkins just when a step or a Redo replaces it, or when you undo choosing it from there. Working on it isn't replacing it. A new entry goes on top, is listed once, and keeps the rest in order. Removing an entry keeps the rest, and never happens before you've confirmed. | That a dinner which is passed on really is listed if it has holes, in every tab, and that choosing it brings it back. That a removed course is listed. That the entry which is removed is the one that you confirmed. What happens when the list can't be stored or read. |
 | The napkin takes seven folds. | No napkin has more. With fewer, a fold is allowed just when there's a cell on each side that its crease doesn't cut. | Which crease a drag or a button makes. |
 
-The proofs cover calls that return, so they say nothing of numbers large enough to overflow. A link that has such a number is refused, which is tested. The claims about strumming and confirming rest on Stet's experimental model of a page. That a tempo is in range, that a mended or nudged punch or a moved course exists, and that the only course isn't removed, are checked at run time.
+The proofs say nothing of numbers large enough to overflow. A link that has such a number is refused, which is tested. The proofs about strumming and confirming rest on Stet's experimental model of a page. Three things are checked as the page runs, and not proved: that a tempo is in range, that the punch or course being changed exists, and that the only course isn't removed.
 
 Gestures, keys, Back and Forward, the phone's layout, the advice under the plate and the specials are only tested. test/listen.py records the built page in Chromium, and measures its pitches, timing and loudness. test/keep_time.py holds the page up on a simulated clock, so a slow machine can't fail it, and slow/real_time.py plays the thickest napkins on the real one. No test can say whether it sounds like a harp.
 
