@@ -121,6 +121,12 @@ test "on a phone, courses are arranged by touch, and the plate's number is in vi
   expect not tab.bounding_box(css("#place-card")).overlaps(tab.bounding_box("Pause"))
 }
 
+// A pressed button is drawn a little smaller, and Chromium keeps a tapped one pressed for a moment.
+// That's real time, which `wait` doesn't pass, so this asks until it's over or the test times out.
+fn await_release(tab: BrowserTab) {
+  while tab.count(css("button:active")) > 0 {}
+}
+
 test "on a phone, each further nudge is one tap, with the opened napkin in view" {
   set_time_limit(120s)
 
@@ -134,6 +140,7 @@ test "on a phone, each further nudge is one tap, with the opened napkin in view"
   expect arrow.width >= 44.0 and arrow.height >= 44.0
   for _ in 0..3 {
     tab.tap("Nudge up")
+    await_release(tab)
     expect is_in_view(tab, css("#score")) and is_in_view(tab, css(".pad"))
     expect not tab.bounding_box(css("#score")).overlaps(tab.bounding_box(css(".pad")))
     expect tab.bounding_box("Nudge up") == arrow and tab.count(css(".note.faded")) == 0
