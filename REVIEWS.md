@@ -34,3 +34,44 @@ README.md allows the first five, and I saw each one happen.
 - **A punch can't be nudged through another.** On `/#major_240_p0.0.0_p1.0.1`, Cherry can't go right, and has to go round Blueberry. The page says why.
 - **A phone on its side gets the laptop's arrows.** At 844 by 390, the top four strings are out of view while you nudge, and opening the arrows doesn't bring them back. README.md's sentence on phones holds only for an upright one.
 - **A notice covers chips.** At 1280 by 800, "Someone has passed you a napkin" lies over the third and fourth chips for five seconds, and they can't be clicked meanwhile.
+
+## 2027-01-08, at 2c98046 (a second look)
+
+I found three bugs, and the first loses work. In each, the page moves between two presses on the same spot. I found none in the rules, the saves or the music. The bug above is still there.
+
+### What I tried
+
+All of it was on the built page in Chromium, and not on a real phone or tablet.
+
+- Pressing twice on Redo, the plate, specials, entries and the dialogs' buttons, and on a phone on Mend and Remove course. The top bar at widths from 760 to 1195.
+- About 3,000 random steps in two tabs: drags, punches, nudges, courses, specials, entries, links, Back, Undo and reloads. The drawn holes matched a separate model of the copied link. No entry was lost, and nothing panicked.
+- Punching the corners of both napkins at 11 window sizes, by mouse or touch, and ending a drag off the plate.
+- Eight courses at mixed tempos for 100 s on the real clock: all 486 notes were sent in order and on time. Also sound cards at 16 and 96 kHz, no Web Audio, the first pluck on a new page, and dragging Tempo during play.
+- Shortcuts while a list, slider, menu or dialog has the focus. Storage that's blocked, or full at a punch. A refused clipboard, and links with a query, `%2F` or a trailing full stop.
+
+### Bugs
+
+**1. Pressing Redo twice can press Fresh dinner, and the steps still to be redone are lost for good.**
+
+- Input: on a new page in a window of 900 by 800, press Add course and Fold left over right, and punch beat 10, B3 and beat 13, F♯4. Press Ctrl+Z three times. Click the middle of Redo, and a second later click again without moving the mouse.
+- Right answer: the fold and the first punch come back, and one more Redo gives the second. README.md says that "Undoing any number of steps and then redoing them changes nothing".
+- What it did: the first click changes "Undo new course" to "Undo fold", and the buttons after it slide 49 pixels left. The second click lands on Fresh dinner, which clears the table and saves that. Undo brings back the fold, but neither Redo nor Earlier napkins has the punches.
+- I also saw it by touch at 1024 by 768 and 820 by 1180, which are common tablets. Redo slides at widths of about 770 to 940 with a mouse, and 770 to 1055 by touch. It stays put at 1280, and on an upright phone.
+
+**2. A double click on an earlier napkin, or on its Add to dinner, punches a stray hole in it.**
+
+- Input: on a new page at 1280 by 800, list five different napkins, each by one punch on the open cloth and Fresh napkin. Punch once more, scroll to the foot of the page, and double-click the first entry.
+- Right answer: that napkin comes back as it was. README.md says that "Choosing an entry is one Undo step", and a test expects that of a double click, though only in a window 1200 high.
+- What it did: the first click scrolls the plate under the pointer, and the second punches it. The entry `major_240_p4.0.0` came back as `major_240_p4.0.0_p4.3.1`, with a Blueberry hole on beat 5, C4, and was saved that way. A double click on Add to dinner likewise put a hole in the new course.
+- It takes a second row of entries, so it didn't happen with four. The entry itself is unharmed, and Undo removes the hole.
+
+**3. At some widths, a step makes the whole page jump, so a double click punches two different cells.**
+
+- Input: on a new page at 930 by 800, double-click beat 4, E4 on the plate.
+- Right answer: one hole, as at 1280 by 800, since the second click is on a spot that's already punched.
+- What it did: when "Undo" becomes "Undo punch", the top bar drops to a second row and both napkins move down 40 pixels. The second click punches beat 4, G4 as well. Undo removes it.
+- Some steps make the page jump at widths of about 920 to 995 with a mouse, which includes half of a 1920 screen, and 1035 to 1115 by touch.
+
+### For the owner to decide
+
+I have nothing to add to the list above.
