@@ -106,3 +106,33 @@ pub fn make_trio() -> BrowserTab {
   punch(tab, 15, 7)
   tab
 }
+
+// A place in the window, which stays where it is whatever the page does.
+pub data Spot { x: F64, y: F64 }
+
+pub fn middle(tab: BrowserTab, target: Str) -> Spot {
+  box = tab.bounding_box(target)
+  Spot { x: box.x + box.width / 2.0, y: box.y + box.height / 2.0 }
+}
+
+// Presses whatever is there.
+pub fn press_at(tab: BrowserTab, spot: Spot, by_touch: Bool) {
+  page = tab.bounding_box(css("html"))
+  if by_touch {
+    tab.finger_down(css("html"), spot.x - page.x, spot.y - page.y)
+    tab.finger_up()
+  } else {
+    tab.point_at(css("html"), spot.x - page.x, spot.y - page.y)
+    tab.pointer_down()
+    tab.pointer_up()
+  }
+}
+
+pub fn open_window(width: Int, height: Int, has_touch: Bool = false) -> BrowserTab {
+  tab = open_blank_tab()
+  if has_touch { tab.add_touch_screen() }
+  tab.resize(width, height)
+  tab.visit("/")
+  tab.set_frame_rate(4)
+  tab
+}

@@ -1,4 +1,4 @@
-import test_tabs { BrowserTab, css, open_tab }
+import test_tabs { BrowserTab, css, open_tab, wait }
 import ./dining { notes, press, punch }
 
 with test_tabs
@@ -60,4 +60,33 @@ test "a fresh napkin keeps the tuning and the tempo" {
   tab = open_tab("/#minor_180_p0.0.0")
   tab.click("Fresh napkin")
   expect tab.value("Tuning") == "minor" and tab.value("Tempo") == "180"
+}
+
+test "three presses on Redo's spot redo three steps" {
+  set_time_limit(120s)
+  (width, height, by_touch) = each((900, 800, false), (1024, 768, true), (820, 1180, true))
+  tab = dining.open_window(width, height, has_touch: by_touch)
+  for button in ["Add course", "Fold left over right"] { press(tab, button) }
+  punch(tab, 9, 2)
+  punch(tab, 12, 6)
+  for button in ["Undo punch", "Undo punch", "Undo fold"] { tab.click(button) }
+  spot = dining.middle(tab, "Redo")
+  for _ in 0..3 {
+    dining.press_at(tab, spot, by_touch)
+    wait(1s)
+  }
+
+  expect dining.on_plate(tab) == "2" and notes(tab) == ["3 6", "6 2", "9 2", "12 6"]
+}
+
+test "a double click on a new page punches one hole, and the plate stays put" {
+  tab = dining.open_window(each(930, 960), 800)
+  plate = tab.bounding_box(css("#folded"))
+  dining.aim(tab, 3, 4)
+  for _ in 0..2 {
+    tab.pointer_down()
+    tab.pointer_up()
+  }
+
+  expect notes(tab) == ["3 4"] and tab.bounding_box(css("#folded")) == plate
 }
