@@ -136,3 +136,8 @@ pub fn open_window(width: Int, height: Int, has_touch: Bool = false) -> BrowserT
   tab.set_frame_rate(4)
   tab
 }
+
+pub fn scroll_to_foot(tab: BrowserTab) {
+  tab.scroll_by(css("html"), 0.0, 5000.0)
+  wait(1s)
+}

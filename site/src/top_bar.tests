@@ -1,5 +1,6 @@
-import test_tabs { BrowserTab, css, open_tab, wait }
+import test_tabs { BoundingBox, BrowserTab, css, open_tab, wait }
 import ./dining { notes, press, punch }
+import ./journal { Deed }
 
 with test_tabs
 
@@ -89,4 +90,88 @@ test "a double click on a new page punches one hole, and the plate stays put" {
   }
 
   expect notes(tab) == ["3 4"] and tab.bounding_box(css("#folded")) == plate
+}
+
+// These are made in the order of the table of deeds. They use the keyboard, since a button that has
+// just been tapped is drawn a little smaller.
+fn make_step(tab: BrowserTab, deed: Deed) {
+  match deed {
+    :fold => tab.press_in("Fold left over right", "enter")
+    :unfold => tab.press_in("Open it", "enter")
+    :punch => for key in ["up", "enter", "up", "enter"] { tab.press_in(css("#folded"), key) }
+    :nudge => {
+      tab.press_in(dining.chip(1), "enter")
+      for key in ["left", "escape"] { tab.press(key) }
+    }
+    :mend => tab.press_in("Mend punch 1, Cherry", "enter")
+    :tuning => tab.type("Tuning", "Bitter (minor)")
+    :tempo => tab.type("Tempo", "120")
+    :times => tab.type("Times", "2")
+    :add_course => tab.press_in("Add course", "enter")
+    :copy_course => tab.press_in("Copy course", "enter")
+    :move_course => tab.press_in("Move course earlier", "enter")
+    :remove_course => tab.press_in("Remove course", "enter")
+    :napkin => tab.press_in("Fresh dinner", "enter")
+    :link => tab.visit(dining.friends_link)
+    :special => for button in ["Specials", "Serve the Parcel"] { tab.press_in(button, "enter") }
+    :reclaim => tab.press_in(css(".entry .napkin"), "enter")
+  }
+}
+
+// The bar, its buttons and the plate, in windows of many widths.
+fn places(tab: BrowserTab) -> List<(Int, List<BoundingBox>)> {
+  var found = List<(Int, List<BoundingBox>)>()
+  tab.scroll_by(css("html"), 0.0, -5000.0)
+  for width in [320, 390, 600, 770, 850, 930, 990, 1050, 1110, 1280] {
+    tab.resize(width, 800)
+    found.push((width, tab.bounding_boxes(css("header > .bar, header > .bar > button, #folded"))))
+  }
+
+  found
+}
+
+test "no step of any kind moves the bar, its buttons or the plate, and Undo names each" {
+  set_time_limit(240s)
+  tab = dining.open_window(1280, 800, has_touch: each(false, true))
+  at_first = places(tab)
+  for deed in Deed.all {
+    make_step(tab, deed)
+    expect tab.texts(css("header > .bar > :first-child")) == ["Undo {deed.noun}"]
+    for i, place in places(tab) { expect place == at_first[i] }
+  }
+}
+
+test "the bar stays put when Undo shortens a page that's scrolled a little" {
+  set_time_limit(120s)
+  tab = dining.open_window(1280, 1000)
+  for x in 0..14 { punch(tab, x, 0) }
+  tab.resize(1280, tab.bounding_box(css("html")).height.to_int_clamped(0, 2000) - 20)
+  dining.scroll_to_foot(tab)
+  spot = dining.middle(tab, "Undo punch")
+  for _ in 0..13 {
+    dining.press_at(tab, spot, false)
+    wait(1s)
+    expect dining.middle(tab, "Undo punch") == spot
+  }
+
+  expect notes(tab) == ["0 0"]
+}
+
+test "on a phone, no notice covers Undo or Redo" {
+  set_time_limit(120s)
+  tab = dining.open_window(390, 700, has_touch: each(false, true))
+  for x in 0..2 {
+    punch(tab, x, 0)
+    tab.click("Fresh napkin")
+  }
+
+  tab.click("Undo napkin")
+  for width in 320..544 by 8 {
+    tab.resize(width, 700)
+    covers = tab.bounding_boxes(css(".toast"))
+    expect covers.size == 2
+    for button in ["Undo punch", "Redo"] {
+      expect not covers.any(notice => notice.overlaps(tab.bounding_box(button)))
+    }
+  }
 }
