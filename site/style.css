@@ -5,6 +5,9 @@
 /* It's always evening at this table, so the page has no light theme. */
 :root { color-scheme: dark }
 
+/* A step may make the page long enough to scroll, and that mustn't move the buttons. */
+:root { overflow-y: scroll }
+
 main.dark {
   --linen: #fdf8ec;
   --indigo: #33568c;
@@ -107,7 +110,7 @@ h2 { font: italic 1.4rem / 1.3 var(--font-heading); letter-spacing: 0 }
   /* A chip may be far below the opened napkin, so its arrows keep to the foot of the screen. */
   .nudging { --popover-width: calc(100vw - 1rem); inset: auto 0.5rem 0.5rem !important }
 
-  /* At the foot of the screen, a notice would cover the opened napkin. */
-  .toasts { --toasts-inset: 0 0 auto auto }
-  .toast { margin-block: 0 }
+  /* At the foot of the screen, a notice would cover the opened napkin. It leaves Undo and Redo clear too. */
+  .toasts { --toasts-inset: 0 0 auto auto; max-width: calc(100% - 6rem) }
+  .toast { margin-block: 0; font-size: 0.8125rem }
 }

@@ -8,6 +8,7 @@ import ./earlier
 import ./earlier_list { EarlierList }
 import ./families { Families }
 import ./fold_bar { FoldBar }
+import ./foothold { Foothold }
 import ./help
 import ./linen
 import ./plate { Advice, Plate }
@@ -51,6 +52,7 @@ view Page() {
       </tabs.Panel>
     </div>
     <EarlierList/>
+    <Foothold/>
     <linen.Patterns/>
     <dialog.ConfirmDialog/>
     <tooltips.Tooltips/>

@@ -5,8 +5,13 @@ import router
 import widgets/toasts
 import ./guest
 import ./help { Help }
+import ./journal { Deed }
 import ./recipe
 import ./specials { SpecialsMenu }
+
+const undo_labels = Deed.all.map(undo_label).join("\n")
+
+fn undo_label(deed: Deed) -> Text { "Undo {deed.noun}" }
 
 action share() {
   skip if running
@@ -21,17 +26,22 @@ action share() {
 }
 
 pub view TopBar() {
-  live undo_label = if guest.undoable is some(deed) { "Undo {deed.noun}" } else { "Undo" }
-
   <div class="bar">
-    <Tool label={@undo_label} disabled={guest.undoable is none} on.click={guest.undo()}>
+    <Tool
+      label={guest.undoable.map(undo_label) else "Undo"}
+      room_for={undo_labels}
+      disabled={guest.undoable is none}
+      on.click={guest.undo()}
+    >
       <Icon name={icons.undo_2}/>
     </Tool>
     <Tool label="Redo" disabled={not guest.can_redo} on.click={guest.redo()}>
       <Icon name={icons.redo_2}/>
     </Tool>
     <button class="ghost" disabled={guest.dinner.is_blank()} on.click={guest.start_afresh()}>
-      "Fresh {guest.dinner.noun()}"
+      <span class="label" data-room-for="Fresh napkin\nFresh dinner">
+        "Fresh {guest.dinner.noun()}"
+      </span>
     </button>
     <SpecialsMenu/>
     <Tool label="Copy link" disabled={not guest.dinner.has_holes()} on.click={share()}>
@@ -42,9 +52,9 @@ pub view TopBar() {
 }
 
 // On a phone there's only room for its icon.
-view Tool(label: Str, children: view(), ...button) {
+view Tool(label: Str, room_for: Str = "", children: view(), ...button) {
   <button class="ghost" aria-label={label} ...>
     children()
-    <span class="wide-only">{label}</span>
+    <span class="label wide-only" data-room-for={room_for}>{label}</span>
   </button>
 }

@@ -148,8 +148,10 @@ test "the bar stays put when Undo shortens a page that's scrolled a little" {
   tab.resize(1280, tab.bounding_box(css("html")).height.to_int_clamped(0, 2000) - 20)
   dining.scroll_to_foot(tab)
   spot = dining.middle(tab, "Undo punch")
+  tab.hover("Undo punch")
   for _ in 0..13 {
-    dining.press_at(tab, spot, false)
+    tab.pointer_down()
+    tab.pointer_up()
     wait(1s)
     expect dining.middle(tab, "Undo punch") == spot
   }
