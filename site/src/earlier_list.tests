@@ -298,3 +298,32 @@ test "adding an entry to a borrowed dinner makes it the guest's" {
   expect dining.link(tab) == "minor_180_e8_p11.4.0_u/major_240_e8_p9.2.0"
   expect entries(tab) == [lydian, minor, mine]
 }
+
+// The plate has a hole on beat 1, E4, and mine is the only entry.
+fn after_adding_mine() -> BrowserTab {
+  tab = make_mine()
+  dining.press(tab, "Fresh napkin")
+  dining.punch(tab, 0, 4)
+  tab.click("Add to dinner: napkin 1")
+  wait(6s)
+  tab
+}
+
+test "undoing Add to dinner lists the entry again if it has been removed, and says so" {
+  set_time_limit(120s)
+  tab = after_adding_mine()
+  for button in ["Remove napkin 1", "Remove", "Undo new course"] { tab.click(button) }
+  expect entries(tab) == [mine] and tab.is_visible("That napkin is now in Earlier napkins, below.")
+  tab.reload()
+  expect dining.link(tab) == "major_240_p0.4.0" and entries(tab) == [mine]
+}
+
+test "an entry that's removed after undoing Add to dinner stays removed" {
+  set_time_limit(120s)
+  tab = after_adding_mine()
+  tab.click("Undo new course")
+  expect entries(tab) == [mine] and tab.count(css(".toast")) == 0
+  for button in ["Remove napkin 1", "Remove", "Undo punch"] { tab.click(button) }
+  tab.reload()
+  expect entries(tab).is_empty()
+}
