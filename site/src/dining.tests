@@ -1,4 +1,5 @@
 // Steps and questions that the page's tests share. Cells are counted from 0, as in the code.
+import json
 import test_tabs { BrowserTab, css, open_blank_tab, open_tab, wait }
 import ./speaker { Speaker }
 
@@ -71,6 +72,11 @@ pub fn open_saved(recipe: Str) -> BrowserTab {
   tab.visit("/")
   tab.set_frame_rate(4)
   tab
+}
+
+// The page hears of it as it would of another tab's change.
+pub fn store_list(tab: BrowserTab, recipes: List<Text>) {
+  tab.store(:local, "earlier", "\{\"recipes\":{json.encode(recipes)}}")
 }
 
 // Courses are counted from 1, as on the page.

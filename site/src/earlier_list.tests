@@ -327,3 +327,35 @@ test "an entry that's removed after undoing Add to dinner stays removed" {
   tab.reload()
   expect entries(tab).is_empty()
 }
+
+type Errand = choose | add | punch | link
+
+test "however entries are brought back and then removed, undoing it all lists each one whole" {
+  set_time_limit(240s)
+  var dice = random.new(each(1, 2, 3, 4)), brought = Set<Text>()
+  tab = dining.open_saved("lydian_300_p1.1.0")
+  dining.store_list(tab, ["minor_180_p5.5.3x3", "major_240/major_240_e8_p9.2.0", dining.trio])
+  for step in 0..6 {
+    at = dice.below(listed(tab).size)
+    (wanted, courses) = (listed(tab)[at], dining.row(tab).size)
+    match Errand.all[dice.below(Errand.all.size)] {
+      :choose => {
+        if wanted != saved(tab).cut('@').0 { brought.add(wanted) }
+        tab.press_in(entry(at + 1), "enter")
+      }
+      :add => {
+        tab.press_in("Add to dinner: napkin {at + 1}", "enter")
+        if dining.row(tab).size > courses { brought.add(wanted) }
+      }
+      :punch => for key in ["up", "up", "enter"] { tab.press_in(css("#folded"), key) }
+      :link => tab.visit("/#minor_{100 + step}_p9.0.0")
+    }
+  }
+
+  while not listed(tab).is_empty() {
+    for button in ["Remove napkin 1", "Remove"] { tab.press_in(button, "enter") }
+  }
+
+  while tab.count(css("[aria-label='Undo']")) == 0 { tab.press_in(css("#folded"), "ctrl+z") }
+  expect brought.size > 0 and listed(tab).sorted() == brought.keys().sorted()
+}

@@ -158,6 +158,13 @@ fn redone(take journal: Journal) -> Journal {
   journal
 }
 
+fn handed_back(take journal: Journal) -> Dinner? { journal.undo() }
+
+fn extended(take dinner: Dinner, at: Int, entry: Dinner) -> Dinner {
+  _ = dinner.insert_after(at, entry.courses)
+  dinner
+}
+
 // These two are none if there aren't that many steps.
 spec fn rewound(journal: Journal, count: Size) -> Journal? {
   if count == 0 { return journal }
@@ -206,6 +213,14 @@ pub proof fn redo_reverses_undo(journal: Journal, count: Size) {
 pub proof fn undo_reverses_redo(journal: Journal) {
   require journal.can_redo()
   claim identical(undone(redone(journal)), journal)
+}
+
+// Undo takes an entry that was added to the dinner out of it again, so it hands it back whole.
+pub proof fn undo_hands_back_an_added_entry(journal: Journal, course: CourseId, at: Int, entry: Dinner) {
+  require 0 <= at < journal.dinner().courses.size and journal.dinner().has_room_for(entry.courses.size)
+  claim if extended(journal.dinner(), at, entry) returns next {
+    handed_back(recorded(journal, :add_course, course, next)) is some(back) and back.is_like(entry)
+  }
 }
 
 spec fn recorded_all(journal: Journal, steps: [(Deed, CourseId, Dinner)]) -> Journal {
