@@ -9,9 +9,9 @@ import ./journal { Deed }
 import ./recipe
 import ./specials { SpecialsMenu }
 
-const undo_labels = Deed.all.map(undo_label).join("\n")
+const undo_labels = Deed.all.map(label_for).join("\n")
 
-fn undo_label(deed: Deed) -> Text { "Undo {deed.noun}" }
+fn label_for(deed: Deed) -> Text { "Undo {deed.noun}" }
 
 action share() {
   skip if running
@@ -26,9 +26,11 @@ action share() {
 }
 
 pub view TopBar() {
+  live undo_label = guest.undoable.map(label_for) else "Undo"
+
   <div class="bar">
     <Tool
-      label={guest.undoable.map(undo_label) else "Undo"}
+      label={@undo_label}
       room_for={undo_labels}
       disabled={guest.undoable is none}
       on.click={guest.undo()}
