@@ -36,7 +36,7 @@ The proofs are about the rules, and not about the page around them. So for every
 | A family shares a color. | A punch keeps the color that it's given, the next color is one that's used least, and a hole has the colors of just its own families. | That a new punch is given that next color. |
 | A link, a save or an entry gives the same dinner back. | Each holds a list of folds and punches. If every move in the list is allowed, making them again gives the same napkin. | That every move is allowed. That the list, the tuning, the tempo, the times and the order of courses are written and read back correctly, up to the longest link. That tabs share changes. |
 | Listening to another napkin doesn't lose yours. | After a link or a special, your own dinner is still the one to be saved, unless it was a single course with no folds or holes. That lasts until you fold, punch, nudge or mend, or add, copy, move or remove a course, or go Back or choose an entry. After one of those, or any change to your own dinner, the one on show is the one to be saved. | Runs with Undo, Redo and reloads in them. That a save which can't be read is reported, and copied before it's overwritten. |
-| A dinner of yours that's replaced, or a course that's removed, can be had back. | Your dinner is passed on for Earlier napkins just when a step or a Redo replaces it, or when you undo choosing it from there. Working on it isn't replacing it. A new entry goes on top, is listed once, and keeps the rest in order. Removing an entry keeps the rest, and never happens before you've confirmed. | That a dinner which is passed on really is listed if it has holes, in every tab, and that choosing it brings it back. That a removed course is listed. That the entry which is removed is the one that you confirmed. What happens when the list can't be stored or read. |
+| A dinner of yours that's replaced, or a course that's removed, can be had back. | Your dinner is passed on for Earlier napkins just when a step or a Redo replaces it, or when you undo choosing it from there. Working on it isn't replacing it. Undo right after Add to dinner passes on the whole entry. A new entry goes on top, is listed once, and keeps the rest in order. Removing an entry keeps the rest, and never happens before you've confirmed. | That a dinner which is passed on really is listed if it has holes, in every tab, and that choosing it brings it back. That a removed course is listed, and so is an added entry when Undo comes back to it after other steps. That the entry which is removed is the one that you confirmed. What happens when the list can't be stored or read. |
 | The napkin takes seven folds. | No napkin has more. With fewer, a fold is allowed just when there's a cell on each side that its crease doesn't cut. | Which crease a drag or a button makes. |
 
 The proofs say nothing of numbers large enough to overflow. A link that has such a number is refused, which is tested. The proofs about strumming and confirming rest on Stet's experimental model of a page. Three things are checked as the page runs, and not proved: that a tempo is in range, that the punch or course being changed exists, and that the only course isn't removed.
@@ -50,7 +50,7 @@ Gestures, keys, Back and Forward, the phone's layout, the advice under the plate
 - A punch may go through **an older hole**. That hole then has both colors, sounds once, and stays until both punches are undone. A clash that it already has is warned of again, and counted once.
 - The napkin takes **seven folds** at a time. There are **ten colors**, and an eleventh family reuses one.
 - The browser keeps **one napkin**, which all its tabs share. A special or a napkin from a link is only **borrowed**: you can play, open, retune or clear it, and a reload brings back your own, unless that was blank. Once you fold, punch, nudge or mend it, it replaces yours, and the page says so. The browser's **Back** to your own address shows what a reload would, as a step that can be undone.
-- Your own napkin goes to the top of **Earlier napkins** when another replaces it, if it has holes. That's at Fresh napkin, at a fold, punch, nudge or mend of a borrowed one, at choosing an entry, and at Redo of any of those. One that's alike in its folds, families, colors, tuning, tempo and times is listed once. Choosing an entry is one Undo step, and leaves the entry as it is. Only its own button removes an entry, after asking. Undo lists nothing, except a napkin that you chose and whose entry you then removed. The list has no limit, outlasts reloads, and is shared by tabs.
+- Your own napkin goes to the top of **Earlier napkins** when another replaces it, if it has holes. That's at Fresh napkin, at a fold, punch, nudge or mend of a borrowed one, at choosing an entry, and at Redo of any of those. One that's alike in its folds, families, colors, tuning, tempo and times is listed once. Choosing an entry is one Undo step, and leaves the entry as it is. Only its own button removes an entry, after asking. Undo lists nothing, except a napkin that you chose or added, and whose entry you then removed. The list has no limit, outlasts reloads, and is shared by tabs.
 - If the browser **can't store the list**, the page says so and goes on working, but saves nothing more until it can. A reload then brings back the napkin that was replaced. An entry that can't be read stays until it's removed.
 - After **Pause**, Play goes on with the first beat that hasn't sounded. It starts from beat 1 if another napkin has come to the plate meanwhile, even by Undo, Redo or Back, or from another tab if it shares no family with this one. While the harp plays, a link or an entry of one course keeps its place in the loop.
 - The harp plays on through **a stall** of up to about a second. After a longer one it falls silent, and then goes on with the next beat.
@@ -68,7 +68,7 @@ What's said above of the napkin that's saved, borrowed or listed goes for the wh
 - **Whole dinner** plays each course that has holes its times, round and round, each beat as long as its own course's tempo says. **This course** loops the plate's, and is silent if that's blank. Switching starts on beat 1, and so does any other course that comes to the plate under This course. The opened napkin lights up only for its own course, though the harp's strings quiver for all.
 - **The sounding course** keeps its place through rearranging and Pause. If it's removed or loses its last hole, beat 1 of the next follows. Removing it while paused gives up its place, even if that's undone, but mending it does so only if it's still blank at Play. If its times drop below the present round, it finishes that round.
 - **A link, a special, a chosen entry or Fresh dinner** replaces the whole dinner, and begins at course 1 on Whole dinner. So do Back, a reload, and Undo or Redo of any of those. While the harp plays, a dinner of one course keeps the place in the loop, and one of several starts on beat 1. Fresh dinner keeps the plate's tuning and tempo. A special stops if you add a course.
-- **Earlier napkins** lists a replaced dinner if any course has holes, and a removed course with holes by itself, with its times, on Redo too. **Add to dinner** copies all of an entry's courses in after the plate's, as one step, or says why they don't fit. Undoing it lists nothing.
+- **Earlier napkins** lists a replaced dinner if any course has holes, and a removed course with holes by itself, with its times, on Redo too. **Add to dinner** copies all of an entry's courses in after the plate's, as one step, or says why they don't fit. Undoing it puts the entry back on top, whole, if it's no longer listed, and the page says so. Otherwise the list stays as it is.
 - **Each tab** has its own chosen course and switch, and stays with its course while another tab rearranges them. It goes to course 1 if the other tab brings a dinner that shares no family with this one.
 - In **a link**, `/` parts the courses, and one that's played twice ends in `x2`. A single course that's played once is written as it always was. A save may also end with the courses' ids, by which another tab follows them.
 - When every spot that can be punched is shaded, **the sentence under the plate** says so, and suggests another fold or tuning.

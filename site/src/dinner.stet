@@ -105,6 +105,38 @@ pub fn Dinner.insert_after(edit self, at: Int, extras: [Course]) -> Bool {
   true
 }
 
+// The courses that the other doesn't have, if there are any.
+pub fn Dinner.without(self, other: Dinner) -> Dinner? {
+  Dinner.of(@courses.filter(course => other.find(course.id) is none))
+}
+
+// Courses that were put in together are just what `without` finds.
+pub proof fn without_finds_inserted(next: Dinner, before: Dinner, at: Size, count: Size) {
+  require count > 0 and at <= before.courses.size
+  require next.courses.size == before.courses.size + count
+  require every i, other in before.courses {
+    next.courses[if i < at { i } else { i + count }] == other
+  }
+
+  claim next.without(before) is some(found) and found.courses == next.courses[at..at + count]
+
+  (head, middle, tail) =
+    (next.courses[..at], next.courses[at..at + count], next.courses[at + count..])
+  prove every i, course in head { course == before.courses[i] }
+  prove every i, course in tail { course == before.courses[at + i] }
+  prove every course in middle {
+    every other in before.courses { other.id != course.id }
+  }
+
+  prove next.courses == head + middle + tail
+  proof filter_none(head, course => before.find(course.id) is none)
+  proof filter_all(middle, course => before.find(course.id) is none)
+  proof filter_none(tail, course => before.find(course.id) is none)
+  proof filter_join(head, middle, course => before.find(course.id) is none)
+  proof filter_join(head + middle, tail, course => before.find(course.id) is none)
+  prove next.courses.filter(course => before.find(course.id) is none) == middle
+}
+
 fn Dinner.spare_id(self) -> CourseId {
   claim every course in @courses { course.id != result }
 

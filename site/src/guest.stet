@@ -248,8 +248,10 @@ pub fn undo() {
   deed = @undoable else return
   (changed, order) = (@steps.course(), @dinner.ids())
 
-  // A dinner that was chosen from the list may have been removed from it since.
-  if @steps.undo() is some(entry) and not earlier.has(entry) { put_away(entry, "Yours") }
+  // A dinner that was chosen or added from the list may have been removed from it since.
+  if @steps.undo() is some(entry) and not earlier.has(entry) {
+    put_away(entry, if deed == :reclaim { "Yours" } else { "That {entry.noun()}" })
+  }
 
   // A new course that's taken back gives way to the one that it was put after.
   if deed.swaps_napkin() { begin() } else { show(changed, order.reversed()) }

@@ -111,14 +111,23 @@ pub fn Journal.record(
   replaced
 }
 
-// Returns the guest's own dinner if they had just reclaimed it, and it's now gone. Undoing any
-// other step takes away only that step's work.
+// Returns what goes that may have come from Earlier napkins: the guest's own dinner if they had
+// just reclaimed it, or the courses that they had just added. Undoing any other step takes away
+// only that step's work.
 pub fn Journal.undo(edit self) -> ignorable Dinner? {
-  claim result == if old @undoable() == :reclaim { lost(old self, self, :reclaim) } else { none }
+  claim result == match old @undoable() {
+    some(:reclaim) => lost(old self, self, :reclaim)
+    some(:add_course) => (old @dinner()).without(@dinner())
+    else => none
+  }
 
-  reclaimed: Dinner? = if @now.deed == :reclaim { @own() } else { none }
-  @history.undo(edit @now)
-  if reclaimed == @own() { none } else { reclaimed }
+  undone_step = copy @now
+  if not @history.undo(edit @now) { return none }
+  match undone_step.deed {
+    :reclaim if undone_step.own() != @own() => undone_step.own()
+    :add_course => undone_step.dinner.without(@now.dinner)
+    else => none
+  }
 }
 
 // Returns the guest's own dinner, if the step puts another in its place.
@@ -216,10 +225,20 @@ pub proof fn undo_reverses_redo(journal: Journal) {
 }
 
 // Undo takes an entry that was added to the dinner out of it again, so it hands it back whole.
-pub proof fn undo_hands_back_an_added_entry(journal: Journal, course: CourseId, at: Int, entry: Dinner) {
-  require 0 <= at < journal.dinner().courses.size and journal.dinner().has_room_for(entry.courses.size)
+pub proof fn undo_hands_back_an_added_entry(
+  journal: Journal,
+  course: CourseId,
+  at: Int,
+  entry: Dinner,
+) {
+  require 0 <= at < journal.dinner().courses.size
+    and journal.dinner().has_room_for(entry.courses.size)
   claim if extended(journal.dinner(), at, entry) returns next {
     handed_back(recorded(journal, :add_course, course, next)) is some(back) and back.is_like(entry)
+  }
+
+  if extended(journal.dinner(), at, entry) returns next {
+    dinner.without_finds_inserted(next, journal.dinner(), at + 1, entry.courses.size)
   }
 }
 
