@@ -147,3 +147,11 @@ pub fn scroll_to_foot(tab: BrowserTab) {
   tab.scroll_by(css("html"), 0.0, 5000.0)
   wait(1s)
 }
+
+// The second half is a little off, as a hand's is.
+pub fn press_twice(tab: BrowserTab, spot: Spot, by_touch: Bool) {
+  press_at(tab, spot, by_touch)
+  wait(200ms)
+  press_at(tab, Spot { ..spot, x: spot.x + if by_touch { 15.0 } else { 2.0 } }, by_touch)
+  wait(1s)
+}

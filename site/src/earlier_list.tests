@@ -359,3 +359,41 @@ test "however entries are brought back and then removed, undoing it all lists ea
   while tab.count(css("[aria-label='Undo']")) == 0 { tab.press_in(css("#folded"), "ctrl+z") }
   expect brought.size > 0 and listed(tab).sorted() == brought.keys().sorted()
 }
+
+// The plate has G3 on beat 6, and the entries have it on beats 5 to 1.
+fn at_foot_of_five(width: Int, height: Int, has_touch: Bool) -> BrowserTab {
+  tab = dining.open_window(width, height, has_touch: has_touch)
+  dining.store_list(tab, List.filled_by(5, i => "major_240_p{4 - i}.0.0"))
+  dining.punch(tab, 5, 0)
+  dining.scroll_to_foot(tab)
+  tab
+}
+
+test "a double click or tap on an entry, or on its Add to dinner, does just what one does" {
+  set_time_limit(120s)
+  (width, height, by_touch) = each((1280, 800, false), (1280, 1400, false), (1024, 768, true))
+  (button, result) = each(
+    (entry(1), "major_240_p4.0.0"),
+    ("Add to dinner: napkin 1", "major_240_p5.0.0/major_240_p4.0.0"),
+  )
+  tab = at_foot_of_five(width, height, by_touch)
+  dining.press_twice(tab, dining.middle(tab, button), by_touch)
+  expect saved(tab) == result and tab.bounding_box(css("#folded")).y >= 0.0
+  tab.press("ctrl+z")
+  expect saved(tab) == "major_240_p5.0.0"
+}
+
+test "after choosing an entry, a separate click punches, whether it's later or elsewhere" {
+  set_time_limit(120s)
+  tab = at_foot_of_five(1280, 800, false)
+  spot = dining.middle(tab, entry(1))
+  dining.press_at(tab, spot, false)
+  if each(true, false) {
+    wait(600ms)
+    dining.press_at(tab, spot, false)
+  } else {
+    dining.punch(tab, 12, 12)
+  }
+
+  expect notes(tab).size == 2 and notes(tab).has("4 0")
+}
