@@ -1,0 +1,60 @@
+import random
+import test_tabs { BrowserTab, css, wait }
+import ./dining { SilentSpeaker, Spot, saved }
+import ./speaker { Speaker }
+
+with test_tabs, Speaker = SilentSpeaker {}
+
+test "whatever an entry's button scrolls under the pointer, the second half does nothing to it" {
+  set_time_limit(240s)
+  (width, height, by_touch) = each((1280, 720, false), (700, 900, false), (390, 700, true))
+  var dice = random.new(width)
+  tab = dining.open_window(width, height, has_touch: by_touch)
+  stock = List.filled_by(30, i => "major_240_p{i % 16}.{i / 16}.0")
+  dining.store_list(tab, stock)
+  for _ in 0..8 {
+    dining.scroll_to_foot(tab)
+    tab.scroll_by(css("html"), 0.0, -F64(dice.below(100)))
+    buttons = tab.bounding_boxes(css(".entry :is(.napkin, .add)"))
+    in_view =
+      List.filled_by(buttons.size, i => i).filter(i => 0.0 < buttons[i].y < F64(height - 70))
+    at = in_view[dice.below(in_view.size)]
+    box = buttons[at]
+    spot = Spot { x: box.x + 4.0 + dice.float() * (box.width - 24.0), y: box.y + box.height / 2.0 }
+    dining.press_twice(tab, spot, by_touch)
+    expect saved(tab) == if at % 2 == 0 { stock[at / 2] } else { "major_240/{stock[at / 2]}" }
+    tab.press("ctrl+z")
+    expect saved(tab) == "major_240" and tab.is_disabled("Undo")
+  }
+}
+
+fn has_punched(tab: BrowserTab) -> Bool { tab.count(css("[aria-label='Undo punch']")) == 1 }
+
+test "a double press on any button that gives way to the cloth punches nothing" {
+  set_time_limit(120s)
+  (opener, button) = each(
+    ("Specials", "Serve the Parcel"),
+    ("Help", "Back to the table"),
+    ("Remove napkin 1", "Cancel"),
+    ("", css(".menu-card button:first-of-type")),
+  )
+  by_touch = each(false, true)
+  tab = dining.open_window(700, 700, has_touch: true)
+  tab.set_reduced_motion(true)
+  dining.store_list(tab, ["major_240_p0.0.0"])
+  if opener.is_empty() { dining.scroll_to_foot(tab) } else { tab.click(opener) }
+
+  if opener == "Remove napkin 1" { tab.scroll_by(css("html"), 0.0, -5000.0) }
+  tab.hover(button)
+  wait(1s)
+  spot = dining.middle(tab, button)
+  dining.press_at(tab, spot, by_touch)
+  wait(200ms)
+  dining.press_at(tab, spot, by_touch)
+  expect not has_punched(tab)
+
+  // The cloth really is there, and takes a press that's meant for it.
+  wait(510ms)
+  dining.press_at(tab, spot, by_touch)
+  expect has_punched(tab)
+}
