@@ -55,6 +55,7 @@ Gestures, keys, Back and Forward, the phone's layout, the advice under the plate
 - After **Pause**, Play goes on with the first beat that hasn't sounded. It starts from beat 1 if another napkin has come to the plate meanwhile, even by Undo, Redo or Back, or from another tab if it shares no family with this one. While the harp plays, a link or an entry of one course keeps its place in the loop.
 - The harp plays on through **a stall** of up to about a second. After a longer one it falls silent, and then goes on with the next beat.
 - **The top bar** keeps its height and its buttons' places through every step, Undo and Redo, at any width. So Undo always has room for its longest name, and the page for a scroll bar. A page that a step shortens keeps its place until it's next scrolled.
+- **A double click or tap** on an earlier napkin, on its Add to dinner, or on an answer about removing it, does just what a single one does. Nor does the cloth take the second half of one that began anywhere else, as on a special or in a dialog. A second half is a press within half a second, and within 12 pixels, or 40 for a finger.
 - **A phone** means one held upright, here and below. On its side, it gets the layout and the arrows of a larger screen.
 - On **a phone**, the buttons and the number of the plate's course stand beside the two napkins, and the row of courses is below them. At 390 by 700, a cell on the plate is 18 pixels wide on an open napkin, and 25 on one in quarters.
 - **Undo** keeps the latest 1,000 steps, until the page is reloaded or another tab changes the napkin. Several changes of tempo in a row are one step, and so are several specials. A change of tempo or tuning during a special splits it in two.
@@ -88,7 +89,7 @@ The page is in site/src, with each file's tests and styles beside it. The script
 |-|-|
 | The rules | grid, crease, folding, napkin, dinner, tuning, warnings, chord, turns, schedule, journal, recipe, drawer |
 | Other plain functions | geometry, facets, pose, camera, pulling, svg, advice, synth |
-| State | guest (the dinner), earlier (the list), hand (gestures), motion (animation), player, speaker |
+| State | guest (the dinner), earlier (the list), hand (gestures), double_press, motion (animation), player, speaker |
 | Views | app, plate, score, linen, shading, harp, families, nudge_pad, specials, course_row, earlier_list, miniature, help, foothold and the four bars |
 
 It uses Stet's look, icons, menus, tabs, dialog, toasts, tooltips, shortcuts and extra/undo. It leaves out extra/sortable, since a course moves just one place at a time and the row is already a set of tabs. It also leaves out the `sound` module, which needs https for its audio thread. Each string is synthesized once into a buffer instead, and beats are sent a second ahead and recalled when the music changes.

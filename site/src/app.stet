@@ -4,6 +4,7 @@ import widgets/toasts
 import widgets/tooltips
 import ./course_bar { CourseBar }
 import ./course_row { CourseRow, PlaceCard }
+import ./double_press
 import ./earlier
 import ./earlier_list { EarlierList }
 import ./families { Families }
@@ -25,7 +26,7 @@ with Speaker = WebAudio {}
 claim before earlier.remove(_) { dialog.confirm returned true }
 
 view Page() {
-  <main class="dark" on.keydown={help.hear_key(event)}>
+  <main class="dark" on.keydown={help.hear_key(event)} on.pointerup={double_press.note_release(event)}>
     <header>
       <hgroup>
         <h1>"Fold " <em>"&"</em> " Punch Napkins"</h1>
@@ -53,8 +54,9 @@ view Page() {
     </div>
     <EarlierList/>
     <Foothold/>
+    <double_press.Shield/>
     <linen.Patterns/>
-    <dialog.ConfirmDialog/>
+    <double_press.OnePress><dialog.ConfirmDialog/></double_press.OnePress>
     <tooltips.Tooltips/>
     <toasts.ToastList/>
   </main>

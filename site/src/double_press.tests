@@ -42,13 +42,22 @@ test "a double press on any button that gives way to the cloth punches nothing" 
   tab = dining.open_window(700, 700, has_touch: true)
   tab.set_reduced_motion(true)
   dining.store_list(tab, ["major_240_p0.0.0"])
-  if opener.is_empty() { dining.scroll_to_foot(tab) } else { tab.click(opener) }
+  if opener.is_empty() {
+    // The card is left where the middle of the plate will come.
+    tab.scroll_by(css("html"), 0.0, dining.middle(tab, button).y - 430.0)
+  } else {
+    tab.click(opener)
+  }
 
-  if opener == "Remove napkin 1" { tab.scroll_by(css("html"), 0.0, -5000.0) }
+  // That scrolls the page behind the dialog back to the plate.
+  if opener == "Remove napkin 1" {
+    for height in [3000, 700] { tab.resize(700, height) }
+  }
+
   tab.hover(button)
   wait(1s)
   spot = dining.middle(tab, button)
-  dining.press_at(tab, spot, by_touch)
+  if by_touch { tab.tap(button) } else { tab.click(button) }
   wait(200ms)
   dining.press_at(tab, spot, by_touch)
   expect not has_punched(tab)
@@ -57,4 +66,19 @@ test "a double press on any button that gives way to the cloth punches nothing" 
   wait(510ms)
   dining.press_at(tab, spot, by_touch)
   expect has_punched(tab)
+}
+
+test "a double click on Remove leaves alone the tempo that's behind the question" {
+  tab = dining.open_window(1280, 800)
+  dining.store_list(tab, ["major_240_p0.0.0"])
+  tab.resize(1280, 1400)
+  tab.click("Remove napkin 1")
+  wait(1s)
+  (remove, slider) = (dining.middle(tab, "Remove"), dining.middle(tab, "Tempo"))
+  tab.resize(1280, 1400 + (2.0 * (slider.y - remove.y)).to_int_clamped(-400, 400))
+  expect tab.bounding_box("Remove").overlaps(tab.bounding_box("Tempo"))
+  spot = dining.middle(tab, "Remove")
+  tab.click("Remove")
+  dining.press_at(tab, spot, false)
+  expect dining.entries(tab).is_empty() and tab.value("Tempo") == "240"
 }

@@ -2,6 +2,7 @@
 import icons { Icon }
 import widgets/dialog
 import widgets/toasts
+import ./double_press
 import ./earlier
 import ./guest
 import ./dinner { Course, Dinner, max_courses }
@@ -37,14 +38,18 @@ view Entry(number: Int, entry: Str) {
         class="plain napkin"
         class.several={dinner.courses.size > 1}
         aria-label="Choose napkin {number}: {looks(dinner)}, {sound(dinner)}"
-        on.click={choose(dinner)}
+        on.click={choose(dinner, event)}
       >
         <span class="pictures">
           for course in dinner.courses { <Miniature napkin={course.tune.napkin}/> }
         </span>
         <span>{looks(dinner)}<small class="muted">{sound(dinner)}</small></span>
       </button>
-      <button class="small add" aria-label="Add to dinner: napkin {number}" on.click={add(dinner)}>
+      <button
+        class="small add"
+        aria-label="Add to dinner: napkin {number}"
+        on.click={add(dinner, event)}
+      >
         "Add to dinner"
       </button>
     } else {
@@ -61,12 +66,14 @@ view Entry(number: Int, entry: Str) {
   </li>
 }
 
-fn choose(dinner: Dinner) {
+fn choose(dinner: Dinner, click: PointerEvent) {
+  double_press.drop_rest(click)
   guest.reclaim(dinner)
   Window.scroll_into_view("folded")
 }
 
-fn add(dinner: Dinner) {
+fn add(dinner: Dinner, click: PointerEvent) {
+  double_press.drop_rest(click)
   if guest.add_to_dinner(dinner) {
     Window.scroll_into_view("folded")
   } else {

@@ -1,5 +1,6 @@
 // What the guest's hand is doing. A press that stays put is a punch, and one that moves is a fold.
 import ./crease { Heading }
+import ./double_press
 import ./folding
 import ./geometry { Point }
 import ./grid { Cell }
@@ -45,7 +46,7 @@ fn is_other_finger(event: PointerEvent) -> Bool {
 }
 
 pub fn touch(event: PointerEvent) {
-  if event.button != 0 or is_other_finger(event) { return }
+  if event.button != 0 or is_other_finger(event) or double_press.began_elsewhere(event) { return }
   @press = Press { pointer: event.id, start: Point(event.x, -event.y) }
   @pull = none
 
@@ -70,6 +71,9 @@ pub fn move(event: PointerEvent) {
 
 pub fn lift(event: PointerEvent) {
   if @press is none or is_other_finger(event) { return }
+
+  // The rest of a double press that begins here is meant for the cloth too, so it isn't noted.
+  event.stop_propagation()
   is_refused = @aim is some(spot) and guest.current.refusal(spot) is not none
   finish()
 
