@@ -189,3 +189,29 @@ test "two tabs take turns at nudging one punch, with both sets of arrows open" {
 
   expect notes(first) == ["2 2"] and notes(second) == ["2 2"]
 }
+
+fn click_twice(tab: BrowserTab, arrow: Str) {
+  wait(1s)
+  spot = dining.middle(tab, arrow)
+  for _ in 0..2 {
+    dining.press_at(tab, spot, false)
+    wait(1s)
+  }
+}
+
+test "a second click on an arrow nudges again, though the chip's count has gained a digit" {
+  tab = dining.open_window(1280, 720)
+  tab.visit("/#major_240_p0.0.0_p1.0.1_n8_n12_e8_w-14_p13.15.2_p11.13.3")
+  tab.click("Dismiss")
+  tab.click("Nudge punch 4, Basil ×8")
+  click_twice(tab, "Nudge right")
+  expect tab.value("Tempo") == "240" and dining.link(tab).ends_with("_p13.15.2_p13.13.3")
+}
+
+test "a second click on an arrow nudges again, though the chip's count has lost a digit" {
+  tab = open_saved("major_240_p0.0.0_p1.0.1_p2.0.2_e8_s-8_e12_s-6_p13.4.3")
+  tab.resize(1366, 714)
+  tab.click("Nudge punch 4, Basil ×16")
+  click_twice(tab, "Nudge down")
+  expect chips(tab)[3] == "Basil ×8" and dining.link(tab).ends_with("_p13.2.3")
+}
