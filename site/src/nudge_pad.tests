@@ -215,3 +215,33 @@ test "a second click on an arrow nudges again, though the chip's count has lost 
   click_twice(tab, "Nudge down")
   expect chips(tab)[3] == "Basil ×8" and dining.link(tab).ends_with("_p13.2.3")
 }
+
+// Nudging these sideways takes their counts from 1 to 2, 8 to 16, or 64 to 128.
+const growers = ["e4_p8.2.3", "n8_n12_e8_w-14_p11.13.3", "e8_s-8_e12_s-4_s-2_s-1_w-15_p13.0.3"]
+
+test "no nudge moves the arrows or any chip, and nothing that it brings up covers them" {
+  set_time_limit(240s)
+  (width, height, by_touch) = each((1280, 720, false), (700, 900, false), (390, 700, true))
+  tab = dining.open_window(width, height, has_touch: by_touch)
+  dining.punch(tab, 5, 5)
+  for i, moves in growers {
+    // The first nudge of each brings up a notice, which for the second is that it can't be saved.
+    tab.visit("/#major_240_p0.15.0_p1.15.1_{moves}")
+    wait(6s)
+    tab.set_storage_full(i == 1)
+    dining.scroll_to_foot(tab)
+    tab.press_in(chip(3), "enter")
+    wait(1s)
+    places = tab.bounding_boxes(css(".pad, .family"))
+    var counts = Set.of([chips(tab)[2]])
+    for way in ["right", "right", "left", "left", "left", "left", "left"] {
+      dining.press_at(tab, dining.middle(tab, "Nudge {way}"), by_touch)
+      wait(1s)
+      expect tab.bounding_boxes(css(".pad, .family")) == places
+      counts.add(chips(tab)[2])
+    }
+
+    expect counts.size > 1
+    tab.press("escape")
+  }
+}
