@@ -78,7 +78,7 @@ What's said above of the napkin that's saved, borrowed or listed goes for the wh
 
 - A nudge moves a punch one cell left, right, up or down, **on the napkin as it was folded for that punch**. The family keeps its color and its place, the other families don't change, and the plate stays folded as it is. Each nudge is an Undo step that makes a borrowed dinner yours. The harp keeps its place, and a nudge never starts it. A special stops at a nudge.
 - **A nudge is refused** just when the napkin couldn't have been punched that way, in the chips' order. That's when there's no cloth there, a diagonal crease halves a cell there, earlier punches have been through every layer there, or a later punch would be left with no hole of its own. So every napkin still has a link, and a nudge can always be nudged back. A refusal is no step, and its reason is given beside the arrows. Clashes are allowed, as they are for a punch.
-- **The arrows** stay open until Escape, a press or a Tab elsewhere, or until another course or color takes the chip's place. The other holes aren't faded while you use them. On a phone they're at the foot of the screen, and opening them brings the opened napkin into view.
+- **The arrows** stay open until Escape, a press or a Tab elsewhere, or until another course or color takes the chip's place. No nudge moves or covers them, since a chip has room for the most holes that its folds could give. The other holes aren't faded while you use them. On a phone they're at the foot of the screen, and opening them brings the opened napkin into view.
 - **Another tab** sees only the result. It takes a dinner that differs only in where its punches are for the same one, nudged, and keeps its course and its place in the music.
 
 ## The code

@@ -70,11 +70,20 @@ h2 { font: italic 1.4rem / 1.3 var(--font-heading); letter-spacing: 0 }
 .bar { display: flex; flex-wrap: wrap; align-items: center; gap: 0.4rem }
 .bar > .end { margin-inline-start: auto }
 
+/* It's as wide as the widest line of that attribute, so that changing its words moves nothing. */
+[data-room-for] { text-align: start; font-variant-numeric: tabular-nums }
+[data-room-for]::after { content: attr(data-room-for); display: block; height: 0; overflow: hidden; visibility: hidden; white-space: pre }
+
 /* These are drawn by the popover that holds a chip's arrows. */
 .family .face { gap: 0.3rem; padding-inline: 0.5rem 0.25rem; border-radius: 1rem; font: inherit }
 .family .face > svg { width: 0.75rem; height: 0.75rem; color: var(--muted-foreground) }
 .nudging { --popover-width: 23rem }
 .nudging > [role=dialog] { padding: 0 }
+
+/* The notice that saving has failed. Left to Stet, it would lie over everything, even the arrows. */
+.trouble { position: fixed; z-index: 3; inset: auto 0.5rem 0.5rem; width: fit-content; margin-inline: auto; padding: 0.25rem 0.25rem 0.25rem 1rem; border-radius: 0.5rem; background: var(--linen); color: #221804 }
+.trouble [role=alert] { display: flex; align-items: center; gap: 1rem }
+main:has(.trouble) { padding-bottom: 8rem }
 
 /* Side by side, the two napkins have the height that the row and the buttons leave. */
 @media (width >= 52rem) {
@@ -109,6 +118,7 @@ h2 { font: italic 1.4rem / 1.3 var(--font-heading); letter-spacing: 0 }
 
   /* A chip may be far below the opened napkin, so its arrows keep to the foot of the screen. */
   .nudging { --popover-width: calc(100vw - 1rem); inset: auto 0.5rem 0.5rem !important }
+  .trouble { bottom: 4.25rem }
 
   /* At the foot of the screen, a notice would cover the opened napkin. It leaves Undo and Redo clear too. */
   .toasts { --toasts-inset: 0 0 auto auto; max-width: calc(100% - 6rem) }

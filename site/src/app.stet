@@ -1,3 +1,4 @@
+import notices { Notices }
 import widgets/dialog
 import widgets/tabs
 import widgets/toasts
@@ -26,7 +27,11 @@ with Speaker = WebAudio {}
 claim before earlier.remove(_) { dialog.confirm returned true }
 
 view Page() {
-  <main class="dark" on.keydown={help.hear_key(event)} on.pointerup={double_press.note_release(event)}>
+  <main
+    class="dark"
+    on.keydown={help.hear_key(event)}
+    on.pointerup={double_press.note_release(event)}
+  >
     <header>
       <hgroup>
         <h1>"Fold " <em>"&"</em> " Punch Napkins"</h1>
@@ -59,5 +64,6 @@ view Page() {
     <double_press.OnePress><dialog.ConfirmDialog/></double_press.OnePress>
     <tooltips.Tooltips/>
     <toasts.ToastList/>
+    <Notices status class="trouble"/>
   </main>
 }

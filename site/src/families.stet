@@ -47,6 +47,9 @@ pub view Families() {
 view Face(index: Int, family: Family) {
   live name = "punch {index + 1}, {family.dye.label}"
 
+  // The arrows follow the chip, so it has room for any count that a nudge could give.
+  live most_layers = 2.pow(family.creases.size)
+
   <menus.Popover
     class="ghost small face"
     aria-label="Nudge {@name} ×{family.holes.size}"
@@ -60,7 +63,9 @@ view Face(index: Int, family: Family) {
   >
     view label() {
       <span class="swatch" style.border-color={family.dye.color}></span>
-      <span>"{family.dye.label} " <span class="muted">"×{family.holes.size}"</span></span>
+      <span data-room-for="{family.dye.label} ×{@most_layers}">
+        "{family.dye.label} " <span class="muted">"×{family.holes.size}"</span>
+      </span>
       <Icon name={icons.move}/>
     }
     // The guest needs to see the holes that they're nudging toward.

@@ -235,7 +235,7 @@ test "no nudge moves the arrows or any chip, and nothing that it brings up cover
     places = tab.bounding_boxes(css(".pad, .family"))
     var counts = Set.of([chips(tab)[2]])
     for way in ["right", "right", "left", "left", "left", "left", "left"] {
-      dining.press_at(tab, dining.middle(tab, "Nudge {way}"), by_touch)
+      if by_touch { tab.tap("Nudge {way}") } else { tab.click("Nudge {way}") }
       wait(1s)
       expect tab.bounding_boxes(css(".pad, .family")) == places
       counts.add(chips(tab)[2])

@@ -41,7 +41,7 @@ pub view TopBar() {
       <Icon name={icons.redo_2}/>
     </Tool>
     <button class="ghost" disabled={guest.dinner.is_blank()} on.click={guest.start_afresh()}>
-      <span class="label" data-room-for="Fresh napkin\nFresh dinner">
+      <span data-room-for="Fresh napkin\nFresh dinner">
         "Fresh {guest.dinner.noun()}"
       </span>
     </button>
@@ -57,6 +57,6 @@ pub view TopBar() {
 view Tool(label: Str, room_for: Str = "", children: view(), ...button) {
   <button class="ghost" aria-label={label} ...>
     children()
-    <span class="label wide-only" data-room-for={room_for}>{label}</span>
+    <span class="wide-only" data-room-for={room_for}>{label}</span>
   </button>
 }
