@@ -397,3 +397,20 @@ test "after choosing an entry, a separate click punches, whether it's later or e
 
   expect notes(tab).size == 2 and notes(tab).has("4 0")
 }
+
+test "saving resumes in a tab whose storage was full, though another has changed the list" {
+  set_time_limit(120s)
+  first = dining.open_saved("major_240_e8_p9.2.0")
+  dining.store_list(first, ["minor_180_p5.5.3"])
+  first.set_storage_full(true)
+  dining.press(first, "Fresh napkin")
+  expect first.count(css("[role=alert]")) == 2
+  first.set_storage_full(false)
+  second = open_tab("/")
+  for button in ["Remove napkin 1", "Remove"] { second.click(button) }
+  wait(1s)
+  dining.punch(first, 3, 4)
+  expect first.count(css("[role=alert]")) == 0
+  first.reload()
+  expect notes(first) == ["3 4"] and entries(first) == [mine] and entries(second) == [mine]
+}
