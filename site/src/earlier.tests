@@ -1,0 +1,94 @@
+import random
+import test_tabs { BrowserTab, css, open_tab, wait }
+import ./dining { SilentSpeaker, saved }
+import ./speaker { Speaker }
+
+with test_tabs, Speaker = SilentSpeaker {}
+
+// Each napkin here has one hole, and is known by its tempo.
+fn recipe_at(tempo: Int) -> Text { "major_{tempo}_p0.0.0" }
+
+fn tempos(tab: BrowserTab) -> List<Int> {
+  dining.entries(tab).map(entry => entry.cut_last(' ').1?.to_int() else panic("it ends in a tempo"))
+}
+
+fn is_warning(tab: BrowserTab) -> Bool { tab.count(css("#earlier .alert")) > 0 }
+
+fn discard(tab: BrowserTab, tempo: Int) {
+  at = tempos(tab).find(tempo) else panic("it's listed")
+  for button in ["Remove napkin {at + 1}", "Remove"] { tab.press_in(button, "enter") }
+  wait(10ms)
+}
+
+// It's listed by being a course that's removed, which leaves the rest of the dinner as it was.
+fn put_away(tab: BrowserTab, tempo: Int) {
+  tab.press_in("Copy course", "enter")
+  tab.type("Tempo", "{tempo}")
+  tab.press_in("Remove course", "enter")
+  wait(10ms)
+}
+
+fn two_tabs() -> List<BrowserTab> {
+  first = dining.open_saved(recipe_at(240))
+  dining.store_list(first, [100, 110, 120].map(recipe_at))
+  [first, open_tab("/")]
+}
+
+test "however two tabs change the list while storage comes and goes, every change is kept" {
+  set_time_limit(240s)
+  var dice = random.new(each(1, 2, 3, 4)), wanted = Set.of([100, 110, 120])
+  tabs = two_tabs()
+  for step in 0..12 {
+    tab = tabs[dice.below(2)]
+    is_full = dice.below(2) == 0
+    tab.set_storage_full(is_full)
+    shown = tempos(tab)
+    if dice.below(3) == 0 and not shown.is_empty() {
+      gone = shown[dice.below(shown.size)]
+      discard(tab, gone)
+      _ = wanted.swap_remove(gone)
+    } else {
+      put_away(tab, 250 + 10 * step)
+      wanted.add(250 + 10 * step)
+    }
+
+    expect is_full or not is_warning(tab)
+    tab.set_storage_full(false)
+  }
+
+  for i, tab in tabs {
+    tab.type("Times", "{i + 2}")
+    wait(10ms)
+    expect not is_warning(tab) and saved(tab).contains("x{i + 2}")
+  }
+
+  for tab in tabs {
+    tab.reload()
+    expect tempos(tab).sorted() == wanted.keys().sorted()
+  }
+}
+
+test "a removal that couldn't be stored doesn't take a napkin that another tab has listed since" {
+  [first, second] = two_tabs() else panic("there are two")
+  first.set_storage_full(true)
+  put_away(first, 300)
+  for tempo in [110, 120] { discard(first, tempo) }
+  first.set_storage_full(false)
+  put_away(second, 110)
+  first.type("Times", "2")
+  first.reload()
+  expect tempos(first) == [300, 110, 100]
+}
+
+test "while the list can't be stored, Undo still lists an entry that another tab has removed" {
+  [first, second] = two_tabs() else panic("there are two")
+  first.set_storage_full(true)
+  put_away(first, 300)
+  first.press_in("Add to dinner: napkin 3", "enter")
+  first.set_storage_full(false)
+  discard(second, 110)
+  expect tempos(first) == [300, 100, 120]
+  first.press_in("Undo new course", "enter")
+  first.reload()
+  expect tempos(first) == [110, 300, 100, 120]
+}
