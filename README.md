@@ -36,12 +36,12 @@ The proofs are about the rules, and not about the page around them. So for every
 | A family shares a color. | A punch keeps the color that it's given, the next color is one that's used least, and a hole has the colors of just its own families. | That a new punch is given that next color. |
 | A link, a save or an entry gives the same dinner back. | Each holds a list of folds and punches. If every move in the list is allowed, making them again gives the same napkin. | That every move is allowed. That the list, the tuning, the tempo, the times and the order of courses are written and read back correctly, up to the longest link. That tabs share changes. |
 | Listening to another napkin doesn't lose yours. | After a link or a special, your own dinner is still the one to be saved, unless it was a single course with no folds or holes. That lasts until you fold, punch, nudge or mend, or add, copy, move or remove a course, or go Back or choose an entry. After one of those, or any change to your own dinner, the one on show is the one to be saved. | Runs with Undo, Redo and reloads in them. That a save which can't be read is reported, and copied before it's overwritten. |
-| A dinner of yours that's replaced, or a course that's removed, can be had back. | Your dinner is passed on for Earlier napkins just when a step or a Redo replaces it, or when you undo choosing it from there. Working on it isn't replacing it. Undo right after Add to dinner passes on the whole entry. A new entry goes on top, is listed once, and keeps the rest in order. Removing an entry keeps the rest, and never happens before you've confirmed. | That a dinner which is passed on really is listed if it has holes, in every tab, and that choosing it brings it back. That a removed course is listed, and so is an added entry when Undo comes back to it after other steps. That the entry which is removed is the one that you confirmed. What happens when the list can't be stored or read. |
+| A dinner of yours that's replaced, or a course that's removed, can be had back. | Your dinner is passed on for Earlier napkins just when a step or a Redo replaces it, or when you undo choosing it from there. Working on it isn't replacing it. Undo right after Add to dinner passes on the whole entry. A new entry goes on top, is listed once, and keeps the rest in order. Removing an entry keeps the rest, and never happens before you've confirmed. Changes that had to wait for room list what they put away, and add or lose no other entry, apart from those that they remove. | That a dinner which is passed on really is listed if it has holes, in every tab, and that choosing it brings it back. That a removed course is listed, and so is an added entry when Undo comes back to it after other steps. That the entry which is removed is the one that you confirmed. That those changes are made to the newest list, once there's room, and that a removal among them is carried out. The rest of what happens when the list can't be stored or read. |
 | The napkin takes seven folds. | No napkin has more. With fewer, a fold is allowed just when there's a cell on each side that its crease doesn't cut. | Which crease a drag or a button makes. |
 
 The proofs say nothing of numbers large enough to overflow. A link that has such a number is refused, which is tested. The proofs about strumming and confirming rest on Stet's experimental model of a page. Three things are checked as the page runs, and not proved: that a tempo is in range, that the punch or course being changed exists, and that the only course isn't removed.
 
-Gestures, keys, Back and Forward, the phone's layout, the advice under the plate and the specials are only tested. test/listen.py records the built page in Chromium, and measures its pitches, timing and loudness. test/keep_time.py holds the page up on a simulated clock, so a slow machine can't fail it, and slow/real_time.py plays the thickest napkins on the real one. No test can say whether it sounds like a harp.
+Gestures, double presses, keys, Back and Forward, that the top bar and the arrows stay put, the phone's layout, the advice under the plate and the specials are only tested. test/listen.py records the built page in Chromium, and measures its pitches, timing and loudness. test/hold_still.py checks the layout with real scroll bars. test/keep_time.py holds the page up on a simulated clock, so a slow machine can't fail it, and slow/real_time.py plays the thickest napkins on the real one. No test can say whether it sounds like a harp.
 
 ## What the brief left open
 
@@ -51,7 +51,7 @@ Gestures, keys, Back and Forward, the phone's layout, the advice under the plate
 - The napkin takes **seven folds** at a time. There are **ten colors**, and an eleventh family reuses one.
 - The browser keeps **one napkin**, which all its tabs share. A special or a napkin from a link is only **borrowed**: you can play, open, retune or clear it, and a reload brings back your own, unless that was blank. Once you fold, punch, nudge or mend it, it replaces yours, and the page says so. The browser's **Back** to your own address shows what a reload would, as a step that can be undone.
 - Your own napkin goes to the top of **Earlier napkins** when another replaces it, if it has holes. That's at Fresh napkin, at a fold, punch, nudge or mend of a borrowed one, at choosing an entry, and at Redo of any of those. One that's alike in its folds, families, colors, tuning, tempo and times is listed once. Choosing an entry is one Undo step, and leaves the entry as it is. Only its own button removes an entry, after asking. Undo lists nothing, except a napkin that you chose or added, and whose entry you then removed. The list has no limit, outlasts reloads, and is shared by tabs.
-- If the browser **can't store the list**, the page says so and goes on working, but saves nothing more until it can. A reload then brings back the napkin that was replaced. An entry that can't be read stays until it's removed.
+- If the browser **can't store the list**, the page says so and goes on working, but saves nothing more until it can. A reload then brings back the napkin that was replaced. Each step tries again, and makes this tab's changes on top of whatever other tabs have done to the list. A removal that had to wait is dropped if another tab has moved that entry up since. An entry that can't be read stays until it's removed.
 - After **Pause**, Play goes on with the first beat that hasn't sounded. It starts from beat 1 if another napkin has come to the plate meanwhile, even by Undo, Redo or Back, or from another tab if it shares no family with this one. While the harp plays, a link or an entry of one course keeps its place in the loop.
 - The harp plays on through **a stall** of up to about a second. After a longer one it falls silent, and then goes on with the next beat.
 - **The top bar** keeps its height and its buttons' places through every step, Undo and Redo, at any width. So Undo always has room for its longest name, and the page for a scroll bar. A page that a step shortens keeps its place until it's next scrolled.

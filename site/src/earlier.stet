@@ -1,35 +1,43 @@
 // The list of earlier napkins, which the browser keeps for all its tabs.
 import storage
 import widgets/toasts
-import ./drawer { Drawer }
+import ./drawer { Change, Drawer }
 import ./dinner { Dinner }
 import ./recipe
 
+// A slot stops following other tabs once a save of its own has failed. So `stored` only reads.
+live stored = storage.slot("earlier", Drawer())
 live saved = storage.slot("earlier", Drawer())
 
-pub live recipes = @saved.value.recipes
-pub live has_failed = @saved.has_failed
+// What this tab has done to the list, and hasn't been able to store yet.
+var held_back: List<Change> = []
+
+live drawer = @stored.value.after(@held_back)
+pub live recipes = @drawer.recipes
+pub live has_failed = not @held_back.is_empty()
 
 task report_damage {
-  if @saved.is_unreadable {
+  if @stored.is_unreadable {
     toasts.show("Your earlier napkins can't be read.", kind: :warning)
   }
 }
 
 // Returns false if the browser still can't store the list.
 pub fn store() -> Bool {
-  if @has_failed {
-    @saved.change(_ => {})
-  }
+  if not @has_failed { return true }
+  @stored.read_again()
+  @saved.set(@drawer)
+  if @saved.has_failed { return false }
+  @held_back = []
+  @stored.read_again()
+  true
+}
 
-  not @has_failed
+fn make(change: Change) {
+  @held_back.push(change)
+  _ = store()
 }
 
 pub fn has(dinner: Dinner) -> Bool { @recipes.has(recipe.write_dinner(dinner)) }
-
-pub fn add(dinner: Dinner) {
-  entry = recipe.write_dinner(dinner)
-  @saved.change(it => it.put(entry))
-}
-
-pub fn remove(entry: Text) { @saved.change(it => it.remove(entry)) }
+pub fn add(dinner: Dinner) { make(:put(recipe.write_dinner(dinner))) }
+pub fn remove(entry: Text) { make(@drawer.removal(entry)) }
