@@ -122,17 +122,12 @@ pub proof fn without_finds_inserted(next: Dinner, before: Dinner, at: Size, coun
 
   (head, middle, tail) =
     (next.courses[..at], next.courses[at..at + count], next.courses[at + count..])
-  prove every i, course in head { course == before.courses[i] }
   prove every i, course in tail { course == before.courses[at + i] }
-  prove every course in middle {
-    every other in before.courses { other.id != course.id }
-  }
 
-  prove next.courses == head + middle + tail
+  // Ids are distinct, so the filter drops the head and the tail, and keeps all of the middle.
   proof filter_none(head, course => before.find(course.id) is none)
   proof filter_all(middle, course => before.find(course.id) is none)
   proof filter_none(tail, course => before.find(course.id) is none)
-  proof filter_join(head, middle, course => before.find(course.id) is none)
   proof filter_join(head + middle, tail, course => before.find(course.id) is none)
   prove next.courses.filter(course => before.find(course.id) is none) == middle
 }

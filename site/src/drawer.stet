@@ -41,7 +41,8 @@ fn Drawer.has_passed(self, recipe: Text, above: [Text]) -> Bool {
 
 // The list with these changes made, whatever other tabs have done to it meanwhile.
 pub fn Drawer.after(self, changes: [Change]) -> Drawer {
-  // Unless one of them removes it, a recipe is there just if it was already, or one of them puts it.
+  // Unless one of them removes it, a recipe is there just if it was already, or one of them puts
+  // it.
   claim every recipe: Text {
     if not changes.any(change => change is :remove(gone, _) and gone == recipe) {
       result.recipes.has(recipe) == (@recipes.has(recipe) or changes.has(:put(recipe)))

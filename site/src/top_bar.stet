@@ -41,9 +41,7 @@ pub view TopBar() {
       <Icon name={icons.redo_2}/>
     </Tool>
     <button class="ghost" disabled={guest.dinner.is_blank()} on.click={guest.start_afresh()}>
-      <span data-room-for="Fresh napkin\nFresh dinner">
-        "Fresh {guest.dinner.noun()}"
-      </span>
+      <span data-room-for="Fresh napkin\nFresh dinner">"Fresh {guest.dinner.noun()}"</span>
     </button>
     <SpecialsMenu/>
     <Tool label="Copy link" disabled={not guest.dinner.has_holes()} on.click={share()}>
