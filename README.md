@@ -81,6 +81,12 @@ What's said above of the napkin that's saved, borrowed or listed goes for the wh
 - **The arrows** stay open until Escape, a press or a Tab elsewhere, or until another course or color takes the chip's place. No nudge moves or covers them, since a chip has room for the most holes that its folds could give. The other holes aren't faded while you use them. On a phone they're at the foot of the screen, and opening them brings the opened napkin into view.
 - **Another tab** sees only the result. It takes a dinner that differs only in where its punches are for the same one, nudged, and keeps its course and its place in the music.
 
+## Limits
+
+- A tab that couldn't save its dinner stops following other tabs, and its next step that can be saved replaces their work on that dinner.
+- Presses more than half a second apart are two presses.
+- Only the double presses that this page names are guarded. Besides those above, a double click on a chip's × mends one punch, and one on Remove course removes one course.
+
 ## The code
 
 The page is in site/src, with each file's tests and styles beside it. The scripts that drive the built page are in test/ and slow/.
