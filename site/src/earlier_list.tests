@@ -414,3 +414,41 @@ test "saving resumes in a tab whose storage was full, though another has changed
   first.reload()
   expect notes(first) == ["3 4"] and entries(first) == [mine] and entries(second) == [mine]
 }
+
+test "undoing Add to dinner lists a removed dinner again, with its times" {
+  tab = dining.open_saved("major_240_p0.5.0")
+  dining.store_list(tab, [dining.trio])
+  for button in ["Add to dinner: napkin 1", "Remove napkin 1", "Remove", "Undo new course"] {
+    tab.press_in(button, "enter")
+  }
+
+  expect tab.is_visible("That dinner is now in Earlier napkins, below.")
+  expect entries(tab) == [trio_entry] and listed(tab) == [dining.trio]
+}
+
+test "undoing the choice of an entry that has been removed says that it's listed again" {
+  tab = open_tab("/")
+  dining.store_list(tab, ["major_240_e8_p9.2.0"])
+  for button in [entry(1), "Remove napkin 1", "Remove"] { tab.press_in(button, "enter") }
+  expect entries(tab).is_empty() and not tab.is_visible(notice)
+  tab.click("Undo napkin")
+  expect entries(tab) == [mine] and tab.is_visible(notice)
+}
+
+test "undoing Copy course lists nothing" {
+  tab = dining.open_saved("major_240_e8_p9.2.0")
+  for button in ["Copy course", "Undo copy"] { tab.click(button) }
+  expect entries(tab).is_empty() and tab.count(css(".toast")) == 0
+}
+
+test "an entry gives its holes and folds, and so does the question about removing it" {
+  tab = open_tab("/")
+  dining.store_list(tab, ["major_240_e8_s-8_p11.2.0", "major_240_e8_s-8_e12_p13.2.0x3"])
+  expect entries(tab) == [
+    "4 holes, folded twice Sweet (major) at 240",
+    "8 holes, folded 3 times Sweet (major) at 240 ×3",
+  ]
+  tab.click("Remove napkin 2")
+  expect tab.texts(css("dialog :is(h2, p)"))
+    == ["Remove this napkin for good?", "8 holes, folded 3 times. Sweet (major) at 240 ×3."]
+}

@@ -261,3 +261,15 @@ test "Back gives a new guest their blank napkin, and Undo the friend's again" {
   tab.click("Undo napkin")
   expect notes(tab) == ["6 2", "9 2"]
 }
+
+test "a dinner that takes the place of a napkin with no holes lists nothing, and Undo mends it" {
+  tab = dining.open_saved("major_240_s-8")
+  tab.visit("/#{dining.trio}")
+  expect tab.is_visible("Someone has passed you a dinner.")
+  tab.click("Move course later")
+  expect tab.is_visible("This dinner is now saved in place of yours. Undo brings yours back.")
+  expect dining.entries(tab).is_empty()
+  tab.click("Undo move")
+  tab.reload()
+  expect dining.saved(tab) == "major_240_s-8" and dining.row(tab) == ["×1 0"]
+}

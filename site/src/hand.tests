@@ -65,3 +65,15 @@ test "a right click doesn't punch" {
   tab.right_click(css("#folded"))
   expect notes(tab).is_empty()
 }
+
+test "with Ctrl or Alt held, the keys neither move the aim nor punch" {
+  tab = dining.open_saved("major_240_e8_p9.2.0")
+  for key in ["up", "ctrl+up", "alt+up", "ctrl+enter"] {
+    tab.press_in(css("#folded"), key)
+    expect tab.attribute(css("#folded .sight"), "transform") == "translate(12.5 7.5)"
+    expect dining.saved(tab) == "major_240_e8_p9.2.0"
+  }
+
+  tab.press("enter")
+  expect dining.saved(tab) == "major_240_e8_p9.2.0_p12.7.1"
+}
