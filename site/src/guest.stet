@@ -4,10 +4,11 @@ import router
 import storage
 import widgets/toasts
 import ./crease { Crease, Heading }
+import ./deed { Deed }
 import ./earlier
 import ./grid { Cell }
 import ./dinner { Course, CourseId, Dinner, Times, Tune }
-import ./journal { Deed, Journal }
+import ./journal { Journal }
 import ./napkin { Napkin, Snag }
 import ./recipe
 import ./tuning { Tempo, Tuning }
@@ -140,7 +141,7 @@ fn clear_up(deed: Deed, before: Dinner) {
     put_away(Dinner(removed.tune, times: removed.times), "That course")
   }
 
-  if deed.swaps_napkin() { begin() } else { show(changed, before.ids()) }
+  if deed.replaces_dinner { begin() } else { show(changed, before.ids()) }
 }
 
 fn take_step(deed: Deed, changed: CourseId, next: Dinner) {
@@ -210,7 +211,7 @@ pub fn add_course() {
 }
 
 pub fn copy_course() { _ = insert(:copy_course, [@course]) }
-pub fn add_to_dinner(entry: Dinner) -> Bool { insert(:add_course, entry.courses) }
+pub fn add_to_dinner(entry: Dinner) -> Bool { insert(:add_to_dinner, entry.courses) }
 
 pub fn move_earlier() { change_dinner(:move_course, it => it.move_later(@place - 1)) }
 pub fn move_later() { change_dinner(:move_course, it => it.move_later(@place)) }
@@ -226,7 +227,7 @@ pub fn be_served(blank: Tune) {
 pub fn watch_move(cloth: Napkin) { change_tune(:special, it => it.napkin = cloth) }
 
 pub fn start_afresh() {
-  record(:napkin, @chosen, Dinner(Tune { ..@tune, napkin: Napkin() }))
+  record(:fresh, @chosen, Dinner(Tune { ..@tune, napkin: Napkin() }))
 }
 
 // Even the dinner that's on show may only be borrowed.
@@ -254,7 +255,7 @@ pub fn undo() {
   }
 
   // A new course that's taken back gives way to the one that it was put after.
-  if deed.swaps_napkin() { begin() } else { show(changed, order.reversed()) }
+  if deed.replaces_dinner { begin() } else { show(changed, order.reversed()) }
   save()
 }
 

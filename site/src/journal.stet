@@ -1,45 +1,25 @@
 // The guest's dinner, with the steps that led to it, for Undo and Redo.
 import extra/undo { History }
+import ./deed { Deed }
 import ./dinner { CourseId, Dinner }
 
-// What a step did. Its `noun` finishes the label of the Undo button.
-pub table Deed  | noun: Str {
-  fold          | "fold"
-  unfold        | "unfold"
-  punch         | "punch"
-  nudge         | "nudge"
-  mend          | "mend"
-  tuning        | "tuning"
-  tempo         | "tempo"
-  times         | "times"
-  add_course    | "new course"
-  copy_course   | "copy"
-  move_course   | "move"
-  remove_course | "removal"
-  napkin        | "napkin"
-  link          | "napkin"
-  special       | "special"
-  reclaim       | "napkin"
-}
-
-pub fn Deed.swaps_napkin(self) -> Bool { self is :napkin | :link | :special | :reclaim }
-
-// A dinner from a link or a special is only borrowed, until the guest folds, punches, nudges, mends
-// or rearranges it. Meanwhile their own is `set_aside`. One that they reclaim is theirs at once.
+// The dinner that a step left on show, and the course that it was about. If that dinner is only
+// borrowed, the guest's own is `set_aside`.
 data Step { dinner: Dinner, deed: Deed, course: CourseId, set_aside: Dinner? = none }
 
 fn Step.own(self) -> Dinner { @set_aside else @dinner }
 
-fn Step.replaces(self, before: Step) -> Dinner? {
-  is_swap = before.set_aside is not none or @deed.swaps_napkin()
-  if is_swap and @own() != before.own() { before.own() } else { none }
+// The guest's own dinner, if this step puts another in its place.
+fn Step.displaced(self, before: Step) -> Dinner? {
+  may_displace = before.set_aside is not none or @deed.replaces_dinner
+  if may_displace and @own() != before.own() { before.own() } else { none }
 }
 
 pub type Journal { now: Step, history: History<Step> }
   claim @history.max_steps == 1000
 
 pub fn Journal.new(take dinner: Dinner) -> Journal {
-  Journal { now: Step { dinner, deed: :napkin, course: 0 }, history: History<Step>.new() }
+  Journal { now: Step { dinner, deed: :fresh, course: 0 }, history: History<Step>.new() }
 }
 
 pub fn Journal.dinner(self) -> Dinner { @now.dinner }
@@ -91,33 +71,28 @@ pub fn Journal.record(
 
   claim result == lost(old self, self, deed)
 
+  // Reclaiming the very dinner that's borrowed is still a step, since it changes whose it is.
   if dinner == @now.dinner and not (deed == :reclaim and @is_borrowed()) { return none }
-  set_aside: Dinner? = match deed {
-    :fold | :punch | :nudge | :mend | :reclaim => none
-    :add_course | :copy_course | :move_course | :remove_course => none
-    :link | :special => @now.set_aside else @now.dinner
-    :unfold | :tuning | :tempo | :times | :napkin => @now.set_aside
+  set_aside: Dinner? = match deed.owner {
+    :guest => none
+    :borrowed => @own()
+    :unchanged => @now.set_aside
   }
 
-  // Sliding a course's tempo is one step, however many values it passes, and so is being served a
-  // special.
-  is_same_step = deed is :tempo | :special
-    and deed == @now.deed
-    and course == @now.course
-    and not @history.can_redo()
+  is_joined = deed.joins and deed == @now.deed and course == @now.course and not @can_redo()
   before = replace(edit @now, Step { dinner, deed, course, set_aside })
-  replaced = @now.replaces(before)
-  if not is_same_step { @history.record(before) }
-  replaced
+  displaced = @now.displaced(before)
+  if not is_joined { @history.record(before) }
+  displaced
 }
 
-// Returns what goes that may have come from Earlier napkins: the guest's own dinner if they had
-// just reclaimed it, or the courses that they had just added. Undoing any other step takes away
-// only that step's work.
+// Returns what the undone step may have brought from Earlier napkins: the dinner that was
+// reclaimed, or the courses that were added to the dinner. Undoing any other step takes away only
+// its own work.
 pub fn Journal.undo(edit self) -> ignorable Dinner? {
   claim result == match old @undoable() {
     some(:reclaim) => lost(old self, self, :reclaim)
-    some(:add_course) => (old @dinner()).without(@dinner())
+    some(:add_to_dinner) => (old @dinner()).without(@dinner())
     else => none
   }
 
@@ -125,7 +100,7 @@ pub fn Journal.undo(edit self) -> ignorable Dinner? {
   if not @history.undo(edit @now) { return none }
   match undone_step.deed {
     :reclaim if undone_step.own() != @own() => undone_step.own()
-    :add_course => undone_step.dinner.without(@now.dinner)
+    :add_to_dinner => undone_step.dinner.without(@now.dinner)
     else => none
   }
 }
@@ -136,12 +111,13 @@ pub fn Journal.redo(edit self) -> ignorable Dinner? {
 
   before = copy @now
   @history.redo(edit @now)
-  @now.replaces(before)
+  @now.displaced(before)
 }
 
+// The claims list the deeds for themselves, so that a slip in the table of deeds can't pass.
 pub spec fn is_handiwork(deed: Deed) -> Bool {
   deed is :fold | :punch | :nudge | :mend
-    or deed is :add_course | :copy_course | :move_course | :remove_course
+    or deed is :add_course | :add_to_dinner | :copy_course | :move_course | :remove_course
 }
 
 // The guest loses their dinner if it's no longer theirs, unless they've only been working on it.
@@ -234,7 +210,8 @@ pub proof fn undo_hands_back_an_added_entry(
   require 0 <= at < journal.dinner().courses.size
     and journal.dinner().has_room_for(entry.courses.size)
   claim if extended(journal.dinner(), at, entry) returns next {
-    handed_back(recorded(journal, :add_course, course, next)) is some(back) and back.is_like(entry)
+    handed_back(recorded(journal, :add_to_dinner, course, next)) is some(back)
+      and back.is_like(entry)
   }
 
   if extended(journal.dinner(), at, entry) returns next {

@@ -67,13 +67,15 @@ test "a step hands back the guest's dinner just when another replaces it" {
   var journal = Journal(one_hole(0))
   expect journal.record(:punch, 0, one_hole(1)) is none
   expect journal.record(each(Deed.link, :special), 0, one_hole(2)) is none
-  expect journal.record(each(Deed.unfold, :tuning, :tempo, :times, :napkin), 0, one_hole(3)) is none
-  work =
-    each(Deed.fold, :punch, :nudge, :mend, :add_course, :copy_course, :move_course, :remove_course)
+  expect journal.record(each(Deed.unfold, :tuning, :tempo, :times, :fresh), 0, one_hole(3)) is none
+  work = each(
+    Deed.fold, :punch, :nudge, :mend, :add_course, :add_to_dinner, :copy_course, :move_course,
+    :remove_course,
+  )
   expect journal.record(work, 0, one_hole(4)) == one_hole(1)
   expect journal.undo() is none
   expect journal.redo() == one_hole(1)
-  expect journal.record(each(Deed.napkin, :reclaim), 0, Dinner(Tune {})) == one_hole(4)
+  expect journal.record(each(Deed.fresh, :reclaim), 0, Dinner(Tune {})) == one_hole(4)
 }
 
 test "reclaiming the very napkin that's borrowed makes it the guest's" {

@@ -3,9 +3,9 @@ import browser
 import icons { Icon }
 import router
 import widgets/toasts
+import ./deed { Deed }
 import ./guest
 import ./help { Help }
-import ./journal { Deed }
 import ./recipe
 import ./specials { SpecialsMenu }
 

@@ -1,6 +1,5 @@
 import test_tabs { BoundingBox, BrowserTab, css, open_tab, wait }
 import ./dining { notes, press, punch }
-import ./journal { Deed }
 
 with test_tabs
 
@@ -111,10 +110,11 @@ fn make_step(tab: BrowserTab, deed: Deed) {
     :copy_course => tab.press_in("Copy course", "enter")
     :move_course => tab.press_in("Move course earlier", "enter")
     :remove_course => tab.press_in("Remove course", "enter")
-    :napkin => tab.press_in("Fresh dinner", "enter")
+    :fresh => tab.press_in("Fresh dinner", "enter")
     :link => tab.visit(dining.friends_link)
     :special => for button in ["Specials", "Serve the Parcel"] { tab.press_in(button, "enter") }
     :reclaim => tab.press_in(css(".entry .napkin"), "enter")
+    :add_to_dinner => tab.press_in("Add to dinner: napkin 1", "enter")
   }
 }
 
