@@ -1,8 +1,6 @@
 // What the guest has made, and the ways to change it.
-import json
-import router
-import storage
 import widgets/toasts
+import ./address
 import ./crease { Crease, Heading }
 import ./deed { Deed }
 import ./earlier
@@ -10,16 +8,13 @@ import ./grid { Cell }
 import ./dinner { Course, CourseId, Dinner, Times, Tune }
 import ./journal { Journal }
 import ./napkin { Napkin, Snag }
-import ./recipe
+import ./saving
 import ./tuning { Tempo, Tuning }
 
-live saved =
-  storage.slot("napkin", "", from_text: read_recipe, on.outside_change: follow_other_tab())
-
-var steps = Journal(saved_dinner())
+pub var journal = Journal(saving.load())
 
 // The course that's on the plate.
-pub var chosen: CourseId = @steps.dinner().courses[0].id
+pub var chosen: CourseId = @journal.dinner().courses[0].id
 
 // Whether the harp loops just that course.
 pub var is_solo = false
@@ -27,7 +22,7 @@ pub var is_solo = false
 // How many times a different dinner has been laid on the table.
 pub var swaps = 0
 
-pub live dinner = @steps.dinner()
+pub live dinner = @journal.dinner()
 pub live place = @dinner.find(@chosen) else panic("each step puts one of its courses on the plate")
 pub live course = @dinner.courses[@place]
 pub live tune = @course.tune
@@ -35,78 +30,12 @@ pub live current = @tune.napkin
 pub live tuning = @tune.tuning
 pub live tempo = @tune.tempo
 pub live holes = @current.holes()
-pub live undoable = @steps.undoable()
-pub live can_redo = @steps.can_redo()
-
-// The slot keeps a copy of any text that this refuses.
-fn read_recipe(stored: Str) -> Text? {
-  text = try json.try_decode<Text>(stored)
-  if recipe.parse_save(text) is none { none } else { text }
-}
-
-fn saved_dinner() -> Dinner {
-  text = @saved.found else return Dinner(Tune {})
-  recipe.parse_save(text) else panic("the slot only holds recipes that can be read")
-}
-
-task report_damage {
-  if @saved.is_unreadable {
-    toasts.show("Your saved napkin can't be read, so here's a fresh one.", kind: :warning)
-  }
-}
-
-task follow_address {
-  restart on router.fragment(), router.arrival
-
-  if router.fragment().is_empty() {
-    if router.arrival == :back_forward { come_home() }
-  } else if recipe.parse_dinner(router.fragment()) is some(gift) {
-    if not gift.is_like(@dinner) {
-      take_step(:link, @chosen, gift)
-      toasts.show("Someone has passed you a {gift.noun()}.")
-    } else if router.arrival != :replaced {
-      begin_again()
-    }
-  } else {
-    toasts.show("That link is torn, so its napkin can't be opened.", kind: :warning)
-  }
-}
-
-// The guest's own address shows what a reload of it would.
-fn come_home() {
-  if @steps.is_borrowed() {
-    take_step(:reclaim, @chosen, @steps.waiting() else saved_dinner())
-  }
-}
-
-fn forget_link() {
-  if not router.fragment().is_empty() { router.replace("/") }
-}
-
-// The journal starts again, or else Undo here would erase the other tab's change. A friend's dinner
-// stays for as long as its link is in the address bar.
-fn follow_other_tab() {
-  var restarted = Journal(saved_dinner())
-  is_at_link = @undoable == :link and not router.fragment().is_empty()
-  if is_at_link { restarted.record(:link, @chosen, @dinner) } else { forget_link() }
-
-  // Only the result of the other tab's step is known here.
-  before = copy @dinner
-  @steps = restarted
-  is_unrelated = not @dinner.shares_family(before) and not @dinner.is_nudged_from(before)
-  if is_unrelated { @swaps += 1 }
-  is_replaced = is_unrelated and before.has_holes() and @dinner.has_holes()
-  @chosen = if is_replaced {
-    @dinner.courses[0].id
-  } else {
-    @dinner.stand_in(before.ids(), @chosen)
-  }
-}
+pub live undoable = @journal.undoable()
+pub live can_redo = @journal.can_redo()
 
 fn save() {
-  // Until the list is stored, the old save may be the only lasting copy of a napkin in it.
-  if earlier.store() { @saved.set(recipe.write_save(@steps.to_save())) }
-  forget_link()
+  saving.store(@journal.to_save())
+  address.forget_link()
 }
 
 // A dinner that has just been laid begins with its first course, and is played whole.
@@ -117,7 +46,7 @@ fn begin() {
 }
 
 // So does one that's laid again, though a single napkin keeps its place.
-fn begin_again() {
+pub fn show_same_dinner() {
   if @dinner.courses.size > 1 { begin() } else { @is_solo = false }
 }
 
@@ -135,7 +64,7 @@ fn show(changed: CourseId, order: [CourseId]) {
 
 // What follows a step, whether it's new or redone.
 fn clear_up(deed: Deed, before: Dinner) {
-  changed = @steps.course()
+  changed = @journal.course()
   if deed == :remove_course and before.find(changed) is some(at) {
     removed = before.courses[at]
     put_away(Dinner(removed.tune, times: removed.times), "That course")
@@ -146,7 +75,7 @@ fn clear_up(deed: Deed, before: Dinner) {
 
 fn take_step(deed: Deed, changed: CourseId, next: Dinner) {
   before = copy @dinner
-  if @steps.record(deed, changed, next) is some(replaced) { put_away(replaced, "Yours") }
+  if @journal.record(deed, changed, next) is some(replaced) { put_away(replaced, "Yours") }
   if deed != :special { clear_up(deed, before) }
 }
 
@@ -158,10 +87,10 @@ fn put_away(gone: Dinner, name: Str) {
 
 fn record(deed: Deed, changed: CourseId, next: Dinner) {
   if next == @dinner { return }
-  was_only_folded = @steps.waiting() is some(own) and not own.has_holes()
+  was_only_folded = @journal.waiting() is some(own) and not own.has_holes()
   take_step(deed, changed, next)
   save()
-  if was_only_folded and @steps.waiting() is none {
+  if was_only_folded and @journal.waiting() is none {
     toasts.show("This {next.noun()} is now saved in place of yours. Undo brings yours back.")
   }
 }
@@ -232,8 +161,8 @@ pub fn start_afresh() {
 
 // Even the dinner that's on show may only be borrowed.
 pub fn reclaim(entry: Dinner) {
-  next = if entry.is_like(@steps.own()) { @steps.own() } else { entry }
-  if next == @dinner and not @steps.is_borrowed() { return begin_again() }
+  next = if entry.is_like(@journal.own()) { @journal.own() } else { entry }
+  if next == @dinner and not @journal.is_borrowed() { return show_same_dinner() }
   take_step(:reclaim, @chosen, next)
   save()
 }
@@ -247,10 +176,10 @@ pub fn discard(entry: Text) {
 
 pub fn undo() {
   deed = @undoable else return
-  (changed, order) = (@steps.course(), @dinner.ids())
+  (changed, order) = (@journal.course(), @dinner.ids())
 
   // A dinner that was chosen or added from the list may have been removed from it since.
-  if @steps.undo() is some(entry) and not earlier.has(entry) {
+  if @journal.undo() is some(entry) and not earlier.has(entry) {
     put_away(entry, if deed == :reclaim { "Yours" } else { "That {entry.noun()}" })
   }
 
@@ -262,7 +191,20 @@ pub fn undo() {
 pub fn redo() {
   if not @can_redo { return }
   before = copy @dinner
-  if @steps.redo() is some(replaced) { put_away(replaced, "Yours") }
+  if @journal.redo() is some(replaced) { put_away(replaced, "Yours") }
   if @undoable is some(deed) { clear_up(deed, before) }
   save()
+}
+
+// The rest come from outside the page, and aren't saved. A link leaves the guest's own dinner in
+// the save, and Back and other tabs only catch up with what's there.
+
+pub fn borrow(gift: Dinner) { take_step(:link, @chosen, gift) }
+pub fn return_to(own: Dinner) { take_step(:reclaim, @chosen, own) }
+
+// Starts again from another tab's work, with this course on the plate.
+pub fn adopt(take restarted: Journal, id: CourseId, is_swap: Bool) {
+  @journal = restarted
+  @chosen = id
+  if is_swap { @swaps += 1 }
 }
