@@ -39,5 +39,11 @@ fn make(change: Change) {
 }
 
 pub fn has(dinner: Dinner) -> Bool { @recipes.has(recipe.write_dinner(dinner)) }
-pub fn add(dinner: Dinner) { make(:put(recipe.write_dinner(dinner))) }
 pub fn remove(entry: Text) { make(@drawer.removal(entry)) }
+
+// Lists a dinner if it has holes, and tells the guest, calling it by `name`.
+pub fn put_away(dinner: Dinner, name: Str) {
+  if not dinner.has_holes() { return }
+  make(:put(recipe.write_dinner(dinner)))
+  if not @has_failed { toasts.show("{name} is now in Earlier napkins, below.") }
+}

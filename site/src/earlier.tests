@@ -21,7 +21,7 @@ fn discard(tab: BrowserTab, tempo: Int) {
 }
 
 // It's listed by being a course that's removed, which leaves the rest of the dinner as it was.
-fn put_away(tab: BrowserTab, tempo: Int) {
+fn add_entry(tab: BrowserTab, tempo: Int) {
   tab.press_in("Copy course", "enter")
   tab.type("Tempo", "{tempo}")
   tab.press_in("Remove course", "enter")
@@ -48,7 +48,7 @@ test "however two tabs change the list while storage comes and goes, every chang
       discard(tab, gone)
       _ = wanted.swap_remove(gone)
     } else {
-      put_away(tab, 250 + 10 * step)
+      add_entry(tab, 250 + 10 * step)
       wanted.add(250 + 10 * step)
     }
 
@@ -71,10 +71,10 @@ test "however two tabs change the list while storage comes and goes, every chang
 test "a removal that couldn't be stored doesn't take a napkin that another tab has listed since" {
   [first, second] = two_tabs() else panic("there are two")
   first.set_storage_full(true)
-  put_away(first, 300)
+  add_entry(first, 300)
   for tempo in [110, 120] { discard(first, tempo) }
   first.set_storage_full(false)
-  put_away(second, 110)
+  add_entry(second, 110)
   first.type("Times", "2")
   first.reload()
   expect tempos(first) == [300, 110, 100]
@@ -83,7 +83,7 @@ test "a removal that couldn't be stored doesn't take a napkin that another tab h
 test "while the list can't be stored, Undo still lists an entry that another tab has removed" {
   [first, second] = two_tabs() else panic("there are two")
   first.set_storage_full(true)
-  put_away(first, 300)
+  add_entry(first, 300)
   first.press_in("Add to dinner: napkin 3", "enter")
   first.set_storage_full(false)
   discard(second, 110)

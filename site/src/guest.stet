@@ -1,4 +1,4 @@
-// What the guest has made, and the ways to change it.
+// What the guest has made, and the ways to change it. To follow a step, start at `take_step`.
 import widgets/toasts
 import ./address
 import ./crease { Crease, Heading }
@@ -33,21 +33,79 @@ pub live holes = @current.holes()
 pub live undoable = @journal.undoable()
 pub live can_redo = @journal.can_redo()
 
-fn save() {
-  saving.store(@journal.to_save())
-  address.forget_link()
+// A step is recorded, listed, shown and then saved. `changed` is the course that it's about.
+fn take_step(deed: Deed, changed: CourseId, next: Dinner) {
+  if next == @dinner { return }
+  was_only_folded = @journal.waiting() is some(own) and not own.has_holes()
+  take_unsaved_step(deed, changed, next)
+  save()
+
+  // A dinner with no holes isn't listed, so nothing else says that it has been displaced.
+  if was_only_folded and @journal.waiting() is none {
+    toasts.show("This {next.noun()} is now saved in place of yours. Undo brings yours back.")
+  }
+}
+
+fn take_unsaved_step(deed: Deed, changed: CourseId, next: Dinner) {
+  before = copy @dinner
+  list_and_show(before, @journal.record(deed, changed, next))
+}
+
+// Follows the step that the journal has just recorded or redone.
+fn list_and_show(before: Dinner, displaced: Dinner?) {
+  (deed, changed) = (@journal.deed(), @journal.course())
+  if displaced is some(own) { earlier.put_away(own, "Yours") }
+  if deed == :remove_course and before.find(changed) is some(at) {
+    removed = before.courses[at]
+    earlier.put_away(Dinner(removed.tune, times: removed.times), "That course")
+  }
+
+  show_step(deed, changed, before.ids())
+}
+
+// Puts on the plate the course that a step has changed. If that has gone, the plate keeps its own,
+// or else takes the next in `order`.
+fn show_step(deed: Deed, changed: CourseId, order: [CourseId]) {
+  if deed.replaces_dinner { return show_new_dinner() }
+  @chosen = if @dinner.find(changed) is none { @dinner.stand_in(order, @chosen) } else { changed }
 }
 
 // A dinner that has just been laid begins with its first course, and is played whole.
-fn begin() {
+fn show_new_dinner() {
   @swaps += 1
   @is_solo = false
   @chosen = @dinner.courses[0].id
 }
 
-// So does one that's laid again, though a single napkin keeps its place.
+// So does one that's asked for while it's on show, though a single napkin keeps its place.
 pub fn show_same_dinner() {
-  if @dinner.courses.size > 1 { begin() } else { @is_solo = false }
+  if @dinner.courses.size > 1 { show_new_dinner() } else { @is_solo = false }
+}
+
+fn save() {
+  saving.store(@journal.to_save())
+  address.forget_link()
+}
+
+pub fn undo() {
+  deed = @undoable else return
+  (changed, order) = (@journal.course(), @dinner.ids())
+
+  // A dinner that was chosen or added from the list may have been removed from it since.
+  if @journal.undo() is some(brought) and not earlier.has(brought) {
+    earlier.put_away(brought, if deed == :reclaim { "Yours" } else { "That {brought.noun()}" })
+  }
+
+  // A new course that's taken back gives way to the one that it was put after.
+  show_step(deed, changed, order.reversed())
+  save()
+}
+
+pub fn redo() {
+  if not @can_redo { return }
+  before = copy @dinner
+  list_and_show(before, @journal.redo())
+  save()
 }
 
 // Another tab may have removed it since the row was drawn.
@@ -57,48 +115,10 @@ pub fn choose(id: CourseId) {
 
 pub fn set_solo(choice: Bool) { @is_solo = choice }
 
-// Puts on the plate the course that a step has changed, or else keeps to the one that's there.
-fn show(changed: CourseId, order: [CourseId]) {
-  @chosen = if @dinner.find(changed) is none { @dinner.stand_in(order, @chosen) } else { changed }
-}
-
-// What follows a step, whether it's new or redone.
-fn clear_up(deed: Deed, before: Dinner) {
-  changed = @journal.course()
-  if deed == :remove_course and before.find(changed) is some(at) {
-    removed = before.courses[at]
-    put_away(Dinner(removed.tune, times: removed.times), "That course")
-  }
-
-  if deed.replaces_dinner { begin() } else { show(changed, before.ids()) }
-}
-
-fn take_step(deed: Deed, changed: CourseId, next: Dinner) {
-  before = copy @dinner
-  if @journal.record(deed, changed, next) is some(replaced) { put_away(replaced, "Yours") }
-  if deed != :special { clear_up(deed, before) }
-}
-
-fn put_away(gone: Dinner, name: Str) {
-  if not gone.has_holes() { return }
-  earlier.add(gone)
-  if not earlier.has_failed { toasts.show("{name} is now in Earlier napkins, below.") }
-}
-
-fn record(deed: Deed, changed: CourseId, next: Dinner) {
-  if next == @dinner { return }
-  was_only_folded = @journal.waiting() is some(own) and not own.has_holes()
-  take_step(deed, changed, next)
-  save()
-  if was_only_folded and @journal.waiting() is none {
-    toasts.show("This {next.noun()} is now saved in place of yours. Undo brings yours back.")
-  }
-}
-
 fn change_dinner(deed: Deed, change: fn(edit Dinner)) {
   var next = copy @dinner
   change(edit next)
-  record(deed, @chosen, next)
+  take_step(deed, @chosen, next)
 }
 
 fn change_tune<E>(deed: Deed, change: fn(edit Tune) fails E) fails E {
@@ -131,7 +151,7 @@ pub fn nudge(index: Int, way: Heading) -> Snag? {
 fn insert(deed: Deed, extras: [Course]) -> Bool {
   var next = copy @dinner
   if not next.insert_after(@place, extras) { return false }
-  record(deed, next.courses[@place + 1].id, next)
+  take_step(deed, next.courses[@place + 1].id, next)
   true
 }
 
@@ -140,30 +160,36 @@ pub fn add_course() {
 }
 
 pub fn copy_course() { _ = insert(:copy_course, [@course]) }
-pub fn add_to_dinner(entry: Dinner) -> Bool { insert(:add_to_dinner, entry.courses) }
+pub fn add_to_dinner(listed: Dinner) -> Bool { insert(:add_to_dinner, listed.courses) }
 
 pub fn move_earlier() { change_dinner(:move_course, it => it.move_later(@place - 1)) }
 pub fn move_later() { change_dinner(:move_course, it => it.move_later(@place)) }
 pub fn remove_course() { change_dinner(:remove_course, it => it.remove(@place)) }
 
-// A special arrives blank, and its later moves are made on that same napkin.
+pub fn start_afresh() {
+  take_step(:fresh, @chosen, Dinner(Tune { ..@tune, napkin: Napkin() }))
+}
+
+// A special arrives blank. It starts from the top even if that's just what is on show.
 pub fn be_served(blank: Tune) {
   next = Dinner(blank)
-  record(:special, next.courses[0].id, next)
-  begin()
+  if next == @dinner { show_new_dinner() } else { take_step(:special, next.courses[0].id, next) }
 }
 
-pub fn watch_move(cloth: Napkin) { change_tune(:special, it => it.napkin = cloth) }
-
-pub fn start_afresh() {
-  record(:fresh, @chosen, Dinner(Tune { ..@tune, napkin: Napkin() }))
+// Its moves carry on that step, so they're only recorded and saved. They displace nothing, and
+// showing each as a new dinner would switch This course off and lose a paused harp's place.
+pub fn watch_move(cloth: Napkin) {
+  var next = copy @dinner
+  next.set(@place, Tune { ..@tune, napkin: cloth }, @course.times)
+  @journal.record(:special, @chosen, next)
+  save()
 }
 
-// Even the dinner that's on show may only be borrowed.
-pub fn reclaim(entry: Dinner) {
-  next = if entry.is_like(@journal.own()) { @journal.own() } else { entry }
+// Unlike other steps, this one counts even if the dinner is on show, so long as it's only borrowed.
+pub fn reclaim(listed: Dinner) {
+  next = if listed.is_like(@journal.own()) { @journal.own() } else { listed }
   if next == @dinner and not @journal.is_borrowed() { return show_same_dinner() }
-  take_step(:reclaim, @chosen, next)
+  take_unsaved_step(:reclaim, @chosen, next)
   save()
 }
 
@@ -174,33 +200,11 @@ pub fn discard(entry: Text) {
   if was_held_back { save() }
 }
 
-pub fn undo() {
-  deed = @undoable else return
-  (changed, order) = (@journal.course(), @dinner.ids())
-
-  // A dinner that was chosen or added from the list may have been removed from it since.
-  if @journal.undo() is some(entry) and not earlier.has(entry) {
-    put_away(entry, if deed == :reclaim { "Yours" } else { "That {entry.noun()}" })
-  }
-
-  // A new course that's taken back gives way to the one that it was put after.
-  if deed.replaces_dinner { begin() } else { show(changed, order.reversed()) }
-  save()
-}
-
-pub fn redo() {
-  if not @can_redo { return }
-  before = copy @dinner
-  if @journal.redo() is some(replaced) { put_away(replaced, "Yours") }
-  if @undoable is some(deed) { clear_up(deed, before) }
-  save()
-}
-
 // The rest come from outside the page, and aren't saved. A link leaves the guest's own dinner in
 // the save, and Back and other tabs only catch up with what's there.
 
-pub fn borrow(gift: Dinner) { take_step(:link, @chosen, gift) }
-pub fn return_to(own: Dinner) { take_step(:reclaim, @chosen, own) }
+pub fn borrow(gift: Dinner) { take_unsaved_step(:link, @chosen, gift) }
+pub fn return_to(own: Dinner) { take_unsaved_step(:reclaim, @chosen, own) }
 
 // Starts again from another tab's work, with this course on the plate.
 pub fn adopt(take restarted: Journal, id: CourseId, is_swap: Bool) {

@@ -43,7 +43,8 @@ pub fn Journal.undoable(self) -> Deed? {
   if @history.can_undo() { @now.deed } else { none }
 }
 
-// The course that the present step was about.
+// What the present step did, and the course that it was about.
+pub fn Journal.deed(self) -> Deed { @now.deed }
 pub fn Journal.course(self) -> CourseId { @now.course }
 
 // Returns the guest's own dinner, if the step puts another in its place.

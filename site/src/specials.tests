@@ -79,3 +79,11 @@ test "a nudge stops a special, even if it's nudged straight back" with test_tabs
   wait(3s)
   expect notes(tab).size == 8 and tab.is_enabled("Undo nudge")
 }
+
+test "a special's moves leave This course switched on" with test_tabs {
+  tab = open_tab("/")
+  tab.set_frame_rate(4)
+  for button in ["Snowflake", "This course"] { tab.click(button) }
+  wait(2200ms)
+  expect notes(tab).size == 8 and tab.texts(css("[aria-pressed=true]")) == ["This course"]
+}
