@@ -1,59 +1,62 @@
-// The recipes of the guest's earlier napkins, from the latest to be put away.
+// The entries of Earlier napkins, from the latest to be put away. An entry is the text that
+// `recipe.write_dinner` gives, so one that can't be read is still kept.
 import json { Json }
 
-pub type Drawer { pub readonly recipes: List<Text> = [] }
-pub Drawer is Json
+pub type Drawer { pub readonly entries: List<Text> = [] }
+
+// Lists that are already stored have this name for them.
+pub Drawer is Json { entries as "recipes" }
 
 pub fn Drawer.new() -> Drawer { Drawer {} }
 
-pub fn Drawer.put(edit self, recipe: Text) {
+pub fn Drawer.put(edit self, entry: Text) {
   // It's on top, and isn't listed twice. The others keep their order.
-  claim @recipes == [recipe] + (old @recipes).filter(other => other != recipe)
+  claim @entries == [entry] + (old @entries).filter(other => other != entry)
 
   // Nothing is lost, however many there are.
-  claim every kept in old @recipes { @recipes.has(kept) }
+  claim every kept in old @entries { @entries.has(kept) }
 
-  @remove(recipe)
-  @recipes.insert(0, recipe)
+  @remove(entry)
+  @entries.insert(0, entry)
 }
 
-pub fn Drawer.remove(edit self, recipe: Text) {
+pub fn Drawer.remove(edit self, entry: Text) {
   claim every other: Text {
-    @recipes.has(other) == (other != recipe and (old @recipes).has(other))
+    @entries.has(other) == (other != entry and (old @entries).has(other))
   }
 
-  @recipes.retain(other => other != recipe)
+  @entries.retain(other => other != entry)
 }
 
-// A change that may have to wait for room in storage. A removal notes the recipes that were above
+// A change that may have to wait for room in storage. A removal notes the entries that were above
 // its own.
 pub type Change = put(Text) | remove(Text, above: List<Text>)
 
-pub fn Drawer.removal(self, recipe: Text) -> Change {
-  :remove(recipe, @recipes[..@recipes.find(recipe) else 0].list())
+pub fn Drawer.removal(self, entry: Text) -> Change {
+  :remove(entry, @entries[..@entries.find(entry) else 0].list())
 }
 
-// A recipe that has passed one of those has been put away again since, so it stays.
-fn Drawer.has_passed(self, recipe: Text, above: [Text]) -> Bool {
-  at = @recipes.find(recipe) else return false
-  @recipes[at..].any(other => above.has(other))
+// An entry that has passed one of those has been put away again since, so it stays.
+fn Drawer.has_passed(self, entry: Text, above: [Text]) -> Bool {
+  at = @entries.find(entry) else return false
+  @entries[at..].any(other => above.has(other))
 }
 
 // The list with these changes made, whatever other tabs have done to it meanwhile.
 pub fn Drawer.after(self, changes: [Change]) -> Drawer {
-  // Unless one of them removes it, a recipe is there just if it was already, or one of them puts
+  // Unless one of them removes it, an entry is there just if it was already, or one of them puts
   // it.
-  claim every recipe: Text {
-    if not changes.any(change => change is :remove(gone, _) and gone == recipe) {
-      result.recipes.has(recipe) == (@recipes.has(recipe) or changes.has(:put(recipe)))
+  claim every entry: Text {
+    if not changes.any(change => change is :remove(gone, _) and gone == entry) {
+      result.entries.has(entry) == (@entries.has(entry) or changes.has(:put(entry)))
     }
   }
 
   var drawer = copy self
   for change in changes {
     match change {
-      :put(recipe) => drawer.put(recipe)
-      :remove(recipe, above) => if not drawer.has_passed(recipe, above) { drawer.remove(recipe) }
+      :put(entry) => drawer.put(entry)
+      :remove(entry, above) => if not drawer.has_passed(entry, above) { drawer.remove(entry) }
     }
   }
 

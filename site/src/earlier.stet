@@ -1,49 +1,51 @@
-// The list of earlier napkins, which the browser keeps for all its tabs.
+// Earlier napkins, the list of entries that the browser keeps for all its tabs. The page calls an
+// entry a napkin, though it may hold a whole dinner.
 import storage
 import widgets/toasts
 import ./drawer { Change, Drawer }
 import ./dinner { Dinner }
 import ./recipe
 
-// A slot stops following other tabs once a save of its own has failed. So `stored` only reads.
-live stored = storage.slot("earlier", Drawer())
-live saved = storage.slot("earlier", Drawer())
+// These are two slots on one key. A slot stops following other tabs once a save of its own has
+// failed, so the one that's read never saves.
+live reader = storage.slot("earlier", Drawer())
+live writer = storage.slot("earlier", Drawer())
 
 // What this tab has done to the list, and hasn't been able to store yet.
-var held_back: List<Change> = []
+var waiting_changes: List<Change> = []
 
-live drawer = @stored.value.after(@held_back)
-pub live recipes = @drawer.recipes
-pub live has_failed = not @held_back.is_empty()
+live drawer = @reader.value.after(@waiting_changes)
+pub live entries = @drawer.entries
+pub live has_waiting_changes = not @waiting_changes.is_empty()
 
 task report_damage {
-  if @stored.is_unreadable {
+  if @reader.is_unreadable {
     toasts.show("Your earlier napkins can't be read.", kind: :warning)
   }
 }
 
-// Returns false if the browser still can't store the list.
-pub fn store() -> Bool {
-  if not @has_failed { return true }
-  @stored.read_again()
-  @saved.set(@drawer)
-  if @saved.has_failed { return false }
-  @held_back = []
-  @stored.read_again()
+// Makes any waiting changes to the newest list. Returns false if they still can't be stored.
+pub fn store_changes() -> Bool {
+  if not @has_waiting_changes { return true }
+  @reader.read_again()
+  @writer.set(@drawer)
+  if @writer.has_failed { return false }
+  @waiting_changes = []
+  @reader.read_again()
   true
 }
 
 fn make(change: Change) {
-  @held_back.push(change)
-  _ = store()
+  @waiting_changes.push(change)
+  _ = store_changes()
 }
 
-pub fn has(dinner: Dinner) -> Bool { @recipes.has(recipe.write_dinner(dinner)) }
+pub fn has(dinner: Dinner) -> Bool { @entries.has(recipe.write_dinner(dinner)) }
 pub fn remove(entry: Text) { make(@drawer.removal(entry)) }
 
 // Lists a dinner if it has holes, and tells the guest, calling it by `name`.
 pub fn put_away(dinner: Dinner, name: Str) {
   if not dinner.has_holes() { return }
   make(:put(recipe.write_dinner(dinner)))
-  if not @has_failed { toasts.show("{name} is now in Earlier napkins, below.") }
+  if not @has_waiting_changes { toasts.show("{name} is now in Earlier napkins, below.") }
 }

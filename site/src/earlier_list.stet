@@ -1,4 +1,4 @@
-// The napkins that the guest had before this one.
+// Earlier napkins as the page shows it, with the buttons that choose, add and remove an entry.
 import icons { Icon }
 import widgets/dialog
 import widgets/toasts
@@ -12,19 +12,19 @@ import ./recipe
 pub view EarlierList() {
   <section id="earlier" aria-label="Earlier napkins" tabindex="-1">
     <h2>"Earlier napkins"</h2>
-    if earlier.has_failed {
+    if earlier.has_waiting_changes {
       <p class="alert warning" role="alert">
         "This browser can't store the list. Nothing more is saved until it can, so that a reload "
         "brings back the last napkin that was."
       </p>
     }
-    if earlier.recipes.is_empty() {
+    if earlier.entries.is_empty() {
       <p class="muted">
         "When another napkin replaces one that you've punched, yours is kept here."
       </p>
     }
     <ol>
-      for i, entry in earlier.recipes key entry { <Entry number={i + 1} entry={entry}/> }
+      for i, entry in earlier.entries key entry { <Entry number={i + 1} entry={entry}/> }
     </ol>
   </section>
 }
@@ -95,7 +95,7 @@ action ask_to_remove(entry: Text) {
     accept: "Remove",
     is_destructive: true,
   ) {
-    guest.discard(entry)
+    guest.remove_entry(entry)
     Window.focus("earlier")
   }
 }

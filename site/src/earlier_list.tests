@@ -17,6 +17,7 @@ test "Fresh napkin lists the guest's with a picture, and says where it went" {
   tab = make_mine()
   tab.click("Fresh napkin")
   expect entries(tab) == [mine] and tab.is_visible(notice)
+  expect tab.stored(:local, "earlier") == `{"recipes":["major_240_e8_p9.2.0"]}`
   expect tab.count(css(".entry .miniature circle")) == 2
   for x in ["6.5", "9.5"] {
     expect tab.attribute(css(".entry [cx='{x}'][cy='-2.5']"), "fill") == Dye.cherry.color
@@ -212,7 +213,7 @@ test "an entry that can't be read stays in the list" {
 type Whim = punch | fold | fresh | link | back | special | choose | undo | redo | reload
 
 fn listed(tab: BrowserTab) -> List<Text> {
-  json.decode<Drawer>(tab.stored(:local, "earlier") else "").recipes
+  json.decode<Drawer>(tab.stored(:local, "earlier") else "").entries
 }
 
 test "whatever two tabs do, no entry goes, and a saved napkin that's replaced is listed" {

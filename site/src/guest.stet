@@ -194,10 +194,10 @@ pub fn reclaim(listed: Dinner) {
 }
 
 // That may make room for a save that has been held back.
-pub fn discard(entry: Text) {
-  was_held_back = earlier.has_failed
+pub fn remove_entry(entry: Text) {
+  was_save_held_back = earlier.has_waiting_changes
   earlier.remove(entry)
-  if was_held_back { save() }
+  if was_save_held_back { save() }
 }
 
 // The rest come from outside the page, and aren't saved. A link leaves the guest's own dinner in

@@ -23,7 +23,7 @@ pub fn load() -> Dinner {
 
 pub fn store(dinner: Dinner) {
   // Until Earlier napkins is stored, the old save may be the only lasting copy of a dinner in it.
-  if earlier.store() { @slot.set(recipe.write_save(dinner)) }
+  if earlier.store_changes() { @slot.set(recipe.write_save(dinner)) }
 }
 
 task report_damage {
