@@ -23,7 +23,8 @@ import ./top_bar { TopBar }
 
 with Speaker = WebAudio {}
 
-// Only the guest removes an earlier napkin, and only after confirming.
+// Only the guest removes an entry, and only after confirming. The proof needs `commands`, in
+// help.stet, to be a live value.
 claim before earlier.remove(_) { dialog.confirm returned true }
 
 view Page() {

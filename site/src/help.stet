@@ -8,7 +8,9 @@ import ./player
 
 type Order = play | unfold | open | undo | redo | drop | help
 
-const commands: List<Command<Order>> = [
+// This is live for the sake of the claim in app.stet, that an entry goes only after confirming.
+// With a const, that proof would also have to show that each `keys` is well formed, and can't.
+live commands: List<Command<Order>> = [
   Command { id: :play, label: "Play or pause", keys: "p" },
   Command { id: :unfold, label: "Unfold once", keys: "u" },
   Command { id: :open, label: "Open the napkin", keys: "o" },
@@ -22,7 +24,7 @@ var listener = shortcuts.Listener()
 var is_showing = false
 
 pub fn hear_key(event: KeyEvent) {
-  match @listener.press(event, commands) else return {
+  match @listener.press(event, @commands) else return {
     :play => player.toggle()
     :unfold => guest.unfold()
     :open => guest.open()
@@ -42,7 +44,7 @@ pub view Help() {
       <div class="stack">
         <h2 tabindex="-1" autofocus>"Table manners"</h2>
         <Manners/>
-        <shortcuts.Sheet commands={commands}/>
+        <shortcuts.Sheet commands={@commands}/>
         <button on.click={@is_showing = false}>"Back to the table"</button>
       </div>
     </dialog.Dialog>

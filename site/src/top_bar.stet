@@ -26,11 +26,9 @@ action share() {
 }
 
 pub view TopBar() {
-  live undo_label = guest.undoable.map(label_for) else "Undo"
-
   <div class="bar">
     <Tool
-      label={@undo_label}
+      label={guest.undoable.map(label_for) else "Undo"}
       room_for={undo_labels}
       disabled={guest.undoable is none}
       on.click={guest.undo()}
