@@ -62,7 +62,7 @@ view Page() {
     <Foothold/>
     <double_press.Shield/>
     <linen.Patterns/>
-    <double_press.OnePress><dialog.ConfirmDialog/></double_press.OnePress>
+    <double_press.ShieldAfter><dialog.ConfirmDialog/></double_press.ShieldAfter>
     <tooltips.Tooltips/>
     <toasts.ToastList/>
     <Notices status class="trouble"/>

@@ -1,6 +1,7 @@
 // The buttons that arrange the dinner. They act on the course that's on the plate.
 import icons { Icon }
 import ./dinner { max_times }
+import ./double_press
 import ./guest
 
 pub view CourseBar() {
@@ -27,7 +28,7 @@ pub view CourseBar() {
       <Tool
         label="Remove course"
         disabled={@count == 1}
-        on.click={if event.click_count <= 1 { guest.remove_course() }}
+        on.click={if not double_press.is_second_click(event) { guest.remove_course() }}
       >
         <Icon name={icons.trash_2}/>
       </Tool>

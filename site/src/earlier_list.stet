@@ -67,13 +67,13 @@ view Entry(number: Int, entry: Str) {
 }
 
 fn choose(dinner: Dinner, click: PointerEvent) {
-  double_press.drop_rest(click)
+  double_press.shield_after(click)
   guest.reclaim(dinner)
   Window.scroll_into_view("folded")
 }
 
 fn add(dinner: Dinner, click: PointerEvent) {
-  double_press.drop_rest(click)
+  double_press.shield_after(click)
   if guest.add_to_dinner(dinner) {
     Window.scroll_into_view("folded")
   } else {

@@ -2,6 +2,7 @@
 import icons { Icon }
 import widgets/floating
 import widgets/menus
+import ./double_press
 import ./grid { Cell }
 import ./guest
 import ./napkin { Family }
@@ -75,6 +76,6 @@ view Face(index: Int, family: Family) {
 
 // The next chip slides under the pointer, where a double click's second half would mend it too.
 fn mend(index: Int, event: PointerEvent) {
-  if event.click_count <= 1 { guest.mend(index) }
+  if not double_press.is_second_click(event) { guest.mend(index) }
   @pointed_at = none
 }

@@ -71,9 +71,7 @@ pub fn move(event: PointerEvent) {
 
 pub fn lift(event: PointerEvent) {
   if @press is none or is_other_finger(event) { return }
-
-  // The rest of a double press that begins here is meant for the cloth too, so it isn't noted.
-  event.stop_propagation()
+  double_press.leave_unnoted(event)
   is_refused = @aim is some(spot) and guest.current.refusal(spot) is not none
   finish()
 
