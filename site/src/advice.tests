@@ -38,7 +38,8 @@ test "the sentence counts every layer and every clashing pair, and agrees with t
 }
 
 test "the thickest stack is forecast in full" {
-  tune = recipe.parse("major_240_p15.13.0_e8_e12_e14_e15_n8_n12_n14") else panic("it's a recipe")
+  tune =
+    recipe.parse_tune("major_240_p15.13.0_e8_e12_e14_e15_n8_n12_n14") else panic("it's a recipe")
 
   // Every beat gets G3, C4, D4, G4, A4, D5, E5 and A5, of which 8 pairs clash. On the last one, the
   // old F♯5 clashes with G3, C4, G4 and E5 too.

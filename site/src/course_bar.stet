@@ -14,24 +14,28 @@ pub view CourseBar() {
       <button class="small" disabled={@is_full} on.click={guest.copy_course()}>
         "Copy course"
       </button>
-      <Tool label="Move course earlier" disabled={guest.place == 0} on.click={guest.move_earlier()}>
+      <IconButton
+        label="Move course earlier"
+        disabled={guest.place == 0}
+        on.click={guest.move_earlier()}
+      >
         <Icon name={icons.arrow_left}/>
-      </Tool>
-      <Tool
+      </IconButton>
+      <IconButton
         label="Move course later"
         disabled={guest.place == @count - 1}
         on.click={guest.move_later()}
       >
         <Icon name={icons.arrow_right}/>
-      </Tool>
+      </IconButton>
       // The next course comes to the plate, where a double click's second half would remove it too.
-      <Tool
+      <IconButton
         label="Remove course"
         disabled={@count == 1}
         on.click={if not double_press.is_second_click(event) { guest.remove_course() }}
       >
         <Icon name={icons.trash_2}/>
-      </Tool>
+      </IconButton>
     </div>
     <div class="bar">
       <label>
@@ -52,6 +56,6 @@ pub view CourseBar() {
   </div>
 }
 
-view Tool(label: Str, children: view(), ...button) {
+view IconButton(label: Str, children: view(), ...button) {
   <button class="icon small" aria-label={label} data-tip={label} ...>children()</button>
 }

@@ -12,7 +12,7 @@ var pointed_at: Family? = none
 
 // While a chip is pointed at or tabbed to, the holes of the other families fade.
 pub fn is_faded(hole: Cell) -> Bool {
-  @pointed_at is some(family) and guest.current.families.has(family) and not family.holes.has(hole)
+  @pointed_at is some(family) and guest.napkin.families.has(family) and not family.holes.has(hole)
 }
 
 pub view Families() {
@@ -22,7 +22,7 @@ pub view Families() {
     } else if guest.holes.is_empty() {
       <li class="muted">"The harp starts with your first punch."</li>
     }
-    for i, family in guest.current.families key i {
+    for i, family in guest.napkin.families key i {
       <li
         class="family"
         on.pointerenter={@pointed_at = family}

@@ -12,7 +12,7 @@ table Half  | heading: Heading | label: Str                       | flap: Str {
 }
 
 pub view FoldBar() {
-  live is_open = guest.current.creases.is_empty()
+  live is_open = guest.napkin.creases.is_empty()
 
   <div class="bar">
     <span class="muted wide-only">"Fold in half"</span>
@@ -23,7 +23,7 @@ pub view FoldBar() {
 }
 
 view HalfButton(half: Half) {
-  live crease = folding.halving(guest.current.creases, half.heading)
+  live crease = folding.halving(guest.napkin.creases, half.heading)
 
   <button
     class="icon"

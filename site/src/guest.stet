@@ -26,10 +26,10 @@ pub live dinner = @journal.dinner()
 pub live place = @dinner.find(@chosen) else panic("each step puts one of its courses on the plate")
 pub live course = @dinner.courses[@place]
 pub live tune = @course.tune
-pub live current = @tune.napkin
+pub live napkin = @tune.napkin
 pub live tuning = @tune.tuning
 pub live tempo = @tune.tempo
-pub live holes = @current.holes()
+pub live holes = @napkin.holes()
 pub live undoable = @journal.undoable()
 pub live can_redo = @journal.can_redo()
 

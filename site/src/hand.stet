@@ -25,16 +25,16 @@ pub var pull: Point? = none
 
 // The fold that letting go would make.
 pub live planned = if @pull is some(drag) {
-  pulling.crease_for(guest.current.creases, drag)
+  pulling.crease_for(guest.napkin.creases, drag)
 } else {
   none
 }
 
 // The napkin's creases, including the one that's being held.
 pub live creases = if @planned is some(next) {
-  guest.current.creases + [next]
+  guest.napkin.creases + [next]
 } else {
-  guest.current.creases
+  guest.napkin.creases
 }
 
 fn spot_under(event: PointerEvent) -> Cell {
@@ -72,7 +72,7 @@ pub fn move(event: PointerEvent) {
 pub fn lift(event: PointerEvent) {
   if @press is none or is_other_finger(event) { return }
   double_press.leave_unnoted(event)
-  is_refused = @aim is some(spot) and guest.current.refusal(spot) is not none
+  is_refused = @aim is some(spot) and guest.napkin.refusal(spot) is not none
   finish()
 
   // After a refusal the aim stays, so that the page can say what was wrong with it.
@@ -106,7 +106,7 @@ pub fn let_go() {
 // Pointing at a cell of the opened napkin aims at the spot where that lies on the folded one.
 pub fn aim_at_cell(cell: Cell) {
   if @pull is not none { return }
-  @aim = if cell.is_cloth() { folding.landing(guest.current.creases, cell) } else { none }
+  @aim = if cell.is_cloth() { folding.landing(guest.napkin.creases, cell) } else { none }
 }
 
 // A finger can't hover, so its first tap on the opened napkin only aims.
@@ -134,7 +134,7 @@ pub fn press_key(event: KeyEvent) {
   if arrow(event.key) is some(heading) {
     event.prevent_default()
     motion.settle()
-    if event.shift or @pull is not none { tug(heading) } else { nudge(heading) }
+    if event.shift or @pull is not none { tug(heading) } else { move_aim(heading) }
   } else if event.key is "Enter" | " " {
     event.prevent_default()
     finish()
@@ -152,13 +152,13 @@ pub table arrow(key: Str) -> Heading? {
 }
 
 fn tug(heading: Heading) {
-  @pull = pulling.tugged(guest.current.creases, @pull else Point {}, heading)
+  @pull = pulling.tugged(guest.napkin.creases, @pull else Point {}, heading)
   @aim = none
 }
 
 // The punch starts near the middle of the cloth, and doesn't leave it.
-fn nudge(heading: Heading) {
-  spots = folding.footprint(guest.current.creases)
+fn move_aim(heading: Heading) {
+  spots = folding.footprint(guest.napkin.creases)
   if @aim is some(spot) and spots.has(spot) {
     next = Cell(spot.x + heading.dx, spot.y + heading.dy)
     if spots.has(next) { @aim = next }
@@ -169,7 +169,7 @@ fn nudge(heading: Heading) {
 
 // An aim or a hold means nothing once the cloth under it has been refolded, or is another's.
 task drop_stale_hold {
-  restart on guest.current.creases, guest.chosen
+  restart on guest.napkin.creases, guest.chosen
 
   let_go()
 }

@@ -44,7 +44,7 @@ test "a mended family's dye is the next to be used" {
 }
 
 fn made_by(moves: Str) -> Napkin {
-  recipe.parse("major_240_{moves}")?.napkin else panic("it's a recipe")
+  recipe.parse_tune("major_240_{moves}")?.napkin else panic("it's a recipe")
 }
 
 test "a nudge moves a punch on the folds that it was made through" {

@@ -38,7 +38,7 @@ pub view NudgePad(index: Int, dye: Dye, on.use) {
 
   // A reason may no longer be true after Undo, or another tab's change.
   task forget_snag {
-    restart on guest.current
+    restart on guest.napkin
 
     @snag = none
   }

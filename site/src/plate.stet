@@ -35,7 +35,7 @@ pub view Plate() {
           for i, facet in @pile key i { <path d={svg.outline(facet.corners())}/> }
         </g>
         for i, facet in @pile key i { <Layer number={i + 1} facet={facet}/> }
-        if guest.current == Napkin() and motion.is_settled and hand.pull is none { <DragHint/> }
+        if guest.napkin == Napkin() and motion.is_settled and hand.pull is none { <DragHint/> }
         if motion.is_settled and hand.planned is none {
           <shading.Shades/>
           if hand.aim is some(spot) { <shading.Sight spot={spot}/> }
@@ -58,11 +58,11 @@ view DragHint() {
 pub view Advice() {
   <p id="advice" role="status">
     if hand.pull is some(pull) {
-      {advice.on_folding(guest.current, pull)}
+      {advice.on_folding(guest.napkin, pull)}
     } else if hand.aim is some(spot) {
-      {advice.on_punching(guest.current, guest.tuning, spot)}
+      {advice.on_punching(guest.napkin, guest.tuning, spot)}
     } else {
-      {advice.next_step(guest.current, guest.tuning)}
+      {advice.next_step(guest.napkin, guest.tuning)}
     }
   </p>
 }
@@ -73,7 +73,7 @@ view Layer(number: Int, facet: Facet) {
   <linen.Piece number={number} facet={facet} holes={@holes}>
     for hole in @holes key (hole.x, hole.y) {
       <g transform={svg.on_cell(hole)}>
-        <linen.Eyelet dyes={guest.current.dyes_at(hole)} is_sounding={player.beat == hole.x}/>
+        <linen.Eyelet dyes={guest.napkin.dyes_at(hole)} is_sounding={player.column == hole.x}/>
       </g>
     }
   </linen.Piece>

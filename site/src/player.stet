@@ -40,7 +40,7 @@ var followed = Followed {}
 pub var sounding: Beat? = none
 
 // The column that's sounding, if it's on the plate's course.
-pub live beat: Int? = if @sounding is some(heard) and heard.course == guest.chosen {
+pub live column: Int? = if @sounding is some(heard) and heard.course == guest.chosen {
   heard.column
 } else {
   none

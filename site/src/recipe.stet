@@ -113,7 +113,7 @@ pub proof fn moves_remake(goal: Napkin) {
   }
 }
 
-pub fn write(tune: Tune) -> Text {
+pub fn write_tune(tune: Tune) -> Text {
   words = moves(tune.napkin).map(move => "_{write_move(move)}")
   "{tune.tuning.name}_{tune.tempo}{words.join("")}"
 }
@@ -126,7 +126,7 @@ fn write_move(move: Move) -> Text {
   }
 }
 
-pub fn parse(text: Str) -> Tune? {
+pub fn parse_tune(text: Str) -> Tune? {
   words = text.split('_').list()
   if not (2 <= words.size <= max_moves + 2) { return none }
   var steps = List<Move>()
@@ -162,7 +162,11 @@ fn parse_number(text: Str) -> Int? {
 pub fn write_dinner(dinner: Dinner) -> Text { dinner.courses.map(write_course).join("/") }
 
 fn write_course(course: Course) -> Text {
-  if course.times == 1 { write(course.tune) } else { "{write(course.tune)}x{course.times}" }
+  if course.times == 1 {
+    write_tune(course.tune)
+  } else {
+    "{write_tune(course.tune)}x{course.times}"
+  }
 }
 
 pub fn parse_dinner(text: Str) -> Dinner? {
@@ -173,7 +177,7 @@ pub fn parse_dinner(text: Str) -> Dinner? {
     (tune, times) = part.cut('x')
     courses.push(Course {
       id,
-      tune: try parse(tune),
+      tune: try parse_tune(tune),
       times: try Times.of(try (times else "1").to_int()),
     })
   }

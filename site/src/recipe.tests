@@ -3,7 +3,7 @@ import ./pulling
 import ./whims { Whim, indulge }
 
 test "a recipe makes its napkin" {
-  tune = parse("minor_180_e8_p9.2.3_u_se0") else panic("it's a recipe")
+  tune = parse_tune("minor_180_e8_p9.2.3_u_se0") else panic("it's a recipe")
   expect tune.tuning == :minor and tune.tempo == 180
   expect tune.napkin.holes() == [Cell(6, 2), Cell(9, 2)]
   expect tune.napkin.dyes_at(Cell(6, 2)) == [:basil]
@@ -13,18 +13,19 @@ test "a recipe makes its napkin" {
 test "any tune reads back as it was written" (whims: List<Whim>, tuning: Tuning, tempo: Tempo) {
   var tune = Tune { tuning, tempo }
   for whim in whims { indulge(edit tune.napkin, whim) }
-  expect parse(write(tune)) == tune
+  expect parse_tune(write_tune(tune)) == tune
 }
 
 test "text that's damaged, or has a move that can't be made, is refused" {
-  expect parse(each("", "major", "loud_240", "major_0", "major_240_", "major_240_x3")) is none
+  expect parse_tune(each("", "major", "loud_240", "major_0", "major_240_", "major_240_x3")) is none
   move = each("e16", "p16.0.0", "p1.1", "p1.1.10", "p1.1.-1", "se0_p3.3.0", "e9223372036854775807")
-  expect parse("major_240_{move}") is none
-  expect parse("major_240" + "_u".repeat(max_moves + 1)) is none
+  expect parse_tune("major_240_{move}") is none
+  expect parse_tune("major_240" + "_u".repeat(max_moves + 1)) is none
 }
 
 test "every heading and dye keeps its spelling, since old links and saves have them" {
-  tune = parse("lydian_100_e1_ne4_n1_nw-12_w-15_sw-28_s-15_u_se-12") else panic("it's a recipe")
+  tune =
+    parse_tune("lydian_100_e1_ne4_n1_nw-12_w-15_sw-28_s-15_u_se-12") else panic("it's a recipe")
   expect tune.napkin.creases.map(next => next.heading)
     == [:east, :north_east, :north, :north_west, :west, :south_west, :south_east]
   expect parse_move("s-15") == :fold(Crease(:south, -15))
@@ -51,7 +52,7 @@ test "the longest recipe reads back, with a punch for each cell and seven new fo
 
   roll(edit tune.napkin, :east)
   expect moves(tune.napkin).size == 7 + 256 * 15
-  expect parse(write(tune)) == tune
+  expect parse_tune(write_tune(tune)) == tune
 }
 
 test "a napkin that's been folded as far across the table as it goes reads back" {
@@ -66,7 +67,7 @@ test "a napkin that's been folded as far across the table as it goes reads back"
     }
 
     expect tune.napkin.creases.size == 7 and not tune.napkin.families.is_empty()
-    expect parse(write(tune)) == tune
+    expect parse_tune(write_tune(tune)) == tune
   }
 }
 
@@ -81,7 +82,8 @@ test "a dinner's recipe gives its courses in order, with their times" {
 test "one course that's played once is written as its tune" (whims: List<Whim>, tuning: Tuning) {
   var tune = Tune { tuning }
   for whim in whims { indulge(edit tune.napkin, whim) }
-  expect write_dinner(Dinner(tune)) == write(tune) and parse_dinner(write(tune)) == Dinner(tune)
+  expect write_dinner(Dinner(tune)) == write_tune(tune)
+    and parse_dinner(write_tune(tune)) == Dinner(tune)
 }
 
 data Order { tuning: Tuning, tempo: Tempo, times: Times, whim: Whim }

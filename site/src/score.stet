@@ -52,8 +52,8 @@ view Drawing() {
     <Axes/>
     <g transform="scale(1 -1)">
       <linen.Piece number={0} facet={facets.whole_cloth()} holes={[]}>
-        if player.beat is some(beat) {
-          <rect class="playhead" x={beat} width="1" height={grid.side}/>
+        if player.column is some(column) {
+          <rect class="playhead" x={column} width="1" height={grid.side}/>
         }
         <Creases/>
       </linen.Piece>
@@ -82,7 +82,7 @@ fn crease_lines(creases: [Crease]) -> Text {
 
 // Cloth remembers: the creases that earlier punches were made through still show faintly.
 view Creases() {
-  live earlier = Set.of(guest.current.families.map(family => family.creases)).keys()
+  live earlier = Set.of(guest.napkin.families.map(family => family.creases)).keys()
 
   <path class="crease faint" d={@earlier.map(creases => crease_lines(creases)).join(" ")}/>
   <path class="crease" d={crease_lines(hand.creases)}/>
@@ -91,6 +91,6 @@ view Creases() {
 view Note(cell: Cell) {
   <g class="note" class.faded={families.is_faded(cell)} transform={svg.on_cell(cell)}>
     <circle class="hole" r={linen.hole_radius}/>
-    <linen.Eyelet dyes={guest.current.dyes_at(cell)} is_sounding={player.beat == cell.x}/>
+    <linen.Eyelet dyes={guest.napkin.dyes_at(cell)} is_sounding={player.column == cell.x}/>
   </g>
 }

@@ -6,7 +6,7 @@ import ./linen
 import ./svg
 import ./warnings { Clash }
 
-live shaded = warnings.shaded_spots(guest.current, guest.tuning)
+live shaded = warnings.shaded_spots(guest.napkin, guest.tuning)
 
 pub view Shades() {
   <g>
@@ -45,9 +45,9 @@ pub view Legend() {
 // The punch, hovering over the folded napkin.
 pub view Sight(spot: Cell) {
   <g class="sight" transform={svg.on_cell(spot)}>
-    match guest.current.refusal(spot) {
+    match guest.napkin.refusal(spot) {
       none => {
-        <circle r={linen.hole_radius} fill={guest.current.next_dye().color}/>
+        <circle r={linen.hole_radius} fill={guest.napkin.next_dye().color}/>
         <path d="M 0.3 0 H 0.6 M -0.3 0 H -0.6 M 0 0.3 V 0.6 M 0 -0.3 V -0.6"/>
       }
       some(:no_cloth) => <circle r="0.12" fill="#b1c3b9"/>
@@ -62,10 +62,10 @@ pub view Sight(spot: Cell) {
 
 // Where the punch's copies would be on the opened napkin, with a line for each clash.
 pub view Copies(spot: Cell) {
-  live forecast = warnings.forecast(guest.current, guest.tuning, spot)
-  live color = guest.current.next_dye().color
+  live forecast = warnings.forecast(guest.napkin, guest.tuning, spot)
+  live color = guest.napkin.next_dye().color
 
-  if guest.current.refusal(spot) is not none { return }
+  if guest.napkin.refusal(spot) is not none { return }
   for i, clash in @forecast.with_old key i { <path class="link old" d={link(clash)}/> }
   for i, clash in @forecast.with_own key i { <path class="link own" d={link(clash)}/> }
   <g fill={@color} stroke={@color}>

@@ -25,7 +25,7 @@ table recipe_for(special: Special) -> Str {
 }
 
 fn Special.tune(self) -> Tune {
-  recipe.parse(recipe_for(self)) else panic("each special is tested")
+  recipe.parse_tune(recipe_for(self)) else panic("each special is tested")
 }
 
 action serve(special: Special) {
@@ -40,7 +40,7 @@ action serve(special: Special) {
   Window.scroll_into_view("folded")
   for move in recipe.moves(dish.napkin) {
     // As soon as the guest takes hold of the napkin, it's theirs.
-    if guest.current != cloth or hand.pull is not none or guest.dinner.courses.size > 1 { return }
+    if guest.napkin != cloth or hand.pull is not none or guest.dinner.courses.size > 1 { return }
     _ = move.make(edit cloth)
     guest.watch_move(cloth)
     if move is :punch(_, _) { player.hear_punch() }

@@ -27,30 +27,30 @@ action share() {
 
 pub view TopBar() {
   <div class="bar">
-    <Tool
+    <LabeledButton
       label={guest.undoable.map(label_for) else "Undo"}
       room_for={undo_labels}
       disabled={guest.undoable is none}
       on.click={guest.undo()}
     >
       <Icon name={icons.undo_2}/>
-    </Tool>
-    <Tool label="Redo" disabled={not guest.can_redo} on.click={guest.redo()}>
+    </LabeledButton>
+    <LabeledButton label="Redo" disabled={not guest.can_redo} on.click={guest.redo()}>
       <Icon name={icons.redo_2}/>
-    </Tool>
+    </LabeledButton>
     <button class="ghost" disabled={guest.dinner.is_blank()} on.click={guest.start_afresh()}>
       <span data-room-for="Fresh napkin\nFresh dinner">"Fresh {guest.dinner.noun()}"</span>
     </button>
     <SpecialsMenu/>
-    <Tool label="Copy link" disabled={not guest.dinner.has_holes()} on.click={share()}>
+    <LabeledButton label="Copy link" disabled={not guest.dinner.has_holes()} on.click={share()}>
       <Icon name={icons.link}/>
-    </Tool>
+    </LabeledButton>
     <Help/>
   </div>
 }
 
 // On a phone there's only room for its icon.
-view Tool(label: Str, room_for: Str = "", children: view(), ...button) {
+view LabeledButton(label: Str, room_for: Str = "", children: view(), ...button) {
   <button class="ghost" aria-label={label} ...>
     children()
     <span class="wide-only" data-room-for={room_for}>{label}</span>
