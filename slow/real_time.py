@@ -1,11 +1,10 @@
-#!/usr/bin/env python3
+#!/usr/bin/env -S python3 -B
 """Times thick napkins on the real clock, under a moving pointer. A very slow machine can fail it."""
 import math
 import pathlib
 import sys
 import time
 
-sys.dont_write_bytecode = True
 sys.path.insert(0, str(pathlib.Path(__file__).resolve().parent.parent / "test"))
 import chromium
 import rhythm
@@ -16,9 +15,8 @@ SECONDS = 15
 def play(site, tempo, moves, buttons):
     """A number among the buttons is the place of a course to choose."""
     with chromium.open_tab(site) as tab:
-        tab.call("Emulation.setDeviceMetricsOverride", width=1280, height=800, deviceScaleFactor=1, mobile=False)
-        tab.call("Page.addScriptToEvaluateOnNewDocument", source=rhythm.STOPWATCH)
-        tab.call("Page.navigate", url=f"{tab.origin}/#major_{tempo}_{moves}", until="Page.loadEventFired")
+        tab.resize(1280, 800)
+        tab.load(f"/#major_{tempo}_{moves}", rhythm.STOPWATCH)
         time.sleep(1)
         plate = tab.evaluate("document.querySelector('#folded').getBoundingClientRect().toJSON()")
         x, y = plate["x"] + plate["width"] / 2, plate["y"] + plate["height"] / 2

@@ -1,12 +1,17 @@
-"""Opens the built site in headless Chromium, and drives it by the DevTools protocol."""
+"""Opens the built site in headless Chromium, and drives it by the DevTools protocol.
+
+The scripts that import this begin with `python3 -B`, which leaves no __pycache__ beside them.
+"""
 import contextlib
 import functools
 import http.server
 import json
 import os
+import pathlib
 import shutil
 import signal
 import subprocess
+import sys
 import tempfile
 import threading
 
@@ -47,9 +52,16 @@ class Tab:
             self.receive()
         return reply["result"]
 
-    def visit(self, address, first_script):
-        self.call("Page.addScriptToEvaluateOnNewDocument", source=first_script)
+    def resize(self, width, height):
+        self.call("Emulation.setDeviceMetricsOverride", width=width, height=height, deviceScaleFactor=1, mobile=False)
+
+    def load(self, address, *scripts):
+        """The scripts run before the page's own. Its clock is the real one, until the first `wait`."""
+        self.call("Page.addScriptToEvaluateOnNewDocument", source="\n".join(scripts))
         self.call("Page.navigate", url=self.origin + address, until="Page.loadEventFired")
+
+    def visit(self, address, *scripts):
+        self.load(address, *scripts)
         self.wait(1)
 
     def wait(self, seconds):
@@ -65,6 +77,35 @@ class Tab:
         buttons = "[...document.querySelectorAll('button')]"
         self.evaluate(f"{buttons}.find(it => (it.ariaLabel ?? it.textContent) == '{label}').click()")
 
+    def press_on_plate(self, key):
+        event = f"new KeyboardEvent('keydown', {{ key: '{key}', bubbles: true }})"
+        self.evaluate(f"document.querySelector('#folded').dispatchEvent({event})")
+
+    def text(self):
+        return self.evaluate("document.body.textContent")
+
+    def saved(self):
+        return json.loads(self.evaluate("localStorage.napkin"))
+
+
+def script(name):
+    return pathlib.Path(__file__).with_name(name).read_text()
+
+
+def ear(rate, seconds):
+    """A script that records the page's sound."""
+    return f"const RATE = {rate}, SECONDS = {seconds}\n{script('ear.js')}"
+
+
+def with_saved(recipe):
+    """A script that gives the guest a saved dinner."""
+    return f"localStorage.napkin = JSON.stringify('{recipe}');"
+
+
+def give_up_after(seconds):
+    signal.signal(signal.SIGALRM, lambda *_: sys.exit("Chromium took too long"))
+    signal.alarm(seconds)
+
 
 def command(profile):
     names = [os.environ.get("CHROME_PATH"), "chromium", "chromium-browser", "google-chrome"]
@@ -79,8 +120,9 @@ def command(profile):
 
 
 @contextlib.contextmanager
-def open_tab(site):
-    handler = functools.partial(QuietHandler, directory=site)
+def open_tab(site=None):
+    """`stet test --scripts` puts the built site's folder in $SITE."""
+    handler = functools.partial(QuietHandler, directory=site or os.environ["SITE"])
     server = http.server.ThreadingHTTPServer(("127.0.0.1", 0), handler)
     threading.Thread(target=server.serve_forever, daemon=True).start()
     with tempfile.TemporaryDirectory(ignore_cleanup_errors=True) as profile:

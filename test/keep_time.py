@@ -1,13 +1,8 @@
-#!/usr/bin/env python3
+#!/usr/bin/env -S python3 -B
 """Times the built page's beats while it's held up. Its clocks are simulated, so any machine agrees."""
 import contextlib
-import os
-import pathlib
 import random
-import signal
-import sys
 
-sys.dont_write_bytecode = True
 import chromium
 import rhythm
 
@@ -17,10 +12,8 @@ SCALE = "_".join(f"p{i}.{i}.0" for i in range(16))
 
 @contextlib.contextmanager
 def playing(tempo, moves, script=""):
-    ear = pathlib.Path(__file__).with_name("ear.js").read_text()
-    with chromium.open_tab(os.environ["SITE"]) as tab:
-        scripts = ["const RATE = 8000, SECONDS = 1", ear, rhythm.STOPWATCH, script]
-        tab.visit(f"/#major_{tempo}_{moves}", "\n".join(scripts))
+    with chromium.open_tab() as tab:
+        tab.visit(f"/#major_{tempo}_{moves}", chromium.ear(8000, 1), rhythm.STOPWATCH, script)
 
         # Painting takes no simulated time, but plenty of the real kind.
         tab.evaluate("document.body.style.display = 'none'")
@@ -141,8 +134,7 @@ def no_stall_costs_a_course_its_turn():
     assert sum(delay > 0.002 for delay in delays) <= 20, "more beats were late than there were stalls"
 
 
-signal.signal(signal.SIGALRM, lambda *_: sys.exit("Chromium took too long"))
-signal.alarm(600)
+chromium.give_up_after(600)
 a_busy_page_makes_no_beat_late(420)
 a_busy_page_makes_no_beat_late(240)
 a_stall_makes_one_gap_and_no_rush()

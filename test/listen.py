@@ -1,13 +1,8 @@
-#!/usr/bin/env python3
+#!/usr/bin/env -S python3 -B
 """Plays the built page in Chromium, and measures the sound that reaches Web Audio's output."""
 import cmath
 import math
-import os
-import pathlib
-import signal
-import sys
 
-sys.dont_write_bytecode = True
 import chromium
 
 RATE = 16_000
@@ -21,21 +16,21 @@ STRINGS = {
     "G5": 784.0, "A5": 880.0,
 }
 
-PLAY = "document.querySelector('button.primary').click()"
+
+def press_play(tab):
+    tab.evaluate("document.querySelector('button.primary').click()")
 
 
-def key(name):
-    event = f"new KeyboardEvent('keydown', {{ key: '{name}', bubbles: true }})"
-    return f"document.querySelector('#folded').dispatchEvent({event})"
+def punch(tab):
+    for key in ["ArrowUp", "Enter"]:
+        tab.press_on_plate(key)
 
 
-def record(address, *gestures):
+def record(address, start):
     """Returns the sound, and the number of different waves that were started."""
-    ear = pathlib.Path(__file__).with_name("ear.js").read_text()
-    with chromium.open_tab(os.environ["SITE"]) as tab:
-        tab.visit(address, f"const RATE = {RATE}, SECONDS = {SECONDS}\n{ear}")
-        for gesture in gestures:
-            tab.evaluate(gesture)
+    with chromium.open_tab() as tab:
+        tab.visit(address, chromium.ear(RATE, SECONDS))
+        start(tab)
         tab.wait(SECONDS)
         tab.evaluate("recorder.finish()")
         while not (ears := tab.evaluate("recorder.ears")):
@@ -78,7 +73,7 @@ def plucked(sound, time):
 def each_hole_sounds_on_its_beat_and_string():
     expected = {0: ["G3"], 2: ["B3", "D4", "F#4", "A4", "C5"], 3: ["A5"], 15: ["C4"]}
     punches = [f"p{x}.{[*STRINGS].index(name)}.0" for x, names in expected.items() for name in names]
-    sound, _ = record("/#major_100_" + "_".join(punches), PLAY)
+    sound, _ = record("/#major_100_" + "_".join(punches), press_play)
     beat_length, start = 0.6, onset(sound)
     for beat in range(18):
         heard = plucked(sound, start + beat * beat_length)
@@ -91,20 +86,19 @@ def each_hole_sounds_on_its_beat_and_string():
 
 def the_first_punch_knocks_and_starts_the_harp():
     # The punch starts at (7, 7), which is a G4 on the eighth beat.
-    sound, _ = record("/", key("ArrowUp"), key("Enter"))
+    sound, _ = record("/", punch)
     assert peak(excerpt(sound, 0, 0.1)) > 0.02, "the punch has no knock"
     assert plucked(sound, 0.3 + 7 * 0.25) == ["G4"], "the punched note isn't played"
 
 
 def a_full_napkin_plays_every_string_without_clipping():
-    _, voices = record("/#major_420_e8_e12_e14_e15_n8_n12_n14_p15.14.0_p15.15.1", PLAY)
+    _, voices = record("/#major_420_e8_e12_e14_e15_n8_n12_n14_p15.14.0_p15.15.1", press_play)
 
     # In so thick a chord, overtones cancel the upper strings too much for `plucked` to find them.
     assert voices == len(STRINGS), f"a full chord has {voices} strings"
 
 
-signal.signal(signal.SIGALRM, lambda *_: sys.exit("Chromium took too long"))
-signal.alarm(300)
+chromium.give_up_after(300)
 each_hole_sounds_on_its_beat_and_string()
 the_first_punch_knocks_and_starts_the_harp()
 a_full_napkin_plays_every_string_without_clipping()

@@ -1,7 +1,7 @@
 """Reads the beats out of what stopwatch.js has noted."""
-import pathlib
+import chromium
 
-STOPWATCH = pathlib.Path(__file__).with_name("stopwatch.js").read_text()
+STOPWATCH = chromium.script("stopwatch.js")
 
 # It has 128 layers, and a chord of eight notes on every beat.
 THICK = "e8_s-8_e12_s-4_e14_s-2_e15_p15.0.0"
