@@ -1,5 +1,5 @@
 import test_tabs { css, open_blank_tab }
-import ./dining { SilentSpeaker }
+import ./helpers { SilentSpeaker }
 import ./speaker { Speaker }
 
 with test_tabs, Speaker = SilentSpeaker {}
@@ -7,7 +7,7 @@ with test_tabs, Speaker = SilentSpeaker {}
 test "a page that opens at a link tells of damage first, and then of the link" {
   tab = open_blank_tab()
   for key in ["earlier", "napkin"] { tab.store(:local, key, "][") }
-  tab.visit(dining.friends_link)
+  tab.visit(helpers.friends_link)
 
   // The newest notice is on top.
   expect tab.texts(css(".toast")) == [

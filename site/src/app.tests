@@ -1,5 +1,5 @@
 import test_tabs { BrowserTab, css, open_blank_tab, open_tab, role, wait }
-import ./dining
+import ./helpers
 
 with test_tabs
 
@@ -109,7 +109,10 @@ test "on a phone, courses are arranged by touch, and the plate's number is in vi
   set_time_limit(120s)
   tab = phone_at(thick, true)
   for _ in 0..7 { tab.tap("Copy course") }
-  for target in [dining.course(6), "Move course earlier", "This course", "Play"] { tab.tap(target) }
+  for target in [helpers.course(6), "Move course earlier", "This course", "Play"] {
+    tab.tap(target)
+  }
+
   expect not tab.overflows_horizontally(css("html, main"))
   tab.scroll_by(css("html"), 0.0, -2000.0)
   wait(1s)
@@ -134,7 +137,7 @@ test "on a phone, each further nudge is one tap, with the opened napkin in view"
   others = each(0, 32)
   crowd = List.filled_by(others, i => "_p{i % 16}.{14 + i / 16}.1").join("")
   tab = phone_at("/#major_240{crowd}_e8_p9.2.0", true)
-  tab.tap(dining.chip(others + 1))
+  tab.tap(helpers.chip(others + 1))
   wait(1s)
   arrow = tab.bounding_box("Nudge up")
   expect arrow.width >= 44.0 and arrow.height >= 44.0
@@ -146,14 +149,14 @@ test "on a phone, each further nudge is one tap, with the opened napkin in view"
     expect tab.bounding_box("Nudge up") == arrow and tab.count(css(".note.faded")) == 0
   }
 
-  expect dining.saved(tab) == "major_240{crowd}_e8_p9.5.0"
+  expect helpers.saved(tab) == "major_240{crowd}_e8_p9.5.0"
 }
 
 test "on a laptop, the arrows leave the opened napkin and Play clear, and stay put through a refusal" {
-  tab = dining.open_saved("major_240_e8_p8.2.0")
+  tab = helpers.open_saved("major_240_e8_p8.2.0")
   tab.resize(1366, 768)
   expect tab.bounding_box(css(".family")).width < 150.0
-  tab.click(dining.chip(1))
+  tab.click(helpers.chip(1))
   wait(1s)
   arrow = tab.bounding_box("Nudge left")
   tab.click("Nudge left")

@@ -1,6 +1,6 @@
 import random
 import test_tabs { css, open_tab, role }
-import ./dining {
+import ./helpers {
   SilentSpeaker, course, entries, link, notes, on_plate, on_show, open_saved, row, saved, trio,
 }
 import ./speaker { Speaker }
@@ -9,7 +9,7 @@ with test_tabs, Speaker = SilentSpeaker {}
 
 test "the trio is made by adding courses, each in the tuning and tempo of the one before" {
   set_time_limit(120s)
-  tab = dining.make_trio()
+  tab = helpers.make_trio()
   expect link(tab) == trio and on_plate(tab) == "3"
   tab.click(course(2))
   tab.click("Add course")
@@ -19,9 +19,9 @@ test "the trio is made by adding courses, each in the tuning and tempo of the on
 
 test "a copy is a course of its own, through Undo and Redo" {
   set_time_limit(120s)
-  tab = dining.make_mine()
+  tab = helpers.make_mine()
   tab.click("Copy course")
-  dining.punch(tab, 15, 0)
+  helpers.punch(tab, 15, 0)
   expect row(tab) == ["×1 2", "×1 4"] and tab.texts(css(".family")) == ["Cherry ×2", "Blueberry ×2"]
   tab.click(course(1))
   tab.click("Undo punch")
@@ -34,9 +34,9 @@ test "a copy is a course of its own, through Undo and Redo" {
   tab.click("Add course")
   expect tab.count(css("#folded :is(.sour, .tart)")) == 0
   tab.click(course(1))
-  expect dining.cells(tab, "#folded .sour").has("9 3")
+  expect helpers.cells(tab, "#folded .sour").has("9 3")
   tab.click(course(3))
-  dining.punch(tab, 9, 3)
+  helpers.punch(tab, 9, 3)
   expect tab.texts(css(".family")) == ["Cherry ×1"]
 }
 
@@ -89,7 +89,7 @@ test "a course with no holes isn't listed, and undoing a new one goes back to th
 }
 
 test "an old link is one course, which can't be removed, and keeps its link" {
-  tab = open_tab(dining.friends_link)
+  tab = open_tab(helpers.friends_link)
   expect row(tab) == ["×1 2"] and tab.is_disabled("Remove course")
   expect link(tab) == "minor_180_e8_p11.4.0_u"
 }

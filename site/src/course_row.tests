@@ -1,5 +1,5 @@
 import test_tabs { css }
-import ./dining { SilentSpeaker, course, on_plate, on_show, open_saved, row, trio }
+import ./helpers { SilentSpeaker, course, on_plate, on_show, open_saved, row, trio }
 import ./speaker { Speaker }
 
 with test_tabs, Speaker = SilentSpeaker {}

@@ -1,6 +1,6 @@
 import random
 import test_tabs { BrowserTab, css, open_tab, wait }
-import ./dining { SilentSpeaker, saved }
+import ./helpers { SilentSpeaker, saved }
 import ./speaker { Speaker }
 
 with test_tabs, Speaker = SilentSpeaker {}
@@ -9,7 +9,8 @@ with test_tabs, Speaker = SilentSpeaker {}
 fn recipe_at(tempo: Int) -> Text { "major_{tempo}_p0.0.0" }
 
 fn tempos(tab: BrowserTab) -> List<Int> {
-  dining.entries(tab).map(entry => entry.cut_last(' ').1?.to_int() else panic("it ends in a tempo"))
+  helpers.entries(tab)
+    .map(entry => entry.cut_last(' ').1?.to_int() else panic("it ends in a tempo"))
 }
 
 fn is_warning(tab: BrowserTab) -> Bool { tab.count(css("#earlier .alert")) > 0 }
@@ -29,8 +30,8 @@ fn add_entry(tab: BrowserTab, tempo: Int) {
 }
 
 fn two_tabs() -> List<BrowserTab> {
-  first = dining.open_saved(recipe_at(240))
-  dining.store_list(first, [100, 110, 120].map(recipe_at))
+  first = helpers.open_saved(recipe_at(240))
+  helpers.store_list(first, [100, 110, 120].map(recipe_at))
   [first, open_tab("/")]
 }
 

@@ -1,7 +1,7 @@
 import json
 import random
 import test_tabs { BrowserTab, css, open_tab, wait }
-import ./dining { SilentSpeaker, entries, friends_link, make_mine, notes, on_show, saved }
+import ./helpers { SilentSpeaker, entries, friends_link, make_mine, notes, on_show, saved }
 import ./drawer { Drawer }
 import ./napkin { Dye }
 import ./speaker { Speaker }
@@ -43,7 +43,7 @@ test "working on a borrowed napkin lists the guest's, and listening to it doesn'
   expect entries(tab).is_empty()
   match each("fold", "punch", "mend") {
     "fold" => tab.click("Fold top over bottom")
-    "punch" => dining.punch(tab, 0, 0)
+    "punch" => helpers.punch(tab, 0, 0)
     else => tab.click("Mend punch 1, Cherry")
   }
 
@@ -87,7 +87,7 @@ test "tabs share the list, and an entry stays as it was whatever is done on the 
   both: List<Text> = ["2 holes, folded once Bitter (minor) at 180", mine]
   expect entries(second) == both
   wait(3s)
-  dining.punch(second, 15, 0)
+  helpers.punch(second, 15, 0)
   expect notes(second).size == 4 and entries(second) == both and entries(first) == both
   expect second.count(css(".entry .miniature circle")) == 4
 }
@@ -210,7 +210,7 @@ test "an entry that can't be read stays in the list" {
   expect entries(tab) == [lydian, "Napkin 2 can't be read."]
 }
 
-type Whim = punch | fold | fresh | link | back | special | choose | undo | redo | reload
+type Activity = punch | fold | fresh | link | back | special | choose | undo | redo | reload
 
 fn listed(tab: BrowserTab) -> List<Text> {
   json.decode<Drawer>(tab.stored(:local, "earlier") else "").entries
@@ -224,9 +224,9 @@ test "whatever two tabs do, no entry goes, and a saved napkin that's replaced is
   for step in 0..50 {
     tab = tabs[dice.below(2)]
     (own, kept) = (saved(tab), listed(tab))
-    whim = Whim.all[dice.below(Whim.all.size)]
+    activity = Activity.all[dice.below(Activity.all.size)]
     was_at_link = tab.address() != "/"
-    match whim {
+    match activity {
       :punch => for key in ["up", "up", "enter"] { tab.press_in(css("#folded"), key) }
       :fold => for key in ["shift+right", "enter"] { tab.press_in(css("#folded"), key) }
       :fresh => if tab.is_enabled("Fresh napkin") { tab.press_in("Fresh napkin", "enter") }
@@ -242,7 +242,7 @@ test "whatever two tabs do, no entry goes, and a saved napkin that's replaced is
     wait(10ms)
     expect kept.all(old_entry => listed(tab).has(old_entry))
       and entries(tabs[0]) == entries(tabs[1])
-    may_be_own_work = whim is :undo | :redo or (whim is :punch | :fold and not was_at_link)
+    may_be_own_work = activity is :undo | :redo or (activity is :punch | :fold and not was_at_link)
     if own.contains("_p") and saved(tab) != own and not may_be_own_work {
       expect listed(tab)[0] == own
       replaced += 1
@@ -256,7 +256,7 @@ const trio_entry =
   "4 holes, 3 courses Sweet (major) at 240 ×2, Bitter (minor) at 120, Bitter (minor) at 240"
 
 test "a whole dinner is listed, with a picture of each course, and can be had back" {
-  tab = dining.open_saved(dining.trio)
+  tab = helpers.open_saved(helpers.trio)
   tab.click("Fresh dinner")
   tab.reload()
   expect tab.is_disabled("Fresh napkin") and entries(tab) == [trio_entry]
@@ -266,29 +266,29 @@ test "a whole dinner is listed, with a picture of each course, and can be had ba
 
   tab.click(entry(1))
   tab.click("Copy link")
-  expect saved(tab) == dining.trio and (tab.copied() else "").ends_with("/#{dining.trio}")
+  expect saved(tab) == helpers.trio and (tab.copied() else "").ends_with("/#{helpers.trio}")
 }
 
 test "a dinner is listed if any of its courses has holes" {
   (last, count) = each(("major_240_e8", 0), ("major_240_p1.1.0", 1))
-  tab = dining.open_saved("major_240/{last}")
+  tab = helpers.open_saved("major_240/{last}")
   tab.click("Fresh dinner")
   expect entries(tab).size == count
 }
 
 test "Add to dinner copies an entry's courses in after the plate's, or says why it can't" {
-  tab = dining.open_saved(dining.trio)
+  tab = helpers.open_saved(helpers.trio)
   tab.click("Fresh dinner")
   tab.click(entry(1))
   tab.click("Add to dinner: napkin 1")
   (b3, e4, a4) = ("major_240_e8_p9.2.0x2", "minor_120_p0.4.0", "minor_240_p15.7.0")
   too_many = "That would make 9 courses, and a dinner has room for 8."
-  expect dining.link(tab) == [b3, b3, e4, a4, e4, a4].join("/") and dining.on_plate(tab) == "2"
+  expect helpers.link(tab) == [b3, b3, e4, a4, e4, a4].join("/") and helpers.on_plate(tab) == "2"
   expect not tab.is_visible(too_many)
   tab.press_in("Add to dinner: napkin 1", "enter")
-  expect dining.row(tab).size == 6 and tab.is_visible(too_many)
+  expect helpers.row(tab).size == 6 and tab.is_visible(too_many)
   tab.click("Undo new course")
-  expect saved(tab) == dining.trio and entries(tab) == [trio_entry]
+  expect saved(tab) == helpers.trio and entries(tab) == [trio_entry]
 }
 
 test "adding an entry to a borrowed dinner makes it the guest's" {
@@ -296,15 +296,15 @@ test "adding an entry to a borrowed dinner makes it the guest's" {
   tab.visit(friends_link)
   tab.click("Add to dinner: napkin 2")
   tab.reload()
-  expect dining.link(tab) == "minor_180_e8_p11.4.0_u/major_240_e8_p9.2.0"
+  expect helpers.link(tab) == "minor_180_e8_p11.4.0_u/major_240_e8_p9.2.0"
   expect entries(tab) == [lydian, minor, mine]
 }
 
 // The plate has a hole on beat 1, E4, and mine is the only entry.
 fn after_adding_mine() -> BrowserTab {
   tab = make_mine()
-  dining.press(tab, "Fresh napkin")
-  dining.punch(tab, 0, 4)
+  helpers.press(tab, "Fresh napkin")
+  helpers.punch(tab, 0, 4)
   tab.click("Add to dinner: napkin 1")
   wait(6s)
   tab
@@ -316,7 +316,7 @@ test "undoing Add to dinner lists the entry again if it has been removed, and sa
   for button in ["Remove napkin 1", "Remove", "Undo new course"] { tab.click(button) }
   expect entries(tab) == [mine] and tab.is_visible("That napkin is now in Earlier napkins, below.")
   tab.reload()
-  expect dining.link(tab) == "major_240_p0.4.0" and entries(tab) == [mine]
+  expect helpers.link(tab) == "major_240_p0.4.0" and entries(tab) == [mine]
 }
 
 test "an entry that's removed after undoing Add to dinner stays removed" {
@@ -329,24 +329,24 @@ test "an entry that's removed after undoing Add to dinner stays removed" {
   expect entries(tab).is_empty()
 }
 
-type Errand = choose | add | punch | link
+type Retrieval = choose | add | punch | link
 
 test "however entries are brought back and then removed, undoing it all lists each one whole" {
   set_time_limit(240s)
   var dice = random.new(each(1, 2, 3, 4)), brought = Set<Text>()
-  tab = dining.open_saved("lydian_300_p1.1.0")
-  dining.store_list(tab, ["minor_180_p5.5.3x3", "major_240/major_240_e8_p9.2.0", dining.trio])
+  tab = helpers.open_saved("lydian_300_p1.1.0")
+  helpers.store_list(tab, ["minor_180_p5.5.3x3", "major_240/major_240_e8_p9.2.0", helpers.trio])
   for step in 0..6 {
     at = dice.below(listed(tab).size)
-    (wanted, courses) = (listed(tab)[at], dining.row(tab).size)
-    match Errand.all[dice.below(Errand.all.size)] {
+    (wanted, courses) = (listed(tab)[at], helpers.row(tab).size)
+    match Retrieval.all[dice.below(Retrieval.all.size)] {
       :choose => {
         if wanted != saved(tab).cut('@').0 { brought.add(wanted) }
         tab.press_in(entry(at + 1), "enter")
       }
       :add => {
         tab.press_in("Add to dinner: napkin {at + 1}", "enter")
-        if dining.row(tab).size > courses { brought.add(wanted) }
+        if helpers.row(tab).size > courses { brought.add(wanted) }
       }
       :punch => for key in ["up", "up", "enter"] { tab.press_in(css("#folded"), key) }
       :link => tab.visit("/#minor_{100 + step}_p9.0.0")
@@ -363,10 +363,10 @@ test "however entries are brought back and then removed, undoing it all lists ea
 
 // The plate has G3 on beat 6, and the entries have it on beats 5 to 1.
 fn at_foot_of_five(width: Int, height: Int, has_touch: Bool) -> BrowserTab {
-  tab = dining.open_window(width, height, has_touch: has_touch)
-  dining.store_list(tab, List.filled_by(5, i => "major_240_p{4 - i}.0.0"))
-  dining.punch(tab, 5, 0)
-  dining.scroll_to_foot(tab)
+  tab = helpers.open_window(width, height, has_touch: has_touch)
+  helpers.store_list(tab, List.filled_by(5, i => "major_240_p{4 - i}.0.0"))
+  helpers.punch(tab, 5, 0)
+  helpers.scroll_to_foot(tab)
   tab
 }
 
@@ -378,7 +378,7 @@ test "a double click or tap on an entry, or on its Add to dinner, does just what
     ("Add to dinner: napkin 1", "major_240_p5.0.0/major_240_p4.0.0"),
   )
   tab = at_foot_of_five(width, height, by_touch)
-  dining.press_twice(tab, dining.middle(tab, button), by_touch)
+  helpers.press_twice(tab, helpers.middle(tab, button), by_touch)
   expect saved(tab) == result and tab.bounding_box(css("#folded")).y >= 0.0
   tab.press("ctrl+z")
   expect saved(tab) == "major_240_p5.0.0"
@@ -387,13 +387,13 @@ test "a double click or tap on an entry, or on its Add to dinner, does just what
 test "after choosing an entry, a separate click punches, whether it's later or elsewhere" {
   set_time_limit(120s)
   tab = at_foot_of_five(1280, 800, false)
-  spot = dining.middle(tab, entry(1))
-  dining.press_at(tab, spot, false)
+  spot = helpers.middle(tab, entry(1))
+  helpers.press_at(tab, spot, false)
   if each(true, false) {
     wait(600ms)
-    dining.press_at(tab, spot, false)
+    helpers.press_at(tab, spot, false)
   } else {
-    dining.punch(tab, 12, 12)
+    helpers.punch(tab, 12, 12)
   }
 
   expect notes(tab).size == 2 and notes(tab).has("4 0")
@@ -401,35 +401,35 @@ test "after choosing an entry, a separate click punches, whether it's later or e
 
 test "saving resumes in a tab whose storage was full, though another has changed the list" {
   set_time_limit(120s)
-  first = dining.open_saved("major_240_e8_p9.2.0")
-  dining.store_list(first, ["minor_180_p5.5.3"])
+  first = helpers.open_saved("major_240_e8_p9.2.0")
+  helpers.store_list(first, ["minor_180_p5.5.3"])
   first.set_storage_full(true)
-  dining.press(first, "Fresh napkin")
+  helpers.press(first, "Fresh napkin")
   expect first.count(css("[role=alert]")) == 2
   first.set_storage_full(false)
   second = open_tab("/")
   for button in ["Remove napkin 1", "Remove"] { second.click(button) }
   wait(1s)
-  dining.punch(first, 3, 4)
+  helpers.punch(first, 3, 4)
   expect first.count(css("[role=alert]")) == 0
   first.reload()
   expect notes(first) == ["3 4"] and entries(first) == [mine] and entries(second) == [mine]
 }
 
 test "undoing Add to dinner lists a removed dinner again, with its times" {
-  tab = dining.open_saved("major_240_p0.5.0")
-  dining.store_list(tab, [dining.trio])
+  tab = helpers.open_saved("major_240_p0.5.0")
+  helpers.store_list(tab, [helpers.trio])
   for button in ["Add to dinner: napkin 1", "Remove napkin 1", "Remove", "Undo new course"] {
     tab.press_in(button, "enter")
   }
 
   expect tab.is_visible("That dinner is now in Earlier napkins, below.")
-  expect entries(tab) == [trio_entry] and listed(tab) == [dining.trio]
+  expect entries(tab) == [trio_entry] and listed(tab) == [helpers.trio]
 }
 
 test "undoing the choice of an entry that has been removed says that it's listed again" {
   tab = open_tab("/")
-  dining.store_list(tab, ["major_240_e8_p9.2.0"])
+  helpers.store_list(tab, ["major_240_e8_p9.2.0"])
   for button in [entry(1), "Remove napkin 1", "Remove"] { tab.press_in(button, "enter") }
   expect entries(tab).is_empty() and not tab.is_visible(notice)
   tab.click("Undo napkin")
@@ -437,14 +437,14 @@ test "undoing the choice of an entry that has been removed says that it's listed
 }
 
 test "undoing Copy course lists nothing" {
-  tab = dining.open_saved("major_240_e8_p9.2.0")
+  tab = helpers.open_saved("major_240_e8_p9.2.0")
   for button in ["Copy course", "Undo copy"] { tab.click(button) }
   expect entries(tab).is_empty() and tab.count(css(".toast")) == 0
 }
 
 test "an entry gives its holes and folds, and so does the question about removing it" {
   tab = open_tab("/")
-  dining.store_list(tab, ["major_240_e8_s-8_p11.2.0", "major_240_e8_s-8_e12_p13.2.0x3"])
+  helpers.store_list(tab, ["major_240_e8_s-8_p11.2.0", "major_240_e8_s-8_e12_p13.2.0x3"])
   expect entries(tab) == [
     "4 holes, folded twice Sweet (major) at 240",
     "8 holes, folded 3 times Sweet (major) at 240 ×3",

@@ -1,5 +1,5 @@
 import test_tabs { css, open_tab }
-import ./dining { punch }
+import ./helpers { punch }
 
 with test_tabs
 

@@ -1,6 +1,6 @@
 import random
 import test_tabs { BrowserTab, css, open_blank_tab, open_tab, wait }
-import ./dining { SilentSpeaker, notes, press }
+import ./helpers { SilentSpeaker, notes, press }
 import ./speaker { Speaker }
 
 with test_tabs, Speaker = SilentSpeaker {}
@@ -10,7 +10,7 @@ const gift_link = "/#minor_180_e8_p9.2.0_u"
 test "a reload keeps the holes, the folds and the tuning" {
   tab = open_tab("/")
   press(tab, "Fold left over right")
-  dining.punch(tab, 9, 2)
+  helpers.punch(tab, 9, 2)
   tab.type("Tuning", "Bitter (minor)")
   tab.reload()
   expect notes(tab) == ["6 2", "9 2"] and tab.count(css("#folded .piece")) == 2
@@ -28,7 +28,7 @@ test "a copied link has the napkin as it is now" {
 
 test "opening a link doesn't lose the guest's own napkin" {
   tab = open_tab("/")
-  dining.punch(tab, 1, 1)
+  helpers.punch(tab, 1, 1)
   tab.visit(gift_link)
   expect notes(tab) == ["6 2", "9 2"]
   expect notes(open_tab("/")) == ["1 1"]
@@ -208,23 +208,23 @@ test "a copied link has the borrowed napkin, and not the one that's set aside" {
 }
 
 test "Back from a friend's link shows the guest's napkin, and Forward the friend's" {
-  tab = dining.make_mine()
-  tab.visit(dining.friends_link)
+  tab = helpers.make_mine()
+  tab.visit(helpers.friends_link)
   tab.back()
-  expect dining.on_show(tab) == "6 2, 9 2 in major at 240" and tab.address() == "/"
+  expect helpers.on_show(tab) == "6 2, 9 2 in major at 240" and tab.address() == "/"
   tab.forward()
-  expect dining.on_show(tab) == "4 4, 11 4 in minor at 180"
+  expect helpers.on_show(tab) == "4 4, 11 4 in minor at 180"
 }
 
-type Errand = link | back | forward | reload | tempo | undo | redo
+type Browsing = link | back | forward | reload | tempo | undo | redo
 
 test "wherever the browser goes, the tab shows the napkin that its address gives" {
   set_time_limit(120s)
   var dice = random.new(each(1, 2, 3)), behind = 0, ahead = 0
   tab = returning_guest()
   for step in 0..40 {
-    errand = Errand.all[dice.below(Errand.all.size)]
-    match errand {
+    browsing = Browsing.all[dice.below(Browsing.all.size)]
+    match browsing {
       :link => {
         tab.visit("/#lydian_{200 + step}_p9.{dice.below(3)}.0")
         behind += 1
@@ -247,7 +247,7 @@ test "wherever the browser goes, the tab shows the napkin that its address gives
       :redo => tab.press_in(css("#folded"), "ctrl+shift+z")
     }
 
-    if errand is :tempo | :undo | :redo { continue }
+    if browsing is :tempo | :undo | :redo { continue }
     row = tab.address().split('.').list().get(1).map(digit => "9 {digit}")
     expect notes(tab) == [row else "1 1"]
   }
@@ -257,19 +257,19 @@ test "Back gives a new guest their blank napkin, and Undo the friend's again" {
   tab = open_tab("/")
   tab.visit(gift_link)
   tab.back()
-  expect dining.on_show(tab) == " in major at 240"
+  expect helpers.on_show(tab) == " in major at 240"
   tab.click("Undo napkin")
   expect notes(tab) == ["6 2", "9 2"]
 }
 
 test "a dinner that takes the place of a napkin with no holes lists nothing, and Undo mends it" {
-  tab = dining.open_saved("major_240_s-8")
-  tab.visit("/#{dining.trio}")
+  tab = helpers.open_saved("major_240_s-8")
+  tab.visit("/#{helpers.trio}")
   expect tab.is_visible("Someone has passed you a dinner.")
   tab.click("Move course later")
   expect tab.is_visible("This dinner is now saved in place of yours. Undo brings yours back.")
-  expect dining.entries(tab).is_empty()
+  expect helpers.entries(tab).is_empty()
   tab.click("Undo move")
   tab.reload()
-  expect dining.saved(tab) == "major_240_s-8" and dining.row(tab) == ["×1 0"]
+  expect helpers.saved(tab) == "major_240_s-8" and helpers.row(tab) == ["×1 0"]
 }

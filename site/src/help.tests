@@ -1,5 +1,5 @@
 import test_tabs { BrowserTab, css, open_tab, role, wait }
-import ./dining { notes }
+import ./helpers { notes }
 
 with test_tabs
 

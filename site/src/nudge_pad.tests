@@ -1,5 +1,5 @@
 import test_tabs { BrowserTab, css, open_tab, wait }
-import ./dining { SilentSpeaker, chip, make_mine, notes, open_saved, press, saved }
+import ./helpers { SilentSpeaker, chip, make_mine, notes, open_saved, press, saved }
 import ./speaker { Speaker }
 
 with test_tabs, Speaker = SilentSpeaker {}
@@ -29,7 +29,7 @@ test "each family moves on its own folds, and the plate stays folded as it is" {
   set_time_limit(120s)
   tab = make_mine()
   for button in ["Open it", "Fold top over bottom"] { press(tab, button) }
-  dining.punch(tab, 0, 0)
+  helpers.punch(tab, 0, 0)
   nudge(tab, 1, "up")
   expect notes(tab) == ["0 0", "0 15", "6 3", "9 3"]
   nudge(tab, 2, "up")
@@ -76,7 +76,7 @@ test "a nudge changes just its own copy of a course, and the harp keeps its plac
   tab.reload()
   tab.set_frame_rate(4)
   start = Clock.monotonic_micros() * 1us
-  for button in [dining.course(2), "Play"] { tab.click(button) }
+  for button in [helpers.course(2), "Play"] { tab.click(button) }
   wait(1850ms)
   nudge(tab, 1, "up")
   wait(8s)
@@ -107,17 +107,17 @@ test "a nudge doesn't start the harp" {
 
 test "a nudge makes a borrowed napkin the guest's own" {
   tab = make_mine()
-  tab.visit(dining.friends_link)
+  tab.visit(helpers.friends_link)
   nudge(tab, 1, "down")
-  expect dining.entries(tab) == ["2 holes, folded once Sweet (major) at 240"]
+  expect helpers.entries(tab) == ["2 holes, folded once Sweet (major) at 240"]
   tab.reload()
-  expect dining.on_show(tab) == "4 3, 11 3 in minor at 180"
+  expect helpers.on_show(tab) == "4 3, 11 3 in minor at 180"
 }
 
 test "the plate, the shading and the course's picture follow a nudge" {
   tab = open_saved("major_240_p3.0.0")
   nudge(tab, 1, "right")
-  shades = dining.cells(tab, "#folded .sour")
+  shades = helpers.cells(tab, "#folded .sour")
   expect shades.has("4 1") and shades.all(cell => cell.starts_with("4 "))
   expect tab.count(css("#folded [transform='translate(4.5 0.5)'] .eyelet")) == 1
   expect tab.attribute(css(".tile circle"), "cx") == "4.5"
@@ -146,7 +146,7 @@ test "both halves of a double click nudge, and no holes are faded meanwhile" {
 test "the arrows close when Undo gives their chip to another family" {
   tab = open_saved("major_240_p0.0.0_p5.5.1/major_240_p9.9.1")
   tab.click("Mend punch 1, Cherry")
-  if each(true, false) { tab.click(dining.course(2)) }
+  if each(true, false) { tab.click(helpers.course(2)) }
   tab.click(chip(1))
   expect tab.is_visible("Nudge up")
   tab.press("ctrl+z")
@@ -156,7 +156,7 @@ test "the arrows close when Undo gives their chip to another family" {
 
 test "a tab keeps its course and its place while another nudges the dinner's only punch" {
   tab = open_saved("major_240_p0.0.0/major_240")
-  for button in [dining.course(2), "Play"] { tab.click(button) }
+  for button in [helpers.course(2), "Play"] { tab.click(button) }
   wait(1s)
 
   // Beat 4 is 50 ms away, which is too near to be recalled.
@@ -174,7 +174,7 @@ test "a tab keeps its course and its place while another nudges the dinner's onl
   if is_paused { tab.click("Play") }
   wait(400ms)
   expect tab.attribute(css(".needle"), "data-beat") == if is_paused { "5" } else { "9" }
-  expect dining.on_plate(tab) == "2" and tab.attribute(css(".tile circle"), "cy") != "-0.5"
+  expect helpers.on_plate(tab) == "2" and tab.attribute(css(".tile circle"), "cy") != "-0.5"
 }
 
 test "two tabs take turns at nudging one punch, with both sets of arrows open" {
@@ -192,20 +192,20 @@ test "two tabs take turns at nudging one punch, with both sets of arrows open" {
 
 fn click_twice(tab: BrowserTab, arrow: Str) {
   wait(1s)
-  spot = dining.middle(tab, arrow)
+  spot = helpers.middle(tab, arrow)
   for _ in 0..2 {
-    dining.press_at(tab, spot, false)
+    helpers.press_at(tab, spot, false)
     wait(1s)
   }
 }
 
 test "a second click on an arrow nudges again, though the chip's count has gained a digit" {
-  tab = dining.open_window(1280, 720)
+  tab = helpers.open_window(1280, 720)
   tab.visit("/#major_240_p0.0.0_p1.0.1_n8_n12_e8_w-14_p13.15.2_p11.13.3")
   tab.click("Dismiss")
   tab.click("Nudge punch 4, Basil ×8")
   click_twice(tab, "Nudge right")
-  expect tab.value("Tempo") == "240" and dining.link(tab).ends_with("_p13.15.2_p13.13.3")
+  expect tab.value("Tempo") == "240" and helpers.link(tab).ends_with("_p13.15.2_p13.13.3")
 }
 
 test "a second click on an arrow nudges again, though the chip's count has lost a digit" {
@@ -213,7 +213,7 @@ test "a second click on an arrow nudges again, though the chip's count has lost 
   tab.resize(1366, 714)
   tab.click("Nudge punch 4, Basil ×16")
   click_twice(tab, "Nudge down")
-  expect chips(tab)[3] == "Basil ×8" and dining.link(tab).ends_with("_p13.2.3")
+  expect chips(tab)[3] == "Basil ×8" and helpers.link(tab).ends_with("_p13.2.3")
 }
 
 // Nudging these sideways takes their counts from 1 to 2, 8 to 16, or 64 to 128.
@@ -222,14 +222,14 @@ const growers = ["e4_p8.2.3", "n8_n12_e8_w-14_p11.13.3", "e8_s-8_e12_s-4_s-2_s-1
 test "no nudge moves the arrows or any chip, and nothing that it brings up covers them" {
   set_time_limit(240s)
   (width, height, by_touch) = each((1280, 720, false), (700, 900, false), (390, 700, true))
-  tab = dining.open_window(width, height, has_touch: by_touch)
-  dining.punch(tab, 5, 5)
+  tab = helpers.open_window(width, height, has_touch: by_touch)
+  helpers.punch(tab, 5, 5)
   for i, moves in growers {
     // The first nudge of each brings up a notice, which for the second is that it can't be saved.
     tab.visit("/#major_240_p0.15.0_p1.15.1_{moves}")
     wait(6s)
     tab.set_storage_full(i == 1)
-    dining.scroll_to_foot(tab)
+    helpers.scroll_to_foot(tab)
     tab.press_in(chip(3), "enter")
     wait(1s)
     places = tab.bounding_boxes(css(".pad, .family"))

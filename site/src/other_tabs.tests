@@ -1,5 +1,5 @@
 import test_tabs { open_tab, wait }
-import ./dining { SilentSpeaker, notes, open_saved, punch, saved }
+import ./helpers { SilentSpeaker, notes, open_saved, punch, saved }
 import ./speaker { Speaker }
 
 with test_tabs, Speaker = SilentSpeaker {}

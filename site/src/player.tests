@@ -1,6 +1,6 @@
 import random
 import test_tabs { BrowserTab, css, open_tab, wait }
-import ./dining { SilentSpeaker, Strum, press, punch }
+import ./helpers { SilentSpeaker, Strum, press, punch }
 import ./tuning { Tuning }
 
 with test_tabs, Speaker = SilentSpeaker {}
@@ -200,7 +200,7 @@ test "a paused harp keeps its place through changes to the same napkin" {
 }
 
 test "a paused harp starts an earlier napkin from its first beat" {
-  other = dining.make_mine()
+  other = helpers.make_mine()
   other.click("Fresh napkin")
   other.close()
   tab = paused_after_beat_nine()
@@ -217,7 +217,7 @@ test "a paused harp starts another napkin from its first beat" {
       tab.click("Fresh napkin")
       for key in ["up", "enter"] { tab.press_in(css("#folded"), key) }
     }
-    "link" => tab.visit(dining.friends_link)
+    "link" => tab.visit(helpers.friends_link)
     "undo" => for button in ["Undo napkin", "Redo"] { tab.click(button) }
     "other tab" => {
       tab.click("Fold top over bottom")

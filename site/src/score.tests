@@ -1,5 +1,5 @@
 import test_tabs { BrowserTab, css, open_tab }
-import ./dining { notes, press, punch }
+import ./helpers { notes, press, punch }
 import ./napkin { Dye }
 
 with test_tabs

@@ -1,5 +1,5 @@
 import test_tabs { BrowserTab, css, open_tab, wait }
-import ./dining { aim, cells, notes, press, punch }
+import ./helpers { aim, cells, notes, press, punch }
 
 with test_tabs
 

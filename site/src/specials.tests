@@ -1,5 +1,5 @@
 import test_tabs { css, open_tab, wait }
-import ./dining { notes, punch }
+import ./helpers { notes, punch }
 
 test "each special ends open, with no clashes" {
   tune = each(Special.snowflake, :concertina, :staircase, :parcel).tune()
@@ -74,7 +74,7 @@ test "a nudge stops a special, even if it's nudged straight back" with test_tabs
   tab.set_frame_rate(4)
   tab.click("Snowflake")
   wait(2200ms)
-  tab.click(dining.chip(1))
+  tab.click(helpers.chip(1))
   for key in each("up", "up down").words() { tab.press(key) }
   wait(3s)
   expect notes(tab).size == 8 and tab.is_enabled("Undo nudge")

@@ -1,5 +1,5 @@
 import test_tabs { BoundingBox, BrowserTab, css, open_tab, wait }
-import ./dining { notes, press, punch }
+import ./helpers { notes, press, punch }
 
 with test_tabs
 
@@ -65,24 +65,24 @@ test "a fresh napkin keeps the tuning and the tempo" {
 test "three presses on Redo's spot redo three steps" {
   set_time_limit(120s)
   (width, height, by_touch) = each((900, 800, false), (1024, 768, true), (820, 1180, true))
-  tab = dining.open_window(width, height, has_touch: by_touch)
+  tab = helpers.open_window(width, height, has_touch: by_touch)
   for button in ["Add course", "Fold left over right"] { press(tab, button) }
   punch(tab, 9, 2)
   punch(tab, 12, 6)
   for button in ["Undo punch", "Undo punch", "Undo fold"] { tab.click(button) }
-  spot = dining.middle(tab, "Redo")
+  spot = helpers.middle(tab, "Redo")
   for _ in 0..3 {
-    dining.press_at(tab, spot, by_touch)
+    helpers.press_at(tab, spot, by_touch)
     wait(1s)
   }
 
-  expect dining.on_plate(tab) == "2" and notes(tab) == ["3 6", "6 2", "9 2", "12 6"]
+  expect helpers.on_plate(tab) == "2" and notes(tab) == ["3 6", "6 2", "9 2", "12 6"]
 }
 
 test "a double click on a new page punches one hole, and the plate stays put" {
-  tab = dining.open_window(each(930, 960), 800)
+  tab = helpers.open_window(each(930, 960), 800)
   plate = tab.bounding_box(css("#folded"))
-  dining.aim(tab, 3, 4)
+  helpers.aim(tab, 3, 4)
   for _ in 0..2 {
     tab.pointer_down()
     tab.pointer_up()
@@ -99,7 +99,7 @@ fn make_step(tab: BrowserTab, deed: Deed) {
     :unfold => tab.press_in("Open it", "enter")
     :punch => for key in ["up", "enter", "up", "enter"] { tab.press_in(css("#folded"), key) }
     :nudge => {
-      tab.press_in(dining.chip(1), "enter")
+      tab.press_in(helpers.chip(1), "enter")
       for key in ["left", "escape"] { tab.press(key) }
     }
     :mend => tab.press_in("Mend punch 1, Cherry", "enter")
@@ -111,7 +111,7 @@ fn make_step(tab: BrowserTab, deed: Deed) {
     :move_course => tab.press_in("Move course earlier", "enter")
     :remove_course => tab.press_in("Remove course", "enter")
     :fresh => tab.press_in("Fresh dinner", "enter")
-    :link => tab.visit(dining.friends_link)
+    :link => tab.visit(helpers.friends_link)
     :special => for button in ["Specials", "Serve the Parcel"] { tab.press_in(button, "enter") }
     :reclaim => tab.press_in(css(".entry .napkin"), "enter")
     :add_to_dinner => tab.press_in("Add to dinner: napkin 1", "enter")
@@ -132,7 +132,7 @@ fn places(tab: BrowserTab) -> List<(Int, List<BoundingBox>)> {
 
 test "no step of any kind moves the bar, its buttons or the plate, and Undo names each" {
   set_time_limit(240s)
-  tab = dining.open_window(1280, 800, has_touch: each(false, true))
+  tab = helpers.open_window(1280, 800, has_touch: each(false, true))
   at_first = places(tab)
   for deed in Deed.all {
     make_step(tab, deed)
@@ -143,17 +143,17 @@ test "no step of any kind moves the bar, its buttons or the plate, and Undo name
 
 test "the bar stays put when Undo shortens a page that's scrolled a little" {
   set_time_limit(120s)
-  tab = dining.open_window(1280, 1000)
+  tab = helpers.open_window(1280, 1000)
   for x in 0..14 { punch(tab, x, 0) }
   tab.resize(1280, tab.bounding_box(css("html")).height.to_int_clamped(0, 2000) - 20)
-  dining.scroll_to_foot(tab)
-  spot = dining.middle(tab, "Undo punch")
+  helpers.scroll_to_foot(tab)
+  spot = helpers.middle(tab, "Undo punch")
   tab.hover("Undo punch")
   for _ in 0..13 {
     tab.pointer_down()
     tab.pointer_up()
     wait(1s)
-    expect dining.middle(tab, "Undo punch") == spot
+    expect helpers.middle(tab, "Undo punch") == spot
   }
 
   expect notes(tab) == ["0 0"]
@@ -161,7 +161,7 @@ test "the bar stays put when Undo shortens a page that's scrolled a little" {
 
 test "on a phone, no notice covers Undo or Redo" {
   set_time_limit(120s)
-  tab = dining.open_window(390, 700, has_touch: each(false, true))
+  tab = helpers.open_window(390, 700, has_touch: each(false, true))
   for x in 0..2 {
     punch(tab, x, 0)
     tab.click("Fresh napkin")

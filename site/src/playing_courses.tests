@@ -1,7 +1,7 @@
 // How the page plays a dinner of several courses.
 import random
 import test_tabs { BrowserTab, css, role, wait }
-import ./dining { SilentSpeaker, course, entries, on_plate, open_saved, saved, trio }
+import ./helpers { SilentSpeaker, course, entries, on_plate, open_saved, saved, trio }
 import ./speaker { Speaker }
 import ./tuning { Tuning }
 
@@ -83,7 +83,7 @@ test "when the sounding course is removed or loses its last hole, the next one's
   wait(500ms)
   expect needle(tab) == if is_removed { "2:1" } else { "3:1" }
   if is_removed {
-    expect dining.on_show(tab) == "15 7 in minor at 240"
+    expect helpers.on_show(tab) == "15 7 in minor at 240"
     expect entries(tab) == ["1 hole, open Bitter (minor) at 120"]
   }
 
@@ -131,7 +131,7 @@ test "a single napkin from a link keeps the place in the loop, whichever course 
   tab = playing_trio()
   wait(7500ms)
   expect needle(tab) == "2:3"
-  tab.visit(dining.friends_link)
+  tab.visit(helpers.friends_link)
   wait(500ms)
   expect needle(tab) == "1:4"
 }
@@ -211,10 +211,10 @@ test "each tab keeps its own course and switch while another rearranges the dinn
   ] {
     other.press_in(button, "enter")
     wait(1s)
-    expect on_plate(tab) == number and dining.row(tab) == dining.row(other)
+    expect on_plate(tab) == number and helpers.row(tab) == helpers.row(other)
   }
 
-  expect dining.notes(tab).is_empty() and tab.is_disabled("Undo")
+  expect helpers.notes(tab).is_empty() and tab.is_disabled("Undo")
   expect switch(tab) == "This course" and switch(other) == "Whole dinner"
 }
 
