@@ -1,5 +1,5 @@
-import test_tabs { BrowserTab, css, open_blank_tab, open_tab, role, wait }
-import ./helpers
+import test_tabs { BrowserTab, css, open_tab, role, wait }
+import ./helpers { open_window, type_keys }
 
 with test_tabs
 
@@ -37,11 +37,9 @@ test "a restless guest can't break the page" {
   tab.run_random_steps(40)
 }
 
-fn phone_at(address: Str, has_touch: Bool) -> BrowserTab {
-  tab = open_blank_tab()
-  if has_touch { tab.add_touch_screen() }
-  tab.resize(390, 700)
-  tab.visit(address)
+// It returns once the link's napkin has folded itself, and the camera has come to rest.
+fn settled_phone(address: Str, has_touch: Bool) -> BrowserTab {
+  tab = open_window(390, 700, has_touch: has_touch, address: address)
   tab.set_frame_rate(10)
   wait(4s)
   tab
@@ -58,7 +56,7 @@ fn is_in_view(tab: BrowserTab, target: Str) -> Bool {
 }
 
 test "on a phone, a punch's new holes and Pause are in view" {
-  tab = phone_at("/#major_240_e8_s-8_p11.2.0_p13.4.1", true)
+  tab = settled_phone("/#major_240_e8_s-8_p11.2.0_p13.4.1", true)
   tab.finger_down(css("#folded"), 9.5, -5.5)
   tab.finger_up()
   expect is_in_view(tab, "Pause")
@@ -75,10 +73,10 @@ test "a phone shows both napkins and their buttons at once, however the cloth is
     ("_ne20_p15.15.0", 14.0),
     ("_e8_s-8_e12_s-4_e14_s-2_e15_p15.1.0", 24.0),
   )
-  tab = phone_at("/#major_240{moves}", each(true, false))
+  tab = settled_phone("/#major_240{moves}", each(true, false))
 
   // Aiming gives the longest sentences.
-  tab.press_in(css("#folded"), "up")
+  type_keys(tab, "up")
   for target in [css("#folded"), css("#score"), css("#advice"), "Play", "Open it"] {
     expect is_in_view(tab, target)
   }
@@ -107,7 +105,7 @@ test "on a laptop, eight courses are in view with both napkins and Pause" {
 
 test "on a phone, courses are arranged by touch, and the plate's number is in view with Pause" {
   set_time_limit(120s)
-  tab = phone_at(thick, true)
+  tab = settled_phone(thick, true)
   for _ in 0..7 { tab.tap("Copy course") }
   for target in [helpers.course(6), "Move course earlier", "This course", "Play"] {
     tab.tap(target)
@@ -136,7 +134,7 @@ test "on a phone, each further nudge is one tap, with the opened napkin in view"
   // The last of many chips is more than a screen below the opened napkin.
   others = each(0, 32)
   crowd = List.filled_by(others, i => "_p{i % 16}.{14 + i / 16}.1").join("")
-  tab = phone_at("/#major_240{crowd}_e8_p9.2.0", true)
+  tab = settled_phone("/#major_240{crowd}_e8_p9.2.0", true)
   tab.tap(helpers.chip(others + 1))
   wait(1s)
   arrow = tab.bounding_box("Nudge up")

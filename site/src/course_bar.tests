@@ -1,7 +1,8 @@
 import random
 import test_tabs { css, open_tab, role }
 import ./helpers {
-  SilentSpeaker, course, entries, link, notes, on_plate, on_show, open_saved, row, saved, trio,
+  SilentSpeaker, course, entries, link, notes, on_plate, on_show, open_saved, order_special,
+  remove_entry, row, saved, trio,
 }
 import ./speaker { Speaker }
 
@@ -9,7 +10,15 @@ with test_tabs, Speaker = SilentSpeaker {}
 
 test "the trio is made by adding courses, each in the tuning and tempo of the one before" {
   set_time_limit(120s)
-  tab = helpers.make_trio()
+  tab = helpers.make_mine()
+  tab.type("Times", "2")
+  tab.click("Add course")
+  tab.type("Tuning", "Bitter (minor)")
+  tab.type("Tempo", "120")
+  helpers.punch(tab, 0, 4)
+  tab.click("Add course")
+  tab.type("Tempo", "240")
+  helpers.punch(tab, 15, 7)
   expect link(tab) == trio and on_plate(tab) == "3"
   tab.click(course(2))
   tab.click("Add course")
@@ -61,7 +70,7 @@ test "each change of times is a step" {
 }
 
 test "a removed course is listed by itself, and the next or else the previous takes its place" {
-  (number, left, entry) = each(
+  (number, left, removed) = each(
     (1, "0 4 in minor at 120", "2 holes, folded once Sweet (major) at 240 ×2"),
     (2, "15 7 in minor at 240", "1 hole, open Bitter (minor) at 120"),
     (3, "0 4 in minor at 120", "1 hole, open Bitter (minor) at 240"),
@@ -69,15 +78,16 @@ test "a removed course is listed by itself, and the next or else the previous ta
   tab = open_saved(trio)
   tab.click(course(number))
   tab.double_click("Remove course")
-  expect row(tab).size == 2 and on_show(tab) == left and entries(tab) == [entry]
+  expect row(tab).size == 2 and on_show(tab) == left and entries(tab) == [removed]
   expect tab.is_visible("That course is now in Earlier napkins, below.")
   tab.click("Undo removal")
-  expect saved(tab) == trio and on_plate(tab) == "{number}" and entries(tab) == [entry]
+  expect saved(tab) == trio and on_plate(tab) == "{number}" and entries(tab) == [removed]
 
-  for button in ["Remove napkin 1", "Remove", "Redo"] { tab.click(button) }
+  remove_entry(tab, 1)
+  tab.click("Redo")
   expect on_show(tab) == left
   tab.reload()
-  expect row(tab).size == 2 and entries(tab) == [entry]
+  expect row(tab).size == 2 and entries(tab) == [removed]
 }
 
 test "a course with no holes isn't listed, and undoing a new one goes back to the one before" {
@@ -126,7 +136,7 @@ test "Back and Forward replace the whole dinner, and begin at its first course" 
 test "a special replaces the whole dinner, until Undo" {
   tab = open_saved(trio)
   tab.click(course(3))
-  for button in ["Specials", "Serve the Snowflake"] { tab.click(button) }
+  order_special(tab, "Snowflake")
   expect row(tab) == ["×1 0"] and saved(tab) == trio
   tab.click("Undo special")
   expect row(tab).size == 3 and on_plate(tab) == "1"

@@ -1,5 +1,5 @@
 import test_tabs { css }
-import ./helpers { SilentSpeaker, course, on_plate, on_show, open_saved, row, trio }
+import ./helpers { SilentSpeaker, course, on_plate, on_show, open_saved, row, trio, type_keys }
 import ./speaker { Speaker }
 
 with test_tabs, Speaker = SilentSpeaker {}
@@ -46,7 +46,7 @@ test "work on a course concerns it alone, and Undo and Redo show the course that
 
 test "a punch that's aimed at one course isn't left hanging over the next" {
   tab = open_saved("major_240/major_240")
-  tab.press_in(css("#folded"), "up")
+  type_keys(tab, "up")
   expect tab.count(css(".sight")) == 1
   tab.press_in(course(1), "right")
   expect tab.count(css(".sight")) == 0

@@ -1,6 +1,6 @@
 import random
 import test_tabs { BrowserTab, css, open_tab, wait }
-import ./helpers { SilentSpeaker, saved }
+import ./helpers { SilentSpeaker, open_saved, remove_entry, saved }
 import ./speaker { Speaker }
 
 with test_tabs, Speaker = SilentSpeaker {}
@@ -17,7 +17,7 @@ fn is_warning(tab: BrowserTab) -> Bool { tab.count(css("#earlier .alert")) > 0 }
 
 fn discard(tab: BrowserTab, tempo: Int) {
   at = tempos(tab).find(tempo) else panic("it's listed")
-  for button in ["Remove napkin {at + 1}", "Remove"] { tab.press_in(button, "enter") }
+  remove_entry(tab, at + 1, by_keyboard: true)
   wait(10ms)
 }
 
@@ -30,8 +30,7 @@ fn add_entry(tab: BrowserTab, tempo: Int) {
 }
 
 fn two_tabs() -> List<BrowserTab> {
-  first = helpers.open_saved(recipe_at(240))
-  helpers.store_list(first, [100, 110, 120].map(recipe_at))
+  first = open_saved(recipe_at(240), list: [100, 110, 120].map(recipe_at))
   [first, open_tab("/")]
 }
 

@@ -1,8 +1,9 @@
-import json
 import random
 import test_tabs { BrowserTab, css, open_tab, wait }
-import ./helpers { SilentSpeaker, entries, friends_link, make_mine, notes, on_show, saved }
-import ./drawer { Drawer }
+import ./helpers {
+  SilentSpeaker, entries, entry, friends_link, listed, make_mine, notes, on_show, open_saved,
+  order_special, remove_entry, saved, store_dinner, store_list, type_keys,
+}
 import ./napkin { Dye }
 import ./speaker { Speaker }
 
@@ -10,8 +11,6 @@ with test_tabs, Speaker = SilentSpeaker {}
 
 const mine = "2 holes, folded once Sweet (major) at 240"
 const notice = "Yours is now in Earlier napkins, below."
-
-fn entry(number: Int) -> Text { css(".entry:nth-child({number}) .napkin") }
 
 test "Fresh napkin lists the guest's with a picture, and says where it went" {
   tab = make_mine()
@@ -55,7 +54,7 @@ test "a napkin is listed again if it differs in any way, and otherwise moves to 
   first = "major_240_e8_p9.2.0"
   others = "minor_240_e8_p9.2.0 major_250_e8_p9.2.0 major_240_e8_p9.2.1 major_240_e8_p9.2.0_u"
   for own in "{first} {others} major_240_p6.2.0_p9.2.0_e8 {first}".words() {
-    tab.store(:local, "napkin", "\"{own}\"")
+    store_dinner(tab, own)
     wait(1s)
     tab.click("Fresh napkin")
   }
@@ -92,21 +91,16 @@ test "tabs share the list, and an entry stays as it was whatever is done on the 
   expect second.count(css(".entry .miniature circle")) == 4
 }
 
-// Its own napkin has one hole, and the list has two others.
-fn regular_guest() -> BrowserTab {
-  tab = test_tabs.open_blank_tab()
-  tab.store(:local, "napkin", `"lydian_300_p1.1.0"`)
-  tab.store(:local, "earlier", `{"recipes":["minor_180_p5.5.3","major_240_e8_p9.2.0"]}`)
-  tab.visit("/")
-  tab.set_frame_rate(4)
-  tab
+// The guest's own napkin is `lydian`, and the entries are `minor` and `mine`.
+fn open_with_two_entries() -> BrowserTab {
+  open_saved("lydian_300_p1.1.0", list: ["minor_180_p5.5.3", "major_240_e8_p9.2.0"])
 }
 
 const lydian = "1 hole, open Sparkling (Lydian) at 300"
 const minor = "1 hole, open Bitter (minor) at 180"
 
 test "choosing an entry is one step, by keyboard or by a double click" {
-  tab = regular_guest()
+  tab = open_with_two_entries()
   if each(true, false) {
     tab.press_in(entry(2), "enter")
     expect tab.is_focused(entry(3))
@@ -122,7 +116,7 @@ test "choosing an entry is one step, by keyboard or by a double click" {
 }
 
 test "choosing an entry makes it the guest's, even if a link has already put it on show" {
-  tab = regular_guest()
+  tab = open_with_two_entries()
   tab.visit("/#minor_180_p5.5.3")
   tab.click(entry(1))
   tab.reload()
@@ -130,12 +124,11 @@ test "choosing an entry makes it the guest's, even if a link has already put it 
 }
 
 test "an entry is removed by its own button, and only after confirming" {
-  tab = regular_guest()
+  tab = open_with_two_entries()
   tab.press_in("Remove napkin 2", "enter")
   if each(true, false) { tab.press("escape") } else { tab.click("Cancel") }
   expect entries(tab) == [minor, mine]
-  tab.press_in("Remove napkin 2", "enter")
-  tab.press_in("Remove", "enter")
+  remove_entry(tab, 2, by_keyboard: true)
   tab.press("tab")
   expect tab.is_focused(entry(1))
   tab.reload()
@@ -143,7 +136,7 @@ test "an entry is removed by its own button, and only after confirming" {
 }
 
 test "the entry that was asked about is removed, whatever another tab lists meanwhile" {
-  (tab, other) = (regular_guest(), open_tab("/"))
+  (tab, other) = (open_with_two_entries(), open_tab("/"))
   tab.click("Remove napkin 1")
   other.click("Fresh napkin")
   wait(1s)
@@ -153,22 +146,24 @@ test "the entry that was asked about is removed, whatever another tab lists mean
 }
 
 test "Redo lists a napkin again, if it was removed after Undo" {
-  tab = regular_guest()
-  for button in ["Fresh napkin", "Undo napkin", "Remove napkin 1", "Remove"] { tab.click(button) }
+  tab = open_with_two_entries()
+  for button in ["Fresh napkin", "Undo napkin"] { tab.click(button) }
+  remove_entry(tab, 1)
   expect entries(tab) == [minor, mine]
   tab.click("Redo")
   expect entries(tab) == [lydian, minor, mine]
 }
 
 test "Undo doesn't lose a chosen napkin whose entry was removed while it lay on the plate" {
-  tab = regular_guest()
+  tab = open_with_two_entries()
   tab.click(entry(2))
-  for button in ["Remove napkin 3", "Remove", "Undo napkin"] { tab.click(button) }
+  remove_entry(tab, 3)
+  tab.click("Undo napkin")
   expect entries(tab) == [mine, lydian, minor]
 }
 
 test "a list that can't be stored is reported, and the napkin that it lacks stays saved" {
-  tab = regular_guest()
+  tab = open_with_two_entries()
   tab.set_storage_full(true)
   tab.click(each("Fresh napkin", entry(1)))
   tab.click("Fold top over bottom")
@@ -180,21 +175,18 @@ test "a list that can't be stored is reported, and the napkin that it lacks stay
 }
 
 test "once there's room again, the list and the new napkin are both saved" {
-  tab = regular_guest()
+  tab = open_with_two_entries()
   tab.set_storage_full(true)
   tab.click("Fresh napkin")
   tab.set_storage_full(false)
-  for button in each("Fold top over bottom", "Remove napkin 3|Remove").split('|') {
-    tab.click(button)
-  }
-
+  if each(true, false) { tab.click("Fold top over bottom") } else { remove_entry(tab, 3) }
   expect tab.count(css("#earlier .alert")) == 0
   tab.reload()
   expect notes(tab).is_empty() and entries(tab)[..2] == [lydian, minor]
 }
 
 test "a list that can't be read is reported, and isn't erased by the next entry" {
-  tab = regular_guest()
+  tab = open_with_two_entries()
   tab.store(:local, "earlier", "][")
   tab.reload()
   expect tab.is_visible("Your earlier napkins can't be read.")
@@ -203,8 +195,8 @@ test "a list that can't be read is reported, and isn't erased by the next entry"
 }
 
 test "an entry that can't be read stays in the list" {
-  tab = regular_guest()
-  tab.store(:local, "earlier", `{"recipes":["dorian_240_p1.1.0"]}`)
+  tab = open_with_two_entries()
+  store_list(tab, ["dorian_240_p1.1.0"])
   tab.click("Fresh napkin")
   tab.reload()
   expect entries(tab) == [lydian, "Napkin 2 can't be read."]
@@ -212,14 +204,10 @@ test "an entry that can't be read stays in the list" {
 
 type Activity = punch | fold | fresh | link | back | special | choose | undo | redo | reload
 
-fn listed(tab: BrowserTab) -> List<Text> {
-  json.decode<Drawer>(tab.stored(:local, "earlier") else "").entries
-}
-
 test "whatever two tabs do, no entry goes, and a saved napkin that's replaced is listed" {
   set_time_limit(240s)
   var dice = random.new(each(1, 2, 3)), replaced = 0
-  tabs = [regular_guest(), open_tab("/")]
+  tabs = [open_with_two_entries(), open_tab("/")]
   tabs[1].set_frame_rate(4)
   for step in 0..50 {
     tab = tabs[dice.below(2)]
@@ -227,15 +215,15 @@ test "whatever two tabs do, no entry goes, and a saved napkin that's replaced is
     activity = Activity.all[dice.below(Activity.all.size)]
     was_at_link = tab.address() != "/"
     match activity {
-      :punch => for key in ["up", "up", "enter"] { tab.press_in(css("#folded"), key) }
-      :fold => for key in ["shift+right", "enter"] { tab.press_in(css("#folded"), key) }
+      :punch => type_keys(tab, "up up enter")
+      :fold => type_keys(tab, "shift+right enter")
       :fresh => if tab.is_enabled("Fresh napkin") { tab.press_in("Fresh napkin", "enter") }
       :link => tab.visit("/#minor_{100 + step}_p9.{dice.below(3)}.0")
       :back => if was_at_link { tab.back() }
-      :special => for button in ["Specials", "Serve the Parcel"] { tab.press_in(button, "enter") }
+      :special => order_special(tab, "Parcel", by_keyboard: true)
       :choose => tab.press_in(entry(1 + dice.below(kept.size)), "enter")
-      :undo => tab.press_in(css("#folded"), "ctrl+z")
-      :redo => tab.press_in(css("#folded"), "ctrl+shift+z")
+      :undo => type_keys(tab, "ctrl+z")
+      :redo => type_keys(tab, "ctrl+shift+z")
       :reload => tab.reload()
     }
 
@@ -256,7 +244,7 @@ const trio_entry =
   "4 holes, 3 courses Sweet (major) at 240 ×2, Bitter (minor) at 120, Bitter (minor) at 240"
 
 test "a whole dinner is listed, with a picture of each course, and can be had back" {
-  tab = helpers.open_saved(helpers.trio)
+  tab = open_saved(helpers.trio)
   tab.click("Fresh dinner")
   tab.reload()
   expect tab.is_disabled("Fresh napkin") and entries(tab) == [trio_entry]
@@ -271,13 +259,13 @@ test "a whole dinner is listed, with a picture of each course, and can be had ba
 
 test "a dinner is listed if any of its courses has holes" {
   (last, count) = each(("major_240_e8", 0), ("major_240_p1.1.0", 1))
-  tab = helpers.open_saved("major_240/{last}")
+  tab = open_saved("major_240/{last}")
   tab.click("Fresh dinner")
   expect entries(tab).size == count
 }
 
 test "Add to dinner copies an entry's courses in after the plate's, or says why it can't" {
-  tab = helpers.open_saved(helpers.trio)
+  tab = open_saved(helpers.trio)
   tab.click("Fresh dinner")
   tab.click(entry(1))
   tab.click("Add to dinner: napkin 1")
@@ -292,7 +280,7 @@ test "Add to dinner copies an entry's courses in after the plate's, or says why 
 }
 
 test "adding an entry to a borrowed dinner makes it the guest's" {
-  tab = regular_guest()
+  tab = open_with_two_entries()
   tab.visit(friends_link)
   tab.click("Add to dinner: napkin 2")
   tab.reload()
@@ -313,7 +301,8 @@ fn after_adding_mine() -> BrowserTab {
 test "undoing Add to dinner lists the entry again if it has been removed, and says so" {
   set_time_limit(120s)
   tab = after_adding_mine()
-  for button in ["Remove napkin 1", "Remove", "Undo new course"] { tab.click(button) }
+  remove_entry(tab, 1)
+  tab.click("Undo new course")
   expect entries(tab) == [mine] and tab.is_visible("That napkin is now in Earlier napkins, below.")
   tab.reload()
   expect helpers.link(tab) == "major_240_p0.4.0" and entries(tab) == [mine]
@@ -324,7 +313,8 @@ test "an entry that's removed after undoing Add to dinner stays removed" {
   tab = after_adding_mine()
   tab.click("Undo new course")
   expect entries(tab) == [mine] and tab.count(css(".toast")) == 0
-  for button in ["Remove napkin 1", "Remove", "Undo punch"] { tab.click(button) }
+  remove_entry(tab, 1)
+  tab.click("Undo punch")
   tab.reload()
   expect entries(tab).is_empty()
 }
@@ -334,8 +324,11 @@ type Retrieval = choose | add | punch | link
 test "however entries are brought back and then removed, undoing it all lists each one whole" {
   set_time_limit(240s)
   var dice = random.new(each(1, 2, 3, 4)), brought = Set<Text>()
-  tab = helpers.open_saved("lydian_300_p1.1.0")
-  helpers.store_list(tab, ["minor_180_p5.5.3x3", "major_240/major_240_e8_p9.2.0", helpers.trio])
+  tab = open_saved("lydian_300_p1.1.0", list: [
+    "minor_180_p5.5.3x3",
+    "major_240/major_240_e8_p9.2.0",
+    helpers.trio,
+  ])
   for step in 0..6 {
     at = dice.below(listed(tab).size)
     (wanted, courses) = (listed(tab)[at], helpers.row(tab).size)
@@ -348,23 +341,20 @@ test "however entries are brought back and then removed, undoing it all lists ea
         tab.press_in("Add to dinner: napkin {at + 1}", "enter")
         if helpers.row(tab).size > courses { brought.add(wanted) }
       }
-      :punch => for key in ["up", "up", "enter"] { tab.press_in(css("#folded"), key) }
+      :punch => type_keys(tab, "up up enter")
       :link => tab.visit("/#minor_{100 + step}_p9.0.0")
     }
   }
 
-  while not listed(tab).is_empty() {
-    for button in ["Remove napkin 1", "Remove"] { tab.press_in(button, "enter") }
-  }
-
-  while tab.count(css("[aria-label='Undo']")) == 0 { tab.press_in(css("#folded"), "ctrl+z") }
+  while not listed(tab).is_empty() { remove_entry(tab, 1, by_keyboard: true) }
+  while tab.count(css("[aria-label='Undo']")) == 0 { type_keys(tab, "ctrl+z") }
   expect brought.size > 0 and listed(tab).sorted() == brought.keys().sorted()
 }
 
 // The plate has G3 on beat 6, and the entries have it on beats 5 to 1.
 fn at_foot_of_five(width: Int, height: Int, has_touch: Bool) -> BrowserTab {
   tab = helpers.open_window(width, height, has_touch: has_touch)
-  helpers.store_list(tab, List.filled_by(5, i => "major_240_p{4 - i}.0.0"))
+  store_list(tab, List.filled_by(5, i => "major_240_p{4 - i}.0.0"))
   helpers.punch(tab, 5, 0)
   helpers.scroll_to_foot(tab)
   tab
@@ -401,14 +391,13 @@ test "after choosing an entry, a separate click punches, whether it's later or e
 
 test "saving resumes in a tab whose storage was full, though another has changed the list" {
   set_time_limit(120s)
-  first = helpers.open_saved("major_240_e8_p9.2.0")
-  helpers.store_list(first, ["minor_180_p5.5.3"])
+  first = open_saved("major_240_e8_p9.2.0", list: ["minor_180_p5.5.3"])
   first.set_storage_full(true)
   helpers.press(first, "Fresh napkin")
   expect first.count(css("[role=alert]")) == 2
   first.set_storage_full(false)
   second = open_tab("/")
-  for button in ["Remove napkin 1", "Remove"] { second.click(button) }
+  remove_entry(second, 1)
   wait(1s)
   helpers.punch(first, 3, 4)
   expect first.count(css("[role=alert]")) == 0
@@ -417,34 +406,33 @@ test "saving resumes in a tab whose storage was full, though another has changed
 }
 
 test "undoing Add to dinner lists a removed dinner again, with its times" {
-  tab = helpers.open_saved("major_240_p0.5.0")
-  helpers.store_list(tab, [helpers.trio])
-  for button in ["Add to dinner: napkin 1", "Remove napkin 1", "Remove", "Undo new course"] {
-    tab.press_in(button, "enter")
-  }
-
+  tab = open_saved("major_240_p0.5.0", list: [helpers.trio])
+  tab.press_in("Add to dinner: napkin 1", "enter")
+  remove_entry(tab, 1, by_keyboard: true)
+  tab.click("Undo new course")
   expect tab.is_visible("That dinner is now in Earlier napkins, below.")
   expect entries(tab) == [trio_entry] and listed(tab) == [helpers.trio]
 }
 
 test "undoing the choice of an entry that has been removed says that it's listed again" {
   tab = open_tab("/")
-  helpers.store_list(tab, ["major_240_e8_p9.2.0"])
-  for button in [entry(1), "Remove napkin 1", "Remove"] { tab.press_in(button, "enter") }
+  store_list(tab, ["major_240_e8_p9.2.0"])
+  tab.press_in(entry(1), "enter")
+  remove_entry(tab, 1, by_keyboard: true)
   expect entries(tab).is_empty() and not tab.is_visible(notice)
   tab.click("Undo napkin")
   expect entries(tab) == [mine] and tab.is_visible(notice)
 }
 
 test "undoing Copy course lists nothing" {
-  tab = helpers.open_saved("major_240_e8_p9.2.0")
+  tab = open_saved("major_240_e8_p9.2.0")
   for button in ["Copy course", "Undo copy"] { tab.click(button) }
   expect entries(tab).is_empty() and tab.count(css(".toast")) == 0
 }
 
 test "an entry gives its holes and folds, and so does the question about removing it" {
   tab = open_tab("/")
-  helpers.store_list(tab, ["major_240_e8_s-8_p11.2.0", "major_240_e8_s-8_e12_p13.2.0x3"])
+  store_list(tab, ["major_240_e8_s-8_p11.2.0", "major_240_e8_s-8_e12_p13.2.0x3"])
   expect entries(tab) == [
     "4 holes, folded twice Sweet (major) at 240",
     "8 holes, folded 3 times Sweet (major) at 240 ×3",

@@ -1,11 +1,11 @@
 import random
-import test_tabs { BrowserTab, css, open_blank_tab, open_tab, wait }
-import ./helpers { SilentSpeaker, notes, press }
+import test_tabs { css, open_blank_tab, open_tab, wait }
+import ./helpers {
+  SilentSpeaker, friends_link, notes, open_saved, order_special, press, store_dinner, type_keys,
+}
 import ./speaker { Speaker }
 
 with test_tabs, Speaker = SilentSpeaker {}
-
-const gift_link = "/#minor_180_e8_p9.2.0_u"
 
 test "a reload keeps the holes, the folds and the tuning" {
   tab = open_tab("/")
@@ -18,19 +18,19 @@ test "a reload keeps the holes, the folds and the tuning" {
 }
 
 test "a copied link has the napkin as it is now" {
-  tab = open_tab(gift_link)
-  expect notes(tab) == ["6 2", "9 2"]
+  tab = open_tab(friends_link)
+  expect notes(tab) == ["4 4", "11 4"]
   tab.click("Fold top over bottom")
   expect tab.address() == "/"
   tab.click("Copy link")
-  expect (tab.copied() else "").ends_with("{gift_link}_s-8")
+  expect (tab.copied() else "").ends_with("{friends_link}_s-8")
 }
 
 test "opening a link doesn't lose the guest's own napkin" {
   tab = open_tab("/")
   helpers.punch(tab, 1, 1)
-  tab.visit(gift_link)
-  expect notes(tab) == ["6 2", "9 2"]
+  tab.visit(friends_link)
+  expect notes(tab) == ["4 4", "11 4"]
   expect notes(open_tab("/")) == ["1 1"]
   tab.click("Undo napkin")
   expect notes(tab) == ["1 1"]
@@ -60,7 +60,7 @@ test "the page still works when nothing can be saved" {
 }
 
 test "a key that changes nothing doesn't save a link's napkin over the guest's" {
-  tab = open_tab(gift_link)
+  tab = open_tab(friends_link)
   tab.press(each("u", "ctrl+shift+z"))
   expect tab.stored(:local, "napkin") is none
   tab.click("Fold left over right")
@@ -81,22 +81,9 @@ test "a reload keeps what Undo, Redo or mending did" {
 
 const own_recipe = "major_240_p1.1.0"
 
-fn returning_guest() -> BrowserTab {
-  tab = open_blank_tab()
-  tab.store(:local, "napkin", "\"{own_recipe}\"")
-  tab.visit("/")
-  tab.set_frame_rate(4)
-  tab
-}
-
-fn order_a_special(tab: BrowserTab) {
-  tab.click("Specials")
-  tab.click("Serve the Staircase")
-}
-
 test "the guest's napkin is still there after a special and a reload" {
-  tab = returning_guest()
-  order_a_special(tab)
+  tab = open_saved(own_recipe)
+  order_special(tab, "Staircase")
   wait(2200ms)
   expect notes(tab).size == 8
   tab.reload()
@@ -104,7 +91,7 @@ test "the guest's napkin is still there after a special and a reload" {
 }
 
 test "slowing down a friend's napkin in a new tab leaves the guest's alone" {
-  (own, friends) = (returning_guest(), open_tab(gift_link))
+  (own, friends) = (open_saved(own_recipe), open_tab(friends_link))
   friends.type("Tempo", "120")
   friends.close()
   wait(1s)
@@ -112,11 +99,11 @@ test "slowing down a friend's napkin in a new tab leaves the guest's alone" {
 }
 
 test "Undo and Redo don't save a link's napkin that the guest never changed" {
-  tab = returning_guest()
-  tab.visit(gift_link)
+  tab = open_saved(own_recipe)
+  tab.visit(friends_link)
   tab.click("Undo napkin")
   tab.click("Redo")
-  expect notes(tab) == ["6 2", "9 2"] and notes(open_tab("/")) == ["1 1"]
+  expect notes(tab) == ["4 4", "11 4"] and notes(open_tab("/")) == ["1 1"]
 }
 
 // All that a guest can do with a napkin that isn't theirs, short of folding, punching or mending.
@@ -126,16 +113,16 @@ type Pastime = link | special | tempo | tuning | unfold | undo | redo | idle | r
 test "only the guest's own handiwork replaces the saved napkin" {
   set_time_limit(120s)
   var dice = random.new(each(1, 2, 3, 4))
-  tab = returning_guest()
+  tab = open_saved(own_recipe)
   for _ in 0..30 {
     match Pastime.all[dice.below(Pastime.all.size)] {
       :link => tab.visit("/#lydian_180_e8_p9.{dice.below(3)}.0")
-      :special => order_a_special(tab)
+      :special => order_special(tab, "Staircase")
       :tempo => tab.type("Tempo", "120")
       :tuning => tab.type("Tuning", "Bitter (minor)")
-      :unfold => tab.press_in(css("#folded"), "u")
-      :undo => tab.press_in(css("#folded"), "ctrl+z")
-      :redo => tab.press_in(css("#folded"), "ctrl+shift+z")
+      :unfold => type_keys(tab, "u")
+      :undo => type_keys(tab, "ctrl+z")
+      :redo => type_keys(tab, "ctrl+shift+z")
       :idle => wait(2s)
       :reload => tab.reload()
     }
@@ -151,11 +138,11 @@ test "only the guest's own handiwork replaces the saved napkin" {
 
 test "the guest is told when a borrowed napkin takes the place of their own" {
   own = each("punched", "folded", "blank")
-  tab = if own == "punched" { returning_guest() } else { open_tab("/") }
+  tab = if own == "punched" { open_saved(own_recipe) } else { open_tab("/") }
   if own == "folded" { tab.click("Fold top over bottom") }
   listed = "Yours is now in Earlier napkins, below."
   unlisted = "This napkin is now saved in place of yours. Undo brings yours back."
-  tab.visit(gift_link)
+  tab.visit(friends_link)
   tab.type("Tempo", "120")
   expect not tab.is_visible(listed) and not tab.is_visible(unlisted)
   tab.click("Fold left over right")
@@ -164,23 +151,20 @@ test "the guest is told when a borrowed napkin takes the place of their own" {
 }
 
 test "a friend's napkin stays in its tab while the guest works on their own in another" {
-  (own, friends) = (returning_guest(), open_tab(gift_link))
+  (own, friends) = (open_saved(own_recipe), open_tab(friends_link))
   own.click("Fold left over right")
   wait(1s)
-  expect friends.address() == gift_link and notes(friends) == ["6 2", "9 2"]
+  expect friends.address() == friends_link and notes(friends) == ["4 4", "11 4"]
   friends.click("Undo napkin")
   expect notes(friends) == ["1 1"] and friends.is_enabled("Open it")
 }
 
 test "after another tab's change, a tab shows the napkin that its address gives" {
   set_time_limit(120s)
-  tab = returning_guest()
-  tab.visit(each("/", gift_link, "/#{own_recipe}", "/#torn"))
-  for key in each("", "ctrl+z ctrl+shift+z", "shift+right enter").words() {
-    tab.press_in(css("#folded"), key)
-  }
-
-  tab.store(:local, "napkin", "\"major_240_p5.5.0\"")
+  tab = open_saved(own_recipe)
+  tab.visit(each("/", friends_link, "/#{own_recipe}", "/#torn"))
+  type_keys(tab, each("", "ctrl+z ctrl+shift+z", "shift+right enter"))
+  store_dinner(tab, "major_240_p5.5.0")
   wait(1s)
   shown = notes(tab)
   tab.reload()
@@ -201,15 +185,15 @@ test "a save that can't be read is reported, and isn't erased by the next one" {
 }
 
 test "a copied link has the borrowed napkin, and not the one that's set aside" {
-  tab = returning_guest()
-  tab.visit(gift_link)
+  tab = open_saved(own_recipe)
+  tab.visit(friends_link)
   tab.click("Copy link")
-  expect (tab.copied() else "").ends_with(gift_link)
+  expect (tab.copied() else "").ends_with(friends_link)
 }
 
 test "Back from a friend's link shows the guest's napkin, and Forward the friend's" {
   tab = helpers.make_mine()
-  tab.visit(helpers.friends_link)
+  tab.visit(friends_link)
   tab.back()
   expect helpers.on_show(tab) == "6 2, 9 2 in major at 240" and tab.address() == "/"
   tab.forward()
@@ -221,7 +205,7 @@ type Browsing = link | back | forward | reload | tempo | undo | redo
 test "wherever the browser goes, the tab shows the napkin that its address gives" {
   set_time_limit(120s)
   var dice = random.new(each(1, 2, 3)), behind = 0, ahead = 0
-  tab = returning_guest()
+  tab = open_saved(own_recipe)
   for step in 0..40 {
     browsing = Browsing.all[dice.below(Browsing.all.size)]
     match browsing {
@@ -243,8 +227,8 @@ test "wherever the browser goes, the tab shows the napkin that its address gives
       :back | :forward => continue
       :reload => tab.reload()
       :tempo => tab.type("Tempo", "120")
-      :undo => tab.press_in(css("#folded"), "ctrl+z")
-      :redo => tab.press_in(css("#folded"), "ctrl+shift+z")
+      :undo => type_keys(tab, "ctrl+z")
+      :redo => type_keys(tab, "ctrl+shift+z")
     }
 
     if browsing is :tempo | :undo | :redo { continue }
@@ -255,15 +239,15 @@ test "wherever the browser goes, the tab shows the napkin that its address gives
 
 test "Back gives a new guest their blank napkin, and Undo the friend's again" {
   tab = open_tab("/")
-  tab.visit(gift_link)
+  tab.visit(friends_link)
   tab.back()
   expect helpers.on_show(tab) == " in major at 240"
   tab.click("Undo napkin")
-  expect notes(tab) == ["6 2", "9 2"]
+  expect notes(tab) == ["4 4", "11 4"]
 }
 
 test "a dinner that takes the place of a napkin with no holes lists nothing, and Undo mends it" {
-  tab = helpers.open_saved("major_240_s-8")
+  tab = open_saved("major_240_s-8")
   tab.visit("/#{helpers.trio}")
   expect tab.is_visible("Someone has passed you a dinner.")
   tab.click("Move course later")

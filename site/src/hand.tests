@@ -1,5 +1,5 @@
 import test_tabs { BrowserTab, css, open_tab, wait }
-import ./helpers { aim, notes, press, punch }
+import ./helpers { aim, notes, press, punch, type_keys }
 
 with test_tabs
 
@@ -69,7 +69,7 @@ test "a right click doesn't punch" {
 test "with Ctrl or Alt held, the keys neither move the aim nor punch" {
   tab = helpers.open_saved("major_240_e8_p9.2.0")
   for key in ["up", "ctrl+up", "alt+up", "ctrl+enter"] {
-    tab.press_in(css("#folded"), key)
+    type_keys(tab, key)
     expect tab.attribute(css("#folded .sight"), "transform") == "translate(12.5 7.5)"
     expect helpers.saved(tab) == "major_240_e8_p9.2.0"
   }

@@ -1,11 +1,7 @@
 import test_tabs { BrowserTab, css, open_tab, role, wait }
-import ./helpers { notes }
+import ./helpers { notes, type_keys }
 
 with test_tabs
-
-fn type_keys(tab: BrowserTab, keys: Str) {
-  for key in keys.words() { tab.press_in(css("#folded"), key) }
-}
 
 test "a napkin can be folded, punched, paused, opened and undone by keyboard" {
   tab = open_tab("/")

@@ -1,5 +1,7 @@
 import test_tabs { BrowserTab, css, open_tab, wait }
-import ./helpers { SilentSpeaker, chip, make_mine, notes, open_saved, press, saved }
+import ./helpers {
+  SilentSpeaker, chip, clock, make_mine, notes, open_saved, press, saved, store_dinner,
+}
 import ./speaker { Speaker }
 
 with test_tabs, Speaker = SilentSpeaker {}
@@ -75,7 +77,7 @@ test "a nudge changes just its own copy of a course, and the harp keeps its plac
   for button in ["Pause", "Copy course"] { tab.click(button) }
   tab.reload()
   tab.set_frame_rate(4)
-  start = Clock.monotonic_micros() * 1us
+  start = clock()
   for button in [helpers.course(2), "Play"] { tab.click(button) }
   wait(1850ms)
   nudge(tab, 1, "up")
@@ -165,7 +167,7 @@ test "a tab keeps its course and its place while another nudges the dinner's onl
 
   // A tab that has been asleep hears of several nudges at once.
   if each(false, true) {
-    tab.store(:local, "napkin", "\"major_240_p0.3.0/major_240\"")
+    store_dinner(tab, "major_240_p0.3.0/major_240")
   } else {
     nudge(open_tab("/"), 1, "up")
   }

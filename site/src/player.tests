@@ -1,11 +1,12 @@
 import random
 import test_tabs { BrowserTab, css, open_tab, wait }
-import ./helpers { SilentSpeaker, Strum, press, punch }
+import ./helpers {
+  SilentSpeaker, Strum, clock, order_special, press, punch, store_dinner, type_keys,
+}
 import ./tuning { Tuning }
 
 with test_tabs, Speaker = SilentSpeaker {}
 
-fn clock() -> Duration { Clock.monotonic_micros() * 1us }
 fn sounded() -> List<Strum> { Speaker.strums.filter(strum => strum.due <= clock()) }
 fn heard() -> List<List<Int>> { sounded().map(strum => strum.pitches) }
 
@@ -116,7 +117,7 @@ test "the loop keeps its place whatever the guest does to the napkin" {
   tab.click("Play")
   wait(400ms)
   for beat, keys in ["shift+right enter", "up enter", "u", "ctrl+z", "ctrl+z", "ctrl+shift+z"] {
-    for key in keys.words() { tab.press_in(css("#folded"), key) }
+    type_keys(tab, keys)
     wait(250ms)
     expect tab.attribute(css(".playhead"), "x") == "{beat + 1}"
   }
@@ -134,7 +135,7 @@ test "Pause, a punch and Undo reach every beat that's due a quarter of a second 
   tab.click("Play")
   wait(1s)
   for (keys, strings) in [("up enter", 2), ("ctrl+z", 1), ("ctrl+shift+z", 2), ("p", 0)] {
-    for key in keys.words() { tab.press_in(css("#folded"), key) }
+    type_keys(tab, keys)
     reached = clock() + 250ms
     wait(1500ms)
     later = sounded().filter(strum => strum.due >= reached)
@@ -175,7 +176,7 @@ test "every beat sounds once a loop, in order, through any pauses and changes of
   tab.set_frame_rate(4)
   for _ in 0..80 {
     if dice.below(4) == 0 { tab.type("Tempo", "{100 + 80 * dice.below(5)}") }
-    tab.press_in(css("#folded"), "p")
+    type_keys(tab, "p")
     wait(dice.below(if dice.below(3) == 0 { 70 } else { 1500 }) * 1ms)
   }
 
@@ -188,7 +189,7 @@ test "every beat sounds once a loop, in order, through any pauses and changes of
 test "a paused harp keeps its place through changes to the same napkin" {
   tab = paused_after_beat_nine()
   match each("punch", "fold", "retune", "mend") {
-    "punch" => for key in ["up", "enter"] { tab.press_in(css("#folded"), key) }
+    "punch" => type_keys(tab, "up enter")
     "fold" => tab.click("Fold top over bottom")
     "retune" => tab.type("Tuning", "Bitter (minor)")
     else => for button in ["Mend punch 1, Cherry", "Undo mend"] { tab.click(button) }
@@ -215,17 +216,17 @@ test "a paused harp starts another napkin from its first beat" {
   match each("fresh", "link", "undo", "other tab", "mended", "special") {
     "fresh" => {
       tab.click("Fresh napkin")
-      for key in ["up", "enter"] { tab.press_in(css("#folded"), key) }
+      type_keys(tab, "up enter")
     }
     "link" => tab.visit(helpers.friends_link)
     "undo" => for button in ["Undo napkin", "Redo"] { tab.click(button) }
     "other tab" => {
       tab.click("Fold top over bottom")
-      tab.store(:local, "napkin", "\"major_240_p5.5.0\"")
+      store_dinner(tab, "major_240_p5.5.0")
       wait(1s)
     }
     "mended" => for button in ["Mend punch 1, Cherry", "Snowflake"] { tab.click(button) }
-    else => for button in ["Specials", "Serve the Concertina"] { tab.click(button) }
+    else => order_special(tab, "Concertina")
   }
 
   if tab.is_enabled("Play") { tab.click("Play") }

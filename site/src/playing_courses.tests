@@ -1,7 +1,10 @@
 // How the page plays a dinner of several courses.
 import random
 import test_tabs { BrowserTab, css, role, wait }
-import ./helpers { SilentSpeaker, course, entries, on_plate, open_saved, saved, trio }
+import ./helpers {
+  SilentSpeaker, clock, course, entries, on_plate, open_saved, order_special, saved, store_dinner,
+  switch, trio, type_keys,
+}
 import ./speaker { Speaker }
 import ./tuning { Tuning }
 
@@ -14,8 +17,6 @@ table note_name(pitch: Int) -> Str {
   69   => "A4"
   else => "another"
 }
-
-fn clock() -> Duration { Clock.monotonic_micros() * 1us }
 
 // Each note that has sounded since `start`, and its milliseconds from the first of them.
 fn heard(start: Duration = 0s) -> Text {
@@ -136,8 +137,6 @@ test "a single napkin from a link keeps the place in the loop, whichever course 
   expect needle(tab) == "1:4"
 }
 
-fn switch(tab: BrowserTab) -> Text { tab.texts(css("[aria-pressed=true]")).join(", ") }
-
 test "This course loops the one on the plate, and the beat goes on without a gap" {
   set_time_limit(120s)
   tab = playing_trio()
@@ -176,7 +175,7 @@ test "a blank course is silent under This course, until it's punched" {
   for button in ["This course", "Add course"] { tab.click(button) }
   wait(1s)
   expect tab.is_disabled("Play") and heard() == "B3 0"
-  for key in ["up", "enter"] { tab.press_in(css("#folded"), key) }
+  type_keys(tab, "up enter")
   wait(400ms)
   expect needle(tab) == "2:1"
 }
@@ -188,7 +187,7 @@ test "whatever replaces the dinner begins at course 1, on Whole dinner" {
   match each("link", "same link", "special", "same entry", "fresh", "reload") {
     "link" => tab.visit("/#{trio}/major_240")
     "same link" => tab.visit("/#{trio}")
-    "special" => for button in ["Specials", "Serve the Parcel"] { tab.click(button) }
+    "special" => order_special(tab, "Parcel")
     "same entry" => tab.click(css(".entry .napkin"))
     "fresh" => tab.click("Fresh dinner")
     else => tab.reload()
@@ -230,7 +229,7 @@ test "a tab keeps its course through another's first punch, but not through anot
   tab = open_saved("major_240/major_240")
   tab.click(course(2))
   for (recipe, number) in [("major_240_p5.5.0/major_240", "2"), (trio, "1")] {
-    tab.store(:local, "napkin", "\"{recipe}\"")
+    store_dinner(tab, recipe)
     wait(1s)
     expect on_plate(tab) == number
   }

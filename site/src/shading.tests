@@ -1,5 +1,5 @@
 import test_tabs { BrowserTab, css, open_tab, wait }
-import ./helpers { aim, cells, notes, press, punch }
+import ./helpers { aim, cells, notes, press, punch, type_keys }
 
 with test_tabs
 
@@ -152,7 +152,7 @@ test "the sentence doesn't suggest a move that can't be made, or mistake what a 
     ("ne30", 8, "This crease mirrors time, or pitch in layers that a diagonal has turned."),
   )
   tab = open_tab("/#major_240_{moves}")
-  for _ in 0..pulls { tab.press_in(css("#folded"), "shift+right") }
+  for _ in 0..pulls { type_keys(tab, "shift+right") }
   expect advice(tab) == sentence
 }
 

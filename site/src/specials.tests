@@ -1,5 +1,5 @@
 import test_tabs { css, open_tab, wait }
-import ./helpers { notes, punch }
+import ./helpers { notes, order_special, punch, switch }
 
 test "each special ends open, with no clashes" {
   tune = each(Special.snowflake, :concertina, :staircase, :parcel).tune()
@@ -13,8 +13,7 @@ test "a special is made a move at a time, and one Undo takes it away" with test_
   tab = open_tab("/")
   tab.set_frame_rate(4)
   punch(tab, 1, 1)
-  tab.click("Specials")
-  tab.click("Serve the Staircase")
+  order_special(tab, "Staircase")
   wait(2200ms)
   expect notes(tab) == ["0 2", "2 0", "5 7", "7 5", "8 10", "10 8", "13 15", "15 13"]
   wait(5s)
@@ -41,8 +40,7 @@ test "ordering a second special replaces the first" with test_tabs {
   tab.set_frame_rate(4)
   tab.click("Snowflake")
   wait(3s)
-  tab.click("Specials")
-  tab.click("Serve the Parcel")
+  order_special(tab, "Parcel")
   wait(10s)
   expect notes(tab).size == 20 and tab.count(css(".family")) == 4
 }
@@ -52,8 +50,7 @@ test "Undo stops a special, even one that has only got as far as the guest's own
   tab = open_tab("/")
   tab.set_frame_rate(4)
   tab.click("Fold left over right")
-  tab.click("Specials")
-  tab.click("Serve the Snowflake")
+  order_special(tab, "Snowflake")
   tab.click("Undo special")
   wait(3s)
   expect notes(tab).is_empty() and tab.is_enabled("Undo fold")
@@ -85,5 +82,5 @@ test "a special's moves leave This course switched on" with test_tabs {
   tab.set_frame_rate(4)
   for button in ["Snowflake", "This course"] { tab.click(button) }
   wait(2200ms)
-  expect notes(tab).size == 8 and tab.texts(css("[aria-pressed=true]")) == ["This course"]
+  expect notes(tab).size == 8 and switch(tab) == "This course"
 }

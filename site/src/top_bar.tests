@@ -1,5 +1,5 @@
 import test_tabs { BoundingBox, BrowserTab, css, open_tab, wait }
-import ./helpers { notes, press, punch }
+import ./helpers { entry, notes, order_special, press, punch, type_keys }
 
 with test_tabs
 
@@ -97,7 +97,7 @@ fn make_step(tab: BrowserTab, deed: Deed) {
   match deed {
     :fold => tab.press_in("Fold left over right", "enter")
     :unfold => tab.press_in("Open it", "enter")
-    :punch => for key in ["up", "enter", "up", "enter"] { tab.press_in(css("#folded"), key) }
+    :punch => type_keys(tab, "up enter up enter")
     :nudge => {
       tab.press_in(helpers.chip(1), "enter")
       for key in ["left", "escape"] { tab.press(key) }
@@ -112,8 +112,8 @@ fn make_step(tab: BrowserTab, deed: Deed) {
     :remove_course => tab.press_in("Remove course", "enter")
     :fresh => tab.press_in("Fresh dinner", "enter")
     :link => tab.visit(helpers.friends_link)
-    :special => for button in ["Specials", "Serve the Parcel"] { tab.press_in(button, "enter") }
-    :reclaim => tab.press_in(css(".entry .napkin"), "enter")
+    :special => order_special(tab, "Parcel", by_keyboard: true)
+    :reclaim => tab.press_in(entry(1), "enter")
     :add_to_dinner => tab.press_in("Add to dinner: napkin 1", "enter")
   }
 }
