@@ -1,4 +1,4 @@
-import test_tabs { BrowserTab, css, open_tab, role, wait }
+import test_tabs { BrowserTab, css, open_tab, wait }
 import ./helpers { open_window, type_keys }
 
 with test_tabs
@@ -17,16 +17,6 @@ test "on a small laptop, both napkins and their buttons are in view" {
   for target in ["Open it", "Play"] {
     box = tab.bounding_box(target)
     expect box.y + box.height <= 660.0
-  }
-}
-
-test "Escape closes the menu and the help, though it's also a shortcut" {
-  tab = open_tab("/")
-  for (button, popup) in [("Specials", role(:menu)), ("Help", role(:dialog))] {
-    tab.click(button)
-    expect tab.is_visible(popup)
-    tab.press("escape")
-    expect not tab.is_visible(popup)
   }
 }
 

@@ -77,7 +77,7 @@ test "a removed course is listed by itself, and the next or else the previous ta
   )
   tab = open_saved(trio)
   tab.click(course(number))
-  tab.double_click("Remove course")
+  tab.click("Remove course")
   expect row(tab).size == 2 and on_show(tab) == left and entries(tab) == [removed]
   expect tab.is_visible("That course is now in Earlier napkins, below.")
   tab.click("Undo removal")

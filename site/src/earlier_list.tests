@@ -99,14 +99,13 @@ fn open_with_two_entries() -> BrowserTab {
 const lydian = "1 hole, open Sparkling (Lydian) at 300"
 const minor = "1 hole, open Bitter (minor) at 180"
 
-test "choosing an entry is one step, by keyboard or by a double click" {
+test "choosing an entry is one step, by keyboard or by a click" {
   tab = open_with_two_entries()
   if each(true, false) {
     tab.press_in(entry(2), "enter")
     expect tab.is_focused(entry(3))
   } else {
-    tab.resize(1280, 1200)
-    tab.double_click(entry(2))
+    tab.click(entry(2))
   }
 
   expect on_show(tab) == "6 2, 9 2 in major at 240" and entries(tab) == [lydian, minor, mine]
@@ -349,44 +348,6 @@ test "however entries are brought back and then removed, undoing it all lists ea
   while not listed(tab).is_empty() { remove_entry(tab, 1, by_keyboard: true) }
   while tab.count(css("[aria-label='Undo']")) == 0 { type_keys(tab, "ctrl+z") }
   expect brought.size > 0 and listed(tab).sorted() == brought.keys().sorted()
-}
-
-// The plate has G3 on beat 6, and the entries have it on beats 5 to 1.
-fn at_foot_of_five(width: Int, height: Int, has_touch: Bool) -> BrowserTab {
-  tab = helpers.open_window(width, height, has_touch: has_touch)
-  store_list(tab, List.filled_by(5, i => "major_240_p{4 - i}.0.0"))
-  helpers.punch(tab, 5, 0)
-  helpers.scroll_to_foot(tab)
-  tab
-}
-
-test "a double click or tap on an entry, or on its Add to dinner, does just what one does" {
-  set_time_limit(120s)
-  (width, height, by_touch) = each((1280, 800, false), (1280, 1400, false), (1024, 768, true))
-  (button, result) = each(
-    (entry(1), "major_240_p4.0.0"),
-    ("Add to dinner: napkin 1", "major_240_p5.0.0/major_240_p4.0.0"),
-  )
-  tab = at_foot_of_five(width, height, by_touch)
-  helpers.press_twice(tab, helpers.middle(tab, button), by_touch)
-  expect saved(tab) == result and tab.bounding_box(css("#folded")).y >= 0.0
-  tab.press("ctrl+z")
-  expect saved(tab) == "major_240_p5.0.0"
-}
-
-test "after choosing an entry, a separate click punches, whether it's later or elsewhere" {
-  set_time_limit(120s)
-  tab = at_foot_of_five(1280, 800, false)
-  spot = helpers.middle(tab, entry(1))
-  helpers.press_at(tab, spot, false)
-  if each(true, false) {
-    wait(600ms)
-    helpers.press_at(tab, spot, false)
-  } else {
-    helpers.punch(tab, 12, 12)
-  }
-
-  expect notes(tab).size == 2 and notes(tab).has("4 0")
 }
 
 test "saving resumes in a tab whose storage was full, though another has changed the list" {

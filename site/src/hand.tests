@@ -77,3 +77,33 @@ test "with Ctrl or Alt held, the keys neither move the aim nor punch" {
   tab.press("enter")
   expect helpers.saved(tab) == "major_240_e8_p9.2.0_p12.7.1"
 }
+
+test "two arrows make a diagonal pull, which is dropped if the guest does something else" {
+  tab = open_tab("/")
+  type_keys(tab, "shift+right shift+up")
+  expect tab.has_text(css("#advice"), "trades time for pitch")
+  if each(true, false) { tab.press("tab") } else { tab.click("Fold top over bottom") }
+  expect not tab.has_text(css("#advice"), "trades time for pitch")
+}
+
+test "a keyboard pull is dropped when the napkin loses the focus" {
+  tab = open_tab("/")
+  type_keys(tab, "shift+right")
+  expect tab.count(css("#folded .piece")) == 2
+  tab.focus("Tempo")
+  expect tab.count(css("#folded .piece")) == 1
+}
+
+test "a keyboard pull comes straight back, however far it was pushed" {
+  tab = open_tab("/")
+  type_keys(tab, "{"shift+right ".repeat(20)} shift+left enter")
+  expect tab.stored(:local, "napkin") == "\"major_240_e14\""
+}
+
+test "refolding takes the punch away from where it was aimed" {
+  tab = open_tab("/#major_240_e8")
+  type_keys(tab, "up")
+  expect tab.count(css(".copy")) == 2
+  type_keys(tab, "o")
+  expect tab.count(css(".copy")) == 0
+}

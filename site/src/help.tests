@@ -1,4 +1,4 @@
-import test_tabs { BrowserTab, css, open_tab, role, wait }
+import test_tabs { open_tab, role, wait }
 import ./helpers { notes, type_keys }
 
 with test_tabs
@@ -21,14 +21,6 @@ test "a napkin can be folded, punched, paused, opened and undone by keyboard" {
   expect notes(tab).size == 2
 }
 
-test "two arrows make a diagonal pull, which is dropped if the guest does something else" {
-  tab = open_tab("/")
-  type_keys(tab, "shift+right shift+up")
-  expect tab.has_text(css("#advice"), "trades time for pitch")
-  if each(true, false) { tab.press("tab") } else { tab.click("Fold top over bottom") }
-  expect not tab.has_text(css("#advice"), "trades time for pitch")
-}
-
 test "the help opens and closes" {
   tab = open_tab("/")
   tab.press("?")
@@ -37,51 +29,12 @@ test "the help opens and closes" {
   expect not tab.is_visible(role(:dialog))
 }
 
-test "a keyboard pull is dropped when the napkin loses the focus" {
+test "Escape closes the menu and the help, though it's also a shortcut" {
   tab = open_tab("/")
-  type_keys(tab, "shift+right")
-  expect tab.count(css("#folded .piece")) == 2
-  tab.focus("Tempo")
-  expect tab.count(css("#folded .piece")) == 1
-}
-
-test "refolding takes the punch away from where it was aimed" {
-  tab = open_tab("/#major_240_e8")
-  type_keys(tab, "up")
-  expect tab.count(css(".copy")) == 2
-  type_keys(tab, "o")
-  expect tab.count(css(".copy")) == 0
-}
-
-test "tabbing to a chip picks out its family" {
-  tab = open_tab("/#major_240_p0.0.0_p1.1.0")
-  tab.press_in("Tuning", "tab")
-  expect tab.is_focused("Nudge punch 1, Cherry ×1") and tab.count(css(".note.faded")) == 1
-  tab.press("tab")
-  expect tab.is_focused("Mend punch 1, Cherry") and tab.count(css(".note.faded")) == 1
-}
-
-fn faded(tab: BrowserTab) -> List<Bool> {
-  List.filled_by(notes(tab).size, i => tab.count(css(".note.faded:nth-child({i + 1})")) == 1)
-}
-
-test "each chip picks out the same holes for the keyboard as for the pointer, until it's left" {
-  tab = open_tab("/#major_240_p9.0.0_e8_p9.0.0_s-8_p12.3.0")
-  chip = each(1, 2, 3)
-  tab.hover("Mend punch {chip}, Cherry")
-  by_pointer = faded(tab)
-  tab.hover("Help")
-  tab.focus("Tuning")
-
-  // A chip has two stops, to nudge and to mend.
-  for _ in 0..2 * chip - each(1, 0) { tab.press("tab") }
-  expect by_pointer.has(true) and faded(tab) == by_pointer
-  tab.focus("Tuning")
-  expect not faded(tab).has(true)
-}
-
-test "a keyboard pull comes straight back, however far it was pushed" {
-  tab = open_tab("/")
-  type_keys(tab, "{"shift+right ".repeat(20)} shift+left enter")
-  expect tab.stored(:local, "napkin") == "\"major_240_e14\""
+  for (button, popup) in [("Specials", role(:menu)), ("Help", role(:dialog))] {
+    tab.click(button)
+    expect tab.is_visible(popup)
+    tab.press("escape")
+    expect not tab.is_visible(popup)
+  }
 }

@@ -40,6 +40,16 @@ pub fn make_mine() -> BrowserTab {
   tab
 }
 
+// The second punch goes through the first one's hole, and through one more layer.
+pub fn overlapping_punches() -> BrowserTab {
+  tab = open_tab("/")
+  punch(tab, 5, 4)
+  press(tab, "Fold left over right")
+  punch(tab, 10, 4)
+  expect tab.texts(css(".family")) == ["Cherry ×1", "Blueberry ×2"]
+  tab
+}
+
 // Opens the page for a guest who has this dinner saved, and these in Earlier napkins.
 pub fn open_saved(recipe: Str, list: List<Text> = []) -> BrowserTab {
   tab = open_blank_tab()

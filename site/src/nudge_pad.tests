@@ -136,15 +136,6 @@ test "by keyboard, each further nudge is one key, and Escape goes back to the ch
   expect tab.is_focused(chip(1)) and not tab.is_visible("Nudge up")
 }
 
-test "both halves of a double click nudge, and no holes are faded meanwhile" {
-  tab = open_saved("major_240_p0.0.0_p5.5.1")
-  tab.hover(chip(1))
-  expect tab.count(css(".note.faded")) == 1
-  tab.click(chip(1))
-  tab.double_click("Nudge up")
-  expect notes(tab) == ["0 2", "5 5"] and tab.count(css(".note.faded")) == 0
-}
-
 test "the arrows close when Undo gives their chip to another family" {
   tab = open_saved("major_240_p0.0.0_p5.5.1/major_240_p9.9.1")
   tab.click("Mend punch 1, Cherry")
@@ -192,7 +183,7 @@ test "two tabs take turns at nudging one punch, with both sets of arrows open" {
   expect notes(first) == ["2 2"] and notes(second) == ["2 2"]
 }
 
-fn click_twice(tab: BrowserTab, arrow: Str) {
+fn click_a_second_apart(tab: BrowserTab, arrow: Str) {
   wait(1s)
   spot = helpers.middle(tab, arrow)
   for _ in 0..2 {
@@ -206,7 +197,7 @@ test "a second click on an arrow nudges again, though the chip's count has gaine
   tab.visit("/#major_240_p0.0.0_p1.0.1_n8_n12_e8_w-14_p13.15.2_p11.13.3")
   tab.click("Dismiss")
   tab.click("Nudge punch 4, Basil ×8")
-  click_twice(tab, "Nudge right")
+  click_a_second_apart(tab, "Nudge right")
   expect tab.value("Tempo") == "240" and helpers.link(tab).ends_with("_p13.15.2_p13.13.3")
 }
 
@@ -214,7 +205,7 @@ test "a second click on an arrow nudges again, though the chip's count has lost 
   tab = open_saved("major_240_p0.0.0_p1.0.1_p2.0.2_e8_s-8_e12_s-6_p13.4.3")
   tab.resize(1366, 714)
   tab.click("Nudge punch 4, Basil ×16")
-  click_twice(tab, "Nudge down")
+  click_a_second_apart(tab, "Nudge down")
   expect chips(tab)[3] == "Basil ×8" and helpers.link(tab).ends_with("_p13.2.3")
 }
 

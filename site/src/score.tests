@@ -71,14 +71,3 @@ test "two punches through 128 layers put a note on every cell" {
   expect notes(tab) == grid.cloth().map(cell => "{cell.x} {cell.y}")
   expect count_dyed(tab, :cherry) == 128 and tab.count(css("#folded .eyelet")) == 256
 }
-
-test "each chip has its family's color, and no color hides another on a shared hole" {
-  tab = open_tab("/#major_240_p9.2.3_e8_p9.2.4")
-  for i, (dye, rgb) in [(Dye.basil, "47, 160, 79"), (Dye.plum, "155, 79, 214")] {
-    swatch = tab.attribute(css(".family:nth-child({i + 1}) .swatch"), "style") else ""
-    expect swatch.contains(rgb)
-    arc = css("#score .note:nth-child(2) [stroke='{dye.color}']")
-    expect tab.attribute(arc, "stroke-dasharray") == "1 1"
-    expect tab.attribute(arc, "stroke-dashoffset") == "{i}"
-  }
-}

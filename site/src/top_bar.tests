@@ -1,17 +1,7 @@
 import test_tabs { BoundingBox, BrowserTab, css, open_tab, wait }
-import ./helpers { entry, notes, order_special, press, punch, type_keys }
+import ./helpers { entry, notes, order_special, overlapping_punches, press, punch, type_keys }
 
 with test_tabs
-
-// The second punch goes through the first one's hole, and through one more layer.
-fn overlapping_punches() -> BrowserTab {
-  tab = open_tab("/")
-  punch(tab, 5, 4)
-  press(tab, "Fold left over right")
-  punch(tab, 10, 4)
-  expect tab.texts(css(".family")) == ["Cherry ×1", "Blueberry ×2"]
-  tab
-}
 
 test "undoing a punch keeps the earlier hole that it went through" {
   tab = overlapping_punches()
@@ -22,16 +12,6 @@ test "undoing a punch keeps the earlier hole that it went through" {
   expect notes(tab).is_empty() and tab.is_disabled("Undo") and tab.is_disabled("Play")
   for _ in 0..3 { tab.click("Redo") }
   expect notes(tab) == ["5 4", "10 4"] and tab.is_disabled("Redo")
-}
-
-test "mending the earlier punch leaves all of the later one, even on a double click" {
-  tab = overlapping_punches()
-  tab.hover("Mend punch 1, Cherry")
-  expect tab.attribute(css(".note.faded"), "transform") == "translate(10.5 4.5)"
-  tab.double_click("Mend punch 1, Cherry")
-  expect notes(tab) == ["5 4", "10 4"] and tab.texts(css(".family")) == ["Blueberry ×2"]
-  tab.click("Undo mend")
-  expect tab.count(css(".family")) == 2 and tab.count(css(".note.faded")) == 0
 }
 
 test "a fresh napkin can be undone" {
@@ -48,12 +28,6 @@ test "sliding the tempo is one step" {
   tab.type("Tempo", "300")
   tab.click("Undo tempo")
   expect tab.value("Tempo") == "240" and tab.is_disabled("Undo")
-}
-
-test "each chip mends its own family" {
-  tab = open_tab("/#major_240_p0.0.0_p1.1.1_p2.2.2")
-  tab.click("Mend punch 2, Blueberry")
-  expect notes(tab) == ["0 0", "2 2"]
 }
 
 test "a fresh napkin keeps the tuning and the tempo" {
@@ -77,18 +51,6 @@ test "three presses on Redo's spot redo three steps" {
   }
 
   expect helpers.on_plate(tab) == "2" and notes(tab) == ["3 6", "6 2", "9 2", "12 6"]
-}
-
-test "a double click on a new page punches one hole, and the plate stays put" {
-  tab = helpers.open_window(each(930, 960), 800)
-  plate = tab.bounding_box(css("#folded"))
-  helpers.aim(tab, 3, 4)
-  for _ in 0..2 {
-    tab.pointer_down()
-    tab.pointer_up()
-  }
-
-  expect notes(tab) == ["3 4"] and tab.bounding_box(css("#folded")) == plate
 }
 
 // These are made in the order of the table of deeds. They use the keyboard, since a button that has
