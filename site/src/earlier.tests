@@ -1,6 +1,8 @@
+// How the list is stored, when storage is full or damaged. Its buttons are in earlier_list.tests.
 import random
 import test_tabs { BrowserTab, css, open_tab, wait }
-import ./helpers { SilentSpeaker, open_saved, remove_entry, saved }
+import ./helpers { SilentSpeaker, entries, entry, notes, on_show, open_saved, remove_entry, saved }
+import ./earlier_list { lydian, mine, minor, notice, open_with_two_entries }
 import ./speaker { Speaker }
 
 with test_tabs, Speaker = SilentSpeaker {}
@@ -9,8 +11,7 @@ with test_tabs, Speaker = SilentSpeaker {}
 fn recipe_at(tempo: Int) -> Text { "major_{tempo}_p0.0.0" }
 
 fn tempos(tab: BrowserTab) -> List<Int> {
-  helpers.entries(tab)
-    .map(entry => entry.cut_last(' ').1?.to_int() else panic("it ends in a tempo"))
+  entries(tab).map(entry => entry.cut_last(' ').1?.to_int() else panic("it ends in a tempo"))
 }
 
 fn is_warning(tab: BrowserTab) -> Bool { tab.count(css("#earlier .alert")) > 0 }
@@ -91,4 +92,52 @@ test "while the list can't be stored, Undo still lists an entry that another tab
   first.press_in("Undo new course", "enter")
   first.reload()
   expect tempos(first) == [110, 300, 100, 120]
+}
+
+test "a list that can't be stored is reported, and the napkin that it lacks stays saved" {
+  tab = open_with_two_entries()
+  tab.set_storage_full(true)
+  tab.click(each("Fresh napkin", entry(1)))
+  tab.click("Fold top over bottom")
+  expect entries(tab) == [lydian, minor, mine] and not tab.is_visible(notice)
+  expect tab.has_text(css("#earlier .alert"), "This browser can't store the list.")
+  expect tab.is_visible("Your changes couldn't be saved on this device.")
+  tab.reload()
+  expect on_show(tab) == "1 1 in lydian at 300" and entries(tab) == [minor, mine]
+}
+
+test "once there's room again, the list and the new napkin are both saved" {
+  tab = open_with_two_entries()
+  tab.set_storage_full(true)
+  tab.click("Fresh napkin")
+  tab.set_storage_full(false)
+  if each(true, false) { tab.click("Fold top over bottom") } else { remove_entry(tab, 3) }
+  expect tab.count(css("#earlier .alert")) == 0
+  tab.reload()
+  expect notes(tab).is_empty() and entries(tab)[..2] == [lydian, minor]
+}
+
+test "saving resumes in a tab whose storage was full, though another has changed the list" {
+  set_time_limit(120s)
+  first = open_saved("major_240_e8_p9.2.0", list: ["minor_180_p5.5.3"])
+  first.set_storage_full(true)
+  helpers.press(first, "Fresh napkin")
+  expect first.count(css("[role=alert]")) == 2
+  first.set_storage_full(false)
+  second = open_tab("/")
+  remove_entry(second, 1)
+  wait(1s)
+  helpers.punch(first, 3, 4)
+  expect first.count(css("[role=alert]")) == 0
+  first.reload()
+  expect notes(first) == ["3 4"] and entries(first) == [mine] and entries(second) == [mine]
+}
+
+test "a list that can't be read is reported, and isn't erased by the next entry" {
+  tab = open_with_two_entries()
+  tab.store(:local, "earlier", "][")
+  tab.reload()
+  expect tab.is_visible("Your earlier napkins can't be read.")
+  tab.click("Fresh napkin")
+  expect entries(tab) == [lydian] and tab.stored(:local, "earlier.unread") == "]["
 }

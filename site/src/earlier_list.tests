@@ -9,8 +9,8 @@ import ./speaker { Speaker }
 
 with test_tabs, Speaker = SilentSpeaker {}
 
-const mine = "2 holes, folded once Sweet (major) at 240"
-const notice = "Yours is now in Earlier napkins, below."
+pub const mine = "2 holes, folded once Sweet (major) at 240"
+pub const notice = "Yours is now in Earlier napkins, below."
 
 test "Fresh napkin lists the guest's with a picture, and says where it went" {
   tab = make_mine()
@@ -92,12 +92,12 @@ test "tabs share the list, and an entry stays as it was whatever is done on the 
 }
 
 // The guest's own napkin is `lydian`, and the entries are `minor` and `mine`.
-fn open_with_two_entries() -> BrowserTab {
+pub fn open_with_two_entries() -> BrowserTab {
   open_saved("lydian_300_p1.1.0", list: ["minor_180_p5.5.3", "major_240_e8_p9.2.0"])
 }
 
-const lydian = "1 hole, open Sparkling (Lydian) at 300"
-const minor = "1 hole, open Bitter (minor) at 180"
+pub const lydian = "1 hole, open Sparkling (Lydian) at 300"
+pub const minor = "1 hole, open Bitter (minor) at 180"
 
 test "choosing an entry is one step, by keyboard or by a click" {
   tab = open_with_two_entries()
@@ -159,38 +159,6 @@ test "Undo doesn't lose a chosen napkin whose entry was removed while it lay on 
   remove_entry(tab, 3)
   tab.click("Undo napkin")
   expect entries(tab) == [mine, lydian, minor]
-}
-
-test "a list that can't be stored is reported, and the napkin that it lacks stays saved" {
-  tab = open_with_two_entries()
-  tab.set_storage_full(true)
-  tab.click(each("Fresh napkin", entry(1)))
-  tab.click("Fold top over bottom")
-  expect entries(tab) == [lydian, minor, mine] and not tab.is_visible(notice)
-  expect tab.has_text(css("#earlier .alert"), "This browser can't store the list.")
-  expect tab.is_visible("Your changes couldn't be saved on this device.")
-  tab.reload()
-  expect on_show(tab) == "1 1 in lydian at 300" and entries(tab) == [minor, mine]
-}
-
-test "once there's room again, the list and the new napkin are both saved" {
-  tab = open_with_two_entries()
-  tab.set_storage_full(true)
-  tab.click("Fresh napkin")
-  tab.set_storage_full(false)
-  if each(true, false) { tab.click("Fold top over bottom") } else { remove_entry(tab, 3) }
-  expect tab.count(css("#earlier .alert")) == 0
-  tab.reload()
-  expect notes(tab).is_empty() and entries(tab)[..2] == [lydian, minor]
-}
-
-test "a list that can't be read is reported, and isn't erased by the next entry" {
-  tab = open_with_two_entries()
-  tab.store(:local, "earlier", "][")
-  tab.reload()
-  expect tab.is_visible("Your earlier napkins can't be read.")
-  tab.click("Fresh napkin")
-  expect entries(tab) == [lydian] and tab.stored(:local, "earlier.unread") == "]["
 }
 
 test "an entry that can't be read stays in the list" {
@@ -348,22 +316,6 @@ test "however entries are brought back and then removed, undoing it all lists ea
   while not listed(tab).is_empty() { remove_entry(tab, 1, by_keyboard: true) }
   while tab.count(css("[aria-label='Undo']")) == 0 { type_keys(tab, "ctrl+z") }
   expect brought.size > 0 and listed(tab).sorted() == brought.keys().sorted()
-}
-
-test "saving resumes in a tab whose storage was full, though another has changed the list" {
-  set_time_limit(120s)
-  first = open_saved("major_240_e8_p9.2.0", list: ["minor_180_p5.5.3"])
-  first.set_storage_full(true)
-  helpers.press(first, "Fresh napkin")
-  expect first.count(css("[role=alert]")) == 2
-  first.set_storage_full(false)
-  second = open_tab("/")
-  remove_entry(second, 1)
-  wait(1s)
-  helpers.punch(first, 3, 4)
-  expect first.count(css("[role=alert]")) == 0
-  first.reload()
-  expect notes(first) == ["3 4"] and entries(first) == [mine] and entries(second) == [mine]
 }
 
 test "undoing Add to dinner lists a removed dinner again, with its times" {

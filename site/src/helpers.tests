@@ -29,6 +29,9 @@ pub fn clock() -> Duration { Clock.monotonic_micros() * 1us }
 // It has holes on E4 at beats 5 and 12.
 pub const friends_link = "/#minor_180_e8_p11.4.0_u"
 
+// It has a hole on A3 at beat 2.
+pub const own_recipe = "major_240_p1.1.0"
+
 // It's mine twice, then E4 on beat 1 in minor at 120, and then A4 on beat 16 in minor at 240.
 pub const trio = "major_240_e8_p9.2.0x2/minor_120_p0.4.0/minor_240_p15.7.0"
 

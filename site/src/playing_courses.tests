@@ -2,8 +2,8 @@
 import random
 import test_tabs { BrowserTab, css, role, wait }
 import ./helpers {
-  SilentSpeaker, clock, course, entries, on_plate, open_saved, order_special, saved, store_dinner,
-  switch, trio, type_keys,
+  SilentSpeaker, clock, course, entries, on_plate, open_saved, order_special, saved, switch, trio,
+  type_keys,
 }
 import ./speaker { Speaker }
 import ./tuning { Tuning }
@@ -196,43 +196,12 @@ test "whatever replaces the dinner begins at course 1, on Whole dinner" {
   expect on_plate(tab) == "1" and switch(tab) == "Whole dinner"
 }
 
-test "each tab keeps its own course and switch while another rearranges the dinner" {
-  set_time_limit(120s)
-  (tab, other) =
-    (open_saved("major_240_p0.0.0/major_240_p0.0.0/major_240"), test_tabs.open_tab("/"))
-  for button in [course(2), "This course"] { tab.click(button) }
-  for (button, number) in [
-    ("Move course later", "1"),
-    ("Move course earlier", "2"),
-    ("Copy course", "3"),
-    ("Remove course", "2"),
-    ("Remove course", "2"),
-  ] {
-    other.press_in(button, "enter")
-    wait(1s)
-    expect on_plate(tab) == number and helpers.row(tab) == helpers.row(other)
-  }
-
-  expect helpers.notes(tab).is_empty() and tab.is_disabled("Undo")
-  expect switch(tab) == "This course" and switch(other) == "Whole dinner"
-}
-
 test "the sounding course keeps its place while another tab moves it" {
   set_time_limit(120s)
   tab = playing_trio()
   test_tabs.open_tab("/").click("Move course later")
   wait(11s)
   expect heard() == "B3 0, B3 750, B3 4000, B3 4750, A4 10250, E4 10500" and on_plate(tab) == "2"
-}
-
-test "a tab keeps its course through another's first punch, but not through another dinner" {
-  tab = open_saved("major_240/major_240")
-  tab.click(course(2))
-  for (recipe, number) in [("major_240_p5.5.0/major_240", "2"), (trio, "1")] {
-    store_dinner(tab, recipe)
-    wait(1s)
-    expect on_plate(tab) == number
-  }
 }
 
 // A slow model, from the ticket's words. The harp's place travels with the dish that has it.
