@@ -153,3 +153,22 @@ test "on a laptop, the arrows leave the opened napkin and Play clear, and stay p
     expect not tab.bounding_box(css(".nudging")).overlaps(tab.bounding_box(target))
   }
 }
+
+test "the first tune in README.md gives the holes and the link that it says" {
+  set_time_limit(120s)
+  tab = open_tab("/")
+  for button in ["Fold left over right", "Fold top over bottom"] { helpers.press(tab, button) }
+  for (x, y) in [(9.5, -2.5), (12.5, -4.5)] {
+    tab.point_at(css("#score"), x, y)
+    tab.pointer_down()
+    tab.pointer_up()
+  }
+
+  strings = tab.texts(css("#score .pitch"))
+  expect [2, 4, 11, 13].map(row => strings[row]) == ["B3", "D4", "D5", "F♯5"]
+  expect helpers.notes(tab) == ["3 4", "3 11", "6 2", "6 13", "9 2", "9 13", "12 4", "12 11"]
+  expect tab.texts(css(".family")) == ["Cherry ×4", "Blueberry ×4"] and tab.is_visible("Pause")
+  helpers.press(tab, "Open it")
+  expect tab.count(css("#folded .eyelet")) == 8
+  expect helpers.link(tab) == "major_240_e8_s-8_p9.2.0_p12.4.1_u_u"
+}
