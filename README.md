@@ -55,6 +55,7 @@ The proofs say nothing of numbers large enough to overflow. Those about strummin
 Every other rule is only tested. These could most easily be mistaken for proved:
 
 - The proofs take it from the code that a series of folds moves cells as real cloth would. Random foldings are compared with a pin pushed through the drawing, and random nudges with making the napkin again by hand.
+- Tests check that a new punch is given the next color, and which reason a refused nudge gives.
 - Longer runs of Undo and Redo are compared with a plain list, and one goes back 1,000 steps.
 - Tests check each tuning's pitches, that the plan of beats is given the present dinner, when it jumps, and that each beat with holes is strummed at all, even on a busy page. No test can say whether it sounds like a harp.
 - Tests check that links and saves list only allowed moves, and are written and read back correctly up to the longest. A link with a number that could overflow is refused.
